@@ -1,0 +1,21 @@
+# Notes
+
+## Open questions about the spec
+- **Does the service hold the secrets?** Taken as no. It numbers a credential's versions and says
+  which are valid. Gateways hold the values, and enforce its answer.
+- **Have "all" moved when no client is known?** Taken as no. Silence more likely means that the
+  gateways haven't reported yet, so the rotation waits for a first client or for its deadline.
+- **Does a write-off end if that client uses the old version again?** Taken as no, or an owner
+  could never cut off a busy client that won't move. It lasts for one rotation.
+- **Can a deadline be moved, or a rotation canceled?** Taken as no, since the deadline is "hard".
+  To finish sooner, the owner writes off the stragglers.
+
+## Rules that must always hold
+1. A credential never has more than two valid versions, and its newest is always one of them.
+2. Before the deadline, the old version is retired only when every known client has moved to the
+   new one or been written off.
+3. A client that slips back counts as unmoved, in whatever order the reports arrive.
+4. The old version is retired as soon as all have moved, and at the deadline at the latest. Once
+   retired, it never comes back.
+5. Only I can rotate my credential or write off its clients, and no other owner can see it.
+6. A report or a change that was acknowledged is never lost.
