@@ -1,13 +1,67 @@
-// The routes by which owners manage their credentials.
+// The routes by which owners manage their credentials and rotate them.
+import error
 import json { Json }
 import server/http { Created, Reply, Request, Response, SignedIn }
+import server/jobs
 import server/verbs { Verbs }
-import ./credential { Credential, Name }
-import ./state { database }
+import ./access
+import ./credential { Credential, Name, Rotation }
+import ./state { database, State }
 
-pub fn add_routes(edit router: http.Router<Text>) { router.write("POST /credentials", create) }
+pub fn add_routes(edit router: http.Router<Text>) {
+  router.write("POST /credentials", create)
+  router.read("GET /credentials", list)
+  router.read("GET /credentials/:id", show)
+  router.write("POST /credentials/:id/rotations", start_rotation)
 
-data CredentialResponse is Json { id: Text, name: Text, version: Int }
+  router.background(() => {
+    jobs.when_due(database, s => s.credentials.times(it => it.deadline), State.retire_if_due)
+  })
+}
+
+type RotationStatus = overlapping | all_moved | deadline_reached
+
+data RotationResponse {
+  status: RotationStatus,
+  started_at: Moment,
+  deadline: Moment,
+  retired_at: Moment?,
+}
+
+RotationResponse is Json { writes_null = true }
+
+fn describe_rotation(rotation: Rotation, now: Moment) -> RotationResponse {
+  retired_at = rotation.ended_at(now)
+  status: RotationStatus = match retired_at {
+    none => :overlapping
+    some(at) => if at < rotation.deadline { :all_moved } else { :deadline_reached }
+  }
+
+  RotationResponse {
+    status,
+    started_at: rotation.started_at,
+    deadline: rotation.deadline,
+    retired_at,
+  }
+}
+
+data CredentialResponse {
+  id: Text,
+  name: Text,
+  valid_versions: List<Int>,
+  rotation: RotationResponse?,
+}
+
+CredentialResponse is Json { writes_null = true }
+
+fn describe(id: Str, credential: Credential, now: Moment) -> CredentialResponse {
+  CredentialResponse {
+    id,
+    name: credential.name,
+    valid_versions: credential.valid_versions(now),
+    rotation: credential.rotation.map(rotation => describe_rotation(rotation, now)),
+  }
+}
 
 data NewCredential is Json { name: Name }
 
@@ -15,7 +69,40 @@ fn create(caller: SignedIn<Text>, request: Request, new: NewCredential) -> Respo
   database.write(request, caller, (state, tx) => {
     id = tx.new_id()
     created = Credential { name: new.name }
-    state.credentials.insert((tx.user_id, id), created)
-    Created(CredentialResponse { id, name: created.name, version: created.version }).respond()
+    state.credentials.insert(access.writer(tx).key(id), created)
+    Created(describe(id, created, tx.now)).respond()
+  })
+}
+
+data CredentialsResponse is Json { credentials: List<CredentialResponse> }
+
+// The quota keeps this short enough for one response.
+fn list(caller: SignedIn<Text>, request: Request) -> CredentialsResponse {
+  now = Clock.now()
+  database.read(request, state => {
+    rows = state.credentials.all().under(access.owner(caller).id)
+    CredentialsResponse { credentials: rows.map(row => describe(row.key().1, row.value(), now)) }
+  })
+}
+
+fn show(caller: SignedIn<Text>, id: Str) -> CredentialResponse {
+  describe(id, database.state().credential(access.owner(caller).key(id)), Clock.now())
+}
+
+data NewRotation is Json { deadline: Moment }
+
+fn start_rotation(caller: SignedIn<Text>, request: Request, id: Str, new: NewRotation) -> Response {
+  database.write(request, caller, (state, tx) => {
+    key = access.writer(tx).key(id)
+    var rotated = state.credential(key)
+    rotated.start_rotation(new.deadline, tx.now) catch refusal {
+      fail match refusal {
+        :already_rotating => error.conflict("two versions are valid already", code: "rotating")
+        :deadline_passed => error.bad_request("the deadline has passed", code: "deadline_passed")
+      }
+    }
+
+    state.credentials.put(key, rotated)
+    Created(describe(id, rotated, tx.now)).respond()
   })
 }

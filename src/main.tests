@@ -1,7 +1,11 @@
 // These tests run the real server on a simulated network, disk and clock.
+import json
+import tasks
 import server/access_test { Customer }
 import server/request_search
-import server/scenarios { TestClient, anonymous, as_user, kill, start, stored_rows }
+import server/scenarios {
+  TestClient, anonymous, as_user, kill, start, Reply, checkpoint, day, move_clock, wait,
+}
 
 fn with_server(scenario: fn()) { scenarios.run(main, scenario) }
 
@@ -14,6 +18,21 @@ fn log_in(name: Str) -> TestClient {
     .with_login(anonymous().post("/login", "name={name}&password={name}+password", :form))
 }
 
+// The server's date.
+fn now() -> Moment { Moment.from_ms(checkpoint().at) }
+
+// Registers a credential, and returns its path.
+fn register(owner: TestClient, name: Str = "db") -> Text {
+  id = owner.post("/credentials", json.object().put("name", name).finish()).text_at("id")
+  "/credentials/{id}"
+}
+
+fn rotate(owner: TestClient, path: Str, deadline: Moment) -> Reply {
+  owner.post("{path}/rotations", json.object().put("deadline", deadline).finish())
+}
+
+fn versions(reply: Reply) -> Text { reply.json_at("valid_versions") }
+
 // ## Credentials
 
 test "a credential is saved once for each idempotency key, and survives a crash" with scenarios {
@@ -21,12 +40,57 @@ test "a credential is saved once for each idempotency key, and survives a crash"
     ann = sign_up("ann")
     for _ in 0..2 {
       created = ann.with_header("idempotency-key", "k").post("/credentials", `{"name":"db"}`)
-      expect created.status() == 201 and created.int_at("version") == 1
+      expect created.status() == 201 and versions(created) == "[1]"
     }
 
     kill()
     start([])
-    expect stored_rows("credentials").size == 1
+    expect ann.get("/credentials").int_at("credentials.size") == 1
+  })
+}
+
+// ## Rotations
+
+test "the old version is retired at the deadline, and setting the clock back doesn't revive it"
+    with scenarios {
+  with_server(() => {
+    ann = sign_up("ann")
+    db = register(ann)
+    deadline = now() + 1m
+    expect versions(rotate(ann, db, deadline)) == "[1,2]"
+    wait(55s)
+    expect ann.get(db).text_at("rotation.status") == "overlapping"
+
+    wait(10s)
+    move_clock(-1h)
+    shown = ann.get(db)
+    expect versions(shown) == "[2]" and shown.text_at("rotation.status") == "deadline_reached"
+    expect shown.text_at("rotation.retired_at") == "{deadline}"
+  })
+}
+
+test "a deadline that passes while the server is down still counts" with scenarios {
+  with_server(() => {
+    ann = sign_up("ann")
+    db = register(ann)
+    expect rotate(ann, db, now() + 1h).status() == 201
+    kill()
+    move_clock(2h)
+    start([])
+    expect versions(ann.get(db)) == "[2]"
+    expect rotate(ann, db, now() - 1s).text_at("error") == "deadline_passed"
+    expect versions(rotate(ann, db, now() + 1h)) == "[2,3]"
+  })
+}
+
+test "of three rotations that are started at once, only one begins" with scenarios {
+  with_server(() => {
+    ann = sign_up("ann")
+    db = register(ann)
+    statuses =
+      simulate(only: [], () => tasks.map_index(3, _ => rotate(ann, db, now() + day).status()))
+    expect statuses.sorted() == [201, 409, 409]
+    expect versions(ann.get(db)) == "[1,2]"
   })
 }
 
@@ -35,6 +99,7 @@ test "a credential is saved once for each idempotency key, and survives a crash"
 // Creates one owner. The next tests find each route by themselves.
 fn set_up_customer(name: Str) -> Customer {
   (owner, spare) = (sign_up(name), log_in(name))
+  _ = rotate(owner, register(owner, "{name} db"), now() + day)
   Customer { people: [owner], leavers: [(spare, spare.new_request("POST", "/logout", ""))] }
 }
 

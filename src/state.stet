@@ -1,4 +1,5 @@
 // The stored data, and the rules that every change to it has to follow.
+import error
 import server/saved_state { Tx }
 import server/store
 import ./credential { Credential }
@@ -8,10 +9,38 @@ const max_credentials = 1_000  // for each owner
 // The owner's id, and the credential's.
 pub type CredentialKey = (Text, Text)
 
-pub type State { pub credentials: store.Table<CredentialKey, Credential> = store.Table() }
+pub data CredentialIndexes { deadline: store.Due }
+
+pub CredentialIndexes is store.Indexes<CredentialKey, Credential> {
+  fn add_keys(edit self, _key: CredentialKey, credential: Credential) {
+    if credential.rotation is some(rotation) and rotation.retired_at is none {
+      @deadline.add(rotation.deadline)
+    }
+  }
+}
+
+pub type State {
+  pub credentials: store.Table<CredentialKey, Credential, store.InMemory, CredentialIndexes> =
+    store.Table(),
+}
+
 pub State is store.Tables
 
 pub const database = saved_state.Database<State>.new()
+
+// Fails with 404 if there's none, as when the id is another owner's.
+pub fn State.credential(self, key: CredentialKey) -> Credential {
+  error.found(@credentials.get(key))
+}
+
+// Retires the old version if its time has come. Saving that keeps it retired even if the clock is
+// set back.
+pub fn State.retire_if_due(edit self, edit tx: Tx, key: CredentialKey) {
+  var credential = @credential(key)
+  if credential.is_rotating(tx.now) { return }
+  credential.retire_old_version(tx.now)
+  @credentials.put(key, credential)
+}
 
 pub State is saved_state.Stored {
   keeps_members = true
@@ -21,8 +50,28 @@ pub State is saved_state.Stored {
   fn rules(before: State, after: State, edit tx: Tx) {
     State { credentials } = after
 
-    only_by_owner = credentials.all_changes(before.credentials, ((owner, _), was, now) => {
-      owner == tx.user_id or was?.version == now?.version
+    one_at_a_time = credentials.all_changes(before.credentials, (_, was, next) => {
+      match (was, next) {
+        (some(a), some(b)) =>
+          a.version == b.version or (b.version - 1 == a.version and not a.is_rotating(tx.now))
+        else => true
+      }
+    })
+
+    tx.guard_rule("a new version only comes when a single one is valid", one_at_a_time)
+
+    ending_is_fixed = credentials.all_changes(before.credentials, (_, was, next) => {
+      match (was, next) {
+        (some(a), some(b)) if a.version == b.version => a.rotation?.deadline == b.rotation?.deadline
+          and (a.rotation?.retired_at is none or a.rotation == b.rotation)
+        else => true
+      }
+    })
+
+    tx.guard_rule("a deadline never moves, and a retirement is never undone", ending_is_fixed)
+
+    only_by_owner = credentials.all_changes(before.credentials, ((owner, _), was, next) => {
+      owner == tx.user_id or was?.version == next?.version
     })
 
     tx.guard_rule("only its owner adds, rotates or deletes a credential", only_by_owner)

@@ -1,6 +1,9 @@
 // These tests break each rule in `State.rules` on purpose. The routes never do, so nothing else
 // would notice if a rule were weakened or removed.
 
+import ./credential { Rotation, Version }
+
+const now = Moment.epoch()
 const key: CredentialKey = ("ann", "db")
 
 // A State in which Ann has one credential.
@@ -10,9 +13,26 @@ fn fresh() -> State {
   state
 }
 
+// The same, while version 1 overlaps with version 2.
+fn rotating() -> State {
+  var state = fresh()
+  set_version(edit state, 2)
+  state
+}
+
+fn set_version(
+  edit state: State,
+  version: Version,
+  deadline: Moment = now + 1h,
+  retired_at: Moment? = none,
+) {
+  rotation = Rotation { started_at: now, deadline, retired_at }
+  state.credentials.put(key, Credential { name: "db", version, rotation })
+}
+
 // Returns whether the rules let `user_id` make this edit.
 fn is_allowed(before: State, user_id: Str, make_edit: fn(edit State)) -> Bool {
-  var after = copy before, tx = saved_state.fake_tx(user_id, Moment.epoch())
+  var after = copy before, tx = saved_state.fake_tx(user_id, now)
   make_edit(edit after)
   saved_state.run_rules(before, after, edit tx)
   tx.broken_rule is none
@@ -24,7 +44,26 @@ fn add_credentials(edit state: State, count: Int) {
   }
 }
 
-test "only its owner adds or deletes a credential" {
+test "a new version only comes when a single one is valid" {
+  expect is_allowed(fresh(), "ann", state => set_version(edit state, 2))
+  expect not is_allowed(fresh(), "ann", state => set_version(edit state, 3))
+  expect not is_allowed(rotating(), "ann", state => set_version(edit state, 3))
+}
+
+test "a deadline never moves, and a retirement is never undone" {
+  expect not is_allowed(
+    rotating(),
+    "ann",
+    state => set_version(edit state, 2, deadline: now + each(1m, 2h)),
+  )
+
+  var retired = fresh()
+  set_version(edit retired, 2, retired_at: now)
+  expect not is_allowed(retired, "ann", state => set_version(edit state, 2))
+}
+
+test "only its owner adds, rotates or deletes a credential" {
+  expect not is_allowed(fresh(), "bo", state => set_version(edit state, 2))
   expect is_allowed(fresh(), "ann", state => state.credentials.remove(key))
   expect not is_allowed(fresh(), "bo", state => state.credentials.remove(key))
   expect not is_allowed(fresh(), "bo", state => add_credentials(edit state, 1))
