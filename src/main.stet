@@ -11,11 +11,13 @@ import server/members
 import server/saved_state
 import ./accounts
 import ./credential_routes
+import ./gateway_routes
 import ./state { database }
 
 fn add_routes(edit router: http.Router<Text>) {
   accounts.add_routes(edit router)
   credential_routes.add_routes(edit router)
+  gateway_routes.add_routes(edit router)
   router.health("/healthz", () => true)
 }
 

@@ -31,6 +31,11 @@ fn rotate(owner: TestClient, path: Str, deadline: Moment) -> Reply {
   owner.post("{path}/rotations", json.object().put("deadline", deadline).finish())
 }
 
+fn add_gateway(owner: TestClient) -> TestClient {
+  created = owner.post("/gateways", json.object().put("label", "{owner.name} edge").finish())
+  as_user("{owner.name}-gateway").with_login(created, token_at: "key")
+}
+
 fn versions(reply: Reply) -> Text { reply.json_at("valid_versions") }
 
 // ## Credentials
@@ -94,13 +99,47 @@ test "of three rotations that are started at once, only one begins" with scenari
   })
 }
 
+// ## Gateways
+
+test "a gateway sees which of its owner's versions are valid, until its key is revoked"
+    with scenarios {
+  with_server(() => {
+    (ann, bo) = (sign_up("ann"), sign_up("bo"))
+    (db, gateway) = (register(ann), add_gateway(ann))
+    expect versions(gateway.get("{db}/versions")) == "[1]"
+    expect add_gateway(bo).get("{db}/versions").status() == 404
+    expect rotate(gateway, db, now() + day).status() == 401
+    expect rotate(ann, db, now() + day).status() == 201
+    expect versions(gateway.get("{db}/versions")) == "[1,2]"
+
+    id = ann.get("/gateways").text_at("gateways.0.id")
+    expect bo.delete("/gateways/{id}").status() == 404
+    expect ann.delete("/gateways/{id}").status() == 204
+    expect gateway.get("{db}/versions").status() == 401
+  })
+}
+
+test "an old session needs the password to make a key" with scenarios {
+  with_server(() => {
+    ann = sign_up("ann")
+    move_clock(1h)
+    expect ann.post("/gateways", `{"label":"edge"}`).status() == 403
+    expect ann.post("/gateways", `{"label":"edge","password":"ann password"}`).status() == 201
+  })
+}
+
 // ## Every route
 
 // Creates one owner. The next tests find each route by themselves.
 fn set_up_customer(name: Str) -> Customer {
   (owner, spare) = (sign_up(name), log_in(name))
+  gateway = add_gateway(owner)
   _ = rotate(owner, register(owner, "{name} db"), now() + day)
-  Customer { people: [owner], leavers: [(spare, spare.new_request("POST", "/logout", ""))] }
+  Customer {
+    people: [owner, gateway],
+    refused: [(gateway, "/* except /credentials/:id/versions /join /login /healthz")],
+    leavers: [(spare, spare.new_request("POST", "/logout", ""))],
+  }
 }
 
 test "each route keeps owners apart" with scenarios {
