@@ -1,4 +1,5 @@
 // The keys that owners give their gateways, and the routes that those keys open.
+import error
 import json { Json }
 import server/account
 import server/api_keys
@@ -6,6 +7,8 @@ import server/http { Created, Reply, Request, Response, SignedIn }
 import server/members
 import server/verbs { Verbs }
 import ./access
+import ./client
+import ./credential { Name, Version }
 import ./state { database }
 
 pub fn add_routes(edit router: http.Router<Text>) {
@@ -16,6 +19,9 @@ pub fn add_routes(edit router: http.Router<Text>) {
   // A gateway's key works only in this group. Owners may call it too.
   router.with(http.Options { caller_kinds: ["_", "team_key"] }, group => {
     group.read("GET /credentials/:id/versions", show_versions)
+    group.with(http.Options { max_body: 1 << 20 }, large => {
+      large.write("POST /credentials/:id/uses", report_uses)
+    })
   })
 }
 
@@ -52,4 +58,46 @@ data VersionsResponse is Json { valid_versions: List<Int> }
 fn show_versions(caller: SignedIn<Text>, id: Str) -> VersionsResponse {
   key = access.served_owner(database.members(), caller).key(id)
   VersionsResponse { valid_versions: database.state().credential(key).valid_versions(Clock.now()) }
+}
+
+// Without `at`, it happened just now.
+data ReportedUse { client: Name, version: Version, at: Moment? = none }
+type ReportedUses = List<ReportedUse> where it.size <= 1_000
+data Report is Json { uses: ReportedUses }
+
+// A report is saved whole or not at all.
+fn report_uses(caller: SignedIn<Text>, request: Request, id: Str, report: Report) -> Response {
+  database.write(request, caller, (state, tx) => {
+    key = access.served_owner(tx.members, caller).key(id)
+    newest = state.credential(key).version
+    for index, reported in report.uses {
+      use = client.reported_use(
+        reported.version,
+        reported.at else tx.now,
+        newest,
+        tx.now,
+      ) catch refusal {
+        fail refuse_use(refusal, index)
+      }
+
+      state.record_use(key, reported.client, use, tx.now)
+    }
+
+    http.json_of(200, VersionsResponse {
+      valid_versions: state.credential(key).valid_versions(tx.now),
+    })
+  })
+}
+
+fn refuse_use(refusal: client.UseRefusal, index: Int) -> error.Error {
+  match refusal {
+    :unknown_version => error.with_field(
+      error.bad_request("that version hasn't been issued", code: "unknown_version"),
+      "uses[{index}].version",
+    )
+    :in_the_future => error.with_field(
+      error.bad_request("that time is in the future", code: "in_the_future"),
+      "uses[{index}].at",
+    )
+  }
 }

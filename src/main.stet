@@ -10,6 +10,7 @@ import server/http
 import server/members
 import server/saved_state
 import ./accounts
+import ./client_routes
 import ./credential_routes
 import ./gateway_routes
 import ./state { database }
@@ -17,6 +18,7 @@ import ./state { database }
 fn add_routes(edit router: http.Router<Text>) {
   accounts.add_routes(edit router)
   credential_routes.add_routes(edit router)
+  client_routes.add_routes(edit router)
   gateway_routes.add_routes(edit router)
   router.health("/healthz", () => true)
 }

@@ -36,6 +36,28 @@ fn add_gateway(owner: TestClient) -> TestClient {
   as_user("{owner.name}-gateway").with_login(created, token_at: "key")
 }
 
+data Sent is json.Json { client: Text, version: Int, at: Moment? = none }
+
+fn report(gateway: TestClient, path: Str, uses: List<Sent>) -> Reply {
+  gateway.post("{path}/uses", json.object().put("uses", uses).finish())
+}
+
+// Reports one use, a second after the last step so that it's no tie.
+fn use(gateway: TestClient, path: Str, client: Str, version: Int) -> Reply {
+  wait(1s)
+  report(gateway, path, [Sent { client, version }])
+}
+
+// Each client's name and status, as in "cron=unmoved web=moved".
+fn statuses(owner: TestClient, path: Str) -> Text {
+  listed = owner.get("{path}/clients")
+  List
+    .filled_by(listed.int_at("clients.size"), i => {
+      listed.text_at("clients.{i}.client") + "=" + listed.text_at("clients.{i}.status")
+    })
+    .join(" ")
+}
+
 fn versions(reply: Reply) -> Text { reply.json_at("valid_versions") }
 
 // ## Credentials
@@ -92,9 +114,8 @@ test "of three rotations that are started at once, only one begins" with scenari
   with_server(() => {
     ann = sign_up("ann")
     db = register(ann)
-    statuses =
-      simulate(only: [], () => tasks.map_index(3, _ => rotate(ann, db, now() + day).status()))
-    expect statuses.sorted() == [201, 409, 409]
+    codes = simulate(only: [], () => tasks.map_index(3, _ => rotate(ann, db, now() + day).status()))
+    expect codes.sorted() == [201, 409, 409]
     expect versions(ann.get(db)) == "[1,2]"
   })
 }
@@ -128,16 +149,64 @@ test "an old session needs the password to make a key" with scenarios {
   })
 }
 
+// ## Reports
+
+// Ann's credential, whose clients "cron" and "web" use version 1, a day before its deadline.
+fn with_rotation(scene: fn(TestClient, TestClient, Str)) {
+  with_server(() => {
+    ann = sign_up("ann")
+    (db, gateway) = (register(ann), add_gateway(ann))
+    for client in ["cron", "web"] { expect use(gateway, db, client, 1).status() == 200 }
+    expect rotate(ann, db, now() + day).status() == 201
+    scene(ann, gateway, db)
+  })
+}
+
+test "a client that slips back is unmoved, and a late report doesn't undo that" with scenarios {
+  with_rotation((ann, gateway, db) => {
+    _ = use(gateway, db, "web", 2)
+    moved_at = now()
+    expect statuses(ann, db) == "cron=unmoved web=moved"
+    _ = use(gateway, db, "web", 1)
+    expect report(gateway, db, [Sent { client: "web", version: 2, at: moved_at }]).status() == 200
+    expect statuses(ann, db) == "cron=unmoved web=unmoved"
+  })
+}
+
+test "a report with a bad use saves nothing, and says which use it is" with scenarios {
+  with_rotation((ann, gateway, db) => {
+    good = Sent { client: "new", version: 2 }
+    for (bad, field) in [
+      (Sent { client: "web", version: 3 }, "version"),
+      (Sent { client: "web", version: 0 }, "version"),
+      (Sent { client: "", version: 2 }, "client"),
+      (Sent { client: "web", version: 2, at: now() + day }, "at"),
+    ] {
+      refused = report(gateway, db, [good, bad])
+      expect refused.status() == 400 and refused.text_at("field") == "uses[1].{field}"
+    }
+
+    expect statuses(ann, db) == "cron=unmoved web=unmoved"
+  })
+}
+
 // ## Every route
 
 // Creates one owner. The next tests find each route by themselves.
 fn set_up_customer(name: Str) -> Customer {
   (owner, spare) = (sign_up(name), log_in(name))
   gateway = add_gateway(owner)
-  _ = rotate(owner, register(owner, "{name} db"), now() + day)
+  db = register(owner, "{name} db")
+  _ = report(gateway, db, [
+    Sent { client: "{name} cron", version: 1 },
+    Sent { client: "{name} web", version: 1 },
+  ])
+  _ = rotate(owner, db, now() + day)
   Customer {
     people: [owner, gateway],
-    refused: [(gateway, "/* except /credentials/:id/versions /join /login /healthz")],
+    refused: [
+      (gateway, "/* except /credentials/:id/versions /credentials/:id/uses /join /login /healthz"),
+    ],
     leavers: [(spare, spare.new_request("POST", "/logout", ""))],
   }
 }

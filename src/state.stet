@@ -2,12 +2,18 @@
 import error
 import server/saved_state { Tx }
 import server/store
+import ./client { Client, Use }
 import ./credential { Credential }
 
-const max_credentials = 1_000  // for each owner
+const max_credentials_per_owner = 1_000
+const max_clients_per_credential = 10_000
+const max_clients_per_owner = 100_000
 
 // The owner's id, and the credential's.
 pub type CredentialKey = (Text, Text)
+
+// The same, and then the client's name.
+pub type ClientKey = (Text, Text, Text)
 
 pub data CredentialIndexes { deadline: store.Due }
 
@@ -22,6 +28,7 @@ pub CredentialIndexes is store.Indexes<CredentialKey, Credential> {
 pub type State {
   pub credentials: store.Table<CredentialKey, Credential, store.InMemory, CredentialIndexes> =
     store.Table(),
+  pub clients: store.Table<ClientKey, Client> = store.Table(),
 }
 
 pub State is store.Tables
@@ -31,6 +38,13 @@ pub const database = saved_state.Database<State>.new()
 // Fails with 404 if there's none, as when the id is another owner's.
 pub fn State.credential(self, key: CredentialKey) -> Credential {
   error.found(@credentials.get(key))
+}
+
+// A client becomes known by its first use.
+pub fn State.record_use(edit self, key: CredentialKey, name: Str, use: Use, now: Moment) {
+  var client = @clients.get((key.0, key.1, name)) else Client.first_seen(use)
+  client.record(use, now)
+  @clients.put((key.0, key.1, name), client)
 }
 
 // Retires the old version if its time has come. Saving that keeps it retired even if the clock is
@@ -48,7 +62,7 @@ pub State is saved_state.Stored {
   // This runs after every change, whichever route or job made it. If a rule is broken, nothing is
   // saved.
   fn rules(before: State, after: State, edit tx: Tx) {
-    State { credentials } = after
+    State { credentials, clients } = after
 
     one_at_a_time = credentials.all_changes(before.credentials, (_, was, next) => {
       match (was, next) {
@@ -77,13 +91,25 @@ pub State is saved_state.Stored {
     tx.guard_rule("only its owner adds, rotates or deletes a credential", only_by_owner)
 
     few_credentials = credentials.all_changes(before.credentials, ((owner, _), was, _) => {
-      was is not none or credentials.count_under(owner) <= max_credentials
+      was is not none or credentials.count_under(owner) <= max_credentials_per_owner
     })
 
     tx.guard_rule(
       "an owner's credentials are within the quota",
       few_credentials,
       message: "You have too many credentials.",
+    )
+
+    few_clients = clients.all_changes(before.clients, ((owner, id, _), was, _) => {
+      was is not none
+        or (clients.count_under((owner, id)) <= max_clients_per_credential
+          and clients.count_under(owner) <= max_clients_per_owner)
+    })
+
+    tx.guard_rule(
+      "an owner's clients are within the quotas",
+      few_clients,
+      message: "There are too many clients.",
     )
   }
 }

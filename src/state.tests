@@ -73,3 +73,21 @@ test "an owner has at most 1,000 credentials" {
   expect is_allowed(fresh(), "ann", state => add_credentials(edit state, 999))
   expect not is_allowed(fresh(), "ann", state => add_credentials(edit state, 1_000))
 }
+
+fn add_clients(edit state: State, id: Str, count: Int) {
+  for i in 0..count {
+    state.record_use(("ann", id), "{i}", Use { version: 1, at: now }, now)
+  }
+}
+
+test "a credential has at most 10,000 clients, and an owner 100,000" {
+  set_time_limit(120s)
+  var full = fresh()
+  add_credentials(edit full, 10)
+  for id in 0..9 { add_clients(edit full, "{id}", 10_000) }
+  expect not is_allowed(fresh(), "ann", state => add_clients(edit state, "db", 10_001))
+  expect is_allowed(full, "ann", state => add_clients(edit state, "db", 10_000))
+
+  add_clients(edit full, "db", 10_000)
+  expect not is_allowed(full, "ann", state => add_clients(edit state, "9", 1))
+}
