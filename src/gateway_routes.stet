@@ -83,6 +83,8 @@ fn report_uses(caller: SignedIn<Text>, request: Request, id: Str, report: Report
       state.record_use(key, reported.client, use, tx.now)
     }
 
+    // This waits for the whole report, which may show that a client moved and then slipped back.
+    state.retire_if_due(edit tx, key)
     http.json_of(200, VersionsResponse {
       valid_versions: state.credential(key).valid_versions(tx.now),
     })

@@ -190,6 +190,82 @@ test "a report with a bad use saves nothing, and says which use it is" with scen
   })
 }
 
+// ## Retiring early
+
+test "the old version is retired when the last client moves, and stays retired" with scenarios {
+  with_rotation((ann, gateway, db) => {
+    expect versions(use(gateway, db, "web", 2)) == "[1,2]"
+    expect versions(use(gateway, db, "cron", 2)) == "[2]"
+    expect ann.get(db).text_at("rotation.status") == "all_moved"
+
+    expect versions(use(gateway, db, "cron", 1)) == "[2]"
+    expect statuses(ann, db) == "cron=unmoved web=moved"
+  })
+}
+
+test "a client that slips back, or is first seen during the rotation, holds it open"
+    with scenarios {
+  with_rotation((_, gateway, db) => {
+    for (client, version) in [("web", 2), ("web", 1), ("cron", 2), ("late", 1), ("web", 2)] {
+      expect versions(use(gateway, db, client, version)) == "[1,2]"
+    }
+
+    expect versions(use(gateway, db, "late", 2)) == "[2]"
+  })
+}
+
+test "a slip later in the same report holds the rotation open" with scenarios {
+  with_rotation((_, gateway, db) => {
+    _ = use(gateway, db, "web", 2)
+    uses = [Sent { client: "cron", version: 2 }, Sent { client: "web", version: 1 }]
+    wait(1s)
+    expect versions(report(gateway, db, uses)) == "[1,2]"
+  })
+}
+
+test "a rotation with no known client stays open" with scenarios {
+  with_server(() => {
+    ann = sign_up("ann")
+    db = register(ann)
+    expect versions(rotate(ann, db, now() + day)) == "[1,2]"
+    expect versions(report(ann, db, [])) == "[1,2]"
+  })
+}
+
+test "the last two clients move at once, through two gateways" with scenarios {
+  with_rotation((ann, gateway, db) => {
+    senders = [(gateway, "cron"), (add_gateway(ann), "web")]
+    answers = simulate(only: [], () => {
+      tasks.map(senders, ((sender, client)) => versions(use(sender, db, client, 2)))
+    })
+
+    expect answers.sorted() == ["[1,2]", "[2]"]
+  })
+}
+
+// This runs many times, with a crash, a power loss or a disk fault at each write and sync in turn.
+test "whatever fails, an acknowledged slip is kept and holds the rotation open" with scenarios {
+  with_rotation((ann, gateway, db) => {
+    _ = use(gateway, db, "web", 2)
+    slip = simulate(() => use(gateway, db, "web", 1))
+
+    // A gateway that got no answer sends its report again.
+    if slip.end is not :status(200) { expect use(gateway, db, "web", 1).status() == 200 }
+    expect versions(use(gateway, db, "cron", 2)) == "[1,2]"
+    expect statuses(ann, db) == "cron=moved web=unmoved"
+  })
+}
+
+test "whatever fails, the last move and the retirement are saved together" with scenarios {
+  with_rotation((ann, gateway, db) => {
+    _ = use(gateway, db, "web", 2)
+    last = simulate(() => use(gateway, db, "cron", 2))
+    is_retired = versions(ann.get(db)) == "[2]"
+    expect is_retired == (statuses(ann, db) == "cron=moved web=moved")
+    if last.end is :status(200) { expect is_retired }
+  })
+}
+
 // ## Every route
 
 // Creates one owner. The next tests find each route by themselves.

@@ -3,7 +3,7 @@ import error
 import server/saved_state { Tx }
 import server/store
 import ./client { Client, Use }
-import ./credential { Credential }
+import ./credential { Credential, Rotation, Version }
 
 const max_credentials_per_owner = 1_000
 const max_clients_per_credential = 10_000
@@ -47,11 +47,22 @@ pub fn State.record_use(edit self, key: CredentialKey, name: Str, use: Use, now:
   @clients.put((key.0, key.1, name), client)
 }
 
-// Retires the old version if its time has come. Saving that keeps it retired even if the clock is
-// set back.
+// Whether any known client has yet to move to this version.
+fn State.has_stragglers(self, key: CredentialKey, version: Version) -> Bool {
+  @clients.all().under(key).any(row => row.value().status(version) is :unmoved)
+}
+
+// Retires the old version if all have moved or the deadline has come. Saving the latter keeps it
+// retired even if the clock is set back.
 pub fn State.retire_if_due(edit self, edit tx: Tx, key: CredentialKey) {
   var credential = @credential(key)
-  if credential.is_rotating(tx.now) { return }
+  if credential.rotation is not some(Rotation { retired_at: none, .. }) { return }
+
+  if credential.is_rotating(tx.now) {
+    // With no client known, the gateways probably haven't reported yet.
+    if @clients.count_under(key) == 0 or @has_stragglers(key, credential.version) { return }
+  }
+
   credential.retire_old_version(tx.now)
   @credentials.put(key, credential)
 }
@@ -83,6 +94,15 @@ pub State is saved_state.Stored {
     })
 
     tx.guard_rule("a deadline never moves, and a retirement is never undone", ending_is_fixed)
+
+    nobody_cut_off = credentials.all_changes(before.credentials, (key, was, next) => {
+      was is not some(a)
+        or not a.is_rotating(tx.now)
+        or (next is some(b) and b.is_rotating(tx.now))
+        or not after.has_stragglers(key, a.version)
+    })
+
+    tx.guard_rule("a rotation ends early only if it has no stragglers", nobody_cut_off)
 
     only_by_owner = credentials.all_changes(before.credentials, ((owner, _), was, next) => {
       owner == tx.user_id or was?.version == next?.version

@@ -1,8 +1,6 @@
 // These tests break each rule in `State.rules` on purpose. The routes never do, so nothing else
 // would notice if a rule were weakened or removed.
 
-import ./credential { Rotation, Version }
-
 const now = Moment.epoch()
 const key: CredentialKey = ("ann", "db")
 
@@ -60,6 +58,16 @@ test "a deadline never moves, and a retirement is never undone" {
   var retired = fresh()
   set_version(edit retired, 2, retired_at: now)
   expect not is_allowed(retired, "ann", state => set_version(edit state, 2))
+}
+
+test "a rotation ends early only if it has no stragglers" {
+  var before = rotating()
+  before.record_use(key, "cron", Use { version: 1, at: now - 1h }, now)
+  expect not is_allowed(before, "ann", state => set_version(edit state, 2, retired_at: now))
+  expect not is_allowed(before, "ann", state => state.credentials.remove(key))
+
+  before.record_use(key, "cron", Use { version: 2, at: now }, now)
+  expect is_allowed(before, "ann", state => set_version(edit state, 2, retired_at: now))
 }
 
 test "only its owner adds, rotates or deletes a credential" {
