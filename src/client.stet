@@ -24,11 +24,14 @@ pub fn reported_use(version: Version, at: Moment, newest: Version, now: Moment) 
 
 // `latest` is the use that decides whether it has moved. Reports come late and out of order, so
 // that's the last one to happen, which may not be the last one to arrive.
-pub data Client { latest: Use }
+//
+// A write-off names the version that the rotation was bringing in, so it ends with that rotation.
+pub data Client { latest: Use, written_off_for: Version? = none }
 
 pub fn Client.first_seen(use: Use) -> Client { Client { latest: use } }
 
 pub fn Client.record(edit self, use: Use, now: Moment) {
+  claim @written_off_for == old @written_off_for
   claim @latest == use or @latest == old @latest
   claim if use.at > old @latest.at { @latest == use }
 
@@ -46,10 +49,12 @@ pub fn Client.record(edit self, use: Use, now: Moment) {
   if use.at > @latest.at or (is_order_unknown and use.version < @latest.version) { @latest = use }
 }
 
-pub type Status = moved | unmoved
+pub type Status = moved | unmoved | written_off
 
 pub fn Client.status(self, newest: Version) -> Status {
   claim (result is :moved) == (@latest.version == newest)
+  claim (result is :unmoved) == (@latest.version != newest and @written_off_for != newest)
 
-  if @latest.version == newest { :moved } else { :unmoved }
+  if @latest.version == newest { return :moved }
+  if @written_off_for == newest { :written_off } else { :unmoved }
 }

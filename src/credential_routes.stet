@@ -13,6 +13,8 @@ pub fn add_routes(edit router: http.Router<Text>) {
   router.read("GET /credentials", list)
   router.read("GET /credentials/:id", show)
   router.write("POST /credentials/:id/rotations", start_rotation)
+  router.write("POST /credentials/:id/write-offs", write_off)
+  router.write("DELETE /credentials/:id/write-offs", undo_write_off)
 
   router.background(() => {
     jobs.when_due(database, s => s.credentials.times(it => it.deadline), State.retire_if_due)
@@ -104,5 +106,36 @@ fn start_rotation(caller: SignedIn<Text>, request: Request, id: Str, new: NewRot
 
     state.credentials.put(key, rotated)
     Created(describe(id, rotated, tx.now)).respond()
+  })
+}
+
+// A client's name may be anything that a gateway reports, such as a URL, so it's never in a path.
+data ClientInBody is Json { client: Name }
+data ClientInQuery is http.Query { client: Name }
+
+fn write_off(caller: SignedIn<Text>, request: Request, id: Str, named: ClientInBody) -> Response {
+  set_written_off(caller, request, id, named.client, true)
+}
+
+fn undo_write_off(
+  caller: SignedIn<Text>,
+  request: Request,
+  id: Str,
+  named: ClientInQuery,
+) -> Response {
+  set_written_off(caller, request, id, named.client, false)
+}
+
+fn set_written_off(
+  caller: SignedIn<Text>,
+  request: Request,
+  id: Str,
+  client: Str,
+  is_written_off: Bool,
+) -> Response {
+  database.write(request, caller, (state, tx) => {
+    key = access.writer(tx).key(id)
+    state.set_written_off(edit tx, key, client, is_written_off)
+    http.json_of(200, describe(id, state.credential(key), tx.now))
   })
 }

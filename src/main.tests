@@ -48,6 +48,10 @@ fn use(gateway: TestClient, path: Str, client: Str, version: Int) -> Reply {
   report(gateway, path, [Sent { client, version }])
 }
 
+fn write_off(owner: TestClient, path: Str, client: Str) -> Reply {
+  owner.post("{path}/write-offs", json.object().put("client", client).finish())
+}
+
 // Each client's name and status, as in "cron=unmoved web=moved".
 fn statuses(owner: TestClient, path: Str) -> Text {
   listed = owner.get("{path}/clients")
@@ -266,6 +270,42 @@ test "whatever fails, the last move and the retirement are saved together" with 
   })
 }
 
+// ## Write-offs
+
+test "writing off the last straggler retires the old version" with scenarios {
+  with_rotation((ann, gateway, db) => {
+    _ = use(gateway, db, "web", 2)
+    expect write_off(gateway, db, "cron").status() == 401
+    expect write_off(ann, db, "nobody").status() == 404
+    expect versions(write_off(ann, db, "cron")) == "[2]"
+    expect ann.delete("{db}/write-offs?client=cron").text_at("error") == "not_rotating"
+  })
+}
+
+test "a write-off outlasts more uses of the old version, but not its rotation" with scenarios {
+  with_rotation((ann, gateway, db) => {
+    expect versions(write_off(ann, db, "cron")) == "[1,2]"
+    _ = use(gateway, db, "cron", 1)
+    expect statuses(ann, db) == "cron=written_off web=unmoved"
+    expect versions(use(gateway, db, "web", 2)) == "[2]"
+
+    expect rotate(ann, db, now() + day).status() == 201
+    expect statuses(ann, db) == "cron=unmoved web=unmoved"
+  })
+}
+
+test "a write-off can be taken back, whatever the client's name" with scenarios {
+  with_rotation((ann, gateway, db) => {
+    name = each("spiffe://prod/../a b?c&d+e", "..", "café\n")
+    _ = use(gateway, db, name, 1)
+    _ = write_off(ann, db, name)
+    expect statuses(ann, db).contains("{name}=written_off")
+    expect ann.delete("{db}/write-offs?client={name.percent_encode()}").status() == 200
+    _ = use(gateway, db, "web", 2)
+    expect versions(use(gateway, db, "cron", 2)) == "[1,2]"
+  })
+}
+
 // ## Every route
 
 // Creates one owner. The next tests find each route by themselves.
@@ -278,6 +318,8 @@ fn set_up_customer(name: Str) -> Customer {
     Sent { client: "{name} web", version: 1 },
   ])
   _ = rotate(owner, db, now() + day)
+  _ = write_off(owner, db, "{name} cron")
+  _ = owner.delete("{db}/write-offs?client={name}%20cron")
   Customer {
     people: [owner, gateway],
     refused: [

@@ -47,13 +47,32 @@ pub fn State.record_use(edit self, key: CredentialKey, name: Str, use: Use, now:
   @clients.put((key.0, key.1, name), client)
 }
 
-// Whether any known client has yet to move to this version.
+// Writes a client off for the rotation that's under way, or takes that back.
+pub fn State.set_written_off(
+  edit self,
+  edit tx: Tx,
+  key: CredentialKey,
+  name: Str,
+  is_written_off: Bool,
+) {
+  credential = @credential(key)
+  var client = error.found(@clients.get((key.0, key.1, name)))
+  if not credential.is_rotating(tx.now) {
+    fail error.conflict("no rotation is under way", code: "not_rotating")
+  }
+
+  client.written_off_for = if is_written_off { credential.version } else { none }
+  @clients.put((key.0, key.1, name), client)
+  @retire_if_due(edit tx, key)
+}
+
+// Whether any known client has neither moved to this version nor been written off.
 fn State.has_stragglers(self, key: CredentialKey, version: Version) -> Bool {
   @clients.all().under(key).any(row => row.value().status(version) is :unmoved)
 }
 
-// Retires the old version if all have moved or the deadline has come. Saving the latter keeps it
-// retired even if the clock is set back.
+// Retires the old version if no straggler is left or the deadline has come. Saving the latter keeps
+// it retired even if the clock is set back.
 pub fn State.retire_if_due(edit self, edit tx: Tx, key: CredentialKey) {
   var credential = @credential(key)
   if credential.rotation is not some(Rotation { retired_at: none, .. }) { return }
@@ -109,6 +128,12 @@ pub State is saved_state.Stored {
     })
 
     tx.guard_rule("only its owner adds, rotates or deletes a credential", only_by_owner)
+
+    written_off_by_owner = clients.all_changes(before.clients, ((owner, _, _), was, next) => {
+      owner == tx.user_id or was?.written_off_for == next?.written_off_for
+    })
+
+    tx.guard_rule("only its owner writes a client off", written_off_by_owner)
 
     few_credentials = credentials.all_changes(before.credentials, ((owner, _), was, _) => {
       was is not none or credentials.count_under(owner) <= max_credentials_per_owner

@@ -77,6 +77,15 @@ test "only its owner adds, rotates or deletes a credential" {
   expect not is_allowed(fresh(), "bo", state => add_credentials(edit state, 1))
 }
 
+test "only its owner writes a client off" {
+  var before = rotating()
+  before.record_use(key, "cron", Use { version: 1, at: now }, now)
+  written_off = Client { ..Client.first_seen(Use { version: 1, at: now }), written_off_for: 2 }
+  user = each("ann", "key:gateway", "")
+  expect is_allowed(before, user, state => state.clients.put(("ann", "db", "cron"), written_off))
+    == (user == "ann")
+}
+
 test "an owner has at most 1,000 credentials" {
   expect is_allowed(fresh(), "ann", state => add_credentials(edit state, 999))
   expect not is_allowed(fresh(), "ann", state => add_credentials(edit state, 1_000))
