@@ -1,5 +1,6 @@
 // One client of a credential, and whether it has moved to the newest version.
 import ./credential { Version }
+import ./history { History }
 
 // A gateway's clock may be this far ahead of ours.
 const max_clock_skew = 5m
@@ -26,9 +27,15 @@ pub fn reported_use(version: Version, at: Moment, newest: Version, now: Moment) 
 // that's the last one to happen, which may not be the last one to arrive.
 //
 // A write-off names the version that the rotation was bringing in, so it ends with that rotation.
-pub data Client { latest: Use, written_off_for: Version? = none }
+pub data Client { latest: Use, history: History, written_off_for: Version? = none }
 
-pub fn Client.first_seen(use: Use) -> Client { Client { latest: use } }
+pub fn Client.first_seen(use: Use) -> Client {
+  claim result.latest == use and result.written_off_for is none
+
+  var history = History.empty()
+  history.add(use.at)
+  Client { latest: use, history }
+}
 
 pub fn Client.record(edit self, use: Use, now: Moment) {
   claim @written_off_for == old @written_off_for
@@ -43,6 +50,8 @@ pub fn Client.record(edit self, use: Use, now: Moment) {
 
   // A late report of the old version doesn't hold up a client that has moved since.
   claim if use.at < old @latest.at <= now { @latest == old @latest }
+
+  @history.add(use.at)
 
   // The order is in doubt at a tie, or if our clock has been set back. The older version then wins.
   is_order_unknown = use.at == @latest.at or @latest.at > now
