@@ -1,0 +1,144 @@
+// Works out a client's rhythm from its history, and predicts when it will next appear. This only
+// informs the owner. No version is ever retired because of it.
+import time
+import ./history { History, Span }
+
+// A silence that's this many times shorter than the usual one is only a pause within a run.
+const pause_ratio = 4
+
+// Only the latest runs set the period, so that a new schedule is soon learned.
+const runs_considered = 12
+
+// Gateways report in batches, so a silence this short says nothing.
+const report_delay = 15m
+
+const missed_runs_when_quiet = 3
+
+// How far apart a client's runs begin. In a month that's too short for `day`, it's the last day.
+pub type Period = fixed(Duration) | months(count: Int, day: Int)
+
+pub data Forecast {
+  period: Period,
+  missed_runs: Int,  // since the last use
+  next_at: Moment?,  // none once the client has gone quiet
+}
+
+// Returns none if the client has only been seen at one moment.
+pub fn forecast(history: History, now: Moment) -> Forecast? {
+  runs = (try current_runs(history.spans, now)).last_items(runs_considered).map(run => run.first)
+  (anchor, last_use) = (runs[runs.size - 1], history.spans[history.spans.size - 1].last)
+  interval = median_interval(runs)
+  period = calendar_period(runs) else :fixed(interval)
+
+  // A run isn't missed until it's late by a tenth of the interval.
+  passed = period.runs_between(anchor, max(now - interval / 10, last_use))
+  missed_runs = passed - period.runs_between(anchor, last_use)
+  is_quiet = missed_runs >= missed_runs_when_quiet and now - last_use > report_delay
+  next_at = max(period.run_after(anchor, passed + 1), now)
+  Forecast { period, missed_runs, next_at: if is_quiet { none } else { next_at } }
+}
+
+// ## Finding the runs
+
+// Groups uses into two or more runs, such as all the calls that a job makes in one night.
+fn current_runs(all: [Span], now: Moment) -> List<Span>? {
+  var spans = all
+  loop {
+    silence = try usual_silence(spans)
+    runs = join_pauses(spans, silence / pause_ratio)
+    latest = runs[runs.size - 1]
+    inside = spans[spans.partition_point(span => span.first < latest.first)..]
+    if inside.size < 3 { return runs }
+
+    // What looks like one long run may be a new, faster rhythm, as when a client that was tried out
+    // last week has now gone live. Then only the uses inside it matter.
+    pause = try usual_silence(inside)
+    is_going_on = now - latest.last <= pause * pause_ratio + report_delay
+    is_unusual = runs[..runs.size - 1].all(run => run.length() * 2 < latest.length())
+    if latest.length() <= silence and not (is_going_on and is_unusual) { return runs }
+    spans = inside
+  }
+}
+
+// The client spends half of its quiet time in silences at least this long. A plain median would
+// take a monthly job that makes many calls for a client that calls every second.
+fn usual_silence(spans: [Span]) -> Duration? {
+  if spans.size < 2 { return none }
+  silences = List.filled_by(spans.size - 1, i => spans[i + 1].first - spans[i].last).sorted()
+  var total = 0s, so_far = 0s
+  for silence in silences { total += silence }
+
+  for silence in silences {
+    so_far += silence
+    if so_far * 2 >= total { return silence }
+  }
+
+  panic("the silences add up to their total")
+}
+
+fn join_pauses(spans: [Span], longest_pause: Duration) -> List<Span> {
+  var runs = List<Span>()
+  for span in spans {
+    if runs.last() is some(run) and span.first - run.last <= longest_pause {
+      runs[runs.size - 1].last = span.last
+    } else {
+      runs.push(span)
+    }
+  }
+
+  runs
+}
+
+// ## Finding the period
+
+// Of two in the middle, this takes the shorter, since the longer may hide a missed run.
+fn median_interval(starts: [Moment]) -> Duration {
+  intervals = List.filled_by(starts.size - 1, i => starts[i + 1] - starts[i]).sorted()
+  intervals[(intervals.size - 1) / 2]
+}
+
+// Months differ in length, so a fixed interval would be days off for a job that runs on a date.
+// This finds one if most of the runs, including the latest, are on the same day of their months.
+fn calendar_period(starts: [Moment]) -> Period? {
+  dates = starts.map(start => time.date(start))
+  latest = dates[dates.size - 1]
+
+  // A run on a short month's last day may stand for a later day.
+  fitting = dates.map(date => date.day).filter(day => latest.with_day(day) == latest)
+  day = try fitting.max_by(day => dates.count(date => date.with_day(day) == date))
+  on_day = dates.filter(date => date.with_day(day) == date)
+  if on_day.size * 2 <= dates.size { return none }
+
+  steps = List.filled_by(on_day.size - 1, i => months_between(on_day[i], on_day[i + 1])).sorted()
+  count = steps[(steps.size - 1) / 2]
+
+  // A client that comes more often also falls on the same date now and then.
+  if count == 0 or median_interval(starts) < 24h * 27 * count { return none }
+  :months(count, day)
+}
+
+fn months_between(from: time.Date, to: time.Date) -> Int {
+  from.year_month().months_until(to.year_month())
+}
+
+// Returns when the nth run after the one at `anchor` should begin.
+fn Period.run_after(self, anchor: Moment, n: Int) -> Moment {
+  match self {
+    :fixed(interval) => anchor + interval * n
+    :months(count, day) => {
+      month = time.date(anchor).plus_months(count * n) else panic("the clock is near the year 9999")
+      month.with_day(day).at(time.time_of_day(anchor))
+    }
+  }
+}
+
+// Returns how many runs should have begun after the one at `anchor`, up to and including `end`.
+fn Period.runs_between(self, anchor: Moment, end: Moment) -> Int {
+  match self {
+    :fixed(interval) => (end - anchor) / interval
+    :months(count, _) => {
+      n = months_between(time.date(anchor), time.date(end)) / count
+      if @run_after(anchor, n) > end { n - 1 } else { n }
+    }
+  }
+}
