@@ -5,32 +5,96 @@ import server/verbs { Verbs }
 import ./access
 import ./client { Client, Status }
 import ./credential { Credential }
-import ./state { database }
+import ./rhythm
+import ./state { CredentialKey, database, State }
 
+// The quota on clients keeps each list short enough for one response.
 pub fn add_routes(edit router: http.Router<Text>) {
-  router.read("GET /credentials/:id/clients", list)
+  router.read("GET /credentials/:id/clients", list_clients)
+  router.read("GET /credentials/:id/stragglers", list_stragglers)
 }
 
-data ClientResponse { client: Text, status: Status, last_version: Int, last_used_at: Moment }
+// It has one of the two periods.
+data RhythmResponse is Json {
+  every_seconds: F64? = none,
+  every_months: Int? = none,
+  missed_runs: Int,
+}
+
+fn describe_rhythm(forecast: rhythm.Forecast) -> RhythmResponse {
+  missed_runs = forecast.missed_runs
+  match forecast.period {
+    :fixed(interval) => RhythmResponse { every_seconds: interval.float_seconds(), missed_runs }
+    :months(count, _) => RhythmResponse { every_months: count, missed_runs }
+  }
+}
+
+data ClientResponse {
+  client: Text,
+  status: Status,
+  last_version: Int,
+  last_used_at: Moment,
+  rhythm: RhythmResponse?,
+  next_expected_at: Moment?,
+  expected_before_deadline: Bool?,
+}
+
 ClientResponse is Json { writes_null = true }
 
-fn describe(name: Str, client: Client, credential: Credential) -> ClientResponse {
+fn describe(name: Str, client: Client, credential: Credential, now: Moment) -> ClientResponse {
+  forecast = rhythm.forecast(client.history, now)
+  next_expected_at = forecast?.next_at
+  deadline = if credential.is_rotating(now) { credential.rotation?.deadline } else { none }
   ClientResponse {
     client: name,
     status: client.status(credential.version),
     last_version: client.latest.version,
     last_used_at: client.latest.at,
+    rhythm: forecast.map(describe_rhythm),
+    next_expected_at,
+    expected_before_deadline: if next_expected_at is some(next) and deadline is some(end) {
+      next < end
+    } else {
+      none
+    },
   }
+}
+
+// In the order of their names.
+fn describe_all(
+  state: State,
+  key: CredentialKey,
+  now: Moment,
+  is_wanted: fn(Status) -> Bool,
+) -> List<ClientResponse> {
+  credential = state.credential(key)
+  state.clients.all().under(key).filter_map(row => {
+    client = row.value()
+    if not is_wanted(client.status(credential.version)) { return none }
+    describe(row.key().2, client, credential, now)
+  })
 }
 
 data ClientsResponse is Json { clients: List<ClientResponse> }
 
-// The quota keeps this short enough for one response.
-fn list(caller: SignedIn<Text>, request: Request, id: Str) -> ClientsResponse {
+fn list_clients(caller: SignedIn<Text>, request: Request, id: Str) -> ClientsResponse {
+  (key, now) = (access.owner(caller).key(id), Clock.now())
+  database.read(request, state => ClientsResponse {
+    clients: describe_all(state, key, now, _ => true),
+  })
+}
+
+data StragglersResponse is Json { stragglers: List<ClientResponse> }
+
+// The most worrying come first: those with no prediction, and then those that are furthest off.
+// Once a rotation is over, these are the clients that it left behind.
+fn list_stragglers(caller: SignedIn<Text>, request: Request, id: Str) -> StragglersResponse {
+  (key, now) = (access.owner(caller).key(id), Clock.now())
   database.read(request, state => {
-    key = access.owner(caller).key(id)
-    credential = state.credential(key)
-    rows = state.clients.all().under(key)
-    ClientsResponse { clients: rows.map(row => describe(row.key().2, row.value(), credential)) }
+    var stragglers = describe_all(state, key, now, status => status is :unmoved)
+    stragglers.sort_by(
+      client => (client.next_expected_at is not none, now - (client.next_expected_at else now))
+    )
+    StragglersResponse { stragglers }
   })
 }

@@ -60,8 +60,11 @@ fn show_versions(caller: SignedIn<Text>, id: Str) -> VersionsResponse {
   VersionsResponse { valid_versions: database.state().credential(key).valid_versions(Clock.now()) }
 }
 
+// An earlier time is a gateway's mistake, such as a date that was never set.
+type UseTime = Moment where it >= Moment.epoch()
+
 // Without `at`, it happened just now.
-data ReportedUse { client: Name, version: Version, at: Moment? = none }
+data ReportedUse { client: Name, version: Version, at: UseTime? = none }
 type ReportedUses = List<ReportedUse> where it.size <= 1_000
 data Report is Json { uses: ReportedUses }
 

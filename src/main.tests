@@ -1,6 +1,7 @@
 // These tests run the real server on a simulated network, disk and clock.
 import json
 import tasks
+import time
 import server/access_test { Customer }
 import server/request_search
 import server/scenarios {
@@ -303,6 +304,61 @@ test "a write-off can be taken back, whatever the client's name" with scenarios 
     expect ann.delete("{db}/write-offs?client={name.percent_encode()}").status() == 200
     _ = use(gateway, db, "web", 2)
     expect versions(use(gateway, db, "cron", 2)) == "[1,2]"
+  })
+}
+
+// ## Stragglers
+
+// A scene begins on 2027-03-01, just after 09:00.
+fn past_uses(client: Str, times: Str) -> List<Sent> {
+  times.words()
+    .map(at => Sent { client, version: 1, at: time.parse("{at}:00:00Z") else panic("a bad time") })
+}
+
+test "stragglers are listed with when each will next appear, the most worrying first"
+    with scenarios {
+  with_server(() => {
+    ann = sign_up("ann")
+    db = register(ann)
+    history = past_uses("backup", "2027-02-27T03 2027-02-28T03 2027-03-01T03")
+      + past_uses("invoices", "2026-12-20T02 2027-01-20T02 2027-02-20T02")
+      + past_uses("script", "2027-02-02T15")
+      + past_uses("web", "2027-03-01T07 2027-03-01T08")
+    expect report(ann, db, history).status() == 200
+    expect ann.get("{db}/stragglers").int_at("stragglers.size") == 0
+
+    _ = rotate(ann, db, now() + day * 7)
+    _ = use(ann, db, "web", 2)
+    listed = ann.get("{db}/stragglers")
+    expect listed.int_at("stragglers.size") == 3
+    expect listed.json_at("stragglers.0")
+      == `{"client":"script","status":"unmoved","last_version":1,"last_used_at":"2027-02-02T15:00:00.000Z",`
+        + `"rhythm":null,"next_expected_at":null,"expected_before_deadline":null}`
+    expect listed.json_at("stragglers.1")
+      == `{"client":"invoices","status":"unmoved","last_version":1,"last_used_at":"2027-02-20T02:00:00.000Z",`
+        + `"rhythm":{"every_months":1,"missed_runs":0},"next_expected_at":"2027-03-20T02:00:00.000Z","expected_before_deadline":false}`
+    expect listed.json_at("stragglers.2")
+      == `{"client":"backup","status":"unmoved","last_version":1,"last_used_at":"2027-03-01T03:00:00.000Z",`
+        + `"rhythm":{"every_seconds":86400,"missed_runs":0},"next_expected_at":"2027-03-02T03:00:00.000Z","expected_before_deadline":true}`
+  })
+}
+
+test "after the deadline, the stragglers are the clients that were left behind" with scenarios {
+  with_rotation((ann, gateway, db) => {
+    _ = use(gateway, db, "web", 2)
+    move_clock(day)
+    expect versions(gateway.get("{db}/versions")) == "[2]"
+    listed = ann.get("{db}/stragglers")
+    expect listed.int_at("stragglers.size") == 1 and listed.text_at("stragglers.0.client") == "cron"
+  })
+}
+
+test "a use from before 1970 is refused" with scenarios {
+  with_server(() => {
+    ann = sign_up("ann")
+    db = register(ann)
+    early = `{"uses":[{"client":"web","version":1,"at":"0000-01-01T00:00:00+05:00"}]}`
+    expect ann.post("{db}/uses", early).status() == 400
   })
 }
 
