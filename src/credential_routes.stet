@@ -12,9 +12,11 @@ pub fn add_routes(edit router: http.Router<Text>) {
   router.write("POST /credentials", create)
   router.read("GET /credentials", list)
   router.read("GET /credentials/:id", show)
+  router.write("DELETE /credentials/:id", delete)
   router.write("POST /credentials/:id/rotations", start_rotation)
   router.write("POST /credentials/:id/write-offs", write_off)
   router.write("DELETE /credentials/:id/write-offs", undo_write_off)
+  router.write("DELETE /credentials/:id/clients", forget_client)
 
   router.background(() => {
     jobs.when_due(database, s => s.credentials.times(it => it.deadline), State.retire_if_due)
@@ -91,6 +93,13 @@ fn show(caller: SignedIn<Text>, id: Str) -> CredentialResponse {
   describe(id, database.state().credential(access.owner(caller).key(id)), Clock.now())
 }
 
+fn delete(caller: SignedIn<Text>, request: Request, id: Str) -> Response {
+  database.write(request, caller, (state, tx) => {
+    state.delete_credential(access.writer(tx).key(id), tx.now)
+    http.empty(204)
+  })
+}
+
 data NewRotation is Json { deadline: Moment }
 
 fn start_rotation(caller: SignedIn<Text>, request: Request, id: Str, new: NewRotation) -> Response {
@@ -137,5 +146,17 @@ fn set_written_off(
     key = access.writer(tx).key(id)
     state.set_written_off(edit tx, key, client, is_written_off)
     http.json_of(200, describe(id, state.credential(key), tx.now))
+  })
+}
+
+fn forget_client(
+  caller: SignedIn<Text>,
+  request: Request,
+  id: Str,
+  named: ClientInQuery,
+) -> Response {
+  database.write(request, caller, (state, tx) => {
+    state.forget_client(access.writer(tx).key(id), named.client, tx.now)
+    http.empty(204)
   })
 }

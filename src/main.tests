@@ -5,7 +5,8 @@ import time
 import server/access_test { Customer }
 import server/request_search
 import server/scenarios {
-  TestClient, anonymous, as_user, kill, start, Reply, checkpoint, day, move_clock, wait,
+  TestClient, anonymous, as_user, kill, start, Reply, checkpoint, day, move_clock, stored_rows,
+  wait,
 }
 
 fn with_server(scenario: fn()) { scenarios.run(main, scenario) }
@@ -362,6 +363,31 @@ test "a use from before 1970 is refused" with scenarios {
   })
 }
 
+// ## Forgetting
+
+test "a straggler can only be forgotten once it's written off, and is known again if it returns"
+    with scenarios {
+  with_rotation((ann, gateway, db) => {
+    expect ann.delete("{db}/clients?client=cron").text_at("error") == "straggler"
+    _ = write_off(ann, db, "cron")
+    expect ann.delete("{db}/clients?client=cron").status() == 204
+    expect statuses(ann, db) == "web=unmoved"
+    _ = use(gateway, db, "cron", 1)
+    expect statuses(ann, db) == "cron=unmoved web=unmoved"
+  })
+}
+
+test "a credential is deleted with its clients, but not while it waits for one" with scenarios {
+  with_rotation((ann, gateway, db) => {
+    _ = use(gateway, register(ann, "queue"), "web", 1)
+    expect ann.delete(db).text_at("error") == "straggler"
+    for client in ["cron", "web"] { _ = use(gateway, db, client, 2) }
+    expect ann.delete(db).status() == 204
+    expect gateway.get("{db}/versions").status() == 404
+    expect stored_rows("clients").size == 1
+  })
+}
+
 // ## Every route
 
 // Creates one owner. The next tests find each route by themselves.
@@ -373,6 +399,8 @@ fn set_up_customer(name: Str) -> Customer {
     Sent { client: "{name} cron", version: 1 },
     Sent { client: "{name} web", version: 1 },
   ])
+  _ = use(gateway, db, "{name} gone", 1)
+  _ = owner.delete("{db}/clients?client={name}%20gone")
   _ = rotate(owner, db, now() + day)
   _ = write_off(owner, db, "{name} cron")
   _ = owner.delete("{db}/write-offs?client={name}%20cron")

@@ -66,6 +66,29 @@ pub fn State.set_written_off(
   @retire_if_due(edit tx, key)
 }
 
+// Forgets a client that's gone for good, so that later rotations don't wait for it. A straggler has
+// to be written off first.
+pub fn State.forget_client(edit self, key: CredentialKey, name: Str, now: Moment) {
+  credential = @credential(key)
+  client = error.found(@clients.get((key.0, key.1, name)))
+  if credential.is_rotating(now) and client.status(credential.version) is :unmoved {
+    fail error.conflict("the rotation is waiting for this client", code: "straggler")
+  }
+
+  @clients.remove((key.0, key.1, name))
+}
+
+// Deleting a credential ends all of its versions, so the stragglers have to be written off first.
+pub fn State.delete_credential(edit self, key: CredentialKey, now: Moment) {
+  credential = @credential(key)
+  if credential.is_rotating(now) and @has_stragglers(key, credential.version) {
+    fail error.conflict("the rotation is waiting for a client", code: "straggler")
+  }
+
+  _ = @clients.remove_range(:under(key))
+  @credentials.remove(key)
+}
+
 // Whether any known client has neither moved to this version nor been written off.
 fn State.has_stragglers(self, key: CredentialKey, version: Version) -> Bool {
   @clients.all().under(key).any(row => row.value().status(version) is :unmoved)
@@ -123,6 +146,15 @@ pub State is saved_state.Stored {
 
     tx.guard_rule("a rotation ends early only if it has no stragglers", nobody_cut_off)
 
+    stragglers_kept = clients.all_changes(before.clients, ((owner, id, _), was, next) => {
+      next is not none
+        or before.credentials.get((owner, id)) is not some(credential)
+        or not credential.is_rotating(tx.now)
+        or was?.status(credential.version) != :unmoved
+    })
+
+    tx.guard_rule("a rotation never forgets a straggler", stragglers_kept)
+
     only_by_owner = credentials.all_changes(before.credentials, ((owner, _), was, next) => {
       owner == tx.user_id or was?.version == next?.version
     })
@@ -130,10 +162,11 @@ pub State is saved_state.Stored {
     tx.guard_rule("only its owner adds, rotates or deletes a credential", only_by_owner)
 
     written_off_by_owner = clients.all_changes(before.clients, ((owner, _, _), was, next) => {
-      owner == tx.user_id or was?.written_off_for == next?.written_off_for
+      owner == tx.user_id
+        or (next is some(client) and client.written_off_for == was?.written_off_for)
     })
 
-    tx.guard_rule("only its owner writes a client off", written_off_by_owner)
+    tx.guard_rule("only its owner writes a client off or forgets it", written_off_by_owner)
 
     few_credentials = credentials.all_changes(before.credentials, ((owner, _), was, _) => {
       was is not none or credentials.count_under(owner) <= max_credentials_per_owner

@@ -86,6 +86,15 @@ test "only its owner writes a client off" {
     == (user == "ann")
 }
 
+test "a rotation never forgets a straggler, and only the owner forgets another client" {
+  var before = rotating()
+  before.record_use(key, "cron", Use { version: 1, at: now }, now)
+  before.record_use(key, "web", Use { version: 2, at: now }, now)
+  expect not is_allowed(before, "ann", state => state.clients.remove(("ann", "db", "cron")))
+  expect is_allowed(before, "ann", state => state.clients.remove(("ann", "db", "web")))
+  expect not is_allowed(before, "key:gateway", state => state.clients.remove(("ann", "db", "web")))
+}
+
 test "an owner has at most 1,000 credentials" {
   expect is_allowed(fresh(), "ann", state => add_credentials(edit state, 999))
   expect not is_allowed(fresh(), "ann", state => add_credentials(edit state, 1_000))
