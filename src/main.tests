@@ -4,6 +4,7 @@ import tasks
 import time
 import server/access_test { Customer }
 import server/request_search
+import server/two_worlds
 import server/scenarios {
   TestClient, anonymous, as_user, kill, start, Reply, checkpoint, day, move_clock, stored_rows,
   wait,
@@ -388,6 +389,112 @@ test "a credential is deleted with its clients, but not while it waits for one" 
   })
 }
 
+// ## A model
+
+type Who = cron | web
+type HoursAgo = Int where 0 <= it <= 2
+data Seen { who: Who, is_newest: Bool, hours_ago: HoursAgo }
+
+type Action =
+  | begin
+  | see(Seen)
+  | see_two(Seen, Seen)
+  | all_move
+  | give_up(Who)
+  | take_back(Who)
+  | an_hour_passes
+  | crash
+
+type Actions = List<Action> where it.size <= 24
+
+// The spec's rules, over a list of every use. It calls nothing of the server's.
+data Model {
+  hour: Int = 0,
+  valid: List<Int> = [1],
+  deadline_hour: Int = 0,
+  uses: List<(Who, Int, Int)> = [],  // with the version and the hour
+  written_off: List<Who> = [],
+}
+
+fn Model.newest(self) -> Int { @valid[@valid.size - 1] }
+fn Model.known(self) -> List<Who> { Who.all.filter(who => @uses.any(each => each.0 == who)) }
+
+fn Model.status(self, who: Who) -> Str {
+  own = @uses.filter(each => each.0 == who)
+  has_moved = own.any(new => {
+    new.1 == @newest() and own.all(other => other.1 == new.1 or other.2 < new.2)
+  })
+
+  if has_moved { "moved" } else if @written_off.has(who) { "written_off" } else { "unmoved" }
+}
+
+fn Model.settle(edit self) {
+  all_moved = not @known().is_empty() and @known().all(who => @status(who) != "unmoved")
+  if all_moved or @hour >= @deadline_hour { @valid = [@newest()] }
+}
+
+test "the server agrees with a plain model of the spec" (actions: Actions) with scenarios {
+  set_time_limit(120s)
+  with_server(() => {
+    ann = sign_up("ann")
+    (db, began) = (register(ann), now())
+    var model = Model {}
+    for action in actions {
+      is_rotating = model.valid.size == 2
+      var seen = List<Seen>()
+      match action {
+        :begin => {
+          status = rotate(ann, db, began + 1h * (model.hour + 3)).status()
+          expect status == if is_rotating { 409 } else { 201 }
+          if not is_rotating {
+            model.valid.push(model.newest() + 1)
+            model.deadline_hour = model.hour + 3
+            model.written_off = []
+          }
+        }
+        :see(one) => seen = [one]
+        :see_two(one, other) => seen = [one, other]
+        :all_move => seen = Who.all.map(who => Seen { who, is_newest: true, hours_ago: 0 })
+        :give_up(who) | :take_back(who) => {
+          reply = if action is :give_up(_) {
+            write_off(ann, db, who.name)
+          } else {
+            ann.delete("{db}/write-offs?client={who.name}")
+          }
+
+          expected = if not model.known().has(who) { 404 } else if is_rotating { 200 } else { 409 }
+          expect reply.status() == expected
+          if expected == 200 {
+            model.written_off.retain(other => other != who)
+            if action is :give_up(_) { model.written_off.push(who) }
+          }
+        }
+        :an_hour_passes => {
+          move_clock(1h)
+          model.hour += 1
+        }
+        :crash => {
+          kill()
+          start([])
+        }
+      }
+
+      var sent = List<Sent>()
+      for Seen { who, is_newest, hours_ago } in seen {
+        version = if is_newest { model.newest() } else { max(model.newest() - 1, 1) }
+        model.uses.push((who, version, model.hour - hours_ago))
+        sent.push(Sent { client: who.name, version, at: began + 1h * (model.hour - hours_ago) })
+      }
+
+      if not sent.is_empty() { expect report(ann, db, sent).status() == 200 }
+      model.settle()
+      expect versions(ann.get("{db}/versions")) == json.encode(model.valid)
+      expect statuses(ann, db)
+        == model.known().map(who => "{who.name}={model.status(who)}").join(" ")
+    }
+  })
+}
+
 // ## Every route
 
 // Creates one owner. The next tests find each route by themselves.
@@ -422,4 +529,16 @@ test "each route keeps owners apart" with scenarios {
 // a panic or gets a 500.
 test "no sequence of requests breaks a rule" (seed: request_search.Seed) with scenarios {
   request_search.run(with_server, seed, set_up_customer)
+}
+
+// This runs in two worlds, and fails if Bo or a guest is sent anything different in them.
+test "nobody else can tell that Ann has a credential" with scenarios {
+  two_worlds.run(with_server, worlds => {
+    (ann, bo) = (set_up_customer("ann").people[0], set_up_customer("bo").people[0])
+    _ = worlds.secretly(
+      owner: ann,
+      outsiders: [bo, anonymous()],
+      () => ann.post("/credentials", `{"name":"payroll"}`),
+    )
+  })
 }
