@@ -535,10 +535,11 @@ test "no sequence of requests breaks a rule" (seed: request_search.Seed) with sc
 test "nobody else can tell that Ann has a credential" with scenarios {
   two_worlds.run(with_server, worlds => {
     (ann, bo) = (set_up_customer("ann").people[0], set_up_customer("bo").people[0])
-    _ = worlds.secretly(
+    created = worlds.secretly(
       owner: ann,
       outsiders: [bo, anonymous()],
       () => ann.post("/credentials", `{"name":"payroll"}`),
     )
+    _ = bo.delete("/credentials/{created.text_at("id")}")
   })
 }

@@ -1,13 +1,22 @@
-// Tries the built server on real sockets and files.
+// Takes the largest credential through a rotation on the built server: the most clients, with the
+// longest names and full histories, in the largest reports.
 import exec
 import json { Json }
 import settings
+import tasks
 import unix
 import web
 
-data Login is Json { name: Text, password: Text }
+const clients = 10_000
+const uses_per_report = 1_000
+const days_of_history = 66
+
 data Joined is Json { token: Text }
-data Named is Json { name: Text }
+data Created is Json { id: Text }
+data Use is Json { client: Text, version: Int, at: Moment? = none }
+data Versions is Json { valid_versions: List<Int> }
+data Straggler is Json { next_expected_at: Moment }
+data Stragglers is Json { stragglers: List<Straggler> }
 
 // Starts the server, and waits until it says that it's ready.
 fn start() -> exec.Child {
@@ -18,14 +27,89 @@ fn start() -> exec.Child {
   server
 }
 
+fn check(holds: Bool, what: Str) {
+  if not holds { panic("expected that {what}") }
+}
+
+fn timed<E>(step: Str, work: fn() fails E) {
+  began = Clock.monotonic()
+  work()
+  Console.print("{step}: {(Clock.monotonic() - began).ms()} ms")
+}
+
+fn client_name(number: Int) -> Text { number.zero_pad(5).pad_start(200, 'c') }
+
+// Reports the uses, and returns the versions that are then valid.
+fn report(api: web.Client, id: Str, uses: List<Use>) -> List<Int> {
+  body = json.object().put("uses", uses).finish()
+  api.post_json<Versions>("/credentials/{id}/uses", body).valid_versions
+}
+
+// Four gateways report at once that each client has run daily, up to `latest`.
+fn report_history(api: web.Client, id: Str, latest: Moment) {
+  reports_each = clients * days_of_history / uses_per_report / 4
+  _ = tasks.map_index(4, gateway => {
+    for number in gateway * reports_each..(gateway + 1) * reports_each {
+      _ = report(api, id, List.filled_by(uses_per_report, i => {
+        n = number * uses_per_report + i
+        Use {
+          client: client_name(n / days_of_history),
+          version: 1,
+          at: latest - 24h * (n % days_of_history),
+        }
+      }))
+    }
+  })
+}
+
 fn main() {
   url = settings.url("URL") else panic("URL isn't set")
   var api = web.Client { site: web.site(url) }, server = start()
-  login = Login { name: "ann", password: "a long password" }
-  token = api.post_json<Joined>("/join", json.encode(login)).token
+  token = api.post_json<Joined>("/join", `{"name":"ann","password":"a long password"}`).token
   api.auth = web.bearer_from_secret(copy token, url)
-  created = api.post_json<Named>("/credentials", json.encode(Named { name: "billing" }))
-  if created.name != "billing" { panic("the credential has the wrong name") }
+  id = api.post_json<Created>("/credentials", `{"name":"db"}`).id
+  latest = Clock.now().round_down(1s)
+  timed("report the history", () => report_history(api, id, latest))
+
+  extra = json.object().put("uses", [Use { client: "extra", version: 1 }]).finish()
+  refused = api.send("/credentials/{id}/uses", web.Request { method: "POST", body: :json(extra) })
+  check(refused.status() == 409, "one more client is refused")
+
+  deadline = json.object().put("deadline", latest + 48h).finish()
+  _ = api.post_json<Created>("/credentials/{id}/rotations", deadline)
+
+  // It's all really on the disk.
+  _ = exec.stop(server, :kill, 0s)
+  timed("restart", () => { server = start() })
+
+  timed("list the stragglers", () => {
+    listed = api.get_json<Stragglers>("/credentials/{id}/stragglers").stragglers
+    check(listed.size == clients, "every client is a straggler")
+    check(listed.all(each => each.next_expected_at == latest + 24h), "each is expected tomorrow")
+  })
+
+  timed("list the clients", () => { _ = api.get("/credentials/{id}/clients") })
+
+  timed("move all but one", () => {
+    for batch in List
+        .filled_by(clients - 1, i => Use { client: client_name(i), version: 2 })
+        .chunks(uses_per_report) {
+      check(report(api, id, copy batch) == [1, 2], "the old version is still valid")
+    }
+  })
+
+  // Each of these has to look through every client to find the straggler.
+  timed("100 small reports", () => {
+    for i in 0..100 {
+      _ = report(api, id, [Use { client: client_name(i), version: 2 }])
+    }
+  })
+
+  last = Use { client: client_name(clients - 1), version: 2 }
+  check(report(api, id, [last]) == [2], "the last move retires the old version")
+  timed("delete", () => {
+    _ = api.request("/credentials/{id}", web.Request { method: "DELETE" })
+  })
 
   // On Windows, :term is a kill.
   stopped = exec.stop(server, :term, 10s)
