@@ -42,6 +42,14 @@ pub fn State.credential(self, key: CredentialKey) -> Credential {
 
 // A client becomes known by its first use.
 pub fn State.record_use(edit self, key: CredentialKey, name: Str, use: Use, now: Moment) {
+  claim @clients.differs_only_at(old @clients, (key.0, key.1, name))
+  claim @clients.row((key.0, key.1, name)) is some(recorded)
+    and match (old self).clients.row((key.0, key.1, name)) {
+      none => recorded.latest == use and recorded.written_off_for is none
+      some(was) => recorded.written_off_for == was.written_off_for
+        and (recorded.latest.version <= use.version or use.at < was.latest.at)
+    }
+
   var client = @clients.get((key.0, key.1, name)) else Client.first_seen(use)
   client.record(use, now)
   @clients.put((key.0, key.1, name), client)
@@ -89,14 +97,44 @@ pub fn State.delete_credential(edit self, key: CredentialKey, now: Moment) {
   @credentials.remove(key)
 }
 
+// The spec's condition for retiring early, written apart from the code that decides it.
+spec fn State.all_have_moved(self, key: CredentialKey, version: Int) -> Bool {
+  every name: Text {
+    if @clients.row((key.0, key.1, name)) is some(client) {
+      client.latest.version == version or client.written_off_for == version
+    }
+  }
+}
+
 // Whether any known client has neither moved to this version nor been written off.
 fn State.has_stragglers(self, key: CredentialKey, version: Version) -> Bool {
-  @clients.all().under(key).any(row => row.value().status(version) is :unmoved)
+  claim result == not @all_have_moved(key, version)
+
+  for row in @clients.all().under(key) {
+    if row.value().status(version) is :unmoved {
+      prove @clients.row((key.0, key.1, row.key().2)) == row.value()
+      return true
+    }
+  }
+
+  false
 }
 
 // Retires the old version if no straggler is left or the deadline has come. Saving the latter keeps
 // it retired even if the clock is set back.
 pub fn State.retire_if_due(edit self, edit tx: Tx, key: CredentialKey) {
+  claim identical(@clients, old @clients)
+
+  // It ends no sooner than it may, and no later than it should.
+  claim if (old self).credentials.row(key) is some(was) {
+    succeeds
+      and @credentials.row(key) is some(next)
+      and next.version == was.version
+      and next.is_rotating(tx.now)
+        == (was.is_rotating(tx.now)
+          and (@clients.count_under(key) == 0 or not @all_have_moved(key, was.version)))
+  }
+
   var credential = @credential(key)
   if credential.rotation is not some(Rotation { retired_at: none, .. }) { return }
 
@@ -113,38 +151,45 @@ pub State is saved_state.Stored {
   keeps_members = true
 
   // This runs after every change, whichever route or job made it. If a rule is broken, nothing is
-  // saved.
+  // saved. All but the quotas are also proved, for every route and job.
   fn rules(before: State, after: State, edit tx: Tx) {
     State { credentials, clients } = after
 
     one_at_a_time = credentials.all_changes(before.credentials, (_, was, next) => {
       match (was, next) {
-        (some(a), some(b)) =>
-          a.version == b.version or (b.version - 1 == a.version and not a.is_rotating(tx.now))
+        (some(earlier), some(later)) => earlier.version == later.version
+          or (later.version - 1 == earlier.version and not earlier.is_rotating(tx.now))
         else => true
       }
     })
 
-    tx.guard_rule("a new version only comes when a single one is valid", one_at_a_time)
+    kept_one_at_a_time =
+      tx.keeps_rule("a new version only comes when a single one is valid", one_at_a_time)
+    proved require kept_one_at_a_time
 
     ending_is_fixed = credentials.all_changes(before.credentials, (_, was, next) => {
       match (was, next) {
-        (some(a), some(b)) if a.version == b.version => a.rotation?.deadline == b.rotation?.deadline
-          and (a.rotation?.retired_at is none or a.rotation == b.rotation)
+        (some(earlier), some(later)) if earlier.version == later.version =>
+          earlier.rotation?.deadline == later.rotation?.deadline
+            and (earlier.rotation?.retired_at is none or earlier.rotation == later.rotation)
         else => true
       }
     })
 
-    tx.guard_rule("a deadline never moves, and a retirement is never undone", ending_is_fixed)
+    kept_ending_is_fixed =
+      tx.keeps_rule("a deadline never moves, and a retirement is never undone", ending_is_fixed)
+    proved require kept_ending_is_fixed
 
     nobody_cut_off = credentials.all_changes(before.credentials, (key, was, next) => {
-      was is not some(a)
-        or not a.is_rotating(tx.now)
-        or (next is some(b) and b.is_rotating(tx.now))
-        or not after.has_stragglers(key, a.version)
+      was is not some(earlier)
+        or not earlier.is_rotating(tx.now)
+        or (next is some(later) and later.is_rotating(tx.now))
+        or not after.has_stragglers(key, earlier.version)
     })
 
-    tx.guard_rule("a rotation ends early only if it has no stragglers", nobody_cut_off)
+    kept_nobody_cut_off =
+      tx.keeps_rule("a rotation ends early only if it has no stragglers", nobody_cut_off)
+    proved require kept_nobody_cut_off
 
     stragglers_kept = clients.all_changes(before.clients, ((owner, id, _), was, next) => {
       next is not none
@@ -153,20 +198,25 @@ pub State is saved_state.Stored {
         or was?.status(credential.version) != :unmoved
     })
 
-    tx.guard_rule("a rotation never forgets a straggler", stragglers_kept)
+    kept_stragglers_kept = tx.keeps_rule("a rotation never forgets a straggler", stragglers_kept)
+    proved require kept_stragglers_kept
 
     only_by_owner = credentials.all_changes(before.credentials, ((owner, _), was, next) => {
       owner == tx.user_id or was?.version == next?.version
     })
 
-    tx.guard_rule("only its owner adds, rotates or deletes a credential", only_by_owner)
+    kept_only_by_owner =
+      tx.keeps_rule("only its owner adds, rotates or deletes a credential", only_by_owner)
+    proved require kept_only_by_owner
 
-    written_off_by_owner = clients.all_changes(before.clients, ((owner, _, _), was, next) => {
+    cleared_by_owner = clients.all_changes(before.clients, ((owner, _, _), was, next) => {
       owner == tx.user_id
         or (next is some(client) and client.written_off_for == was?.written_off_for)
     })
 
-    tx.guard_rule("only its owner writes a client off or forgets it", written_off_by_owner)
+    kept_cleared_by_owner =
+      tx.keeps_rule("only its owner writes a client off or forgets it", cleared_by_owner)
+    proved require kept_cleared_by_owner
 
     few_credentials = credentials.all_changes(before.credentials, ((owner, _), was, _) => {
       was is not none or credentials.count_under(owner) <= max_credentials_per_owner
