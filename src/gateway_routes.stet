@@ -63,8 +63,8 @@ fn show_versions(caller: SignedIn<Text>, id: Str) -> VersionsResponse {
 // An earlier time is a gateway's mistake, such as a date that was never set.
 type UseTime = Moment where it >= Moment.epoch()
 
-// Without `at`, it happened just now.
-data ReportedUse { client: Name, version: Version, at: UseTime? = none }
+// `at` has no default. If it meant "now", a report that was held up could hide a later slip.
+data ReportedUse { client: Name, version: Version, at: UseTime }
 type ReportedUses = List<ReportedUse> where it.size <= 1_000
 data Report is Json { uses: ReportedUses }
 
@@ -74,12 +74,7 @@ fn report_uses(caller: SignedIn<Text>, request: Request, id: Str, report: Report
     key = access.served_owner(tx.members, caller).key(id)
     newest = state.credential(key).version
     for index, reported in report.uses {
-      use = client.reported_use(
-        reported.version,
-        reported.at else tx.now,
-        newest,
-        tx.now,
-      ) catch refusal {
+      use = client.reported_use(reported.version, reported.at, newest, tx.now) catch refusal {
         fail refuse_use(refusal, index)
       }
 

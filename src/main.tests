@@ -41,8 +41,10 @@ fn add_gateway(owner: TestClient) -> TestClient {
 
 data Sent is json.Json { client: Text, version: Int, at: Moment? = none }
 
+// A use that has no time is sent with the present one.
 fn report(gateway: TestClient, path: Str, uses: List<Sent>) -> Reply {
-  gateway.post("{path}/uses", json.object().put("uses", uses).finish())
+  dated = uses.map(sent => Sent { ..sent, at: sent.at else now() })
+  gateway.post("{path}/uses", json.object().put("uses", dated).finish())
 }
 
 // Reports one use, a second after the last step so that it's no tie.
@@ -194,6 +196,13 @@ test "a report with a bad use saves nothing, and says which use it is" with scen
     }
 
     expect statuses(ann, db) == "cron=unmoved web=unmoved"
+  })
+}
+
+test "a use has to say when it happened" with scenarios {
+  with_rotation((_, gateway, db) => {
+    refused = gateway.post("{db}/uses", `{"uses":[{"client":"web","version":2}]}`)
+    expect refused.status() == 400 and refused.text_at("field") == "uses[0].at"
   })
 }
 

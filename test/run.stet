@@ -13,7 +13,7 @@ const days_of_history = 66
 
 data Joined is Json { token: Text }
 data Created is Json { id: Text }
-data Use is Json { client: Text, version: Int, at: Moment? = none }
+data Use is Json { client: Text, version: Int, at: Moment }
 data Versions is Json { valid_versions: List<Int> }
 data Straggler is Json { next_expected_at: Moment }
 data Stragglers is Json { stragglers: List<Straggler> }
@@ -71,7 +71,7 @@ fn main() {
   latest = Clock.now().round_down(1s)
   timed("report the history", () => report_history(api, id, latest))
 
-  extra = json.object().put("uses", [Use { client: "extra", version: 1 }]).finish()
+  extra = json.object().put("uses", [Use { client: "extra", version: 1, at: latest }]).finish()
   refused = api.send("/credentials/{id}/uses", web.Request { method: "POST", body: :json(extra) })
   check(refused.status() == 409, "one more client is refused")
 
@@ -92,7 +92,7 @@ fn main() {
 
   timed("move all but one", () => {
     for batch in List
-        .filled_by(clients - 1, i => Use { client: client_name(i), version: 2 })
+        .filled_by(clients - 1, i => Use { client: client_name(i), version: 2, at: Clock.now() })
         .chunks(uses_per_report) {
       check(report(api, id, copy batch) == [1, 2], "the old version is still valid")
     }
@@ -101,11 +101,11 @@ fn main() {
   // Each of these has to look through every client to find the straggler.
   timed("100 small reports", () => {
     for i in 0..100 {
-      _ = report(api, id, [Use { client: client_name(i), version: 2 }])
+      _ = report(api, id, [Use { client: client_name(i), version: 2, at: Clock.now() }])
     }
   })
 
-  last = Use { client: client_name(clients - 1), version: 2 }
+  last = Use { client: client_name(clients - 1), version: 2, at: Clock.now() }
   check(report(api, id, [last]) == [2], "the last move retires the old version")
   timed("delete", () => {
     _ = api.request("/credentials/{id}", web.Request { method: "DELETE" })
