@@ -19,3 +19,18 @@
    retired, it never comes back.
 5. Only I can rotate my credential or write off its clients, and no other owner can see it.
 6. A report or a change that was acknowledged is never lost.
+
+## Other rules
+- Uses are ordered by the gateways' clocks. At a tie, or if the server's clock has been set back
+  since a client's latest use, the older version wins.
+- A use that's dated up to five minutes ahead counts as now. One that's further ahead, is before
+  1970 or names a version that hasn't been issued is refused.
+- A use of a retired version is recorded, and makes its client a straggler. It doesn't revive that
+  version.
+- A client that's first seen during a rotation counts like any other.
+- A client stays known until its owner forgets it, however long it has been silent.
+- Names are compared exactly, and have 1 to 200 bytes. Two credentials may have the same name.
+- A prediction never retires a version, or delays that.
+- Ten minutes after logging in, an owner has to send `password` to make a gateway's key.
+- A write that repeats an `idempotency-key` gets the first reply, whose `valid_versions` may be out
+  of date by then.

@@ -1,4 +1,101 @@
 # Secret Rotation Overlaps
 
-An HTTP service that keeps a credential's old version valid until its clients have moved to the new
-one. SPEC.md has the brief, and NOTES.md the rules.
+An HTTP service that keeps a credential's old version valid until its slow, occasional clients have
+switched. An owner starts a rotation, and gateways report which client used which version. The
+service lists the stragglers, predicts when each will next appear, and retires the old version once
+all have moved, or at a hard deadline.
+
+It holds no secret values. Versions are numbers, and gateways ask which are valid. NOTES.md has the
+rules, and the choices that were made where SPEC.md is silent.
+
+## Running it
+
+    stet build
+    tmp/main
+
+It listens on 127.0.0.1:8080 and saves in data/. Set `HOST`, `PORT` and `DATA` to change those, and
+`HOSTS` to the names that it's called by. In another shell, with GNU `date`:
+
+```sh
+api=http://127.0.0.1:8080
+field() { python3 -c "import json, sys; print(json.load(sys.stdin)['$1'])"; }
+at() { date -u -d "$1" +%FT%TZ; }
+
+# Sign up, make a gateway's key and register a credential.
+owner="Authorization: Bearer $(curl -s $api/join --json '{"name":"ann","password":"a long password"}' | field token)"
+gateway="Authorization: Bearer $(curl -s $api/gateways -H "$owner" --json '{"label":"edge"}' | field key)"
+db=$api/credentials/$(curl -s $api/credentials -H "$owner" --json '{"name":"billing-db"}' | field id)
+
+use() {
+  curl -s $db/uses -H "$gateway" --json '{"uses":[{"client":"'$1'","version":'$2',"at":"'$(at "$3")'"}]}'
+}
+
+use invoices 1 '45 days ago'; use invoices 1 '15 days ago'; use web 1 '1 minute ago'
+curl -s $db/rotations -H "$owner" --json '{"deadline":"'$(at '7 days')'"}'
+use web 2 now                        # {"valid_versions":[1,2]}
+curl -s $db/stragglers -H "$owner"   # invoices, which isn't expected before the deadline
+use invoices 2 now                   # {"valid_versions":[2]}
+```
+
+## The API
+
+| Route | What it does |
+|-|-|
+| `POST /join`, `POST /login` | Take `name` and `password`, and return an owner's `token`. Anyone may join |
+| `POST /logout` | Ends the session |
+| `POST /gateways` | Takes a `label`, and returns a gateway's `key`, once |
+| `GET /gateways`, `DELETE /gateways/:id` | List and revoke those keys |
+| `POST /credentials` | Takes a `name`, and starts at version 1 |
+| `GET /credentials`, `GET /credentials/:id` | Show `valid_versions` and the latest `rotation`, whose `status` is `overlapping`, `all_moved` or `deadline_reached` |
+| `DELETE /credentials/:id` | Deletes it and its clients, unless a rotation is waiting for one |
+| `POST /credentials/:id/rotations` | Takes a `deadline`, and adds the next version. It's a 409 while two are valid |
+| `GET /credentials/:id/versions` | Returns `valid_versions`, oldest first |
+| `POST /credentials/:id/uses` | Takes `uses`, each with a `client`, a `version` and an `at`, and returns `valid_versions`. It saves all of them or none, and past uses may come in any order |
+| `GET /credentials/:id/clients` | Lists every client, as `moved`, `unmoved` or `written_off`, with its prediction |
+| `GET /credentials/:id/stragglers` | Lists the unmoved: first those with no prediction, and then the furthest off. After a deadline, they're the ones left behind |
+| `POST /credentials/:id/write-offs` | Takes a `client`, which this rotation then doesn't wait for |
+| `DELETE /credentials/:id/write-offs?client=NAME` | Takes that back |
+| `DELETE /credentials/:id/clients?client=NAME` | Forgets a client, unless a rotation is waiting for it |
+
+A gateway's key opens only `/versions` and `/uses`, for all of its owner's credentials. Times are
+RFC 3339, and an error is `{"error": CODE, "message": TEXT}`. A report has up to 1,000 uses and
+1 MiB. An owner has up to 100 keys, 1,000 credentials and 100,000 clients, with 10,000 for one
+credential. A write that would go over one of the owner's quotas gets 409.
+
+## Predictions
+
+Uses that come close together count as one run, so a monthly job that makes thousands of calls is
+still monthly. A client's `rhythm` has the usual time between its latest runs, as `every_seconds`,
+or as `every_months` if it keeps to a date in UTC. It also has `missed_runs`, since the last use.
+
+`next_expected_at` is the next run that hasn't been missed, and `expected_before_deadline` compares
+that with the deadline. Both are null for a client that has been seen only once, or that has missed
+three runs and been silent for over 15 minutes. It's an estimate from one period: a job that rests
+on weekends looks daily, and a run that's off schedule shifts the prediction until the next one.
+
+## What's proved, and what's tested
+
+Proved, taking the store library's word for how it keeps rows:
+- The valid versions are the newest, and at most the one before it. No route or job adds a version
+  while two are valid.
+- No route or job retires the old version before the deadline unless every known client has moved
+  or been written off, and none forgets a client that a rotation is waiting for.
+- The old version isn't valid from the deadline on. No route or job moves a deadline, or undoes a
+  saved retirement.
+- Recording a use of an older version makes its client count as not having moved, unless a later use
+  is on record. Recording an earlier or simultaneous use of the new version doesn't undo that.
+- The step that retires a version does so whenever some client is known and no straggler is left.
+- Only a change that's made for a credential's owner adds, rotates or deletes it, or writes off or
+  forgets one of its clients.
+
+The rules that say "no route or job", the last one and the quotas on credentials and clients are
+also checked at run time, on every change. The quotas aren't proved.
+
+Only tested:
+- That the routes record each use, take that step after each report and write-off, and reply with
+  what's stored. The whole server is compared with a plain model of the spec.
+- Rhythms and predictions.
+- Signing in, what a gateway's key opens, and that owners can't see each other's data.
+- That acknowledged reports survive crashes, power losses and disk faults, and that requests may
+  overlap.
+- A rotation of 10,000 clients with 660,000 uses, on the built program.
