@@ -320,10 +320,11 @@ test "a write-off can be taken back, whatever the client's name" with scenarios 
 
 // ## Stragglers
 
+fn utc(hour: Str) -> Moment { time.parse("{hour}:00:00Z") else panic("a bad time") }
+
 // A scene begins on 2027-03-01, just after 09:00.
 fn past_uses(client: Str, times: Str) -> List<Sent> {
-  times.words()
-    .map(at => Sent { client, version: 1, at: time.parse("{at}:00:00Z") else panic("a bad time") })
+  times.words().map(hour => Sent { client, version: 1, at: utc(hour) })
 }
 
 test "stragglers are listed with when each will next appear, the most worrying first"
@@ -370,6 +371,42 @@ test "a use from before 1970 is refused" with scenarios {
     db = register(ann)
     early = `{"uses":[{"client":"web","version":1,"at":"0000-01-01T00:00:00+05:00"}]}`
     expect ann.post("{db}/uses", early).status() == 400
+  })
+}
+
+// ## Predictions
+
+// Reports the uses on Wednesday 2027-01-06 at 06:30, two weeks before a deadline, and returns the
+// straggler's last use, rhythm, next use and whether that's before the deadline.
+fn predicted(uses: List<Moment>) -> Text {
+  move_clock(utc("2027-01-06T06") + 30m - now())
+  ann = sign_up("ann")
+  db = register(ann)
+  expect rotate(ann, db, utc("2027-01-20T00")).status() == 201
+  for batch in uses.chunks(1_000) {
+    sent = batch.map(used_at => Sent { client: "job", version: 1, at: used_at })
+    expect versions(report(ann, db, sent)) == "[1,2]"
+  }
+
+  straggler = ann.get("{db}/stragglers")
+  expect straggler.text_at("stragglers.0.status") == "unmoved"
+  ["last_used_at", "rhythm", "next_expected_at", "expected_before_deadline"]
+    .map(field => straggler.json_at("stragglers.0.{field}"))
+    .join(" ")
+    .replace(":00.000Z", "")
+    .replace(`"`, "")
+}
+
+test "half a year of office hours is daily" with scenarios {
+  with_server(() => {
+    var uses = List<Moment>()
+    for days in 0..184 {
+      if days % 7 >= 5 { continue }
+      for hours in 0..=8 { uses.push(utc("2026-07-06T09") + day * days + 1h * hours) }
+    }
+
+    expect predicted(uses)
+      == "2027-01-05T17:00 \{every_seconds:86400,missed_runs:0} 2027-01-06T09:00 true"
   })
 }
 
