@@ -68,6 +68,50 @@ test "a daily job that starts up to ten minutes late is predicted to within twen
   expect (next - (on("2026-01-01") + day * 100)).abs() <= 20m
 }
 
+// Returns a use at each step of every working day, for this many days from a Monday.
+fn working_days(days: Int, opens: Moment, length: Duration, step: Duration) -> List<Moment> {
+  List
+    .filled_by(days, n => n)
+    .filter(n => n % 7 < 5)
+    .flat_map(n => regular(opens + day * n, step, length / step + 1))
+}
+
+type Days = Int where 10 <= it <= 400
+type HoursOpen = Int where 0 <= it <= 16
+
+test "a client that's used every working day is daily, however long its history" (
+  days: Days,
+  hours: HoursOpen,
+  seed: u64,
+) {
+  var rng = random.new(seed)
+  opens = on("2026-01-05") + 1h * rng.below(24)
+  step = [20m, 1h, 2h, 4h, 8h][rng.below(if hours <= 8 { 5 } else { 4 })]
+
+  // It's asked about at any time of the last day, and has been used up to then.
+  now = opens + day * days + 1m * rng.below(24 * 60)
+  uses = working_days(days + 1, opens, 1h * hours, step).filter(at => at <= now)
+
+  // It's expected each day, Saturdays and Sundays too.
+  later = regular(opens, day, days + 2).filter(at => at > uses[uses.size - 1])
+  missed_runs = later.count(at => at + day / 10 <= now)
+  expect predict(uses, now)
+    == Forecast { period: :fixed(day), missed_runs, next_at: max(later[missed_runs], now) }
+}
+
+test "a client is daily even if people use it at odd times, and take a holiday each month" (
+  days: Days,
+  seed: u64,
+) {
+  var rng = random.new(seed)
+  (opens, holiday) = (on("2026-01-05") + 7h, rng.below(30))
+  uses = working_days(days, opens, 1h * rng.below(11), 1h)
+    .filter(at => (at - opens) / day % 30 != holiday)
+    .map(at => at + 1m * rng.below(60))
+  period = predict(uses, uses[uses.size - 1] + 1h * rng.below(16))?.period
+  expect period is some(:fixed(interval)) and (interval - day).abs() <= 1h
+}
+
 test "a client that was tried out once, and has now gone live, has its new rhythm" {
   live = regular(on("2027-01-08"), 1m, each(5, 1_000))
   last = live[live.size - 1]
