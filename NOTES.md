@@ -19,6 +19,7 @@
    retired, it never comes back.
 5. Only I can rotate my credential or write off its clients, and no other owner can see it.
 6. A report or a change that was acknowledged is never lost.
+7. A client that's used every working day stays daily as its history grows.
 
 ## Other rules
 - Uses are ordered by the gateways' clocks. At a tie, or if the server's clock has been set back

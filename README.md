@@ -71,7 +71,8 @@ or as `every_months` if it keeps to a date in UTC. It also has `missed_runs`, si
 `next_expected_at` is the next run that hasn't been missed, and `expected_before_deadline` compares
 that with the deadline. Both are null for a client that has been seen only once, or that has missed
 three runs and been silent for over 15 minutes. It's an estimate from one period: a job that rests
-on weekends looks daily, and a run that's off schedule shifts the prediction until the next one.
+on weekends is daily, however long its history, and is expected on Saturday too. A run that's off
+schedule shifts the prediction until the next one.
 
 ## What's proved, and what's tested
 

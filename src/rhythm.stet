@@ -14,6 +14,11 @@ const report_delay = 15m
 
 const missed_runs_when_quiet = 3
 
+// The silences of a client that's used on working days. One that's longer than a night is time off.
+const shortest_night = 6h
+const longest_night = 36h
+const longest_weekend = 24h * 4
+
 // How far apart a client's runs begin. In a month that's too short for `day`, it's the last day.
 pub type Period = fixed(Duration) | months(count: Int, day: Int)
 
@@ -25,7 +30,7 @@ pub data Forecast {
 
 // Returns none if the client has only been seen at one moment.
 pub fn forecast(history: History, now: Moment) -> Forecast? {
-  runs = (try current_runs(history.spans, now)).last_items(runs_considered).map(run => run.first)
+  runs = latest_starts(try current_runs(history.spans, now))
   (anchor, last_use) = (runs[runs.size - 1], history.spans[history.spans.size - 1].last)
   interval = median_interval(runs)
   period = calendar_period(runs) else :fixed(interval)
@@ -44,27 +49,49 @@ pub fn forecast(history: History, now: Moment) -> Forecast? {
 fn current_runs(all: [Span], now: Moment) -> List<Span>? {
   var spans = all
   loop {
-    silence = try usual_silence(spans)
-    runs = join_pauses(spans, silence / pause_ratio)
+    (longest_pause, longest_run) = try run_limits(spans)
+    runs = join_pauses(spans, longest_pause)
     latest = runs[runs.size - 1]
     inside = spans[spans.partition_point(span => span.first < latest.first)..]
     if inside.size < 3 { return runs }
 
     // What looks like one long run may be a new, faster rhythm, as when a client that was tried out
     // last week has now gone live. Then only the uses inside it matter.
-    pause = try usual_silence(inside)
+    pause = try usual_silence(silences_between(inside))
     is_going_on = now - latest.last <= pause * pause_ratio + report_delay
     is_unusual = runs[..runs.size - 1].all(run => run.length() * 2 < latest.length())
-    if latest.length() <= silence and not (is_going_on and is_unusual) { return runs }
+    if latest.length() <= longest_run and not (is_going_on and is_unusual) { return runs }
     spans = inside
   }
 }
 
+// Returns how long a pause within a run may be, and how long the run may be.
+fn run_limits(spans: [Span]) -> (Duration, Duration)? {
+  silences = silences_between(spans)
+  usual = try usual_silence(silences)
+
+  // A weekend may be as long as a week's nights together, and the history remembers it for longer.
+  // But if the nights divide the uses into days, then those are the runs, and not the weeks.
+  has_days_off = usual <= longest_weekend and silences.any(silence => silence > longest_night)
+  nights = silences.filter(silence => shortest_night <= silence <= longest_night)
+  if has_days_off and usual_silence(nights) is some(night) {
+    days = latest_starts(join_pauses(spans, night / 2))
+    if (median_interval(days) - 24h).abs() <= shortest_night { return (night / 2, 24h) }
+  }
+
+  (usual / pause_ratio, usual)
+}
+
+// Shortest first.
+fn silences_between(spans: [Span]) -> List<Duration> {
+  if spans.is_empty() { return [] }
+  List.filled_by(spans.size - 1, i => spans[i + 1].first - spans[i].last).sorted()
+}
+
 // The client spends half of its quiet time in silences at least this long. A plain median would
 // take a monthly job that makes many calls for a client that calls every second.
-fn usual_silence(spans: [Span]) -> Duration? {
-  if spans.size < 2 { return none }
-  silences = List.filled_by(spans.size - 1, i => spans[i + 1].first - spans[i].last).sorted()
+fn usual_silence(silences: [Duration]) -> Duration? {
+  if silences.is_empty() { return none }
   var total = 0s, so_far = 0s
   for silence in silences { total += silence }
 
@@ -87,6 +114,10 @@ fn join_pauses(spans: [Span], longest_pause: Duration) -> List<Span> {
   }
 
   runs
+}
+
+fn latest_starts(runs: [Span]) -> List<Moment> {
+  runs.last_items(runs_considered).map(run => run.first)
 }
 
 // ## Finding the period
