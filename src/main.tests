@@ -397,6 +397,55 @@ fn predicted(uses: List<Moment>) -> Text {
     .replace(`"`, "")
 }
 
+// Each run is ten uses, a minute apart.
+fn runs(starts: List<Moment>) -> List<Moment> {
+  starts.flat_map(first => List.filled_by(10, minutes => first + 1m * minutes))
+}
+
+fn each_month_of_2026(date: Str) -> List<Moment> {
+  List.filled_by(12, i => utc("2026-{(i + 1).zero_pad(2)}-{date}T02"))
+}
+
+test "one rerun doesn't take a steady job off its schedule" with scenarios {
+  sundays = List.filled_by(12, weeks => utc("2026-10-18T02") + day * 7 * weeks)
+  (scheduled, rerun, expected) = each(
+    (
+      each_month_of_2026("01") + [utc("2027-01-01T02")],
+      "2026-12-25T14",
+      `2027-01-01T02:09 {every_months:1,missed_runs:0} 2027-02-01T02:00 false`,
+    ),
+    (
+      each_month_of_2026("10"),
+      "2026-12-16T14",
+      `2026-12-16T14:09 {every_months:1,missed_runs:0} 2027-01-10T02:00 true`,
+    ),
+    (
+      each_month_of_2026("10"),
+      "2027-01-05T14",
+      `2027-01-05T14:09 {every_months:1,missed_runs:0} 2027-01-10T02:00 true`,
+    ),
+    (
+      each_month_of_2026("21"),
+      "2026-12-19T14",
+      `2026-12-21T02:09 {every_months:1,missed_runs:0} 2027-01-21T02:00 false`,
+    ),
+    (
+      sundays,
+      "2027-01-05T14",
+      `2027-01-05T14:09 {every_seconds:604800,missed_runs:0} 2027-01-10T02:00 true`,
+    ),
+  )
+  with_server(() => { expect predicted(runs(scheduled + [utc(rerun)])) == expected })
+}
+
+test "a monthly job that has become daily is daily" with scenarios {
+  daily = List.filled_by(18, days => utc("2026-12-20T02") + day * days)
+  with_server(() => {
+    expect predicted(runs(each_month_of_2026("01") + daily))
+      == `2027-01-06T02:09 {every_seconds:86400,missed_runs:0} 2027-01-07T02:00 true`
+  })
+}
+
 test "half a year of office hours is daily" with scenarios {
   with_server(() => {
     var uses = List<Moment>()
@@ -406,7 +455,7 @@ test "half a year of office hours is daily" with scenarios {
     }
 
     expect predicted(uses)
-      == "2027-01-05T17:00 \{every_seconds:86400,missed_runs:0} 2027-01-06T09:00 true"
+      == `2027-01-05T17:00 {every_seconds:86400,missed_runs:0} 2027-01-06T09:00 true`
   })
 }
 
