@@ -154,3 +154,152 @@ test "whatever the history, a prediction is after the last use and not in the pa
     if found.next_at is some(next) { expect next >= now and uses.all(at => at < next) }
   }
 }
+
+// ## Extra runs, and new schedules
+
+// When a job's runs are due, and about how far apart that is.
+data Job { period: Period, interval: Duration, due: List<Moment> }
+
+// The first run is in the month of `from`, or at `from` if the interval is fixed.
+fn draw_job(edit rng: random.Rng, from: Moment, count: Int) -> Job {
+  if rng.below(3) == 0 {
+    (months, date) = ([1, 1, 1, 2, 3, 6][rng.below(6)], 1 + rng.below(31))
+    due = List.filled_by(count, i => {
+      month = time.date(from).plus_months(months * i) else panic("a bad date")
+      month.with_day(date).at(time.time_of_day(from))
+    })
+
+    // A date that's too late for all of its months means the same as the longest one's last day.
+    latest_date = due.map(at => time.date(at).day).max() else panic("there's a run")
+    return Job { period: :months(months, latest_date), interval: day * 30 * months, due }
+  }
+
+  hours = [1, 2, 6, 12, 24, 36, 24 * 7, 24 * 14, 24 * 28, 24 * 30, 24 * 31, 1 + rng.below(1_000)]
+  interval = 1h * hours[rng.below(hours.size)]
+  Job { period: :fixed(interval), interval, due: regular(from, interval, count) }
+}
+
+fn draw_start(edit rng: random.Rng) -> Moment { on("2026-01-01") + 1h * rng.below(24 * 365) }
+
+// Each run makes this many calls, in less than ten minutes.
+fn calls(starts: [Moment], count: Int) -> List<Moment> {
+  starts.flat_map(start => regular(start, 10m / count, count))
+}
+
+// What the owner should be told if no run that's due by `seen` is still awaited. A run is missed
+// once it's a tenth of the interval late.
+fn Job.expected(self, seen: Moment, now: Moment) -> Forecast {
+  later = @due.filter(at => at > seen)
+  missed_runs = later.count(at => at + @interval / 10 <= now)
+  Forecast { period: @period, missed_runs, next_at: max(later[missed_runs], now) }
+}
+
+// Adds a run anywhere among or after the last six of the job's first `kept` runs, and asks at a
+// time when up to `overdue` more have been missed. Each scheduled run makes `size` calls.
+fn expect_steady(
+  edit rng: random.Rng,
+  earlier: [Moment],
+  job: Job,
+  kept: Int,
+  size: Int,
+  overdue: Int,
+) {
+  scheduled = calls(job.due[..kept], size)
+
+  // This is never close to a tenth of the interval, which isn't exact for months.
+  after = job.due[kept - 1 + rng.below(overdue + 1)] + job.interval / 40 * (1 + 2 * rng.below(18))
+  now = max(after, scheduled[scheduled.size - 1])
+
+  from = job.due[kept - 6]
+  extra_at = from + 1s * rng.below((now - 10m - from).seconds())
+  uses = scheduled + calls([extra_at], [size, size, 1, 10][rng.below(4)])
+  last_use = uses.max() else panic("there's a use")
+
+  predicted = predict(earlier + uses, now)
+  may_stand_for = job.due.first_where(at => last_use < at <= extra_at + job.interval / 10)
+  if may_stand_for is some(at) and predicted == job.expected(at, now) { return }
+  expect predicted == job.expected(last_use, now)
+}
+
+type Kept = Int where 6 <= it <= 40
+
+test "one extra run doesn't change a steady client's period, or take it off its schedule" (
+  kept: Kept,
+  seed: u64,
+) {
+  var rng = random.new(seed)
+  job = draw_job(edit rng, draw_start(edit rng), kept + 4)
+  expect_steady(edit rng, [], job, kept, size: each(1, 2, 10, 100), overdue: 2)
+}
+
+test "a new schedule is learned in six runs, whatever came before, even with an extra run" (
+  kept: Kept,
+  seed: u64,
+) {
+  var rng = random.new(seed)
+  before = draw_job(edit rng, draw_start(edit rng), kept)
+  ended = before.due[kept - 1]
+  job = draw_job(edit rng, ended + 1h * (1 + rng.below(before.interval / 1h)), 10)
+  earlier = calls(before.due.filter(at => at + 1h <= job.due[0]), 10)
+  expect_steady(edit rng, earlier, job, kept: 6, size: each(1, 2, 10), overdue: 0)
+}
+
+test "a new time is learned once five of the last six runs keep to it, and one run isn't enough" {
+  before = regular(on("2026-01-01"), day * 7, 20)
+  moved = regular(before[19] + day * 10, day * 7, 6)
+  expect predict(before + moved[..1], moved[0] + 1h)?.next_at == before[19] + day * 14
+  expect predict(before + moved[..5], moved[4] + 1h)?.next_at == moved[5]
+}
+
+test "a rerun that's still going is one run, until it has lasted over an hour" {
+  (sundays, extra_at) = (regular(on("2026-10-18"), day * 7, 12), on("2027-01-05"))
+  minutes = each(0, 2, 9, 60, 61)
+  expect predict(sundays + regular(extra_at, 1m, minutes + 1), extra_at + 1m * minutes)?.next_at
+    == if minutes <= 60 { on("2027-01-10") } else { extra_at + 62m }
+}
+
+test "a run that's a little early stands for the one that was due, and one that's earlier doesn't" {
+  (early_by, next) = each((1s, "2027-01-12"), (2h, "2027-01-12"), (150m, "2027-01-11"))
+  start = on("2027-01-11") - early_by
+  uses = regular(on("2027-01-01"), day, 10) + regular(start, 1m, if early_by < 1h { 1 } else { 30 })
+  expect predict(uses, on("2027-01-11"))
+    == Forecast { period: :fixed(day), missed_runs: 0, next_at: on(next) }
+}
+
+test "a monthly job that takes a week of nights is monthly" {
+  months = ["2026-10-01", "2026-11-01", "2026-12-01", "2027-01-01"].last_items(each(2..=4))
+  uses = months.flat_map(date => regular(on(date), day, 7))
+  expect predict(uses, each(on("2027-01-08"), on("2027-01-20")))?.next_at == on("2027-02-01")
+}
+
+test "a monthly job on any date keeps to it, with a rerun on any of the last 30 days" {
+  (date, days_ago) = (each(1..=28), each(1..=30))
+  now = on("2027-01-06") + 270m
+  due = List.filled_by(15, i => on("{2026 + i / 12}-{(i % 12 + 1).zero_pad(2)}-{date.zero_pad(2)}"))
+  rerun = on("2027-01-06") - day * days_ago + 12h
+  next = due.first_where(at => at > now) else panic("there's a next run")
+
+  // A rerun that's this close may be taken for the next run.
+  if next - rerun <= day * 3 { return }
+  expect predict(calls(due.filter(at => at < now) + [rerun], 10), now)
+    == Forecast { period: :months(1, date), missed_runs: 0, next_at: next }
+}
+
+test "a daily job that starts up to ten minutes late stays within twenty after an extra run" (
+  seed: u64,
+) {
+  var rng = random.new(seed)
+  starts = List.filled_by(30, i => on("2026-01-01") + day * i + 1s * rng.below(600))
+  extra_at = on("2026-01-25") + day * rng.below(6) + 3h + 1m * rng.below(18 * 60)
+  predicted = predict(calls(starts + [extra_at], 10), on("2026-01-31") - 1h)
+  next = predicted?.next_at else panic("there's a prediction")
+  expect (next - on("2026-01-31")).abs() <= 20m
+}
+
+test "an extra use doesn't move a working day" {
+  (opens, days) = (on("2026-01-05") + 7h, each(57..64))
+  extra_at = opens + day * days - 1h * each(3..72) + 30m
+  uses = working_days(days, opens, 8h, 1h) + [extra_at]
+  predicted = predict(uses, opens + day * days - 2h)
+  expect predicted?.period == :fixed(day) and predicted?.next_at == opens + day * days
+}
