@@ -20,6 +20,9 @@
 5. Only I can rotate my credential or write off its clients, and no other owner can see it.
 6. A report or a change that was acknowledged is never lost.
 7. A client that's used every working day stays daily as its history grows.
+8. One extra run doesn't change a steady client's period, or take its prediction off its schedule.
+   A client is steady if it has kept to one date in the month, or one fixed interval, for at least
+   its last six scheduled runs.
 
 ## Other rules
 - Uses are ordered by the gateways' clocks. At a tie, or if the server's clock has been set back
@@ -32,6 +35,11 @@
 - A client stays known until its owner forgets it, however long it has been silent.
 - Names are compared exactly, and have 1 to 200 bytes. Two credentials may have the same name.
 - A prediction never retires a version, or delays that.
+- `missed_runs` counts only scheduled runs. An extra run that starts more than a tenth of the period
+  from a scheduled start is never taken for that run.
+- A steady client's burst of uses counts as one run, however it's spaced. It becomes a new rhythm
+  once it's over three times as long as the usual run, and has either lasted half the period, or
+  lasted an hour and is still going on.
 - Ten minutes after logging in, an owner has to send `password` to make a gateway's key.
 - A write that repeats an `idempotency-key` gets the first reply, whose `valid_versions` may be out
   of date by then.

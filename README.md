@@ -71,8 +71,12 @@ or as `every_months` if it keeps to a date in UTC. It also has `missed_runs`, si
 `next_expected_at` is the next run that hasn't been missed, and `expected_before_deadline` compares
 that with the deadline. Both are null for a client that has been seen only once, or that has missed
 three runs and been silent for over 15 minutes. It's an estimate from one period: a job that rests
-on weekends is daily, however long its history, and is expected on Saturday too. A run that's off
-schedule shifts the prediction until the next one.
+on weekends is daily, however long its history, and is expected on Saturday too.
+
+**A client's schedule is the one that five of its last six runs kept to.** So one extra run changes
+neither the period nor the prediction, and a real change is learned by its fifth run. An extra run
+is still a use, and one that starts within a tenth of the period of a scheduled run may be taken for
+that run. While no schedule fits, the prediction is the usual interval after the latest run.
 
 ## What's proved, and what's tested
 

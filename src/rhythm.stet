@@ -1,5 +1,7 @@
 // Works out a client's rhythm from its history, and predicts when it will next appear. This only
 // informs the owner. No version is ever retired because of it.
+part steady
+
 import time
 import ./history { History, Span }
 
@@ -13,6 +15,12 @@ const runs_considered = 12
 const report_delay = 15m
 
 const missed_runs_when_quiet = 3
+
+// This allows for a February whose run began late.
+const shortest_month = 24h * 27
+
+// A run that's longer than this was more likely a stretch of regular use, which an outage ended.
+const longest_usual_run = 48h
 
 // The silences of a client that's used on working days. One that's longer than a night is time off.
 const shortest_night = 6h
@@ -28,45 +36,77 @@ pub data Forecast {
   next_at: Moment?,  // none once the client has gone quiet
 }
 
+data Schedule {
+  period: Period,
+  interval: Duration,  // the usual time between runs, even if the period is in months
+  anchor: Moment,      // when one of its runs began
+  seen: Moment,        // Runs that were due by then are neither missed nor awaited.
+}
+
 // Returns none if the client has only been seen at one moment.
 pub fn forecast(history: History, now: Moment) -> Forecast? {
-  runs = latest_starts(try current_runs(history.spans, now))
-  (anchor, last_use) = (runs[runs.size - 1], history.spans[history.spans.size - 1].last)
-  interval = median_interval(runs)
-  period = calendar_period(runs) else :fixed(interval)
+  Grouping { runs, longest_pause, .. } = try current_runs(history.spans, now)
+  schedule = steady_schedule(history.spans, longest_pause, now) else rough_schedule(runs)
+  Schedule { period, interval, anchor, seen } = schedule
 
   // A run isn't missed until it's late by a tenth of the interval.
-  passed = period.runs_between(anchor, max(now - interval / 10, last_use))
-  missed_runs = passed - period.runs_between(anchor, last_use)
+  passed = period.runs_between(anchor, max(now - interval / 10, seen))
+  missed_runs = passed - period.runs_between(anchor, seen)
+  last_use = runs[runs.size - 1].last
   is_quiet = missed_runs >= missed_runs_when_quiet and now - last_use > report_delay
   next_at = max(period.run_after(anchor, passed + 1), now)
   Forecast { period, missed_runs, next_at: if is_quiet { none } else { next_at } }
 }
 
+// For a client that keeps to no schedule, the best guess is its usual interval from its latest run.
+fn rough_schedule(runs: [Span]) -> Schedule {
+  (starts, latest) = (latest_starts(runs), runs[runs.size - 1])
+  Schedule {
+    period: usual_period(starts),
+    interval: median_interval(starts),
+    anchor: latest.first,
+    seen: latest.last,
+  }
+}
+
 // ## Finding the runs
 
-// Groups uses into two or more runs, such as all the calls that a job makes in one night.
-fn current_runs(all: [Span], now: Moment) -> List<Span>? {
+// Two or more runs, and the limits that they were found by.
+data Grouping { runs: List<Span>, longest_pause: Duration, longest_run: Duration }
+
+// Groups uses into runs, such as all the calls that a job makes in one night.
+fn current_runs(all: [Span], now: Moment) -> Grouping? {
   var spans = all
   loop {
-    (longest_pause, longest_run) = try run_limits(spans)
-    runs = join_pauses(spans, longest_pause)
+    grouping = try group_into_runs(spans)
+    Grouping { runs, longest_run, .. } = grouping
     latest = runs[runs.size - 1]
-    inside = spans[spans.partition_point(span => span.first < latest.first)..]
-    if inside.size < 3 { return runs }
+    inside = spans_from(spans, latest.first)
+    if inside.size < 3 { return grouping }
 
     // What looks like one long run may be a new, faster rhythm, as when a client that was tried out
     // last week has now gone live. Then only the uses inside it matter.
-    pause = try usual_silence(silences_between(inside))
-    is_going_on = now - latest.last <= pause * pause_ratio + report_delay
-    is_unusual = runs[..runs.size - 1].all(run => run.length() * 2 < latest.length())
-    if latest.length() <= longest_run and not (is_going_on and is_unusual) { return runs }
+    is_unusual = runs[..runs.size - 1].last_items(runs_considered)
+      .all(run => run.length() * 2 < latest.length() or run.length() > longest_usual_run)
+    if latest.length() <= longest_run and not (is_unusual and is_going_on(inside, now)) {
+      return grouping
+    }
+
     spans = inside
   }
 }
 
-// Returns how long a pause within a run may be, and how long the run may be.
-fn run_limits(spans: [Span]) -> (Duration, Duration)? {
+fn spans_from(spans: [Span], start: Moment) -> [Span] {
+  spans[spans.partition_point(span => span.first < start)..]
+}
+
+// Whether the silence since these uses may be just another of their pauses.
+fn is_going_on(spans: [Span], now: Moment) -> Bool {
+  usual_silence(silences_between(spans)) is some(pause)
+    and now - spans[spans.size - 1].last <= pause * pause_ratio + report_delay
+}
+
+fn group_into_runs(spans: [Span]) -> Grouping? {
   silences = silences_between(spans)
   usual = try usual_silence(silences)
 
@@ -75,11 +115,14 @@ fn run_limits(spans: [Span]) -> (Duration, Duration)? {
   has_days_off = usual <= longest_weekend and silences.any(silence => silence > longest_night)
   nights = silences.filter(silence => shortest_night <= silence <= longest_night)
   if has_days_off and usual_silence(nights) is some(night) {
-    days = latest_starts(join_pauses(spans, night / 2))
-    if (median_interval(days) - 24h).abs() <= shortest_night { return (night / 2, 24h) }
+    days = join_pauses(spans, night / 2)
+    if (median_interval(latest_starts(days)) - 24h).abs() <= shortest_night {
+      return Grouping { runs: days, longest_pause: night / 2, longest_run: 24h }
+    }
   }
 
-  (usual / pause_ratio, usual)
+  longest_pause = usual / pause_ratio
+  Grouping { runs: join_pauses(spans, longest_pause), longest_pause, longest_run: usual }
 }
 
 // Shortest first.
@@ -122,6 +165,10 @@ fn latest_starts(runs: [Span]) -> List<Moment> {
 
 // ## Finding the period
 
+fn usual_period(starts: [Moment]) -> Period {
+  calendar_period(starts) else :fixed(median_interval(starts))
+}
+
 // Of two in the middle, this takes the shorter, since the longer may hide a missed run.
 fn median_interval(starts: [Moment]) -> Duration {
   intervals = List.filled_by(starts.size - 1, i => starts[i + 1] - starts[i]).sorted()
@@ -131,6 +178,9 @@ fn median_interval(starts: [Moment]) -> Duration {
 // Months differ in length, so a fixed interval would be days off for a job that runs on a date.
 // This finds one if most of the runs, including the latest, are on the same day of their months.
 fn calendar_period(starts: [Moment]) -> Period? {
+  interval = median_interval(starts)
+  if interval < shortest_month { return none }
+
   dates = starts.map(start => time.date(start))
   latest = dates[dates.size - 1]
 
@@ -144,7 +194,7 @@ fn calendar_period(starts: [Moment]) -> Period? {
   count = steps[(steps.size - 1) / 2]
 
   // A client that comes more often also falls on the same date now and then.
-  if count == 0 or median_interval(starts) < 24h * 27 * count { return none }
+  if count == 0 or interval < shortest_month * count { return none }
   :months(count, day)
 }
 
