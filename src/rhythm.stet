@@ -115,8 +115,14 @@ fn group_into_runs(spans: [Span]) -> Grouping? {
   has_days_off = usual <= longest_weekend and silences.any(silence => silence > longest_night)
   nights = silences.filter(silence => shortest_night <= silence <= longest_night)
   if has_days_off and usual_silence(nights) is some(night) {
-    days = join_pauses(spans, night / 2)
-    if (median_interval(latest_starts(days)) - 24h).abs() <= shortest_night {
+    var days = join_pauses(spans, night / 2)
+
+    // Further back, the nights have been forgotten.
+    if days[..days.size - 1].find_last_where(day => day.length() > 24h) is some(forgotten) {
+      days.remove_range(0, forgotten + 1)
+    }
+
+    if days.size >= 3 and (median_interval(latest_starts(days)) - 24h).abs() <= shortest_night {
       return Grouping { runs: days, longest_pause: night / 2, longest_run: 24h }
     }
   }

@@ -112,6 +112,12 @@ test "a client is daily even if people use it at odd times, and take a holiday e
   expect period is some(:fixed(interval)) and (interval - day).abs() <= 1h
 }
 
+test "a long, busy working day is daily, though the history keeps only its latest nights" {
+  (opens, days) = (on("2026-01-05") + 4h, each(280..287))
+  uses = working_days(days, opens, each(16h, 17h), 5m)
+  expect predict(uses, uses[uses.size - 1] + 2h)?.period == :fixed(day)
+}
+
 test "a client that was tried out once, and has now gone live, has its new rhythm" {
   live = regular(on("2027-01-08"), 1m, each(5, 1_000))
   last = live[live.size - 1]
