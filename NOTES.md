@@ -1,14 +1,7 @@
 # Notes
 
 ## Open questions about the spec
-- **Does the service hold the secrets?** Taken as no. It numbers a credential's versions and says
-  which are valid. Gateways hold the values, and enforce its answer.
-- **Have "all" moved when no client is known?** Taken as no. Silence more likely means that the
-  gateways haven't reported yet, so the rotation waits for a first client or for its deadline.
-- **Does a write-off end if that client uses the old version again?** Taken as no, or an owner
-  could never cut off a busy client that won't move. It lasts for one rotation.
-- **Can a deadline be moved, or a rotation canceled?** Taken as no, since the deadline is "hard".
-  To finish sooner, the owner writes off the stragglers.
+None.
 
 ## Rules that must always hold
 1. A credential never has more than two valid versions, and its newest is always one of them.
@@ -23,8 +16,16 @@
 8. One extra run doesn't change a steady client's period, or take its prediction off its schedule.
    A client is steady if it has kept to one date in the month, or one fixed interval, for at least
    its last six scheduled runs.
+9. A prediction never retires a version, or delays that.
 
 ## Other rules
+- The service holds no secrets. It numbers a credential's versions and says which are valid.
+  Gateways hold the values, and enforce its answer.
+- With no known client, not "all" have moved. The rotation waits for a first client or for its
+  deadline, since silence more likely means that the gateways haven't reported yet.
+- A write-off lasts for one rotation, even if that client uses the old version again.
+- A deadline can't be moved, and a rotation can't be canceled. To finish sooner, the owner writes
+  off the stragglers.
 - Uses are ordered by the gateways' clocks. At a tie, or if the server's clock has been set back
   since a client's latest use, the older version wins.
 - A use that's dated up to five minutes ahead counts as now. One that's further ahead, is before
@@ -34,7 +35,6 @@
 - A client that's first seen during a rotation counts like any other.
 - A client stays known until its owner forgets it, however long it has been silent.
 - Names are compared exactly, and have 1 to 200 bytes. Two credentials may have the same name.
-- A prediction never retires a version, or delays that.
 - `missed_runs` counts only scheduled runs. An extra run that starts more than a tenth of the period
   from a scheduled start is never taken for that run.
 - A steady client's burst of uses counts as one run, however it's spaced. It becomes a new rhythm

@@ -99,7 +99,8 @@ also checked at run time, on every change. The quotas aren't proved.
 Only tested:
 - That the routes record each use, take that step after each report and write-off, and reply with
   what's stored. The whole server is compared with a plain model of the spec.
-- Rhythms and predictions.
+- Rhythms and predictions, on drawn schedules with an extra run, changes of schedule and working
+  days. The compiler checks that only the routes that list clients use them.
 - Signing in, what a gateway's key opens, and that owners can't see each other's data.
 - That acknowledged reports survive crashes, power losses and disk faults, and that requests may
   overlap.
