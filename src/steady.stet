@@ -19,10 +19,17 @@ data Fit { period: Period, interval: Duration, anchor: Moment, error: Duration }
 // An interval that's within `usual_pause` is only that of the calls within a run.
 fn steady_schedule(spans: [Span], usual_pause: Duration, now: Moment) -> Schedule? {
   var fits = List<Fit>(), latest = spans[spans.size - 1], too_fast = min(usual_pause, nearly_a_day)
-  for pause in pauses_to_try(spans) {
-    runs = join_pauses(spans, pause)
+  var limit: Duration? = latest.last - spans[0].first
+  while limit is some(longest) {
+    runs = join_pauses(spans, longest)
+    recent = runs.last_items(steady_runs)
+
+    // The next grouping splits the recent runs at their longest pause, and any that are much alike.
+    pause = longest_pause_in(spans_from(spans, recent[0].first), longest)
+    limit = if pause > 0s { pause * 3 / 4 } else { none }
+
     if runs.size < 2 { continue }
-    interval = median_interval(latest_starts(runs.last_items(steady_runs)))
+    interval = median_interval(latest_starts(recent))
     if interval <= too_fast { break }
     if not are_distinct_runs(spans, runs, pause, interval, now) { continue }
 
@@ -43,14 +50,15 @@ fn steady_schedule(spans: [Span], usual_pause: Duration, now: Moment) -> Schedul
   Schedule { period, interval, anchor, seen: max(latest.last, latest.first + period.tolerance()) }
 }
 
-// Returns the client's silences and then zero, longest first, without those that are much alike.
-fn pauses_to_try(spans: [Span]) -> List<Duration> {
-  var pauses = List<Duration>()
-  for silence in reverse silences_between(spans) {
-    if pauses.last() is not some(longer) or silence * 4 <= longer * 3 { pauses.push(silence) }
+// Returns the longest silence that's within `limit`, or zero.
+fn longest_pause_in(spans: [Span], limit: Duration) -> Duration {
+  var longest = 0s
+  for i in 1..spans.size {
+    silence = spans[i].first - spans[i - 1].last
+    if silence <= limit { longest = max(longest, silence) }
   }
 
-  pauses + [0s]
+  longest
 }
 
 // Whether these look like a job's runs: they have far more silence between them than within them,
