@@ -74,9 +74,10 @@ three runs and been silent for over 15 minutes. It's an estimate from one period
 on weekends is daily, however long its history, and is expected on Saturday too.
 
 **A client's schedule is the one that five of its last six runs kept to.** So one extra run changes
-neither the period nor the prediction, and a real change is learned by its fifth run. An extra run
-is still a use, and one that starts within a tenth of the period of a scheduled run may be taken for
-that run. While no schedule fits, the prediction is the usual interval after the latest run.
+neither the period nor the prediction, and a real change is learned by its sixth run at the latest.
+An extra run is still a use, and one that starts within a tenth of the period of a scheduled run may
+be taken for that run. While no schedule fits, the prediction is the usual interval after the latest
+run. NOTES.md says when a long run counts as a new rhythm.
 
 ## What's proved, and what's tested
 

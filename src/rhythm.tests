@@ -238,15 +238,14 @@ test "one extra run doesn't change a steady client's period, or take it off its 
   expect_steady(edit rng, [], job, kept, size: each(1, 2, 10, 100), overdue: 2)
 }
 
-test "a new schedule is learned in six runs, whatever came before, even with an extra run" (
-  kept: Kept,
-  seed: u64,
-) {
+test "a new schedule is learned in six runs, with or without an extra one" (kept: Kept, seed: u64) {
   var rng = random.new(seed)
   before = draw_job(edit rng, draw_start(edit rng), kept)
   ended = before.due[kept - 1]
   job = draw_job(edit rng, ended + 1h * (1 + rng.below(before.interval / 1h)), 10)
   earlier = calls(before.due.filter(at => at + 1h <= job.due[0]), 10)
+  now = job.due[5] + job.interval / 2
+  expect predict(earlier + calls(job.due[..6], 10), now) == job.expected(now, now)
   expect_steady(edit rng, earlier, job, kept: 6, size: each(1, 2, 10), overdue: 0)
 }
 
