@@ -37,9 +37,8 @@ None.
 - Names are compared exactly, and have 1 to 200 bytes. Two credentials may have the same name.
 - `missed_runs` counts only scheduled runs. An extra run that starts more than a tenth of the period
   from a scheduled start is never taken for that run.
-- A steady client's burst of uses counts as one run, however it's spaced. It becomes a new rhythm
-  once it's over three times as long as the usual run, and has either lasted half the period, or
-  lasted an hour and is still going on.
+- A steady client's latest run counts as a new, faster rhythm once it's over three times as long as
+  its usual run, and has either lasted half the period, or lasted an hour and is still going on.
 - Ten minutes after logging in, an owner has to send `password` to make a gateway's key.
 - A write that repeats an `idempotency-key` gets the first reply, whose `valid_versions` may be out
   of date by then.
