@@ -28,8 +28,10 @@ None.
   off the stragglers.
 - Uses are ordered by the gateways' clocks. At a tie, or if the server's clock has been set back
   since a client's latest use, the older version wins.
-- A use that's dated up to five minutes ahead counts as now. One that's further ahead, is before
-  1970 or names a version that hasn't been issued is refused.
+- A use that's dated up to five minutes ahead counts as now, and keeps its date too. A client has
+  moved only if its last use is of the new version both ways: as counted, and as dated. So after a
+  slip that's dated ahead, only a use with a later date moves it.
+- A use that's further ahead, is before 1970 or names a version that hasn't been issued is refused.
 - A use of a retired version is recorded, and makes its client a straggler. It doesn't revive that
   version.
 - A client that's first seen during a rotation counts like any other.

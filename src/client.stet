@@ -7,63 +7,98 @@ const max_clock_skew = 5m
 
 pub data Use { version: Version, at: Moment }
 
+// When a use counts as having happened. One that kept its date in the future would hide every slip
+// until then.
+fn Use.counted(self, now: Moment) -> Use {
+  claim result.version == @version
+  claim result.at == if @at <= now { @at } else { now }
+
+  Use { version: @version, at: min(@at, now) }
+}
+
+// The order of uses by their times. At a tie, the older version wins.
+fn Use.outranks(self, other: Use) -> Bool {
+  @at > other.at or (@at == other.at and @version < other.version)
+}
+
 pub type UseRefusal = unknown_version | in_the_future
 
 // Checks what a gateway says against the newest version and the time. A use of a retired version is
 // accepted, since it shows that the client is still there and hasn't moved.
 pub fn reported_use(version: Version, at: Moment, newest: Version, now: Moment) -> Use {
   claim fails == (version > newest or at > now + 5m)
-  claim if succeeds and at <= now { result == Use { version, at } }
-
-  // A use that's dated in the future would hide every slip until then.
-  claim if succeeds { result.version == version and result.at <= now }
+  claim if succeeds { result == Use { version, at } }
 
   if version > newest { fail UseRefusal.unknown_version }
   if at > now + max_clock_skew { fail UseRefusal.in_the_future }
-  Use { version, at: min(at, now) }
+  Use { version, at }
 }
 
-// `latest` is the use that decides whether it has moved. Reports come late and out of order, so
-// that's the last one to happen, which may not be the last one to arrive.
+// Reports come late and out of order, so a client's last use is the last one to happen, which may
+// not be the last one to arrive. A use that's dated ahead has two times, its date and its arrival,
+// and going by either alone could hide a slip. So this keeps the last use by each.
 //
 // A write-off names the version that the rotation was bringing in, so it ends with that rotation.
-pub data Client { latest: Use, history: History, written_off_for: Version? = none }
-
-pub fn Client.first_seen(use: Use) -> Client {
-  claim result.latest == use and result.written_off_for is none
-
-  var history = History.empty()
-  history.add(use.at)
-  Client { latest: use, history }
+pub data Client {
+  latest: Use,  // with a date that was ahead pulled back to its arrival
+  history: History,
+  written_off_for: Version? = none,
+  latest_by_date: Use? = none,  // none in a row that was saved before this was kept
 }
 
+// The last use by the gateways' clocks alone.
+pub fn Client.last_dated(self) -> Use { @latest_by_date else @latest }
+
+// The version that the client is on. If its two last uses disagree, the older version wins.
+pub fn Client.version(self) -> Version { min(@latest.version, @last_dated().version) }
+
+pub fn Client.first_seen(use: Use, now: Moment) -> Client {
+  claim result.last_dated() == use and result.latest == use.counted(now)
+  claim result.written_off_for is none
+
+  var history = History.empty()
+  history.add(use.counted(now).at)
+  Client { latest: use.counted(now), history, latest_by_date: use }
+}
+
+// `use` has the date that the gateway gave it.
 pub fn Client.record(edit self, use: Use, now: Moment) {
   claim @written_off_for == old @written_off_for
-  claim @latest == use or @latest == old @latest
-  claim if use.at > old @latest.at { @latest == use }
+  claim @latest == use.counted(now) or @latest == old @latest
+  claim if use.counted(now).at > old @latest.at { @latest == use.counted(now) }
+  claim @last_dated() == use or @last_dated() == old @last_dated()
+  claim @last_dated().at == max(use.at, old @last_dated().at)
 
   // A slip counts, unless the client is known to have used a newer version after it.
-  claim if not (use.at < old @latest.at <= now) { @latest.version <= use.version }
+  claim if not (use.at < old @latest.at <= now and use.at < old @last_dated().at) {
+    @version() <= use.version
+  }
 
-  // A report that's late or repeated never undoes a slip, and nor does a tie.
-  claim if use.at <= old @latest.at { @latest.version <= old @latest.version }
+  // An earlier use never undoes a slip, by either time, and nor does a tie.
+  claim if use.counted(now).at <= old @latest.at { @latest.version <= old @latest.version }
+  claim if use.at <= old @last_dated().at { @last_dated().version <= old @last_dated().version }
 
   // A late report of the old version doesn't hold up a client that has moved since.
   claim if use.at < old @latest.at <= now { @latest == old @latest }
+  claim if use.at < old @last_dated().at { @last_dated() == old @last_dated() }
 
-  @history.add(use.at)
+  counted = use.counted(now)
+  @history.add(counted.at)
+  @latest_by_date = if use.outranks(@last_dated()) { use } else { @last_dated() }
 
-  // The order is in doubt at a tie, or if our clock has been set back. The older version then wins.
-  is_order_unknown = use.at == @latest.at or @latest.at > now
-  if use.at > @latest.at or (is_order_unknown and use.version < @latest.version) { @latest = use }
+  // The order is also in doubt if our clock has been set back. The older version then wins.
+  is_order_unknown = @latest.at > now
+  if counted.outranks(@latest) or (is_order_unknown and use.version < @latest.version) {
+    @latest = counted
+  }
 }
 
 pub type Status = moved | unmoved | written_off
 
 pub fn Client.status(self, newest: Version) -> Status {
-  claim (result is :moved) == (@latest.version == newest)
-  claim (result is :unmoved) == (@latest.version != newest and @written_off_for != newest)
+  claim (result is :moved) == (@version() == newest)
+  claim (result is :unmoved) == (@version() != newest and @written_off_for != newest)
 
-  if @latest.version == newest { return :moved }
+  if @version() == newest { return :moved }
   if @written_off_for == newest { :written_off } else { :unmoved }
 }

@@ -48,7 +48,7 @@ fn describe(name: Str, client: Client, credential: Credential, now: Moment) -> C
   ClientResponse {
     client: name,
     status: client.status(credential.version),
-    last_version: client.latest.version,
+    last_version: client.version(),
     last_used_at: client.latest.at,
     rhythm: forecast.map(describe_rhythm),
     next_expected_at,

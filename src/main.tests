@@ -182,6 +182,56 @@ test "a client that slips back is unmoved, and a late report doesn't undo that" 
   })
 }
 
+// A rotation whose only client is "web".
+fn with_one_client(scene: fn(TestClient, Str)) {
+  with_server(() => {
+    ann = sign_up("ann")
+    db = register(ann)
+    _ = use(ann, db, "web", 1)
+    expect rotate(ann, db, now() + day).status() == 201
+    wait(1s)
+    scene(ann, db)
+  })
+}
+
+fn use_dated(gateway: TestClient, path: Str, version: Int, at: Moment) -> Reply {
+  wait(1s)
+  report(gateway, path, [Sent { client: "web", version, at }])
+}
+
+test "a slip that's dated ahead counts, until a use that's dated after it" with scenarios {
+  with_one_client((ann, db) => {
+    began = now()
+    expect versions(use_dated(ann, db, 1, began + 30s)) == "[1,2]"
+    expect versions(use_dated(ann, db, 2, began + 20s)) == "[1,2]"
+    expect ann.get("{db}/stragglers").int_at("stragglers.0.last_version") == 1
+
+    // Its date is saved, and still counts once it has passed.
+    kill()
+    start([])
+    wait(1m)
+    expect versions(use_dated(ann, db, 2, began + 30s)) == "[1,2]"
+    expect versions(use_dated(ann, db, 2, began + 31s)) == "[2]"
+  })
+}
+
+test "a gateway whose clock is fast doesn't hold up a client that has moved" with scenarios {
+  with_one_client((ann, db) => {
+    expect versions(use_dated(ann, db, 1, now() + 4m)) == "[1,2]"
+    expect versions(use_dated(ann, db, 2, now() + 4m)) == "[2]"
+  })
+}
+
+test "a move that's dated ahead doesn't hide a slip that comes before that date" with scenarios {
+  with_rotation((ann, gateway, db) => {
+    _ = use_dated(gateway, db, 2, now() + 4m)
+    expect statuses(ann, db) == "cron=unmoved web=moved"
+    _ = use(gateway, db, "web", 1)
+    expect versions(use(gateway, db, "cron", 2)) == "[1,2]"
+    expect versions(use(gateway, db, "web", 2)) == "[2]"
+  })
+}
+
 test "a report with a bad use saves nothing, and says which use it is" with scenarios {
   with_rotation((ann, gateway, db) => {
     good = Sent { client: "new", version: 2 }

@@ -45,12 +45,15 @@ pub fn State.record_use(edit self, key: CredentialKey, name: Str, use: Use, now:
   claim @clients.differs_only_at(old @clients, (key.0, key.1, name))
   claim @clients.row((key.0, key.1, name)) is some(recorded)
     and match (old self).clients.row((key.0, key.1, name)) {
-      none => recorded.latest == use and recorded.written_off_for is none
+      none => recorded.last_dated() == use
+        and recorded.version() == use.version
+        and recorded.written_off_for is none
       some(was) => recorded.written_off_for == was.written_off_for
-        and (recorded.latest.version <= use.version or use.at < was.latest.at)
+        and (recorded.version() <= use.version
+          or (use.at < was.latest.at and use.at < was.last_dated().at))
     }
 
-  var client = @clients.get((key.0, key.1, name)) else Client.first_seen(use)
+  var client = @clients.get((key.0, key.1, name)) else Client.first_seen(use, now)
   client.record(use, now)
   @clients.put((key.0, key.1, name), client)
 }
@@ -101,7 +104,8 @@ pub fn State.delete_credential(edit self, key: CredentialKey, now: Moment) {
 spec fn State.all_have_moved(self, key: CredentialKey, version: Int) -> Bool {
   every name: Text {
     if @clients.row((key.0, key.1, name)) is some(client) {
-      client.latest.version == version or client.written_off_for == version
+      min(client.latest.version, client.last_dated().version) == version
+        or client.written_off_for == version
     }
   }
 }

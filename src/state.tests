@@ -80,7 +80,7 @@ test "only its owner adds, rotates or deletes a credential" {
 test "only its owner writes a client off" {
   var before = rotating()
   before.record_use(key, "cron", Use { version: 1, at: now }, now)
-  written_off = Client { ..Client.first_seen(Use { version: 1, at: now }), written_off_for: 2 }
+  written_off = Client { ..Client.first_seen(Use { version: 1, at: now }, now), written_off_for: 2 }
   user = each("ann", "key:gateway", "")
   expect is_allowed(before, user, state => state.clients.put(("ann", "db", "cron"), written_off))
     == (user == "ann")
