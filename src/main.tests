@@ -6,8 +6,8 @@ import server/access_test { Customer }
 import server/request_search
 import server/two_worlds
 import server/scenarios {
-  TestClient, anonymous, as_user, kill, start, Reply, checkpoint, day, move_clock, stored_rows,
-  wait,
+  TestClient, anonymous, as_user, kill, power_loss, start, Reply, checkpoint, day, move_clock,
+  stored_rows, wait,
 }
 
 fn with_server(scenario: fn()) { scenarios.run(main, scenario) }
@@ -536,107 +536,214 @@ test "a credential is deleted with its clients, but not while it waits for one" 
 
 // ## A model
 
-type Who = cron | web
-type HoursAgo = Int where 0 <= it <= 2
-data Seen { who: Who, is_newest: Bool, hours_ago: HoursAgo }
+type Who = cron | web | batch
+
+// Each action takes a minute, so these dates often tie, and one that's ahead stays so for a while.
+table When        | minutes: Int {
+  two_hours_ago   | -120
+  an_hour_ago     | -60
+  a_minute_ago    | -1
+  just_now        | 0
+  a_minute_ahead  | 1
+  a_little_ahead  | 2
+  as_far_as_taken | 5
+  too_far_ahead   | 6
+}
+
+data Seen { who: Who, is_newest: Bool, when: When }
 
 type Action =
   | begin
   | see(Seen)
   | see_two(Seen, Seen)
-  | all_move
+  | slip_and_move(Who, When, When)  // in two reports, a minute apart
+  | all_move(but: Who?)
   | give_up(Who)
   | take_back(Who)
+  | forget(Who)
+  | delete
   | an_hour_passes
   | crash
 
 type Actions = List<Action> where it.size <= 24
 
-// The spec's rules, over a list of every use. It calls nothing of the server's.
+// A use's two times, in seconds. One that's dated ahead counts from just after its minute began.
+data ModelUse { who: Who, version: Int, dated: Int, counted: Int }
+
+// The spec's rules for one credential, over a list of every use. It calls nothing of the server's,
+// and each action returns the status that the server should.
 data Model {
-  hour: Int = 0,
+  minute: Int = 0,
   valid: List<Int> = [1],
-  deadline_hour: Int = 0,
-  uses: List<(Who, Int, Int)> = [],  // with the version and the hour
+  deadline_minute: Int = 0,
+  uses: List<ModelUse> = [],
   written_off: List<Who> = [],
 }
 
 fn Model.newest(self) -> Int { @valid[@valid.size - 1] }
-fn Model.known(self) -> List<Who> { Who.all.filter(who => @uses.any(each => each.0 == who)) }
+fn Model.is_rotating(self) -> Bool { @valid.size == 2 }
+fn Model.known(self) -> List<Who> { Who.all.filter(who => @uses.any(each => each.who == who)) }
+fn Model.stragglers(self) -> List<Who> { @known().filter(who => @status(who) == "unmoved") }
+
+fn Model.version_in(self, seen: Seen) -> Int {
+  if seen.is_newest { @newest() } else { max(@newest() - 1, 1) }
+}
 
 fn Model.status(self, who: Who) -> Str {
-  own = @uses.filter(each => each.0 == who)
-  has_moved = own.any(new => {
-    new.1 == @newest() and own.all(other => other.1 == new.1 or other.2 < new.2)
+  new = @uses.filter(each => each.who == who and each.version == @newest())
+  older = @uses.filter(each => each.who == who and each.version < @newest())
+  has_moved = older.all(slip => {
+    new.any(move => move.dated > slip.dated) and new.any(move => move.counted > slip.counted)
   })
 
   if has_moved { "moved" } else if @written_off.has(who) { "written_off" } else { "unmoved" }
 }
 
 fn Model.settle(edit self) {
-  all_moved = not @known().is_empty() and @known().all(who => @status(who) != "unmoved")
-  if all_moved or @hour >= @deadline_hour { @valid = [@newest()] }
+  all_moved = not @known().is_empty() and @stragglers().is_empty()
+  if all_moved or @minute >= @deadline_minute { @valid = [@newest()] }
 }
 
-test "the server agrees with a plain model of the spec" (actions: Actions) with scenarios {
+fn Model.begin(edit self, deadline_minute: Int) -> Int {
+  if @is_rotating() { return 409 }
+  @valid.push(@newest() + 1)
+  @deadline_minute = deadline_minute
+  @written_off = []
+  201
+}
+
+fn Model.see(edit self, uses: [Seen]) -> Int {
+  if uses.any(seen => seen.when.minutes > 5) { return 400 }
+  for seen in uses {
+    dated = (@minute + seen.when.minutes) * 60
+    counted = min(dated, @minute * 60 + 1)
+    @uses.push(ModelUse { who: seen.who, version: @version_in(seen), dated, counted })
+  }
+
+  200
+}
+
+fn Model.set_written_off(edit self, who: Who, is_written_off: Bool) -> Int {
+  if not @known().has(who) { return 404 }
+  if not @is_rotating() { return 409 }
+  @written_off.retain(other => other != who)
+  if is_written_off { @written_off.push(who) }
+  200
+}
+
+fn Model.forget(edit self, who: Who) -> Int {
+  if not @known().has(who) { return 404 }
+  if @is_rotating() and @stragglers().has(who) { return 409 }
+  @uses.retain(each => each.who != who)
+  @written_off.retain(other => other != who)
+  204
+}
+
+fn Model.delete(edit self) -> Int {
+  if @is_rotating() and not @stragglers().is_empty() { return 409 }
+  self = Model { minute: @minute }
+  204
+}
+
+// One of the server's credentials, beside its model.
+data Pair { owner: TestClient, gateway: TestClient, path: Text, began: Moment, model: Model }
+
+fn Pair.at(self, minute: Int) -> Moment { @began + 1m * minute }
+
+fn Pair.pass(edit self, minutes: Int) {
+  @model.minute += minutes
+  move_clock(@at(@model.minute) + 1ms - now())
+  @model.settle()
+}
+
+fn Pair.see(edit self, uses: [Seen]) {
+  sent = uses.map(seen => Sent {
+    client: seen.who.name,
+    version: @model.version_in(seen),
+    at: @at(@model.minute + seen.when.minutes),
+  })
+
+  reply = report(@gateway, @path, sent)
+  expect reply.status() == @model.see(uses)
+  @model.settle()
+  if reply.status() == 200 { expect versions(reply) == json.encode(@model.valid) }
+}
+
+fn Pair.act(edit self, action: Action) {
+  match action {
+    :begin => {
+      deadline = @model.minute + 2 * 61  // Two hours and two actions reach it exactly.
+      expect rotate(@owner, @path, @at(deadline)).status() == @model.begin(deadline)
+    }
+    :see(one) => @see([one])
+    :see_two(one, other) => @see([one, other])
+    :slip_and_move(who, slipped, moved) => {
+      @see([Seen { who, is_newest: false, when: slipped }])
+      @pass(1)
+      @see([Seen { who, is_newest: true, when: moved }])
+    }
+    :all_move(but) => {
+      movers = Who.all.filter(who => but != who)
+      @see(movers.map(who => Seen { who, is_newest: true, when: :just_now }))
+    }
+    :give_up(who) => {
+      expect write_off(@owner, @path, who.name).status() == @model.set_written_off(who, true)
+    }
+    :take_back(who) => {
+      reply = @owner.delete("{@path}/write-offs?client={who.name}")
+      expect reply.status() == @model.set_written_off(who, false)
+    }
+    :forget(who) => {
+      expect @owner.delete("{@path}/clients?client={who.name}").status() == @model.forget(who)
+    }
+    :delete => {
+      status = @owner.delete(@path).status()
+      expect status == @model.delete()
+      if status == 204 {
+        expect @gateway.get("{@path}/versions").status() == 404
+        @path = register(@owner)
+      }
+    }
+    :an_hour_passes => @pass(60)
+    :crash => {
+      if @model.minute % 2 == 0 { kill() } else { power_loss() }
+      start([])
+    }
+  }
+
+  @model.settle()
+}
+
+test "the server agrees with a plain model of the spec" (is_midway: Bool, actions: Actions)
+    with scenarios {
   set_time_limit(120s)
   with_server(() => {
     ann = sign_up("ann")
-    (db, began) = (register(ann), now())
-    var model = Model {}
-    for action in actions {
-      is_rotating = model.valid.size == 2
-      var seen = List<Seen>()
-      match action {
-        :begin => {
-          status = rotate(ann, db, began + 1h * (model.hour + 3)).status()
-          expect status == if is_rotating { 409 } else { 201 }
-          if not is_rotating {
-            model.valid.push(model.newest() + 1)
-            model.deadline_hour = model.hour + 3
-            model.written_off = []
-          }
-        }
-        :see(one) => seen = [one]
-        :see_two(one, other) => seen = [one, other]
-        :all_move => seen = Who.all.map(who => Seen { who, is_newest: true, hours_ago: 0 })
-        :give_up(who) | :take_back(who) => {
-          reply = if action is :give_up(_) {
-            write_off(ann, db, who.name)
-          } else {
-            ann.delete("{db}/write-offs?client={who.name}")
-          }
+    gateway = add_gateway(ann)
 
-          expected = if not model.known().has(who) { 404 } else if is_rotating { 200 } else { 409 }
-          expect reply.status() == expected
-          if expected == 200 {
-            model.written_off.retain(other => other != who)
-            if action is :give_up(_) { model.written_off.push(who) }
-          }
-        }
-        :an_hour_passes => {
-          move_clock(1h)
-          model.hour += 1
-        }
-        :crash => {
-          kill()
-          start([])
-        }
-      }
+    // Nothing that's done to the first credential may touch this one, which has the same clients.
+    other = register(ann, "other")
+    _ = report(gateway, other, Who.all.map(who => Sent { client: who.name, version: 1 }))
+    _ = rotate(ann, other, now() + day * 7)
 
-      var sent = List<Sent>()
-      for Seen { who, is_newest, hours_ago } in seen {
-        version = if is_newest { model.newest() } else { max(model.newest() - 1, 1) }
-        model.uses.push((who, version, model.hour - hours_ago))
-        sent.push(Sent { client: who.name, version, at: began + 1h * (model.hour - hours_ago) })
-      }
+    // Drawn actions are slow to reach a rotation that has clients, so half of the runs begin in
+    // one.
+    opening: List<Action> = if is_midway { [:all_move(none), :begin] } else { [] }
+    var pair = Pair { owner: ann, gateway, path: register(ann), began: now(), model: Model {} }
+    for action in opening + actions {
+      pair.pass(1)
+      pair.act(action)
 
-      if not sent.is_empty() { expect report(ann, db, sent).status() == 200 }
-      model.settle()
-      expect versions(ann.get("{db}/versions")) == json.encode(model.valid)
-      expect statuses(ann, db)
-        == model.known().map(who => "{who.name}={model.status(who)}").join(" ")
+      Pair { path, model, .. } = pair
+      expect versions(gateway.get("{path}/versions")) == json.encode(model.valid)
+      expect statuses(ann, path)
+        == model.known().map(who => "{who.name}={model.status(who)}").sorted().join(" ")
+      expect ann.get("{path}/stragglers").int_at("stragglers.size") == model.stragglers().size
+      expect stored_rows("clients").size == model.known().size + Who.all.size
     }
+
+    expect versions(ann.get(other)) == "[1,2]"
+    expect statuses(ann, other) == "batch=unmoved cron=unmoved web=unmoved"
   })
 }
 
