@@ -90,6 +90,8 @@ Proved, taking the store library's word for how it keeps rows:
   saved retirement.
 - Recording a use of an older version makes its client count as not having moved, unless a later use
   is on record. Recording an earlier or simultaneous use of the new version doesn't undo that.
+- A history has at most 64 spans, in order, and never loses a use, though it may forget the silences
+  around one.
 - The step that retires a version does so whenever some client is known and no straggler is left.
 - Only a change that's made for a credential's owner adds, rotates or deletes it, or writes off or
   forgets one of its clients.
