@@ -90,6 +90,8 @@ Proved, taking the store library's word for how it keeps rows:
   saved retirement.
 - Recording a use of an older version makes its client count as not having moved, unless a later use
   is on record. Recording an earlier or simultaneous use of the new version doesn't undo that.
+- The route for reports records every use that it was sent, and refuses none that's valid, short of
+  a quota. The versions that it works out for its reply are the ones that are stored.
 - A history has at most 64 spans, in order, and never loses a use, though it may forget the silences
   around one.
 - The step that retires a version does so whenever some client is known and no straggler is left.
@@ -100,8 +102,8 @@ The rules that say "no route or job", the last one and the quotas on credentials
 also checked at run time, on every change. The quotas aren't proved.
 
 Only tested:
-- That the routes record each use, take that step after each report and write-off, and reply with
-  what's stored. The whole server is compared with a plain model of the spec.
+- That the routes take that step after each report and write-off, and reply with what's stored. The
+  whole server is compared with a plain model of the spec.
 - Rhythms and predictions, on drawn schedules with an extra run, changes of schedule and working
   days. The compiler checks that only the routes that list clients use them.
 - Signing in, what a gateway's key opens, and that owners can't see each other's data.

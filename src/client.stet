@@ -1,5 +1,5 @@
 // One client of a credential, and whether it has moved to the newest version.
-import ./credential { Version }
+import ./credential { Name, Version }
 import ./history { History }
 
 // A gateway's clock may be this far ahead of ours.
@@ -9,7 +9,7 @@ pub data Use { version: Version, at: Moment }
 
 // When a use counts as having happened. One that kept its date in the future would hide every slip
 // until then.
-fn Use.counted(self, now: Moment) -> Use {
+pub fn Use.counted(self, now: Moment) -> Use {
   claim result.version == @version
   claim result.at == if @at <= now { @at } else { now }
 
@@ -20,6 +20,14 @@ fn Use.counted(self, now: Moment) -> Use {
 fn Use.outranks(self, other: Use) -> Bool {
   @at > other.at or (@at == other.at and @version < other.version)
 }
+
+// An earlier time is a gateway's mistake, such as a date that was never set.
+pub type UseTime = Moment where it >= Moment.epoch()
+
+// `at` has no default. If it meant "now", a report that was held up could hide a later slip.
+pub data ReportedUse { client: Name, version: Version, at: UseTime }
+
+pub fn ReportedUse.use(self) -> Use { Use { version: @version, at: @at } }
 
 pub type UseRefusal = unknown_version | in_the_future
 
@@ -52,6 +60,14 @@ pub fn Client.last_dated(self) -> Use { @latest_by_date else @latest }
 // The version that the client is on. If its two last uses disagree, the older version wins.
 pub fn Client.version(self) -> Version { min(@latest.version, @last_dated().version) }
 
+// Whether this use is on record: it's in the history, and the client is on no newer version unless
+// it has a use that's dated later.
+pub spec fn Client.has_recorded(self, use: Use, arrived: Moment) -> Bool {
+  @history.covers(use.counted(arrived).at)
+    and (use.at < @last_dated().at
+      or (use.at == @last_dated().at and @last_dated().version <= use.version))
+}
+
 pub fn Client.first_seen(use: Use, now: Moment) -> Client {
   claim result.last_dated() == use and result.latest == use.counted(now)
   claim result.written_off_for is none
@@ -63,6 +79,11 @@ pub fn Client.first_seen(use: Use, now: Moment) -> Client {
 
 // `use` has the date that the gateway gave it.
 pub fn Client.record(edit self, use: Use, now: Moment) {
+  claim @has_recorded(use, now)
+  claim every other: Use, arrived: Moment {
+    if (old self).has_recorded(other, arrived) { @has_recorded(other, arrived) }
+  }
+
   claim @written_off_for == old @written_off_for
   claim @latest == use.counted(now) or @latest == old @latest
   claim if use.counted(now).at > old @latest.at { @latest == use.counted(now) }
@@ -98,6 +119,14 @@ pub type Status = moved | unmoved | written_off
 pub fn Client.status(self, newest: Version) -> Status {
   claim (result is :moved) == (@version() == newest)
   claim (result is :unmoved) == (@version() != newest and @written_off_for != newest)
+
+  // A slip that's on record counts, however its report arrived, until a newer use is dated after
+  // it.
+  claim every slip: Use, arrived: Moment {
+    if result is :moved and @has_recorded(slip, arrived) and slip.version < newest {
+      @last_dated().version >= newest and @last_dated().at > slip.at
+    }
+  }
 
   if @version() == newest { return :moved }
   if @written_off_for == newest { :written_off } else { :unmoved }

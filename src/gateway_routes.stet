@@ -7,9 +7,8 @@ import server/http { Created, Reply, Request, Response, SignedIn }
 import server/members
 import server/verbs { Verbs }
 import ./access
-import ./client
-import ./credential { Name, Version }
-import ./state { database }
+import ./client { ReportedUse }
+import ./state { BadUse, database, State }
 
 pub fn add_routes(edit router: http.Router<Text>) {
   router.with(members.slow, group => group.write("POST /gateways", add_gateway))
@@ -60,32 +59,21 @@ fn show_versions(caller: SignedIn<Text>, id: Str) -> VersionsResponse {
   VersionsResponse { valid_versions: database.state().credential(key).valid_versions(Clock.now()) }
 }
 
-// An earlier time is a gateway's mistake, such as a date that was never set.
-type UseTime = Moment where it >= Moment.epoch()
-
-// `at` has no default. If it meant "now", a report that was held up could hide a later slip.
-data ReportedUse { client: Name, version: Version, at: UseTime }
 type ReportedUses = List<ReportedUse> where it.size <= 1_000
 data Report is Json { uses: ReportedUses }
 
 // A report is saved whole or not at all.
 fn report_uses(caller: SignedIn<Text>, request: Request, id: Str, report: Report) -> Response {
   database.write(request, caller, (state, tx) => {
-    key = access.served_owner(tx.members, caller).key(id)
-    newest = state.credential(key).version
-    for index, reported in report.uses {
-      use = client.reported_use(reported.version, reported.at, newest, tx.now) catch refusal {
-        fail refuse_use(refusal, index)
-      }
+    claim if succeeds { State.take_report(uses: report.uses) returned _ }
+    claim before State.take_report(_, _, to, uses) { to.1 == id and uses == report.uses }
 
-      state.record_use(key, reported.client, use, tx.now)
+    key = access.served_owner(tx.members, caller).key(id)
+    valid_versions = state.take_report(edit tx, key, report.uses) catch BadUse(bad) {
+      fail refuse_use(bad.refusal, bad.index)
     }
 
-    // This waits for the whole report, which may show that a client moved and then slipped back.
-    state.retire_if_due(edit tx, key)
-    http.json_of(200, VersionsResponse {
-      valid_versions: state.credential(key).valid_versions(tx.now),
-    })
+    http.json_of(200, VersionsResponse { valid_versions })
   })
 }
 

@@ -2,7 +2,7 @@
 import error
 import server/saved_state { Tx }
 import server/store
-import ./client { Client, Use }
+import ./client { Client, ReportedUse, Use, UseRefusal }
 import ./credential { Credential, Rotation, Version }
 
 const max_credentials_per_owner = 1_000
@@ -40,8 +40,49 @@ pub fn State.credential(self, key: CredentialKey) -> Credential {
   error.found(@credentials.get(key))
 }
 
+pub data BadUse { index: Int, refusal: UseRefusal }
+
+// Records a gateway's report, and returns the versions that are then valid.
+pub fn State.take_report(
+  edit self,
+  edit tx: Tx,
+  key: CredentialKey,
+  uses: [ReportedUse],
+) -> List<Int> {
+  // A report is refused only for a bad use, or a credential that isn't there.
+  claim succeeds
+    == ((old self).credentials.row(key) is some(was) and every reported in uses {
+      reported.version <= was.version and reported.at <= tx.now + 5m
+    })
+
+  claim if succeeds {
+    every reported in uses { @has_recorded(key, reported.client, reported.use(), tx.now) }
+  }
+
+  claim if succeeds { @credentials.row(key)?.valid_versions(tx.now) == result }
+
+  newest = @credential(key).version
+  for index, reported in uses {
+    invariant every i in 0..index { @has_recorded(key, uses[i].client, uses[i].use(), tx.now) }
+
+    use = client.reported_use(reported.version, reported.at, newest, tx.now) catch refusal {
+      fail BadUse { index, refusal }
+    }
+
+    @record_use(key, reported.client, use, tx.now)
+  }
+
+  // This waits for the whole report, which may show that a client moved and then slipped back.
+  @retire_if_due(edit tx, key)
+  @credential(key).valid_versions(tx.now)
+}
+
+spec fn State.has_recorded(self, key: CredentialKey, name: Str, use: Use, now: Moment) -> Bool {
+  @clients.row((key.0, key.1, name)) is some(client) and client.has_recorded(use, now)
+}
+
 // A client becomes known by its first use.
-pub fn State.record_use(edit self, key: CredentialKey, name: Str, use: Use, now: Moment) {
+fn State.record_use(edit self, key: CredentialKey, name: Str, use: Use, now: Moment) {
   claim @clients.differs_only_at(old @clients, (key.0, key.1, name))
   claim @clients.row((key.0, key.1, name)) is some(recorded)
     and match (old self).clients.row((key.0, key.1, name)) {
@@ -52,6 +93,13 @@ pub fn State.record_use(edit self, key: CredentialKey, name: Str, use: Use, now:
         and (recorded.version() <= use.version
           or (use.at < was.latest.at and use.at < was.last_dated().at))
     }
+
+  claim @has_recorded(key, name, use, now)
+  claim every other_name: Text, other: Use {
+    if (old self).has_recorded(key, other_name, other, now) {
+      @has_recorded(key, other_name, other, now)
+    }
+  }
 
   var client = @clients.get((key.0, key.1, name)) else Client.first_seen(use, now)
   client.record(use, now)
