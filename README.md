@@ -92,6 +92,8 @@ Proved, taking the store library's word for how it keeps rows:
   is on record. Recording an earlier or simultaneous use of the new version doesn't undo that.
 - The route for reports records every use that it was sent, and refuses none that's valid, short of
   a quota. The versions that it works out for its reply are the ones that are stored.
+- No route or job adds or moves a client except by a use in a report for that client, or undoes a
+  slip without a use that's dated after it.
 - A history has at most 64 spans, in order, and never loses a use, though it may forget the silences
   around one.
 - The step that retires a version does so whenever some client is known and no straggler is left.

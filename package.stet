@@ -6,5 +6,9 @@ limits src/main.stet
   may read $BACKUP_SENT
   // `including` lets an operator link a subfolder to another disk, which they name in MORE_DATA.
   may edit ($DATA or data) including $MORE_DATA
+  // A client moves only by a use in a report, and only gateways' routes take those.
+  only src/gateway_routes may use src/state.State.take_report
+  // A change that skipped the proof could break any rule that isn't also checked at run time.
+  nobody may use saved_state.Tx.skip_proof
   // A prediction is only shown to the owner, so it can't retire a version or delay that.
   only src/client_routes may use src/rhythm.forecast

@@ -29,6 +29,11 @@ pub type State {
   pub credentials: store.Table<CredentialKey, Credential, store.InMemory, CredentialIndexes> =
     store.Table(),
   pub clients: store.Table<ClientKey, Client> = store.Table(),
+
+  // The latest report's uses by client, under its credential and the time that it came. Only
+  // `take_report` can set this, so the rules can tell a reported use from one that a route made up.
+  last_report: store.Table<(Text, Text, Moment), Map<Text, List<Use>>, store.Unsaved> =
+    store.Table(),
 }
 
 pub State is store.Tables
@@ -62,6 +67,8 @@ pub fn State.take_report(
   claim if succeeds { @credentials.row(key)?.valid_versions(tx.now) == result }
 
   newest = @credential(key).version
+  @last_report.clear()
+  @last_report.put((key.0, key.1, tx.now), uses_by_client(uses))
   for index, reported in uses {
     invariant every i in 0..index { @has_recorded(key, uses[i].client, uses[i].use(), tx.now) }
 
@@ -75,6 +82,25 @@ pub fn State.take_report(
   // This waits for the whole report, which may show that a client moved and then slipped back.
   @retire_if_due(edit tx, key)
   @credential(key).valid_versions(tx.now)
+}
+
+fn uses_by_client(uses: [ReportedUse]) -> Map<Text, List<Use>> {
+  claim every reported in uses {
+    result.get(reported.client) is some(own) and own.has(reported.use())
+  }
+
+  claim every name, own in result {
+    every use in own {
+      any reported in uses { reported.client == name and reported.use() == use }
+    }
+  }
+
+  var by_client = Map<Text, List<Use>>()
+  for reported in uses {
+    by_client.get_or_insert(reported.client, []).push(reported.use())
+  }
+
+  by_client
 }
 
 spec fn State.has_recorded(self, key: CredentialKey, name: Str, use: Use, now: Moment) -> Bool {
@@ -101,9 +127,10 @@ fn State.record_use(edit self, key: CredentialKey, name: Str, use: Use, now: Mom
     }
   }
 
-  var client = @clients.get((key.0, key.1, name)) else Client.first_seen(use, now)
-  client.record(use, now)
-  @clients.put((key.0, key.1, name), client)
+  is_known = @clients.update((key.0, key.1, name), client => client.record(use, now))
+  if not is_known {
+    @clients.insert((key.0, key.1, name), Client.first_seen(use, now))
+  }
 }
 
 // Writes a client off for the rotation that's under way, or takes that back.
@@ -199,13 +226,30 @@ pub fn State.retire_if_due(edit self, edit tx: Tx, key: CredentialKey) {
   @credentials.put(key, credential)
 }
 
+// Whether each of a client's two last uses is as it was, or is in a report that has just come.
+fn State.has_only_reported_uses(
+  self,
+  key: ClientKey,
+  was: Client?,
+  client: Client,
+  now: Moment,
+) -> Bool {
+  uses = @just_reported(key, now)
+  (client.last_dated() == was?.last_dated() or uses.any(use => use == client.last_dated()))
+    and (client.latest == was?.latest or uses.any(use => use.counted(now) == client.latest))
+}
+
+fn State.just_reported(self, key: ClientKey, now: Moment) -> List<Use> {
+  @last_report.read((key.0, key.1, now), by_client => copy by_client.get(key.2) else []) else []
+}
+
 pub State is saved_state.Stored {
   keeps_members = true
 
   // This runs after every change, whichever route or job made it. If a rule is broken, nothing is
   // saved. All but the quotas are also proved, for every route and job.
   fn rules(before: State, after: State, edit tx: Tx) {
-    State { credentials, clients } = after
+    State { credentials, clients, last_report: _ } = after
 
     one_at_a_time = credentials.all_changes(before.credentials, (_, was, next) => {
       match (was, next) {
@@ -252,6 +296,26 @@ pub State is saved_state.Stored {
 
     kept_stragglers_kept = tx.keeps_rule("a rotation never forgets a straggler", stragglers_kept)
     proved require kept_stragglers_kept
+
+    only_reported = clients.all_changes(before.clients, (key, was, next) => {
+      next is not some(client) or after.has_only_reported_uses(key, was, client, tx.now)
+    })
+
+    kept_only_reported =
+      tx.keeps_rule("a client moves only by a use that's reported for it", only_reported)
+    proved require kept_only_reported
+
+    slips_kept = clients.all_changes(before.clients, (_, was, next) => {
+      match (was?.last_dated(), next?.last_dated()) {
+        (some(earlier), some(later)) =>
+          later.at > earlier.at or (later.at == earlier.at and later.version <= earlier.version)
+        else => true
+      }
+    })
+
+    kept_slips_kept =
+      tx.keeps_rule("a slip is undone only by a use that's dated after it", slips_kept)
+    proved require kept_slips_kept
 
     only_by_owner = credentials.all_changes(before.credentials, ((owner, _), was, next) => {
       owner == tx.user_id or was?.version == next?.version

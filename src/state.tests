@@ -28,12 +28,13 @@ fn set_version(
   state.credentials.put(key, Credential { name: "db", version, rotation })
 }
 
-// Returns whether the rules let `user_id` make this edit.
-fn is_allowed(before: State, user_id: Str, make_edit: fn(edit State)) -> Bool {
+// Returns the rule that's broken if `user_id` makes this edit. The tests name it, so that one rule
+// can't pass a test for another.
+fn broken_by(before: State, user_id: Str, make_edit: fn(edit State)) -> Text? {
   var after = copy before, tx = saved_state.fake_tx(user_id, now)
   make_edit(edit after)
   saved_state.run_rules(before, after, edit tx)
-  tx.broken_rule is none
+  tx.broken_rule.map(rule => copy Str(rule.text()))
 }
 
 fn add_credentials(edit state: State, count: Int) {
@@ -42,78 +43,142 @@ fn add_credentials(edit state: State, count: Int) {
   }
 }
 
+fn report(edit state: State, uses: [ReportedUse], id: Str = "db", arrived: Moment = now) {
+  var tx = saved_state.fake_tx("key:gateway", arrived)
+  _ = state.take_report(edit tx, ("ann", id), uses) catch _ { panic("the report was refused") }
+}
+
 test "a new version only comes when a single one is valid" {
-  expect is_allowed(fresh(), "ann", state => set_version(edit state, 2))
-  expect not is_allowed(fresh(), "ann", state => set_version(edit state, 3))
-  expect not is_allowed(rotating(), "ann", state => set_version(edit state, 3))
+  rule = "a new version only comes when a single one is valid"
+  expect broken_by(fresh(), "ann", state => set_version(edit state, 2)) is none
+  expect broken_by(fresh(), "ann", state => set_version(edit state, 3)) == rule
+  expect broken_by(rotating(), "ann", state => set_version(edit state, 3)) == rule
 }
 
 test "a deadline never moves, and a retirement is never undone" {
-  expect not is_allowed(
-    rotating(),
-    "ann",
-    state => set_version(edit state, 2, deadline: now + each(1m, 2h)),
-  )
+  rule = "a deadline never moves, and a retirement is never undone"
+  deadline = now + each(1m, 2h)
+  expect broken_by(rotating(), "ann", state => set_version(edit state, 2, deadline)) == rule
 
   var retired = fresh()
   set_version(edit retired, 2, retired_at: now)
-  expect not is_allowed(retired, "ann", state => set_version(edit state, 2))
+  expect broken_by(retired, "ann", state => set_version(edit state, 2)) == rule
 }
 
 test "a rotation ends early only if it has no stragglers" {
+  rule = "a rotation ends early only if it has no stragglers"
   var before = rotating()
   before.record_use(key, "cron", Use { version: 1, at: now - 1h }, now)
-  expect not is_allowed(before, "ann", state => set_version(edit state, 2, retired_at: now))
-  expect not is_allowed(before, "ann", state => state.credentials.remove(key))
+  expect broken_by(before, "ann", state => set_version(edit state, 2, retired_at: now)) == rule
+  expect broken_by(before, "ann", state => state.credentials.remove(key)) == rule
 
   before.record_use(key, "cron", Use { version: 2, at: now }, now)
-  expect is_allowed(before, "ann", state => set_version(edit state, 2, retired_at: now))
+  expect broken_by(before, "ann", state => set_version(edit state, 2, retired_at: now)) is none
+}
+
+const only_reported = "a client moves only by a use that's reported for it"
+
+// A rotation that's waiting for "cron".
+fn waiting() -> State {
+  var state = rotating()
+  state.record_use(key, "cron", Use { version: 1, at: now - 1h }, now)
+  state
+}
+
+test "a reported use moves a client, but not even its owner can make one up" {
+  move = ReportedUse { client: each("cron", "new"), version: 2, at: now + each(0s, 1m) }
+  expect broken_by(waiting(), "key:gateway", state => report(edit state, [move])) is none
+  expect broken_by(waiting(), "ann", state => state.record_use(key, move.client, move.use(), now))
+    == only_reported
+}
+
+test "neither of a client's last uses can be made up" {
+  var client = Client.first_seen(Use { version: 1, at: now - 1h }, now)
+  made_up = Use { version: 2, at: now }
+  if each(true, false) { client.latest = made_up } else { client.latest_by_date = made_up }
+  expect broken_by(waiting(), "ann", state => state.clients.put(("ann", "db", "cron"), client))
+    == only_reported
+}
+
+test "a use can't be borrowed from another client, credential or report" {
+  var before = waiting()
+  before.credentials.put(("ann", "other"), Credential { name: "other", version: 2 })
+  move = ReportedUse { client: "cron", version: 2, at: now }
+  (reported, id, arrived) = each(
+    (ReportedUse { ..move, client: "web" }, "db", now),
+    (ReportedUse { ..move, version: 1 }, "db", now),
+    (move, "other", now),
+    (move, "db", now - 1s),
+  )
+  report(edit before, [reported], id, arrived)
+  expect broken_by(before, "ann", state => {
+    state.clients.put(("ann", "db", "cron"), Client.first_seen(move.use(), now))
+  }) == only_reported
+}
+
+test "a slip is undone only by a use that's dated after it" {
+  var before = rotating()
+  before.record_use(key, "cron", Use { version: 1, at: now + 1m }, now)
+  move = ReportedUse { client: "cron", version: 2, at: now + each(0s, 1m) }
+  expect broken_by(before, "key:gateway", state => {
+    report(edit state, [move])
+    state.clients.put(("ann", "db", "cron"), Client.first_seen(move.use(), now))
+  }) == "a slip is undone only by a use that's dated after it"
 }
 
 test "only its owner adds, rotates or deletes a credential" {
-  expect not is_allowed(fresh(), "bo", state => set_version(edit state, 2))
-  expect is_allowed(fresh(), "ann", state => state.credentials.remove(key))
-  expect not is_allowed(fresh(), "bo", state => state.credentials.remove(key))
-  expect not is_allowed(fresh(), "bo", state => add_credentials(edit state, 1))
+  rule = "only its owner adds, rotates or deletes a credential"
+  expect broken_by(fresh(), "bo", state => set_version(edit state, 2)) == rule
+  expect broken_by(fresh(), "ann", state => state.credentials.remove(key)) is none
+  expect broken_by(fresh(), "bo", state => state.credentials.remove(key)) == rule
+  expect broken_by(fresh(), "bo", state => add_credentials(edit state, 1)) == rule
 }
+
+const cleared_by_owner = "only its owner writes a client off or forgets it"
 
 test "only its owner writes a client off" {
   var before = rotating()
   before.record_use(key, "cron", Use { version: 1, at: now }, now)
   written_off = Client { ..Client.first_seen(Use { version: 1, at: now }, now), written_off_for: 2 }
   user = each("ann", "key:gateway", "")
-  expect is_allowed(before, user, state => state.clients.put(("ann", "db", "cron"), written_off))
-    == (user == "ann")
+  broken = broken_by(before, user, state => state.clients.put(("ann", "db", "cron"), written_off))
+  if user == "ann" { expect broken is none } else { expect broken == cleared_by_owner }
 }
 
 test "a rotation never forgets a straggler, and only the owner forgets another client" {
   var before = rotating()
   before.record_use(key, "cron", Use { version: 1, at: now }, now)
   before.record_use(key, "web", Use { version: 2, at: now }, now)
-  expect not is_allowed(before, "ann", state => state.clients.remove(("ann", "db", "cron")))
-  expect is_allowed(before, "ann", state => state.clients.remove(("ann", "db", "web")))
-  expect not is_allowed(before, "key:gateway", state => state.clients.remove(("ann", "db", "web")))
+  expect broken_by(before, "ann", state => state.clients.remove(("ann", "db", "cron")))
+    == "a rotation never forgets a straggler"
+  expect broken_by(before, "ann", state => state.clients.remove(("ann", "db", "web"))) is none
+  expect broken_by(before, "key:gateway", state => state.clients.remove(("ann", "db", "web")))
+    == cleared_by_owner
 }
 
 test "an owner has at most 1,000 credentials" {
-  expect is_allowed(fresh(), "ann", state => add_credentials(edit state, 999))
-  expect not is_allowed(fresh(), "ann", state => add_credentials(edit state, 1_000))
+  expect broken_by(fresh(), "ann", state => add_credentials(edit state, 999)) is none
+  expect broken_by(fresh(), "ann", state => add_credentials(edit state, 1_000))
+    == "You have too many credentials."
 }
 
 fn add_clients(edit state: State, id: Str, count: Int) {
-  for i in 0..count {
-    state.record_use(("ann", id), "{i}", Use { version: 1, at: now }, now)
-  }
+  report(
+    edit state,
+    List.filled_by(count, i => ReportedUse { client: "{i}", version: 1, at: now }),
+    id,
+  )
 }
 
 test "a credential has at most 10,000 clients, and an owner 100,000" {
   set_time_limit(120s)
+  too_many = "There are too many clients."
   var full = fresh()
   add_credentials(edit full, 10)
   for id in 0..9 { add_clients(edit full, "{id}", 10_000) }
-  expect not is_allowed(fresh(), "ann", state => add_clients(edit state, "db", 10_001))
-  expect is_allowed(full, "ann", state => add_clients(edit state, "db", 10_000))
+  expect broken_by(fresh(), "ann", state => add_clients(edit state, "db", 10_001)) == too_many
+  expect broken_by(full, "ann", state => add_clients(edit state, "db", 10_000)) is none
 
   add_clients(edit full, "db", 10_000)
-  expect not is_allowed(full, "ann", state => add_clients(edit state, "9", 1))
+  expect broken_by(full, "ann", state => add_clients(edit state, "9", 1)) == too_many
 }
