@@ -96,7 +96,8 @@ Proved, taking the store library's word for how it keeps rows:
   slip without a use that's dated after it.
 - A history has at most 64 spans, in order, and never loses a use, though it may forget the silences
   around one.
-- The step that retires a version does so whenever some client is known and no straggler is left.
+- No route or job leaves the old version unretired when some client is known and no straggler is
+  left. So it's retired in the same change as the last move or write-off.
 - Only a change that's made for a credential's owner adds, rotates or deletes it, or writes off or
   forgets one of its clients.
 
@@ -104,8 +105,7 @@ The rules that say "no route or job", the last one and the quotas on credentials
 also checked at run time, on every change. The quotas aren't proved.
 
 Only tested:
-- That the routes take that step after each report and write-off, and reply with what's stored. The
-  whole server is compared with a plain model of the spec.
+- That the routes reply with what's stored. The whole server is compared with a plain model of the spec.
 - Rhythms and predictions, on drawn schedules with an extra run, changes of schedule and working
   days. The compiler checks that only the routes that list clients use them.
 - Signing in, what a gateway's key opens, and that owners can't see each other's data.

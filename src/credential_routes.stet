@@ -156,7 +156,7 @@ fn forget_client(
   named: ClientInQuery,
 ) -> Response {
   database.write(request, caller, (state, tx) => {
-    state.forget_client(access.writer(tx).key(id), named.client, tx.now)
+    state.forget_client(edit tx, access.writer(tx).key(id), named.client)
     http.empty(204)
   })
 }

@@ -65,12 +65,17 @@ pub fn State.take_report(
   }
 
   claim if succeeds { @credentials.row(key)?.valid_versions(tx.now) == result }
+  claim if succeeds and (old self).is_settled() { @is_settled() }
 
   newest = @credential(key).version
   @last_report.clear()
   @last_report.put((key.0, key.1, tx.now), uses_by_client(uses))
   for index, reported in uses {
     invariant every i in 0..index { @has_recorded(key, uses[i].client, uses[i].use(), tx.now) }
+    invariant if (old self).has_only_issued_versions() { @has_only_issued_versions() }
+    invariant every other: ClientKey {
+      if (other.0, other.1) != key { @clients.row(other) == (old self).clients.row(other) }
+    }
 
     use = client.reported_use(reported.version, reported.at, newest, tx.now) catch refusal {
       fail BadUse { index, refusal }
@@ -154,14 +159,18 @@ pub fn State.set_written_off(
 
 // Forgets a client that's gone for good, so that later rotations don't wait for it. A straggler has
 // to be written off first.
-pub fn State.forget_client(edit self, key: CredentialKey, name: Str, now: Moment) {
+pub fn State.forget_client(edit self, edit tx: Tx, key: CredentialKey, name: Str) {
   credential = @credential(key)
   client = error.found(@clients.get((key.0, key.1, name)))
-  if credential.is_rotating(now) and client.status(credential.version) is :unmoved {
+  if credential.is_rotating(tx.now) and client.status(credential.version) is :unmoved {
     fail error.conflict("the rotation is waiting for this client", code: "straggler")
   }
 
   @clients.remove((key.0, key.1, name))
+
+  // It may be a straggler whose deadline has just come. If that wasn't saved, setting the clock
+  // back would reopen the rotation without it.
+  @retire_if_due(edit tx, key)
 }
 
 // Deleting a credential ends all of its versions, so the stragglers have to be written off first.
@@ -204,6 +213,9 @@ fn State.has_stragglers(self, key: CredentialKey, version: Version) -> Bool {
 pub fn State.retire_if_due(edit self, edit tx: Tx, key: CredentialKey) {
   claim identical(@clients, old @clients)
 
+  claim @credentials.differs_only_at(old @credentials, key)
+  claim not @waits_for_nobody(key)
+
   // It ends no sooner than it may, and no later than it should.
   claim if (old self).credentials.row(key) is some(was) {
     succeeds
@@ -241,6 +253,33 @@ fn State.has_only_reported_uses(
 
 fn State.just_reported(self, key: ClientKey, now: Moment) -> List<Use> {
   @last_report.read((key.0, key.1, now), by_client => copy by_client.get(key.2) else []) else []
+}
+
+// What's true between changes. It speaks of rows that a change doesn't read, so it's only proved.
+spec fn State.is_settled(self) -> Bool {
+  @has_only_issued_versions() and every key: CredentialKey { not @waits_for_nobody(key) }
+}
+
+pub proof fn new_state_is_settled() { claim State {}.is_settled() }
+
+// So a rotation begins with every client unmoved, and a deleted credential leaves none behind.
+spec fn State.has_only_issued_versions(self) -> Bool {
+  every key: ClientKey {
+    if @clients.row(key) is some(client) {
+      @credentials.row((key.0, key.1)) is some(credential)
+        and client.latest.version <= credential.version
+        and client.last_dated().version <= credential.version
+        and (client.written_off_for else 1) <= credential.version
+    }
+  }
+}
+
+// Whether the old version hasn't been retired, though there are clients and none is a straggler.
+spec fn State.waits_for_nobody(self, key: CredentialKey) -> Bool {
+  @credentials.row(key) is some(credential)
+    and credential.rotation is some(Rotation { retired_at: none, .. })
+    and (any name: Text { @clients.row((key.0, key.1, name)) is not none })
+    and @all_have_moved(key, credential.version)
 }
 
 pub State is saved_state.Stored {
@@ -355,5 +394,9 @@ pub State is saved_state.Stored {
       few_clients,
       message: "There are too many clients.",
     )
+
+    if not tx.skips_proof {
+      proved require if before.is_settled() { after.is_settled() }
+    }
   }
 }

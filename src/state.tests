@@ -156,6 +156,12 @@ test "a rotation never forgets a straggler, and only the owner forgets another c
     == cleared_by_owner
 }
 
+test "a straggler that's forgotten at the deadline isn't left out of a reopened rotation" {
+  var state = waiting(), tx = saved_state.fake_tx("ann", now + 1h)
+  state.forget_client(edit tx, key, "cron")
+  expect state.credential(key).valid_versions(now) == [2]
+}
+
 test "an owner has at most 1,000 credentials" {
   expect broken_by(fresh(), "ann", state => add_credentials(edit state, 999)) is none
   expect broken_by(fresh(), "ann", state => add_credentials(edit state, 1_000))
