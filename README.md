@@ -83,9 +83,9 @@ run. NOTES.md says when a long run counts as a new rhythm.
 
 Proved, taking the store library's word for how it keeps rows:
 - The valid versions are the newest, and at most the one before it. No route or job adds a version
-  while two are valid.
-- No route or job retires the old version before the deadline unless every known client has moved
-  or been written off, and none forgets a client that a rotation is waiting for.
+  while two are valid, or without leaving the one before it valid.
+- No route or job retires the old version before the deadline unless some client is known, and
+  every one has moved or been written off. None forgets a client that a rotation is waiting for.
 - The old version isn't valid from the deadline on. No route or job moves a deadline, or undoes a
   saved retirement.
 - Recording a use of an older version makes its client count as not having moved, unless a later use

@@ -302,6 +302,17 @@ pub State is saved_state.Stored {
       tx.keeps_rule("a new version only comes when a single one is valid", one_at_a_time)
     proved require kept_one_at_a_time
 
+    overlaps = credentials.all_changes(before.credentials, (_, was, next) => {
+      match (was, next) {
+        (some(earlier), some(later)) if earlier.version != later.version =>
+          later.valid_versions(tx.now).has(earlier.version)
+        else => true
+      }
+    })
+
+    kept_overlaps = tx.keeps_rule("a new version leaves the old one valid", overlaps)
+    proved require kept_overlaps
+
     ending_is_fixed = credentials.all_changes(before.credentials, (_, was, next) => {
       match (was, next) {
         (some(earlier), some(later)) if earlier.version == later.version =>
@@ -325,6 +336,18 @@ pub State is saved_state.Stored {
     kept_nobody_cut_off =
       tx.keeps_rule("a rotation ends early only if it has no stragglers", nobody_cut_off)
     proved require kept_nobody_cut_off
+
+    waits_for_a_client = credentials.all_changes(before.credentials, (key, was, next) => {
+      match (was, next) {
+        (some(earlier), some(later)) if earlier.is_rotating(tx.now) =>
+          later.is_rotating(tx.now) or clients.count_under(key) > 0
+        else => true
+      }
+    })
+
+    kept_waits_for_a_client =
+      tx.keeps_rule("a rotation with no known client isn't retired early", waits_for_a_client)
+    proved require kept_waits_for_a_client
 
     stragglers_kept = clients.all_changes(before.clients, ((owner, id, _), was, next) => {
       next is not none

@@ -76,6 +76,25 @@ test "a rotation ends early only if it has no stragglers" {
   expect broken_by(before, "ann", state => set_version(edit state, 2, retired_at: now)) is none
 }
 
+test "a new version can't skip its overlap" {
+  var before = fresh()
+  before.record_use(key, "cron", Use { version: 1, at: now }, now)
+  rotation: Rotation? = each(
+    none,
+    Rotation { started_at: now, deadline: now },
+    Rotation { started_at: now, deadline: now + 1h, retired_at: now },
+  )
+  expect broken_by(before, "ann", state => {
+    state.credentials.put(key, Credential { name: "db", version: 2, rotation })
+  }) == "a new version leaves the old one valid"
+}
+
+test "a rotation with no known client isn't retired early" {
+  expect broken_by(rotating(), "ann", state => set_version(edit state, 2, retired_at: now))
+    == "a rotation with no known client isn't retired early"
+  expect broken_by(rotating(), "ann", state => state.credentials.remove(key)) is none
+}
+
 const only_reported = "a client moves only by a use that's reported for it"
 
 // A rotation that's waiting for "cron".
