@@ -100,6 +100,8 @@ Proved, taking the store library's word for how it keeps rows:
   left. So it's retired in the same change as the last move or write-off.
 - Only a change that's made for a credential's owner adds, rotates or deletes it, or writes off or
   forgets one of its clients.
+- The replies and refusals of `GET /credentials/:id` and `/versions` give the stored valid versions,
+  and don't depend on any other owner's data.
 
 The rules that say "no route or job", the last one and the quotas on credentials and clients are
 also checked at run time, on every change. The quotas aren't proved.

@@ -4,7 +4,7 @@ import json { Json }
 import server/http { Created, Reply, Request, Response, SignedIn }
 import server/jobs
 import server/verbs { Verbs }
-import ./access
+import ./access { Owner }
 import ./credential { Credential, Name, Rotation }
 import ./state { database, State }
 
@@ -49,7 +49,7 @@ fn describe_rotation(rotation: Rotation, now: Moment) -> RotationResponse {
   }
 }
 
-data CredentialResponse {
+pub data CredentialResponse {
   id: Text,
   name: Text,
   valid_versions: List<Int>,
@@ -90,7 +90,17 @@ fn list(caller: SignedIn<Text>, request: Request) -> CredentialsResponse {
 }
 
 fn show(caller: SignedIn<Text>, id: Str) -> CredentialResponse {
-  describe(id, database.state().credential(access.owner(caller).key(id)), Clock.now())
+  shown_to(access.owner(caller), database.state(), id, Clock.now())
+}
+
+// privacy.stet's proof covers this and not its handler, so put any new logic here.
+pub fn shown_to(owner: Owner, state: State, id: Str, now: Moment) -> CredentialResponse {
+  claim match state.credentials.row((owner.id, id)) {
+    some(stored) => succeeds and result.valid_versions == stored.valid_versions(now)
+    none => fails
+  }
+
+  describe(id, state.credential(owner.key(id)), now)
 }
 
 fn delete(caller: SignedIn<Text>, request: Request, id: Str) -> Response {

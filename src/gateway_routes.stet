@@ -6,7 +6,7 @@ import server/api_keys
 import server/http { Created, Reply, Request, Response, SignedIn }
 import server/members
 import server/verbs { Verbs }
-import ./access
+import ./access { Owner }
 import ./client { ReportedUse }
 import ./state { BadUse, database, State }
 
@@ -52,11 +52,20 @@ fn revoke_gateway(caller: SignedIn<Text>, request: Request, id: Str) -> Response
   })
 }
 
-data VersionsResponse is Json { valid_versions: List<Int> }
+pub data VersionsResponse is Json { valid_versions: List<Int> }
 
 fn show_versions(caller: SignedIn<Text>, id: Str) -> VersionsResponse {
-  key = access.served_owner(database.members(), caller).key(id)
-  VersionsResponse { valid_versions: database.state().credential(key).valid_versions(Clock.now()) }
+  versions_for(access.served_owner(database.members(), caller), database.state(), id, Clock.now())
+}
+
+// privacy.stet's proof covers this and not its handler, so put any new logic here.
+pub fn versions_for(owner: Owner, state: State, id: Str, now: Moment) -> VersionsResponse {
+  claim match state.credentials.row((owner.id, id)) {
+    some(stored) => succeeds and result.valid_versions == stored.valid_versions(now)
+    none => fails
+  }
+
+  VersionsResponse { valid_versions: state.credential(owner.key(id)).valid_versions(now) }
 }
 
 type ReportedUses = List<ReportedUse> where it.size <= 1_000

@@ -13,6 +13,7 @@ import ./accounts
 import ./client_routes
 import ./credential_routes
 import ./gateway_routes
+import ./privacy
 import ./state { database }
 
 fn add_routes(edit router: http.Router<Text>) {

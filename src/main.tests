@@ -783,15 +783,37 @@ test "no sequence of requests breaks a rule" (seed: request_search.Seed) with sc
   request_search.run(with_server, seed, set_up_customer)
 }
 
-// This runs in two worlds, and fails if Bo or a guest is sent anything different in them.
+// These run in two worlds, and fail if Bo, his gateway or a guest is sent anything different in
+// them.
 test "nobody else can tell that Ann has a credential" with scenarios {
   two_worlds.run(with_server, worlds => {
-    (ann, bo) = (set_up_customer("ann").people[0], set_up_customer("bo").people[0])
+    (ann, others) = (set_up_customer("ann").people[0], set_up_customer("bo").people)
     created = worlds.secretly(
       owner: ann,
-      outsiders: [bo, anonymous()],
+      outsiders: others + [anonymous()],
       () => ann.post("/credentials", `{"name":"payroll"}`),
     )
-    _ = bo.delete("/credentials/{created.text_at("id")}")
+    for other in others + [anonymous()] { _ = other.delete("/credentials/{created.text_at("id")}") }
+  })
+}
+
+test "nobody else can tell who uses Ann's credential, or how its rotation is going" with scenarios {
+  set_time_limit(120s)
+  two_worlds.run(with_server, worlds => {
+    (ann, others) = (sign_up("ann"), set_up_customer("bo").people)
+    db = register(ann)
+    _ = worlds.secretly(owner: ann, outsiders: others + [anonymous()], () => {
+      // One of her clients has the same name as one of Bo's.
+      _ = report(ann, db, ["bo cron", "payroll"].map(client => Sent { client, version: 1 }))
+      _ = rotate(ann, db, now() + day)
+      write_off(ann, db, "payroll")
+    })
+
+    for other in others + [anonymous()] {
+      _ = report(other, db, [Sent { client: "bo cron", version: 2 }])
+      _ = write_off(other, db, "bo cron")
+      _ = other.delete("{db}/clients?client=payroll")
+      _ = other.delete(db)
+    }
   })
 }
