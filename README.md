@@ -102,6 +102,8 @@ Proved, taking the store library's word for how it keeps rows:
   forgets one of its clients.
 - The replies and refusals of `GET /credentials/:id` and `/versions` give the stored valid versions,
   and don't depend on any other owner's data.
+- The walk behind the lists of clients and stragglers finds each client that it's asked for, with its
+  status, and no other.
 
 The rules that say "no route or job", the last one and the quotas on credentials and clients are
 also checked at run time, on every change. The quotas aren't proved.
@@ -111,6 +113,6 @@ Only tested:
 - Rhythms and predictions, on drawn schedules with an extra run, changes of schedule and working
   days. The compiler checks that only the routes that list clients use them.
 - Signing in, what a gateway's key opens, and that owners can't see each other's data.
-- That acknowledged reports survive crashes, power losses and disk faults, and that requests may
+- That acknowledged reports and changes survive crashes, power losses and disk faults, and that requests may
   overlap.
 - A rotation of 10,000 clients with 660,000 uses, on the built program.

@@ -67,6 +67,21 @@ fn describe_all(
   now: Moment,
   is_wanted: fn(Status) -> Bool,
 ) -> List<ClientResponse> {
+  // Every client that's wanted is listed with its status, and nobody else is.
+  claim if state.credentials.row(key) is some(stored) {
+    succeeds
+      and (every listed in result {
+        state.clients.row((key.0, key.1, listed.client))?.status(stored.version) == listed.status
+          and is_wanted(listed.status)
+      })
+      and every name: Text {
+        if state.clients.row((key.0, key.1, name)) is some(client)
+            and is_wanted(client.status(stored.version)) {
+          any listed in result { listed.client == name }
+        }
+      }
+  }
+
   credential = state.credential(key)
   state.clients.all().under(key).filter_map(row => {
     client = row.value()

@@ -309,6 +309,31 @@ test "the last two clients move at once, through two gateways" with scenarios {
   })
 }
 
+test "a slip or a take-back that races the last move either holds the rotation open or is too late"
+    with scenarios {
+  is_slip = each(true, false)
+  with_rotation((ann, gateway, db) => {
+    _ = if is_slip { use(gateway, db, "web", 2) } else { write_off(ann, db, "web") }
+    answers = simulate(only: [], () => tasks.map_index(2, task => {
+      wait(1s)
+      if task == 0 {
+        return versions(report(gateway, db, [Sent { client: "cron", version: 2 }]))
+      }
+
+      if is_slip {
+        return versions(report(gateway, db, [Sent { client: "web", version: 1 }]))
+      }
+
+      taken_back = ann.delete("{db}/write-offs?client=web")
+      if taken_back.status() == 200 { versions(taken_back) } else { taken_back.text_at("error") }
+    }))
+
+    too_late = if is_slip { "[2]" } else { "not_rotating" }
+    expect answers == ["[1,2]", "[1,2]"] or answers == ["[2]", too_late]
+    expect versions(ann.get(db)) == answers[0]
+  })
+}
+
 // This runs many times, with a crash, a power loss or a disk fault at each write and sync in turn.
 test "whatever fails, an acknowledged slip is kept and holds the rotation open" with scenarios {
   with_rotation((ann, gateway, db) => {
@@ -531,6 +556,45 @@ test "a credential is deleted with its clients, but not while it waits for one" 
     expect ann.delete(db).status() == 204
     expect gateway.get("{db}/versions").status() == 404
     expect stored_rows("clients").size == 1
+  })
+}
+
+// ## Faults
+
+// What Ann is shown of a credential, as in "[1,2] cron=unmoved".
+fn shown(ann: TestClient, path: Str) -> Text {
+  reply = ann.get(path)
+  if reply.status() == 404 { "gone" } else { "{versions(reply)} {statuses(ann, path)}" }
+}
+
+type Change = write_off | last_write_off | take_back | forget | rotate | delete
+
+test "whatever fails, an owner's change is saved whole or not at all, and kept if it's acknowledged"
+    with scenarios {
+  set_time_limit(120s)
+  change = each(Change.all)
+  with_rotation((ann, gateway, db) => {
+    _ = write_off(ann, db, "cron")
+    if change is :write_off { _ = use(gateway, db, "new", 1) }
+    if change is :rotate | :delete { _ = use(gateway, db, "web", 2) }
+
+    before = shown(ann, db)
+    (reply, status, after) = simulate(() => match change {
+      :write_off =>
+        (write_off(ann, db, "new"), 200, "[1,2] cron=written_off new=written_off web=unmoved")
+      :last_write_off => (write_off(ann, db, "web"), 200, "[2] cron=written_off web=written_off")
+      :take_back =>
+        (ann.delete("{db}/write-offs?client=cron"), 200, "[1,2] cron=unmoved web=unmoved")
+      :forget => (ann.delete("{db}/clients?client=cron"), 204, "[1,2] web=unmoved")
+      :rotate => (rotate(ann, db, now() + day), 201, "[2,3] cron=unmoved web=unmoved")
+      :delete => (ann.delete(db), 204, "gone")
+    })
+
+    power_loss()
+    start([])
+    found = shown(ann, db)
+    expect found == after or (found == before and reply.end != :status(status))
+    if found == "gone" { expect stored_rows("clients").is_empty() }
   })
 }
 
