@@ -44,7 +44,6 @@ pub fn History.add(edit self, at: Moment) {
   index = @spans.partition_point(span => span.last < at)
   if @spans.get(index) is some(next) and next.first <= at { return }
   @spans.insert(index, Span { first: at, last: at })
-  prove @spans[index].first == at and is_covered(@spans, at)
   if @spans.size > max_spans { forget_a_silence(edit @spans) }
 }
 

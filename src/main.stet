@@ -14,7 +14,10 @@ import ./client_routes
 import ./credential_routes
 import ./gateway_routes
 import ./privacy
-import ./state { database }
+import ./state { database, State }
+
+// A client moves only by a use in a report, so no other route or job may make one up.
+claim never uses State.take_report except [gateway_routes.report_uses]
 
 fn add_routes(edit router: http.Router<Text>) {
   accounts.add_routes(edit router)

@@ -71,6 +71,7 @@ pub fn State.take_report(
   @last_report.clear()
   @last_report.put((key.0, key.1, tx.now), uses_by_client(uses))
   for index, reported in uses {
+    // The uses so far are on record, and later ones don't take them off it.
     invariant every i in 0..index { @has_recorded(key, uses[i].client, uses[i].use(), tx.now) }
     invariant if (old self).has_only_issued_versions() { @has_only_issued_versions() }
     invariant every other: ClientKey {
