@@ -81,38 +81,55 @@ run. NOTES.md says when a long run counts as a new rhythm.
 
 ## What's proved, and what's tested
 
-Proved, taking the store library's word for how it keeps rows:
-- The valid versions are the newest, and at most the one before it. No route or job adds a version
-  while two are valid, or without leaving the one before it valid.
-- No route or job retires the old version before the deadline unless some client is known, and
-  every one has moved or been written off. None forgets a client that a rotation is waiting for.
-- The old version isn't valid from the deadline on. No route or job moves a deadline, or undoes a
-  saved retirement.
-- Recording a use of an older version makes its client count as not having moved, unless a later use
-  is on record. Recording an earlier or simultaneous use of the new version doesn't undo that.
-- The route for reports records every use that it was sent, and refuses none that's valid, short of
-  a quota. The versions that it works out for its reply are the ones that are stored.
-- No route or job adds or moves a client except by a use in a report for that client, or undoes a
-  slip without a use that's dated after it.
-- A history has at most 64 spans, in order, and never loses a use, though it may forget the silences
-  around one.
-- No route or job leaves the old version unretired when some client is known and no straggler is
-  left. So it's retired in the same change as the last move or write-off.
+Every proof takes the store library's word for how it keeps rows, and says nothing of a request that
+panics, which saves nothing.
+
+**Proved for every route and job,** and also checked at run time on every change:
+- A version is added only when a single one is valid, and leaves that one valid.
+- The old version is retired before the deadline only if some client is known, and every one has
+  moved or been written off. A client that a rotation is waiting for is never forgotten.
+- A deadline never moves, and a saved retirement is never undone.
+- A client is added or moves only by a use that has just been reported for it. The compiler checks
+  that only `POST /credentials/:id/uses` takes a report.
+- A slip that's on record is undone only by a use that's dated after it, while its client is known.
 - Only a change that's made for a credential's owner adds, rotates or deletes it, or writes off or
   forgets one of its clients.
-- The replies and refusals of `GET /credentials/:id` and `/versions` give the stored valid versions,
-  and don't depend on any other owner's data.
-- The walk behind the lists of clients and stragglers finds each client that it's asked for, with its
-  status, and no other.
 
-The rules that say "no route or job", the last one and the quotas on credentials and clients are
-also checked at run time, on every change. The quotas aren't proved.
+**Proved for every route and job,** starting from an empty store. Nothing checks these at run time,
+or in data that an earlier release saved:
+- The old version is retired in the same change as the last move or write-off.
+- No client is on a version that hasn't been issued, or outlasts its credential.
 
-Only tested:
-- That the routes reply with what's stored. The whole server is compared with a plain model of the spec.
+**Proved of the functions that the routes call:**
+- The valid versions are the newest, and at most the one before it, which isn't valid from the
+  deadline on.
+- Each use in a report is recorded, from the decoded request to the client's row. The step that
+  takes a report refuses it only for an unknown credential or version, or a date too far ahead.
+- A use of an older version makes its client count as not having moved, unless a later use is on
+  record. That holds in any order of reports, and for a use that's dated ahead. A use of the new
+  version that's later than all the others, as dated and as counted, does move it.
+- Adding to a history loses no use, though it may forget the silences around one. Its spans stay in
+  order, and are never more than 64.
+- The replies to a report, `GET /credentials/:id` and `/versions` have the stored valid versions.
+  Those two GETs, and their refusals, don't depend on another owner's credentials or clients.
+- The lists of clients and stragglers have each client with a status that was asked for, and no
+  other.
+
+These proofs stop at the handlers. That each passes the real caller and the time, asks for the right
+statuses and sends the answer as it is, is only tested.
+
+**Only checked at run time:** the quotas on credentials and clients.
+
+**Only tested:**
+- That the routes accept valid requests, and refuse others with the right status. The whole server
+  is compared with a plain model of the spec, with three clients, uses that are late, tied or dated
+  ahead, write-offs, forgetting, deleting and crashes.
+- That a job saves the retirement at the deadline. Until it has, which is normally at once, setting
+  the clock back would make the old version valid again.
 - Rhythms and predictions, on drawn schedules with an extra run, changes of schedule and working
   days. The compiler checks that only the routes that list clients use them.
-- Signing in, what a gateway's key opens, and that owners can't see each other's data.
-- That acknowledged reports and changes survive crashes, power losses and disk faults, and that requests may
-  overlap.
+- Signing in, what a gateway's key opens, and that the lists and the writes tell nobody of another
+  owner's data. How long a reply takes isn't compared.
+- That acknowledged reports, rotations, write-offs and deletions survive crashes, power losses and
+  disk faults, and that requests may overlap.
 - A rotation of 10,000 clients with 660,000 uses, on the built program.
