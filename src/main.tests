@@ -249,6 +249,20 @@ test "a report with a bad use saves nothing, and says which use it is" with scen
   })
 }
 
+test "a report that's sent again under its key gets the versions that are valid now"
+    with scenarios {
+  with_server(() => {
+    ann = sign_up("ann")
+    (db, gateway) = (register(ann), add_gateway(ann).with_header("idempotency-key", "k"))
+    uses = [Sent { client: "web", version: 1, at: now() }]
+    expect versions(report(gateway, db, uses)) == "[1]"
+    _ = rotate(ann, db, now() + day)
+    expect versions(report(gateway, db, uses)) == "[1,2]"
+    _ = use(ann, db, "web", 2)
+    expect versions(report(gateway, db, uses)) == "[2]"
+  })
+}
+
 test "a use has to say when it happened" with scenarios {
   with_rotation((_, gateway, db) => {
     refused = gateway.post("{db}/uses", `{"uses":[{"client":"web","version":2}]}`)
