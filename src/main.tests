@@ -636,6 +636,7 @@ type Action =
   | see_two(Seen, Seen)
   | slip_and_move(Who, When, When)  // in two reports, a minute apart
   | all_move(but: Who?)
+  | resend(which: u8)  // an earlier report, under its idempotency key
   | give_up(Who)
   | take_back(Who)
   | forget(Who)
@@ -724,7 +725,14 @@ fn Model.delete(edit self) -> Int {
 }
 
 // One of the server's credentials, beside its model.
-data Pair { owner: TestClient, gateway: TestClient, path: Text, began: Moment, model: Model }
+data Pair {
+  owner: TestClient,
+  gateway: TestClient,
+  path: Text,
+  began: Moment,
+  model: Model,
+  accepted: List<(TestClient, List<Sent>)> = [],  // each report, and a gateway that has its key
+}
 
 fn Pair.at(self, minute: Int) -> Moment { @began + 1m * minute }
 
@@ -741,10 +749,14 @@ fn Pair.see(edit self, uses: [Seen]) {
     at: @at(@model.minute + seen.when.minutes),
   })
 
-  reply = report(@gateway, @path, sent)
+  sender = @gateway.with_header("idempotency-key", "minute-{@model.minute}")
+  reply = report(sender, @path, sent)
   expect reply.status() == @model.see(uses)
   @model.settle()
-  if reply.status() == 200 { expect versions(reply) == json.encode(@model.valid) }
+  if reply.status() == 200 {
+    expect versions(reply) == json.encode(@model.valid)
+    @accepted.push((sender, sent))
+  }
 }
 
 fn Pair.act(edit self, action: Action) {
@@ -764,6 +776,10 @@ fn Pair.act(edit self, action: Action) {
       movers = Who.all.filter(who => but != who)
       @see(movers.map(who => Seen { who, is_newest: true, when: :just_now }))
     }
+    :resend(which) => if not @accepted.is_empty() {
+      (sender, sent) = @accepted[Int(which) % @accepted.size]
+      expect versions(report(sender, @path, sent)) == json.encode(@model.valid)
+    }
     :give_up(who) => {
       expect write_off(@owner, @path, who.name).status() == @model.set_written_off(who, true)
     }
@@ -780,6 +796,7 @@ fn Pair.act(edit self, action: Action) {
       if status == 204 {
         expect @gateway.get("{@path}/versions").status() == 404
         @path = register(@owner)
+        @accepted.clear()
       }
     }
     :an_hour_passes => @pass(60)
