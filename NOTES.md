@@ -44,5 +44,5 @@ None.
 - A steady client's latest run counts as a new, faster rhythm once it's over three times as long as
   its usual run, and has either lasted half the period, or lasted an hour and is still going on.
 - Ten minutes after logging in, an owner has to send `password` to make a gateway's key.
-- A write that repeats an `idempotency-key` gets the first reply, whose `valid_versions` may be out
-  of date by then.
+- A write that repeats an `idempotency-key` within a day isn't done again. A report then gets the
+  versions that are valid now, and any other write gets its first reply.

@@ -73,7 +73,7 @@ data Report is Json { uses: ReportedUses }
 
 // A report is saved whole or not at all.
 fn report_uses(caller: SignedIn<Text>, request: Request, id: Str, report: Report) -> Response {
-  database.write(request, caller, (state, tx) => {
+  response = database.write(request, caller, (state, tx) => {
     claim if succeeds { State.take_report(uses: report.uses) returned _ }
     claim before State.take_report(_, _, to, uses) { to.1 == id and uses == report.uses }
 
@@ -84,6 +84,13 @@ fn report_uses(caller: SignedIn<Text>, request: Request, id: Str, report: Report
 
     http.json_of(200, VersionsResponse { valid_versions })
   })
+
+  // Gateways enforce the reply, and the one that was kept for a repeat may be out of date.
+  if response.is_repeat {
+    http.json_of(200, show_versions(caller, id)).as_repeat()
+  } else {
+    response
+  }
 }
 
 fn refuse_use(refusal: client.UseRefusal, index: Int) -> error.Error {
