@@ -222,6 +222,16 @@ test "a gateway whose clock is fast doesn't hold up a client that has moved" wit
   })
 }
 
+test "a fast gateway's report of an old use and then a new one moves the client" with scenarios {
+  with_one_client((ann, db) => {
+    uses = [
+      Sent { client: "web", version: 1, at: now() + 10s },
+      Sent { client: "web", version: 2, at: now() + 20s },
+    ]
+    expect versions(report(ann, db, uses)) == "[2]"
+  })
+}
+
 test "a move that's dated ahead doesn't hide a slip that comes before that date" with scenarios {
   with_rotation((ann, gateway, db) => {
     _ = use_dated(gateway, db, 2, now() + 4m)
