@@ -656,7 +656,8 @@ type Action =
 
 type Actions = List<Action> where it.size <= 24
 
-// A use's two times, in seconds. One that's dated ahead counts from just after its minute began.
+// A use's two times, in seconds. One that's dated ahead counts from just after its minute began, so
+// it can tie only with others in its report, and then their dates decide.
 data ModelUse { who: Who, version: Int, dated: Int, counted: Int }
 
 // The spec's rules for one credential, over a list of every use. It calls nothing of the server's,
@@ -682,7 +683,8 @@ fn Model.status(self, who: Who) -> Str {
   new = @uses.filter(each => each.who == who and each.version == @newest())
   older = @uses.filter(each => each.who == who and each.version < @newest())
   has_moved = older.all(slip => {
-    new.any(move => move.dated > slip.dated) and new.any(move => move.counted > slip.counted)
+    new.any(move => move.dated > slip.dated)
+      and new.any(move => (move.counted, move.dated) > (slip.counted, slip.dated))
   })
 
   if has_moved { "moved" } else if @written_off.has(who) { "written_off" } else { "unmoved" }

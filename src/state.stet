@@ -64,6 +64,14 @@ pub fn State.take_report(
     every reported in uses { @has_recorded(key, reported.client, reported.use(), tx.now) }
   }
 
+  claim if succeeds {
+    every reported in uses {
+      if (old self).comes_last(key, uses, reported, tx.now) {
+        @clients.row((key.0, key.1, reported.client))?.version() == reported.version
+      }
+    }
+  }
+
   claim if succeeds { @credentials.row(key)?.valid_versions(tx.now) == result }
   claim if succeeds and (old self).is_settled() { @is_settled() }
 
@@ -111,6 +119,23 @@ fn uses_by_client(uses: [ReportedUse]) -> Map<Text, List<Use>> {
 
 spec fn State.has_recorded(self, key: CredentialKey, name: Str, use: Use, now: Moment) -> Bool {
   @clients.row((key.0, key.1, name)) is some(client) and client.has_recorded(use, now)
+}
+
+// Whether a use is dated after its client's others in the report, and is later than those on
+// record, both as dated and as counted.
+spec fn State.comes_last(
+  self,
+  key: CredentialKey,
+  uses: [ReportedUse],
+  last: ReportedUse,
+  now: Moment,
+) -> Bool {
+  (every other in uses {
+    other.client != last.client or other.at < last.at or other == last
+  })
+    and if @clients.row((key.0, key.1, last.client)) is some(client) {
+      client.last_dated().at < last.at and client.latest.at < min(last.at, now)
+    }
 }
 
 // A client becomes known by its first use.

@@ -111,6 +111,25 @@ test "a reported use moves a client, but not even its owner can make one up" {
     == only_reported
 }
 
+type Minutes = Int where -2 <= it <= 2
+
+test "within one report, the dates alone say whether a client has moved" (
+  drawn: List<(Bool, Minutes)>,
+) {
+  arrived = now + 30m
+  uses = drawn.map(((is_new, minutes)) => {
+    ReportedUse { client: "cron", version: if is_new { 2 } else { 1 }, at: arrived + 1m * minutes }
+  })
+
+  has_moved = uses.any(move => {
+    move.version == 2 and uses.all(other => other.version == 2 or other.at < move.at)
+  })
+
+  var state = waiting()
+  report(edit state, uses, arrived: arrived)
+  expect state.credential(key).valid_versions(arrived).has(1) == not has_moved
+}
+
 test "neither of a client's last uses can be made up" {
   var client = Client.first_seen(Use { version: 1, at: now - 1h }, now)
   made_up = Use { version: 2, at: now }
