@@ -30,7 +30,8 @@ None.
   since a client's latest use, the older version wins.
 - A use that's dated up to five minutes ahead counts as now, and keeps its date too. A client has
   moved only if its last use is of the new version both ways: as counted, and as dated. So after a
-  slip that's dated ahead, only a use with a later date moves it.
+  slip that's dated ahead, only a use with a later date moves it. Within one report, the dates alone
+  give the order.
 - If a use that was dated ahead is sent again without its `idempotency-key`, it counts from its new
   arrival. So it can then undo a slip that's dated before it, as it would have if it had come late.
 - A use that's further ahead, is before 1970 or names a version that hasn't been issued is refused.

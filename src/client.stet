@@ -21,6 +21,21 @@ fn Use.outranks(self, other: Use) -> Bool {
   @at > other.at or (@at == other.at and @version < other.version)
 }
 
+// A report's uses that are dated ahead all count as now, and would tie, though their dates give
+// their order. So the last of a client's stands for them all. `own` is its uses in the report.
+pub fn Use.stand_in(self, own: [Use], now: Moment) -> Use {
+  claim result == self or (@at >= now and own.has(result) and result.outranks(self))
+  claim @at < now or every other in own { not other.outranks(result) }
+
+  if @at < now { return self }
+  var last = self
+  for other in own {
+    if other.outranks(last) { last = other }
+  }
+
+  last
+}
+
 // An earlier time is a gateway's mistake, such as a date that was never set.
 pub type UseTime = Moment where it >= Moment.epoch()
 

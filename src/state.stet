@@ -76,21 +76,31 @@ pub fn State.take_report(
   claim if succeeds and (old self).is_settled() { @is_settled() }
 
   newest = @credential(key).version
+  for index, reported in uses {
+    _ = client.reported_use(reported.version, reported.at, newest, tx.now) catch refusal {
+      fail BadUse { index, refusal }
+    }
+  }
+
+  by_client = uses_by_client(uses)
   @last_report.clear()
-  @last_report.put((key.0, key.1, tx.now), uses_by_client(uses))
+  @last_report.put((key.0, key.1, tx.now), by_client)
   for index, reported in uses {
     // The uses so far are on record, and later ones don't take them off it.
     invariant every i in 0..index { @has_recorded(key, uses[i].client, uses[i].use(), tx.now) }
+    invariant every i in 0..uses.size {
+      if (old self).comes_last(key, uses, uses[i], tx.now) {
+        @ends_with(key, uses[i], tx.now) or (i >= index and @is_before(key, uses[i], tx.now))
+      }
+    }
+
     invariant if (old self).has_only_issued_versions() { @has_only_issued_versions() }
     invariant every other: ClientKey {
       if (other.0, other.1) != key { @clients.row(other) == (old self).clients.row(other) }
     }
 
-    use = client.reported_use(reported.version, reported.at, newest, tx.now) catch refusal {
-      fail BadUse { index, refusal }
-    }
-
-    @record_use(key, reported.client, use, tx.now)
+    own = by_client.get(reported.client) else panic("each client's uses were listed")
+    @record_use(key, reported.client, reported.use().stand_in(own, tx.now), tx.now)
   }
 
   // This waits for the whole report, which may show that a client moved and then slipped back.
@@ -132,10 +142,18 @@ spec fn State.comes_last(
 ) -> Bool {
   (every other in uses {
     other.client != last.client or other.at < last.at or other == last
-  })
-    and if @clients.row((key.0, key.1, last.client)) is some(client) {
-      client.last_dated().at < last.at and client.latest.at < min(last.at, now)
-    }
+  }) and @is_before(key, last, now)
+}
+
+spec fn State.is_before(self, key: CredentialKey, last: ReportedUse, now: Moment) -> Bool {
+  @clients.row((key.0, key.1, last.client)) is not some(client)
+    or (client.last_dated().at < last.at and client.latest.at < min(last.at, now))
+}
+
+spec fn State.ends_with(self, key: CredentialKey, last: ReportedUse, now: Moment) -> Bool {
+  @clients.row((key.0, key.1, last.client)) is some(client)
+    and client.last_dated() == last.use()
+    and client.latest == last.use().counted(now)
 }
 
 // A client becomes known by its first use.
@@ -149,6 +167,16 @@ fn State.record_use(edit self, key: CredentialKey, name: Str, use: Use, now: Mom
       some(was) => recorded.written_off_for == was.written_off_for
         and (recorded.version() <= use.version
           or (use.at < was.latest.at and use.at < was.last_dated().at))
+    }
+
+  claim @clients.row((key.0, key.1, name)) is some(recorded)
+    and match (old self).clients.row((key.0, key.1, name)) {
+      none => recorded.latest == use.counted(now)
+      some(was) => (recorded.last_dated() == use or recorded.last_dated() == was.last_dated())
+        and recorded.last_dated().at == max(use.at, was.last_dated().at)
+        and (recorded.latest == use.counted(now) or recorded.latest == was.latest)
+        and (use.counted(now).at <= was.latest.at or recorded.latest == use.counted(now))
+        and (not (use.at < was.latest.at <= now) or recorded.latest == was.latest)
     }
 
   claim @has_recorded(key, name, use, now)
