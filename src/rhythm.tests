@@ -118,6 +118,19 @@ test "a long, busy working day is daily, though the history keeps only its lates
   expect predict(uses, uses[uses.size - 1] + 2h)?.period == :fixed(day)
 }
 
+test "an office that works from Monday to Thursday is daily" {
+  opens = on("2026-11-09") + 7h
+  uses = working_days(59, opens, 8h, 1h).filter(at => (at - opens) / day % 7 < 4)
+  expect predict(uses, on("2027-01-07"))
+    == Forecast { period: :fixed(day), missed_runs: 0, next_at: on("2027-01-07") + 7h }
+}
+
+test "a client that's used at 08:00 and 18:00 on working days is daily" {
+  uses = working_days(58, on("2026-11-09") + 6h, 10h, 10h)
+  expect predict(uses, on("2027-01-06"))
+    == Forecast { period: :fixed(day), missed_runs: 0, next_at: on("2027-01-06") + 6h }
+}
+
 test "a client that was tried out once, and has now gone live, has its new rhythm" {
   live = regular(on("2027-01-08"), 1m, each(5, 1_000))
   last = live[live.size - 1]
