@@ -69,10 +69,16 @@ test "a daily job that starts up to ten minutes late is predicted to within twen
 }
 
 // Returns a use at each step of every working day, for this many days from a Monday.
-fn working_days(days: Int, opens: Moment, length: Duration, step: Duration) -> List<Moment> {
+fn working_days(
+  days: Int,
+  opens: Moment,
+  length: Duration,
+  step: Duration,
+  days_a_week: Int = 5,
+) -> List<Moment> {
   List
     .filled_by(days, n => n)
-    .filter(n => n % 7 < 5)
+    .filter(n => n % 7 < days_a_week)
     .flat_map(n => regular(opens + day * n, step, length / step + 1))
 }
 
@@ -86,17 +92,21 @@ test "a client that's used every working day is daily, however long its history"
 ) {
   var rng = random.new(seed)
   opens = on("2026-01-05") + 1h * rng.below(24)
-  step = [20m, 1h, 2h, 4h, 8h][rng.below(if hours <= 8 { 5 } else { 4 })]
+
+  // It may be used just at opening and closing, as long as its night is clearly the longer silence.
+  pauses = [20m, 1h, 2h, 4h, 6h, 8h, 1h * max(hours, 1)]
+  step = each(pauses.filter(pause => pause + 2h <= day - pause * (1h * hours / pause)))
 
   // It's asked about at any time of the last day, and has been used up to then.
   now = opens + day * days + 1m * rng.below(24 * 60)
-  uses = working_days(days + 1, opens, 1h * hours, step).filter(at => at <= now)
+  uses = working_days(days + 1, opens, 1h * hours, step, days_a_week: each(4..=6))
+    .filter(at => at <= now)
 
   // It's expected each day, Saturdays and Sundays too.
   later = regular(opens, day, days + 2).filter(at => at > uses[uses.size - 1])
   missed_runs = later.count(at => at + day / 10 <= now)
-  expect predict(uses, now)
-    == Forecast { period: :fixed(day), missed_runs, next_at: max(later[missed_runs], now) }
+  next_at = if missed_runs < 3 { max(later[missed_runs], now) } else { none }
+  expect predict(uses, now) == Forecast { period: :fixed(day), missed_runs, next_at }
 }
 
 test "a client is daily even if people use it at odd times, and take a holiday each month" (
@@ -120,7 +130,7 @@ test "a long, busy working day is daily, though the history keeps only its lates
 
 test "an office that works from Monday to Thursday is daily" {
   opens = on("2026-11-09") + 7h
-  uses = working_days(59, opens, 8h, 1h).filter(at => (at - opens) / day % 7 < 4)
+  uses = working_days(59, opens, 8h, 1h, days_a_week: 4)
   expect predict(uses, on("2027-01-07"))
     == Forecast { period: :fixed(day), missed_runs: 0, next_at: on("2027-01-07") + 7h }
 }
