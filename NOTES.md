@@ -40,6 +40,8 @@ None.
 - A client that's first seen during a rotation counts like any other.
 - A client stays known until its owner forgets it, however long it has been silent.
 - Names are compared exactly, and have 1 to 200 bytes. Two credentials may have the same name.
+- A working week has four to six days. Its nights last at least six hours, and are clearly longer
+  than any pause in its days.
 - `missed_runs` counts only scheduled runs. An extra run that starts more than a tenth of the period
   from a scheduled start is never taken for that run.
 - A steady client's latest run counts as a new, faster rhythm once it's over three times as long as

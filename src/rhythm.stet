@@ -22,9 +22,10 @@ const shortest_month = 24h * 27
 // A run that's longer than this was more likely a stretch of regular use, which an outage ended.
 const longest_usual_run = 48h
 
-// The silences of a client that's used on working days. One that's longer than a night is time off.
+// The silences of a client that's used on working days. One that's longer than a night is time off,
+// such as a Sunday between two long days.
 const shortest_night = 6h
-const longest_night = 36h
+const longest_night = 30h
 const longest_weekend = 24h * 4
 
 // How far apart a client's runs begin. In a month that's too short for `day`, it's the last day.
@@ -115,20 +116,30 @@ fn group_into_runs(spans: [Span]) -> Grouping? {
   has_days_off = usual <= longest_weekend and silences.any(silence => silence > longest_night)
   nights = silences.filter(silence => shortest_night <= silence <= longest_night)
   if has_days_off and usual_silence(nights) is some(night) {
-    var days = join_pauses(spans, night / 2)
+    if group_into_days(spans, night / 2) is some(days) { return days }
 
-    // Further back, the nights have been forgotten.
-    if days[..days.size - 1].find_last_where(day => day.length() > 24h) is some(forgotten) {
-      days.remove_range(0, forgotten + 1)
-    }
-
-    if days.size >= 3 and (median_interval(latest_starts(days)) - 24h).abs() <= shortest_night {
-      return Grouping { runs: days, longest_pause: night / 2, longest_run: 24h }
-    }
+    // A day's own pause may be nearly as long as its night, and then half of these aren't nights.
+    long_night = nights[nights.size * 3 / 4]
+    if group_into_days(spans, long_night * 7 / 8) is some(days) { return days }
   }
 
   longest_pause = usual / pause_ratio
   Grouping { runs: join_pauses(spans, longest_pause), longest_pause, longest_run: usual }
+}
+
+fn group_into_days(spans: [Span], longest_pause: Duration) -> Grouping? {
+  var days = join_pauses(spans, longest_pause)
+
+  // Further back, the nights have been forgotten.
+  if days[..days.size - 1].find_last_where(day => day.length() > 24h) is some(forgotten) {
+    days.remove_range(0, forgotten + 1)
+  }
+
+  if days.size < 3 or (median_interval(latest_starts(days)) - 24h).abs() > shortest_night {
+    return none
+  }
+
+  Grouping { runs: days, longest_pause, longest_run: 24h }
 }
 
 // Shortest first.

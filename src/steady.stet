@@ -77,6 +77,13 @@ fn are_distinct_runs(
   length = lengths[lengths.size * 3 / 4]
   if length * 2 > interval or pause * pause_ratio > interval - length { return false }
 
+  // Days of use with nights between them, and then a weekend, are a working week.
+  if length > longest_usual_run
+      and pause >= shortest_night
+      and interval - length <= longest_weekend {
+    return false
+  }
+
   // Two long ones are as likely to be regular use with a break in it.
   if runs.size == 2 and length * 4 > interval { return false }
 
