@@ -272,6 +272,13 @@ test "a new schedule is learned in six runs, with or without an extra one" (kept
   expect_steady(edit rng, earlier, job, kept: 6, size: each(1, 2, 10), overdue: 0)
 }
 
+test "a daily job that now runs every six hours is learned, though it starts seconds late" {
+  starts = regular(on("2026-12-01"), day, 30) + regular(on("2026-12-31"), 6h, 6)
+  uses = List.filled_by(starts.size, i => starts[i] + 1s * (i * 7 % 4))
+  next = predict(uses, uses[35] + 1h)?.next_at else panic("there's a prediction")
+  expect (next - (starts[35] + 6h)).abs() <= 10s
+}
+
 test "a new time is learned once five of the last six runs keep to it, and one run isn't enough" {
   before = regular(on("2026-01-01"), day * 7, 20)
   moved = regular(before[19] + day * 10, day * 7, 6)
