@@ -272,6 +272,38 @@ test "a new schedule is learned in six runs, with or without an extra one" (kept
   expect_steady(edit rng, earlier, job, kept: 6, size: each(1, 2, 10), overdue: 0)
 }
 
+test "a schedule that's some times faster or slower is learned in six runs, though each starts late" (
+  kept: Kept,
+  seed: u64,
+) {
+  var rng = random.new(seed)
+  unit = 30m * (1 + rng.below(48))
+  (was, interval) = each((unit * each(1..=12), unit), (unit, unit * each(2..=12)))
+  before = regular(draw_start(edit rng), was, kept)
+  due = regular(before[kept - 1] + was * (1 + rng.below(10)) / 10, interval, 7)
+
+  delay = unit / each(1_000, 25)
+  starts = (before + due[..6]).map(at => at + 1ms * rng.below(delay.ms()))
+  predicted = predict(starts, due[5] + interval / 2)
+  expect predicted?.missed_runs == 0
+
+  // A run is on its schedule if it's within a tenth of the period.
+  expect predicted?.next_at is some(next) and (next - due[6]).abs() <= interval / 10 + delay
+}
+
+test "a working day that becomes a schedule round the clock is learned, though each run starts late" (
+  days: Days,
+  seed: u64,
+) {
+  var rng = random.new(seed)
+  before = working_days(days, draw_start(edit rng), 1h * rng.below(17), 1h)
+  interval = each(6h, 8h, 12h)
+  due = regular(before[before.size - 1] + 1h * (1 + rng.below(24)), interval, 7)
+  starts = (before + due[..6]).map(at => at + 1ms * rng.below(5_000))
+  next = predict(starts, due[5] + interval / 2)?.next_at
+  expect next is some(at) and (at - due[6]).abs() <= 1m
+}
+
 test "a daily job that now runs every six hours is learned, though it starts seconds late" {
   starts = regular(on("2026-12-01"), day, 30) + regular(on("2026-12-31"), 6h, 6)
   uses = List.filled_by(starts.size, i => starts[i] + 1s * (i * 7 % 4))
