@@ -41,7 +41,8 @@ None.
 - A client stays known until its owner forgets it, however long it has been silent.
 - Names are compared exactly, and have 1 to 200 bytes. Two credentials may have the same name.
 - A working week has four to six days. Its nights last at least six hours, and are clearly longer
-  than any pause in its days.
+  than any pause in its days. If such a client changes to a schedule of under six hours, that may
+  pass for a working day until it has lasted a day.
 - `missed_runs` counts only scheduled runs. An extra run that starts more than a tenth of the period
   from a scheduled start is never taken for that run.
 - A steady client's latest run counts as a new, faster rhythm once it's over three times as long as

@@ -46,8 +46,8 @@ data Schedule {
 
 // Returns none if the client has only been seen at one moment.
 pub fn forecast(history: History, now: Moment) -> Forecast? {
-  Grouping { runs, longest_pause, .. } = try current_runs(history.spans, now)
-  schedule = steady_schedule(history.spans, longest_pause, now) else rough_schedule(runs)
+  Grouping { runs, usual_pause, .. } = try current_runs(history.spans, now)
+  schedule = steady_schedule(history.spans, usual_pause, now) else rough_schedule(runs)
   Schedule { period, interval, anchor, seen } = schedule
 
   // A run isn't missed until it's late by a tenth of the interval.
@@ -72,8 +72,9 @@ fn rough_schedule(runs: [Span]) -> Schedule {
 
 // ## Finding the runs
 
-// Two or more runs, and the limits that they were found by.
-data Grouping { runs: List<Span>, longest_pause: Duration, longest_run: Duration }
+// Two or more runs, and how long one can be. An interval of up to `usual_pause` is only that of the
+// calls within a run.
+data Grouping { runs: List<Span>, usual_pause: Duration, longest_run: Duration }
 
 // Groups uses into runs, such as all the calls that a job makes in one night.
 fn current_runs(all: [Span], now: Moment) -> Grouping? {
@@ -116,15 +117,23 @@ fn group_into_runs(spans: [Span]) -> Grouping? {
   has_days_off = usual <= longest_weekend and silences.any(silence => silence > longest_night)
   nights = silences.filter(silence => shortest_night <= silence <= longest_night)
   if has_days_off and usual_silence(nights) is some(night) {
-    if group_into_days(spans, night / 2) is some(days) { return days }
+    // This is over half, since a new schedule may be just half, and its delays would split it at
+    // random.
+    if group_into_days(spans, night * 7 / 12) is some(days) { return days }
 
     // A day's own pause may be nearly as long as its night, and then half of these aren't nights.
     long_night = nights[nights.size * 3 / 4]
     if group_into_days(spans, long_night * 7 / 8) is some(days) { return days }
   }
 
+  // An interval that's close to the longest pause may be a new schedule, whose delays put some of
+  // its silences on each side.
   longest_pause = usual / pause_ratio
-  Grouping { runs: join_pauses(spans, longest_pause), longest_pause, longest_run: usual }
+  Grouping {
+    runs: join_pauses(spans, longest_pause),
+    usual_pause: longest_pause * 3 / 4,
+    longest_run: usual,
+  }
 }
 
 fn group_into_days(spans: [Span], longest_pause: Duration) -> Grouping? {
@@ -139,7 +148,7 @@ fn group_into_days(spans: [Span], longest_pause: Duration) -> Grouping? {
     return none
   }
 
-  Grouping { runs: days, longest_pause, longest_run: 24h }
+  Grouping { runs: days, usual_pause: longest_pause, longest_run: 24h }
 }
 
 // Shortest first.
