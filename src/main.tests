@@ -119,6 +119,14 @@ test "a deadline that passes while the server is down still counts" with scenari
   })
 }
 
+test "a deadline that's after the year 9999 in UTC is refused" with scenarios {
+  with_server(() => {
+    ann = sign_up("ann")
+    refused = ann.post("{register(ann)}/rotations", `{"deadline":"9999-12-31T23:59:59-05:00"}`)
+    expect refused.status() == 400 and refused.text_at("field") == "deadline"
+  })
+}
+
 test "of three rotations that are started at once, only one begins" with scenarios {
   with_server(() => {
     ann = sign_up("ann")
