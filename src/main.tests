@@ -127,6 +127,26 @@ test "a deadline that's after the year 9999 in UTC is refused" with scenarios {
   })
 }
 
+test "a deadline is taken just if it's ahead and can be written, and then it reads back"
+    with scenarios {
+  with_server(() => {
+    ann = sign_up("ann")
+    for local in ["0000-01-01T00:00:00", "2030-06-30T23:59:60", "9999-12-31T23:59:59.999999999"] {
+      for offset in ["Z", "+00:01", "-00:01", "+23:59", "-23:59"] {
+        (db, sent) = (register(ann), "{local}{offset}")
+        status = ann.post("{db}/rotations", json.object().put("deadline", sent).finish()).status()
+        if time.parse(sent) is some(deadline)
+            and deadline > now()
+            and time.parse("{deadline}") is not none {
+          expect status == 201 and time.parse(ann.get(db).text_at("rotation.deadline")) == deadline
+        } else {
+          expect status == 400
+        }
+      }
+    }
+  })
+}
+
 test "of three rotations that are started at once, only one begins" with scenarios {
   with_server(() => {
     ann = sign_up("ann")
