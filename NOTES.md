@@ -26,6 +26,7 @@ None.
 - A write-off lasts for one rotation, even if that client uses the old version again.
 - A deadline can't be moved, and a rotation can't be canceled. To finish sooner, the owner writes
   off the stragglers.
+- A deadline may be any time ahead, up to the end of the year 9999 in UTC.
 - Uses are ordered by the gateways' clocks. At a tie, or if the server's clock has been set back
   since a client's latest use, the older version wins.
 - A use that's dated up to five minutes ahead counts as now, and keeps its date too. A client has

@@ -110,7 +110,11 @@ fn delete(caller: SignedIn<Text>, request: Request, id: Str) -> Response {
   })
 }
 
-data NewRotation is Json { deadline: Moment }
+// RFC 3339 has no later year, but a time with an offset can reach one.
+const start_of_year_10000 = Moment.from_seconds(253_402_300_800)
+
+type Deadline = Moment where it < start_of_year_10000, "must be before the year 10000 in UTC"
+data NewRotation is Json { deadline: Deadline }
 
 fn start_rotation(caller: SignedIn<Text>, request: Request, id: Str, new: NewRotation) -> Response {
   database.write(request, caller, (state, tx) => {
