@@ -64,6 +64,7 @@ pub fn State.take_report(
     every reported in uses { @has_recorded(key, reported.client, reported.use(), tx.now) }
   }
 
+  // A client's last use says which version it's on, even if the gateway's clock is fast.
   claim if succeeds {
     every reported in uses {
       if (old self).comes_last(key, uses, reported, tx.now) {
@@ -75,6 +76,7 @@ pub fn State.take_report(
   claim if succeeds { @credentials.row(key)?.valid_versions(tx.now) == result }
   claim if succeeds and (old self).is_settled() { @is_settled() }
 
+  // Every use is checked first, since a later one may stand in for an earlier one.
   newest = @credential(key).version
   for index, reported in uses {
     _ = client.reported_use(reported.version, reported.at, newest, tx.now) catch refusal {
@@ -88,6 +90,8 @@ pub fn State.take_report(
   for index, reported in uses {
     // The uses so far are on record, and later ones don't take them off it.
     invariant every i in 0..index { @has_recorded(key, uses[i].client, uses[i].use(), tx.now) }
+
+    // A use that comes last is still later than its client's record, until it is that record.
     invariant every i in 0..uses.size {
       if (old self).comes_last(key, uses, uses[i], tx.now) {
         @ends_with(key, uses[i], tx.now) or (i >= index and @is_before(key, uses[i], tx.now))
