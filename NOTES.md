@@ -1,7 +1,24 @@
 # Notes
 
 ## Open questions about the spec
-None.
+- **Should a move have to be well after a slip?** Taken as no: gateways' dates are trusted. If two
+  gateways' clocks differ by more than the time between a move and a slip, the slip can be missed,
+  and the old version retired. A fast gateway only has to report the move late, or send it again
+  without an `idempotency-key`. A margin would stop that, but a job that switches in the middle of
+  a run would then count as unmoved until its next one.
+- **Should one refused use refuse its whole report?** Taken as yes. So at the quota, a report with a
+  slip and a new client gets 409, and unless the gateway sends the slip again by itself, the old
+  version can be retired without either. The alternative is to save the rest and name what was
+  refused, or to hold a rotation open while clients are being turned away.
+- **Should a client with two intervals get a prediction?** Taken as yes, from one period, though it
+  may say "before the deadline" wrongly. A job on the last Friday of the month can be predicted a
+  week early, one on the 2nd and the 25th two weeks early, and a monthly one that starts on either
+  side of midnight in UTC a day or so out. The alternative is to learn those, or mark them as rough.
+- **Should a weekend count as missed runs?** Taken as yes. So a client that rests for three days, or
+  runs round the clock on weekdays, has no prediction for part of its weekend.
+- **Should anyone be able to join?** Taken as yes. Each owner has quotas, but the owners together
+  have none, and nor do idempotency keys. Strangers could fill the memory, and reports would then
+  be refused while deadlines still came.
 
 ## Rules that must always hold
 1. A credential never has more than two valid versions, and its newest is always one of them.
@@ -34,7 +51,7 @@ None.
   slip that's dated ahead, only a use with a later date moves it. Within one report, the dates alone
   give the order.
 - If a use that was dated ahead is sent again without its `idempotency-key`, it counts from its new
-  arrival. So it can then undo a slip that's dated before it, as it would have if it had come late.
+  arrival, as it would have if it had come late.
 - A use that's further ahead, is before 1970 or names a version that hasn't been issued is refused.
 - A use of a retired version is recorded, and makes its client a straggler. It doesn't revive that
   version.
@@ -42,8 +59,7 @@ None.
 - A client stays known until its owner forgets it, however long it has been silent.
 - Names are compared exactly, and have 1 to 200 bytes. Two credentials may have the same name.
 - A working week has four to six days. Its nights last at least six hours, and are clearly longer
-  than any pause in its days. If such a client changes to a schedule of under six hours, that may
-  pass for a working day until it has lasted a day.
+  than any pause in its days. A client with no such nights has the rhythm of its calls.
 - `missed_runs` counts only scheduled runs. An extra run that starts more than a tenth of the period
   from a scheduled start is never taken for that run.
 - A steady client's latest run counts as a new, faster rhythm once it's over three times as long as

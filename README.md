@@ -62,6 +62,9 @@ RFC 3339, and an error is `{"error": CODE, "message": TEXT}`. A report has up to
 1 MiB. An owner has up to 100 keys, 1,000 credentials and 100,000 clients, with 10,000 for one
 credential. A write that would go over one of the owner's quotas gets 409.
 
+A gateway should give each report an `idempotency-key` header, and use the same one if it tries
+again. The report is then recorded once, and each reply has the versions that are valid by then.
+
 ## Predictions
 
 Uses that come close together count as one run, so a monthly job that makes thousands of calls is
@@ -71,13 +74,17 @@ or as `every_months` if it keeps to a date in UTC. It also has `missed_runs`, si
 `next_expected_at` is the next run that hasn't been missed, and `expected_before_deadline` compares
 that with the deadline. Both are null for a client that has been seen only once, or that has missed
 three runs and been silent for over 15 minutes. It's an estimate from one period: a job that rests
-on weekends is daily, however long its history, and is expected on Saturday too.
+at night and on weekends is daily, however long its history, and is expected on Saturday too.
 
 **A client's schedule is the one that five of its last six runs kept to.** So one extra run changes
 neither the period nor the prediction, and a real change is learned by its sixth run at the latest.
 An extra run is still a use, and one that starts within a tenth of the period of a scheduled run may
 be taken for that run. While no schedule fits, the prediction is the usual interval after the latest
 run. NOTES.md says when a long run counts as a new rhythm.
+
+Two changes can take longer to learn. After working days, a schedule of under six hours may pass for
+one more such day, for up to two days. And if runs make many calls, the history may join the
+first new run to the last old one, so that with an extra run too, five of six aren't yet known.
 
 ## What's proved, and what's tested
 
@@ -105,9 +112,11 @@ or in data that an earlier release saved:
   deadline on.
 - Each use in a report is recorded, from the decoded request to the client's row. The step that
   takes a report refuses it only for an unknown credential or version, or a date too far ahead.
-- A use of an older version makes its client count as not having moved, unless a later use is on
-  record. That holds in any order of reports, and for a use that's dated ahead. A use of the new
-  version that's later than all the others, as dated and as counted, does move it.
+- A use of an older version makes its client count as not having moved, unless a use with a later
+  date is on record. That holds in any order of reports, and for a use that's dated ahead. The dates
+  are the gateways', so a wrong clock can still hide a slip (NOTES.md).
+- A use of the new version does move its client, if it has the last date of that client's uses in
+  the report, and is later than those on record, both as dated and as counted.
 - Adding to a history loses no use, though it may forget the silences around one. Its spans stay in
   order, and are never more than 64.
 - The replies to a report, `GET /credentials/:id` and `/versions` have the stored valid versions.
@@ -116,20 +125,21 @@ or in data that an earlier release saved:
   other.
 
 These proofs stop at the handlers. That each passes the real caller and the time, asks for the right
-statuses and sends the answer as it is, is only tested.
+statuses and sends the answer as it is, is only tested. So is the reply to a repeated report.
 
 **Only checked at run time:** the quotas on credentials and clients.
 
 **Only tested:**
 - That the routes accept valid requests, and refuse others with the right status. The whole server
   is compared with a plain model of the spec, with three clients, uses that are late, tied or dated
-  ahead, write-offs, forgetting, deleting and crashes.
-- That a job saves the retirement at the deadline. Until it has, which is normally at once, setting
-  the clock back would make the old version valid again.
+  ahead, repeated reports, write-offs, forgetting, deleting and crashes.
+- That a job saves the retirement at the deadline. Until it has, which is at once unless the disk is
+  full or failing, setting the clock back would make the old version valid again.
 - Rhythms and predictions, on drawn schedules with an extra run, changes of schedule and working
   days. The compiler checks that only the routes that list clients use them.
 - Signing in, what a gateway's key opens, and that the lists and the writes tell nobody of another
-  owner's data. How long a reply takes isn't compared.
+  owner's data. How long a reply takes isn't compared, and an id shows how many others were made in
+  the same millisecond.
 - That acknowledged reports, rotations, write-offs and deletions survive crashes, power losses and
   disk faults, and that requests may overlap.
 - A rotation of 10,000 clients with 660,000 uses, on the built program.
