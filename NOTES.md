@@ -1,11 +1,6 @@
 # Notes
 
 ## Open questions about the spec
-- **Should a move have to be well after a slip?** Taken as no: gateways' dates are trusted. If two
-  gateways' clocks differ by more than the time between a move and a slip, the slip can be missed,
-  and the old version retired. A fast gateway only has to report the move late, or send it again
-  without an `idempotency-key`. A margin would stop that, but a job that switches in the middle of
-  a run would then count as unmoved until its next one.
 - **Should one refused use refuse its whole report?** Taken as yes. So at the quota, a report with a
   slip and a new client gets 409, and unless the gateway sends the slip again by itself, the old
   version can be retired without either. The alternative is to save the rest and name what was
@@ -14,11 +9,6 @@
   may say "before the deadline" wrongly. A job on the last Friday of the month can be predicted a
   week early, one on the 2nd and the 25th two weeks early, and a monthly one that starts on either
   side of midnight in UTC a day or so out. The alternative is to learn those, or mark them as rough.
-- **Should a weekend count as missed runs?** Taken as yes. So a client that rests for three days, or
-  runs round the clock on weekdays, has no prediction for part of its weekend.
-- **Should anyone be able to join?** Taken as yes. Each owner has quotas, but the owners together
-  have none, and nor do idempotency keys. Strangers could fill the memory, and reports would then
-  be refused while deadlines still came.
 
 ## Rules that must always hold
 1. A credential never has more than two valid versions, and its newest is always one of them.
@@ -34,6 +24,7 @@
    A client is steady if it has kept to one date in the month, or one fixed interval, for at least
    its last six scheduled runs.
 9. A prediction never retires a version, or delays that.
+10. While `JOIN_CODE` is set, nobody joins without it. The code is never saved, logged or sent back.
 
 ## Other rules
 - The service holds no secrets. It numbers a credential's versions and says which are valid.
@@ -44,8 +35,9 @@
 - A deadline can't be moved, and a rotation can't be canceled. To finish sooner, the owner writes
   off the stragglers.
 - A deadline may be any time ahead, up to the end of the year 9999 in UTC.
-- Uses are ordered by the gateways' clocks. At a tie, or if the server's clock has been set back
-  since a client's latest use, the older version wins.
+- Uses are ordered by the gateways' clocks, which are trusted with no margin. So a slip can be missed
+  if two of them differ by more than the time since the move. At a tie, or if the server's clock has
+  been set back since a client's latest use, the older version wins.
 - A use that's dated up to five minutes ahead counts as now, and keeps its date too. A client has
   moved only if its last use is of the new version both ways: as counted, and as dated. So after a
   slip that's dated ahead, only a use with a later date moves it. Within one report, the dates alone
@@ -62,6 +54,8 @@
   than any pause in its days. A client with no such nights has the rhythm of its calls.
 - `missed_runs` counts only scheduled runs. An extra run that starts more than a tenth of the period
   from a scheduled start is never taken for that run.
+- A weekend counts as missed runs. So a client that rests for three days, or runs round the clock on
+  weekdays, has no prediction for part of its weekend.
 - A steady client's latest run counts as a new, faster rhythm once it's over three times as long as
   its usual run, and has either lasted half the period, or lasted an hour and is still going on.
 - Ten minutes after logging in, an owner has to send `password` to make a gateway's key.
