@@ -409,6 +409,52 @@ test "whatever fails, the last move and the retirement are saved together" with 
   })
 }
 
+// ## Quotas
+
+// Reports a use by each of the clients c0, c1 and so on.
+fn use_by_many(gateway: TestClient, path: Str, count: Int, version: Int) {
+  wait(1s)
+  for batch in List.filled_by(count, i => Sent { client: "c{i}", version }).chunks(1_000) {
+    expect report(gateway, path, copy batch).status() == 200
+  }
+}
+
+fn stragglers(owner: TestClient, path: Str) -> Text {
+  listed = owner.get("{path}/stragglers")
+  List
+    .filled_by(listed.int_at("stragglers.size"), i => listed.text_at("stragglers.{i}.client"))
+    .join(" ")
+}
+
+// A rotation of 10,000 clients, which is waiting only for c9999.
+fn with_full_rotation(scene: fn(TestClient, Str)) {
+  with_server(() => {
+    ann = sign_up("ann")
+    db = register(ann)
+    _ = use(ann, db, "c9999", 1)
+    expect rotate(ann, db, now() + day).status() == 201
+    use_by_many(ann, db, 9_999, version: 2)
+    wait(1s)
+    scene(ann, db)
+  })
+}
+
+fn slip_and_newcomer() -> List<Sent> {
+  [Sent { client: "c0", version: 1 }, Sent { client: "newcomer", version: 1 }]
+}
+
+test "at the quota, a slip that's reported with a newcomer holds the rotation open" with scenarios {
+  set_time_limit(120s)
+  with_full_rotation((ann, db) => {
+    slip = report(ann, db, slip_and_newcomer())
+    expect stragglers(ann, db) == "c0 c9999"
+    expect slip.status() == 200
+    expect slip.body == `{"valid_versions":[1,2],"turned_away":["newcomer"]}`
+    expect use(ann, db, "c9999", 2).body == `{"valid_versions":[1,2],"turned_away":[]}`
+    expect versions(use(ann, db, "c0", 2)) == "[2]"
+  })
+}
+
 // ## Write-offs
 
 test "writing off the last straggler retires the old version" with scenarios {
