@@ -344,7 +344,7 @@ pub State is saved_state.Stored {
   keeps_members = true
 
   // This runs after every change, whichever route or job made it. If a rule is broken, nothing is
-  // saved. All but the quotas are also proved, for every route and job.
+  // saved. All but the quota on credentials are also proved, for every route and job.
   fn rules(before: State, after: State, edit tx: Tx) {
     State { credentials, clients, last_report: _ } = after
 
@@ -470,11 +470,9 @@ pub State is saved_state.Stored {
           and clients.count_under(owner) <= max_clients_per_owner)
     })
 
-    tx.guard_rule(
-      "an owner's clients are within the quotas",
-      few_clients,
-      message: "There are too many clients.",
-    )
+    // Since this is proved, it never refuses a report, which would lose the other clients' uses.
+    kept_few_clients = tx.keeps_rule("an owner's clients are within the quotas", few_clients)
+    proved require kept_few_clients
 
     if not tx.skips_proof {
       proved require if before.is_settled() { after.is_settled() }

@@ -216,7 +216,7 @@ fn add_clients(edit state: State, id: Str, count: Int) {
 
 test "a credential has at most 10,000 clients, and an owner 100,000" {
   set_time_limit(120s)
-  too_many = "There are too many clients."
+  too_many = "an owner's clients are within the quotas"
   var full = fresh()
   add_credentials(edit full, 10)
   for id in 0..9 { add_clients(edit full, "{id}", 10_000) }
