@@ -1,10 +1,6 @@
 # Notes
 
 ## Open questions about the spec
-- **Should one refused use refuse its whole report?** Taken as yes. So at the quota, a report with a
-  slip and a new client gets 409, and unless the gateway sends the slip again by itself, the old
-  version can be retired without either. The alternative is to save the rest and name what was
-  refused, or to hold a rotation open while clients are being turned away.
 - **Should a client with two intervals get a prediction?** Taken as yes, from one period, though it
   may say "before the deadline" wrongly. A job on the last Friday of the month can be predicted a
   week early, one on the 2nd and the 25th two weeks early, and a monthly one that starts on either
@@ -25,6 +21,9 @@
    its last six scheduled runs.
 9. A prediction never retires a version, or delays that.
 10. While `JOIN_CODE` is set, nobody joins without it. The code is never saved, logged or sent back.
+11. A known client's use in a valid report is recorded, however full my quotas are.
+12. No quota is ever exceeded, and each use in an acknowledged report is either recorded or has its
+    client named in `turned_away`.
 
 ## Other rules
 - The service holds no secrets. It numbers a credential's versions and says which are valid.

@@ -32,9 +32,9 @@ use() {
 
 use invoices 1 '45 days ago'; use invoices 1 '15 days ago'; use web 1 '1 minute ago'
 curl -s $db/rotations -H "$owner" --json '{"deadline":"'$(at '7 days')'"}'
-use web 2 now                        # {"valid_versions":[1,2]}
+use web 2 now                        # {"valid_versions":[1,2],"turned_away":[]}
 curl -s $db/stragglers -H "$owner"   # invoices, which isn't expected before the deadline
-use invoices 2 now                   # {"valid_versions":[2]}
+use invoices 2 now                   # {"valid_versions":[2],"turned_away":[]}
 ```
 
 ## The API
@@ -46,11 +46,11 @@ use invoices 2 now                   # {"valid_versions":[2]}
 | `POST /gateways` | Takes a `label`, and returns a gateway's `key`, once |
 | `GET /gateways`, `DELETE /gateways/:id` | List and revoke those keys |
 | `POST /credentials` | Takes a `name`, and starts at version 1 |
-| `GET /credentials`, `GET /credentials/:id` | Show `valid_versions` and the latest `rotation`, whose `status` is `overlapping`, `all_moved` or `deadline_reached` |
+| `GET /credentials`, `GET /credentials/:id` | Show `valid_versions`, `last_turned_away_at` and the latest `rotation`, whose `status` is `overlapping`, `all_moved` or `deadline_reached` |
 | `DELETE /credentials/:id` | Deletes it and its clients, unless a rotation is waiting for one |
 | `POST /credentials/:id/rotations` | Takes a `deadline`, and adds the next version. It's a 409 while two are valid |
 | `GET /credentials/:id/versions` | Returns `valid_versions`, oldest first |
-| `POST /credentials/:id/uses` | Takes `uses`, each with a `client`, a `version` and an `at`, and returns `valid_versions`. It saves all of them or none, and past uses may come in any order |
+| `POST /credentials/:id/uses` | Takes `uses`, each with a `client`, a `version` and an `at`, and returns `valid_versions` and `turned_away`. One bad use refuses them all with 400. Past uses may come in any order |
 | `GET /credentials/:id/clients` | Lists every client, as `moved`, `unmoved` or `written_off`, with its prediction |
 | `GET /credentials/:id/stragglers` | Lists the unmoved: first those with no prediction, and then the furthest off. After a deadline, they're the ones left behind |
 | `POST /credentials/:id/write-offs` | Takes a `client`, which this rotation then doesn't wait for |
@@ -60,10 +60,18 @@ use invoices 2 now                   # {"valid_versions":[2]}
 A gateway's key opens only `/versions` and `/uses`, for all of its owner's credentials. Times are
 RFC 3339, and an error is `{"error": CODE, "message": TEXT}`. A report has up to 1,000 uses and
 1 MiB. An owner has up to 100 keys, 1,000 credentials and 100,000 clients, with 10,000 for one
-credential. A write that would go over one of the owner's quotas gets 409.
+credential. One key or credential too many gets 409.
+
+**A quota on clients never refuses a report.** Every use by a known client is recorded. New clients
+are taken while both quotas have room, in the order that they first appear, each with all of its
+uses. `turned_away` lists the rest, once each, in that order. A client that's turned away isn't
+known and holds no rotation open, so the old version can be retired while it's using it. Watch a
+credential's `last_turned_away_at`, which is when the latest such report arrived, or null.
 
 A gateway should give each report an `idempotency-key` header, and use the same one if it tries
-again. The report is then recorded once, and each reply has the versions that are valid by then.
+again. The report is then recorded once, and each reply has the first `turned_away` and the versions
+that are valid by then. While memory is over half full, the store keeps no reply of over 2,000
+bytes, so the repeat of a report with such a long `turned_away` gets 409 `already_done`.
 
 ## Predictions
 
@@ -101,6 +109,7 @@ panics, which saves nothing.
 - A slip that's on record is undone only by a use that's dated after it, while its client is known.
 - Only a change that's made for a credential's owner adds, rotates or deletes it, or writes off or
   forgets one of its clients.
+- No client is added beyond either quota.
 
 **Proved for every route and job,** starting from an empty store. Nothing checks these at run time,
 or in data that an earlier release saved:
@@ -110,13 +119,17 @@ or in data that an earlier release saved:
 **Proved of the functions that the routes call:**
 - The valid versions are the newest, and at most the one before it, which isn't valid from the
   deadline on.
-- Each use in a report is recorded, from the decoded request to the client's row. The step that
-  takes a report refuses it only for an unknown credential or version, or a date too far ahead.
+- Each use in a report is recorded, from the decoded request to the client's row, or has its client
+  in `turned_away`. The step that takes a report refuses it only for an unknown credential or
+  version, or a date too far ahead.
+- A client is turned away only if it's unknown and a quota is full, and it stays unknown. A report
+  sets `last_turned_away_at` just if it turns one away.
 - A use of an older version makes its client count as not having moved, unless a use with a later
   date is on record. That holds in any order of reports, and for a use that's dated ahead. The dates
   are the gateways', so a wrong clock can still hide a slip (NOTES.md).
 - A use of the new version does move its client, if it has the last date of that client's uses in
-  the report, and is later than those on record, both as dated and as counted.
+  the report, and is later than those on record, both as dated and as counted, and the client isn't
+  turned away.
 - Adding to a history loses no use, though it may forget the silences around one. Its spans stay in
   order, and are never more than 64.
 - The replies to a report, `GET /credentials/:id` and `/versions` have the stored valid versions.
@@ -127,12 +140,13 @@ or in data that an earlier release saved:
 These proofs stop at the handlers. That each passes the real caller and the time, asks for the right
 statuses and sends the answer as it is, is only tested. So is the reply to a repeated report.
 
-**Only checked at run time:** the quotas on credentials and clients.
+**Only checked at run time:** the quota on credentials.
 
 **Only tested:**
 - That the routes accept valid requests, and refuse others with the right status. The whole server
   is compared with a plain model of the spec, with three clients, uses that are late, tied or dated
   ahead, repeated reports, write-offs, forgetting, deleting and crashes.
+- Which new clients get the last places, and that `turned_away` has the others once each, in order.
 - That a job saves the retirement at the deadline. Until it has, which is at once unless the disk is
   full or failing, setting the clock back would make the old version valid again.
 - Rhythms and predictions, on drawn schedules with an extra run, changes of schedule and working

@@ -8,8 +8,13 @@ pub type Version = Int where 1 <= it
 pub data Rotation { started_at: Moment, deadline: Moment, retired_at: Moment? = none }
 
 // `version` is the newest one, and `rotation` is the one that brought it in.
-pub data Credential { name: Name, version: Version = 1, rotation: Rotation? = none }
-  where rotation is none or version >= 2
+pub data Credential {
+  name: Name,
+  version: Version = 1,
+  rotation: Rotation? = none,
+  // when a report last had a client that there was no room for
+  last_turned_away_at: Moment? = none,
+} where rotation is none or version >= 2
 
 // Returns when the old version was retired, or none if it's still valid. A deadline counts from the
 // moment that it comes, even if the server hasn't saved that yet.

@@ -54,6 +54,7 @@ pub data CredentialResponse {
   name: Text,
   valid_versions: List<Int>,
   rotation: RotationResponse?,
+  last_turned_away_at: Moment?,
 }
 
 CredentialResponse is Json { writes_null = true }
@@ -64,6 +65,7 @@ fn describe(id: Str, credential: Credential, now: Moment) -> CredentialResponse 
     name: credential.name,
     valid_versions: credential.valid_versions(now),
     rotation: credential.rotation.map(rotation => describe_rotation(rotation, now)),
+    last_turned_away_at: credential.last_turned_away_at,
   }
 }
 

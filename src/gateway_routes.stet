@@ -8,7 +8,7 @@ import server/members
 import server/verbs { Verbs }
 import ./access { Owner }
 import ./client { ReportedUse }
-import ./state { BadUse, database, State }
+import ./state { BadUse, database, Receipt, State }
 
 pub fn add_routes(edit router: http.Router<Text>) {
   router.with(members.slow, group => group.write("POST /gateways", add_gateway))
@@ -71,26 +71,36 @@ pub fn versions_for(owner: Owner, state: State, id: Str, now: Moment) -> Version
 type ReportedUses = List<ReportedUse> where it.size <= 1_000
 data Report is Json { uses: ReportedUses }
 
-// A report is saved whole or not at all.
+// A reply that an earlier release kept for a repeat has no `turned_away`.
+data ReportResponse is Json { valid_versions: List<Int>, turned_away: List<Text> = [] }
+
 fn report_uses(caller: SignedIn<Text>, request: Request, id: Str, report: Report) -> Response {
   response = database.write(request, caller, (state, tx) => {
     claim if succeeds { State.take_report(uses: report.uses) returned _ }
     claim before State.take_report(_, _, to, uses) { to.1 == id and uses == report.uses }
 
     key = access.served_owner(tx.members, caller).key(id)
-    valid_versions = state.take_report(edit tx, key, report.uses) catch BadUse(bad) {
+    Receipt { valid_versions, turned_away } = state.take_report(
+      edit tx,
+      key,
+      report.uses,
+    ) catch BadUse(bad) {
       fail refuse_use(bad.refusal, bad.index)
     }
 
-    http.json_of(200, VersionsResponse { valid_versions })
+    http.json_of(200, ReportResponse { valid_versions, turned_away })
   })
 
-  // Gateways enforce the reply, and the one that was kept for a repeat may be out of date.
-  if response.is_repeat {
-    http.json_of(200, show_versions(caller, id)).as_repeat()
-  } else {
-    response
+  if not response.is_repeat { return response }
+
+  // Gateways enforce the reply, and the versions in the one that was kept may be out of date.
+  kept = response.bytes() else panic("a report's reply has no secret")
+  first = json.decode<ReportResponse>(kept) catch _ {
+    panic("the reply that was kept is a report's")
   }
+
+  valid_versions = show_versions(caller, id).valid_versions
+  http.json_of(200, ReportResponse { ..first, valid_versions }).as_repeat()
 }
 
 fn refuse_use(refusal: client.UseRefusal, index: Int) -> error.Error {

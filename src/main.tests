@@ -447,11 +447,91 @@ test "at the quota, a slip that's reported with a newcomer holds the rotation op
   set_time_limit(120s)
   with_full_rotation((ann, db) => {
     slip = report(ann, db, slip_and_newcomer())
-    expect stragglers(ann, db) == "c0 c9999"
+    expect stragglers(ann, db) == "c9999 c0"  // c9999 has no prediction, so it comes first.
     expect slip.status() == 200
     expect slip.body == `{"valid_versions":[1,2],"turned_away":["newcomer"]}`
     expect use(ann, db, "c9999", 2).body == `{"valid_versions":[1,2],"turned_away":[]}`
     expect versions(use(ann, db, "c0", 2)) == "[2]"
+  })
+}
+
+test "at the quota, a bad use still refuses its whole report" with scenarios {
+  set_time_limit(120s)
+  with_full_rotation((ann, db) => {
+    expect report(ann, db, slip_and_newcomer() + [Sent { client: "other", version: 3 }]).status()
+      == 400
+    expect stragglers(ann, db) == "c9999"
+    expect ann.get(db).json_at("last_turned_away_at") == "null"
+  })
+}
+
+fn turned_away(reply: Reply) -> Text { reply.json_at("turned_away") }
+
+test "new clients are taken in a report's order, and a repeat is told of the same ones"
+    with scenarios {
+  set_time_limit(120s)
+  with_server(() => {
+    ann = sign_up("ann")
+    (db, keyed) = (register(ann), ann.with_header("idempotency-key", "k"))
+    use_by_many(ann, db, 9_998, version: 1)
+    (names, began) = (["z", "y", "x", "z", "w", "x"], now() - 1h)
+    uses = List.filled_by(6, i => Sent { client: names[i], version: 1, at: began + 1m * i })
+    expect turned_away(report(keyed, db, uses)) == `["x","w"]`
+    expect ann.delete("{db}/clients?client=y").status() == 204
+
+    expect turned_away(report(keyed, db, uses)) == `["x","w"]`
+    listed = ann.get("{db}/clients")
+    expect listed.int_at("clients.size") == 9_999 and listed.text_at("clients.9998.client") == "z"
+    expect listed.text_at("clients.9998.last_used_at") == "{began + 3m}"
+
+    expect turned_away(report(ann, db, uses)) == `["x","w"]`
+    expect ann.get("{db}/clients").text_at("clients.9998.client") == "y"
+
+    // A repeat has the versions that are valid now, and doesn't count as turning anyone away.
+    last_turned_away_at = rotate(ann, db, now() + day).text_at("last_turned_away_at")
+    wait(1m)
+    expect report(keyed, db, uses).body == `{"valid_versions":[1,2],"turned_away":["x","w"]}`
+    expect ann.get(db).text_at("last_turned_away_at") == last_turned_away_at
+  })
+}
+
+test "an owner who has 100,000 clients sees which credential turned one away, and when"
+    with scenarios {
+  set_time_limit(120s)
+  with_server(() => {
+    ann = sign_up("ann")
+    for _ in 0..10 { use_by_many(ann, register(ann), 10_000, version: 1) }
+    db = register(ann)
+    expect ann.get(db).json_at("last_turned_away_at") == "null"
+
+    wait(1m)
+    expect turned_away(report(ann, db, [Sent { client: "x", version: 1, at: now() - 1h }]))
+      == `["x"]`
+    expect ann.get(db).is_time_near("last_turned_away_at", 0s) and statuses(ann, db) == ""
+    arrived = ann.get(db).json_at("last_turned_away_at")
+
+    power_loss()
+    start([])
+    listed = ann.get("/credentials")
+    for i in 0..=10 {
+      expect listed.json_at("credentials.{i}.last_turned_away_at")
+        == if i == 10 { arrived } else { "null" }
+    }
+  })
+}
+
+test "of three newcomers that are reported at once, only one gets the last place" with scenarios {
+  set_time_limit(120s)
+  with_server(() => {
+    ann = sign_up("ann")
+    db = register(ann)
+    use_by_many(ann, db, 9_999, version: 1)
+    names = ["x", "y", "z"]
+    answers = tasks.map(names, name => turned_away(use(ann, db, name, 1)))
+    listed = ann.get("{db}/clients")
+    taken = listed.text_at("clients.9999.client")
+    expect listed.int_at("clients.size") == 10_000
+    expect answers == names.map(name => if name == taken { "[]" } else { json.encode([name]) })
   })
 }
 

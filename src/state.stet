@@ -47,13 +47,16 @@ pub fn State.credential(self, key: CredentialKey) -> Credential {
 
 pub data BadUse { index: Int, refusal: UseRefusal }
 
-// Records a gateway's report, and returns the versions that are then valid.
+// The versions that are valid after a report, and the new clients that there was no room for.
+pub data Receipt { valid_versions: List<Int>, turned_away: List<Text> }
+
+// Records a gateway's report. New clients are taken in its order, while the quotas have room.
 pub fn State.take_report(
   edit self,
   edit tx: Tx,
   key: CredentialKey,
   uses: [ReportedUse],
-) -> List<Int> {
+) -> Receipt {
   // A report is refused only for a bad use, or a credential that isn't there.
   claim succeeds
     == ((old self).credentials.row(key) is some(was) and every reported in uses {
@@ -61,19 +64,37 @@ pub fn State.take_report(
     })
 
   claim if succeeds {
-    every reported in uses { @has_recorded(key, reported.client, reported.use(), tx.now) }
+    every reported in uses {
+      @has_recorded(key, reported.client, reported.use(), tx.now)
+        or result.turned_away.has(reported.client)
+    }
+  }
+
+  // A client is turned away only at a quota, and only if it wasn't known. It stays unknown.
+  claim if succeeds {
+    every name in result.turned_away { not (old self).knows(key, name) and @shuts_out(key, name) }
+  }
+
+  claim if succeeds and (old self).credentials.row(key) is some(was) {
+    @credentials.row(key) is some(next)
+      and next.last_turned_away_at
+        == if result.turned_away.is_empty() { was.last_turned_away_at } else { some(tx.now) }
   }
 
   // A client's last use says which version it's on, even if the gateway's clock is fast.
   claim if succeeds {
     every reported in uses {
-      if (old self).comes_last(key, uses, reported, tx.now) {
+      if (old self).comes_last(key, uses, reported, tx.now)
+          and not result.turned_away.has(reported.client) {
         @clients.row((key.0, key.1, reported.client))?.version() == reported.version
       }
     }
   }
 
-  claim if succeeds { @credentials.row(key)?.valid_versions(tx.now) == result }
+  claim if succeeds {
+    @credentials.row(key)?.valid_versions(tx.now) == result.valid_versions
+  }
+
   claim if succeeds and (old self).is_settled() { @is_settled() }
 
   // Every use is checked first, since a later one may stand in for an earlier one.
@@ -87,13 +108,22 @@ pub fn State.take_report(
   by_client = uses_by_client(uses)
   @last_report.clear()
   @last_report.put((key.0, key.1, tx.now), by_client)
+  var turned_away = Set<Text>()
   for index, reported in uses {
-    // The uses so far are on record, and later ones don't take them off it.
-    invariant every i in 0..index { @has_recorded(key, uses[i].client, uses[i].use(), tx.now) }
+    // The uses that were taken so far are on record, and later ones don't take them off it.
+    invariant every i in 0..index {
+      @has_recorded(key, uses[i].client, uses[i].use(), tx.now) or turned_away.has(uses[i].client)
+    }
+
+    // A quota that's full stays full, so a client is taken with all of its uses or none.
+    invariant every name in turned_away { @shuts_out(key, name) }
+    invariant every name: Text {
+      if (old self).knows(key, name) { @knows(key, name) }
+    }
 
     // A use that comes last is still later than its client's record, until it is that record.
     invariant every i in 0..uses.size {
-      if (old self).comes_last(key, uses, uses[i], tx.now) {
+      if (old self).comes_last(key, uses, uses[i], tx.now) and not turned_away.has(uses[i].client) {
         @ends_with(key, uses[i], tx.now) or (i >= index and @is_before(key, uses[i], tx.now))
       }
     }
@@ -103,13 +133,41 @@ pub fn State.take_report(
       if (other.0, other.1) != key { @clients.row(other) == (old self).clients.row(other) }
     }
 
+    if not @has_room_for(key, reported.client) {
+      turned_away.add(reported.client)
+      continue
+    }
+
     own = by_client.get(reported.client) else panic("each client's uses were listed")
     @record_use(key, reported.client, reported.use().stand_in(own, tx.now), tx.now)
   }
 
+  if not turned_away.is_empty() {
+    @credentials.put(key, Credential { ..@credential(key), last_turned_away_at: tx.now })
+  }
+
   // This waits for the whole report, which may show that a client moved and then slipped back.
   @retire_if_due(edit tx, key)
-  @credential(key).valid_versions(tx.now)
+  Receipt {
+    valid_versions: @credential(key).valid_versions(tx.now),
+    turned_away: turned_away.keys(),
+  }
+}
+
+fn State.has_room_for(self, key: CredentialKey, name: Str) -> Bool {
+  @clients.has((key.0, key.1, name))
+    or (@clients.count_under(key) < max_clients_per_credential
+      and @clients.count_under(key.0) < max_clients_per_owner)
+}
+
+spec fn State.knows(self, key: CredentialKey, name: Str) -> Bool {
+  @clients.row((key.0, key.1, name)) is not none
+}
+
+// Whether a client is unknown, and one of the quotas that README.md gives is full.
+spec fn State.shuts_out(self, key: CredentialKey, name: Str) -> Bool {
+  not @knows(key, name)
+    and (@clients.count_in(:under(key)) >= 10_000 or @clients.count_in(:under(key.0)) >= 100_000)
 }
 
 fn uses_by_client(uses: [ReportedUse]) -> Map<Text, List<Use>> {

@@ -1,5 +1,6 @@
 // These tests break each rule in `State.rules` on purpose. The routes never do, so nothing else
 // would notice if a rule were weakened or removed.
+import random
 
 const now = Moment.epoch()
 const key: CredentialKey = ("ann", "db")
@@ -214,15 +215,53 @@ fn add_clients(edit state: State, id: Str, count: Int) {
   )
 }
 
+// Ann has this many clients in "db", and this many in her other credentials.
+fn with_clients(own: Int, others: Int) -> State {
+  var state = fresh()
+  add_credentials(edit state, 10)
+  for id in 0..10 {
+    add_clients(edit state, "{id}", (others - id * 10_000).clamp(0, 10_000))
+  }
+
+  add_clients(edit state, "db", own)
+  state
+}
+
 test "a credential has at most 10,000 clients, and an owner 100,000" {
   set_time_limit(120s)
-  too_many = "an owner's clients are within the quotas"
-  var full = fresh()
-  add_credentials(edit full, 10)
-  for id in 0..9 { add_clients(edit full, "{id}", 10_000) }
-  expect broken_by(fresh(), "ann", state => add_clients(edit state, "db", 10_001)) == too_many
-  expect broken_by(full, "ann", state => add_clients(edit state, "db", 10_000)) is none
+  (own, others) = each((9_999, 0), (9_999, 90_000), (0, 99_999))
+  before = with_clients(own, others)
+  uses = ["x", "y"].map(client => ReportedUse { client, version: 1, at: now })
+  expect broken_by(before, "ann", state => report(edit state, uses)) is none
+  expect broken_by(before, "ann", state => {
+    report(edit state, uses)
+    state.record_use(key, "y", uses[1].use(), now)
+  }) == "an owner's clients are within the quotas"
+}
 
-  add_clients(edit full, "db", 10_000)
-  expect broken_by(full, "ann", state => add_clients(edit state, "9", 1)) == too_many
+test "with two places left in either quota, any report's first two newcomers get them" {
+  set_time_limit(120s)
+  (own, others) = each((9_998, 0), (2, 99_996))
+  before = with_clients(own, others)
+  (known, unknown) = (["0", "1"], ["w", "x", "y", "z"])
+
+  // The state takes a while to fill, so one run draws all of the reports.
+  var rng = random.new(1)
+  for _ in 0..300 {
+    uses = List.filled_by(rng.below(12), _ => ReportedUse {
+      client: if rng.below(3) == 0 { known[rng.below(2)] } else { unknown[rng.below(4)] },
+      version: 1,
+      at: now + 1m * rng.below(60),
+    })
+
+    var newcomers = List<Text>()
+    for use in uses {
+      if unknown.has(use.client) { newcomers.push_unique(use.client) }
+    }
+
+    taken = min(newcomers.size, 2)
+    var state = copy before, tx = saved_state.fake_tx("key:gateway", now + 1h)
+    expect state.take_report(edit tx, key, uses).turned_away == newcomers[taken..]
+    expect state.clients.count_under(key) == own + taken
+  }
 }

@@ -14,7 +14,7 @@ const days_of_history = 66
 data Joined is Json { token: Text }
 data Created is Json { id: Text }
 data Use is Json { client: Text, version: Int, at: Moment }
-data Versions is Json { valid_versions: List<Int> }
+data Receipt is Json { valid_versions: List<Int>, turned_away: List<Text> }
 data Straggler is Json { next_expected_at: Moment }
 data Stragglers is Json { stragglers: List<Straggler> }
 
@@ -42,7 +42,7 @@ fn client_name(number: Int) -> Text { number.zero_pad(5).pad_start(200, 'c') }
 // Reports the uses, and returns the versions that are then valid.
 fn report(api: web.Client, id: Str, uses: List<Use>) -> List<Int> {
   body = json.object().put("uses", uses).finish()
-  api.post_json<Versions>("/credentials/{id}/uses", body).valid_versions
+  api.post_json<Receipt>("/credentials/{id}/uses", body).valid_versions
 }
 
 // Four gateways report at once that each client has run daily, up to `latest`.
@@ -62,6 +62,18 @@ fn report_history(api: web.Client, id: Str, latest: Moment) {
   })
 }
 
+// Sends a report whose reply takes nearly 1 MiB, and repeats it. A control character takes six
+// bytes.
+fn turn_away(api: web.Client, id: Str, at: Moment) {
+  names = List.filled_by(uses_per_report, i => "\u{1}".repeat(164) + i.zero_pad(3))
+  body = json.object().put("uses", names.map(client => Use { client, version: 1, at })).finish()
+  for _ in 0..2 {
+    request = web.Request { method: "POST", body: :json(body), headers: [("idempotency-key", "k")] }
+    receipt = json.decode<Receipt>(api.request("/credentials/{id}/uses", request).body)
+    check(receipt.turned_away == names, "each further client is turned away")
+  }
+}
+
 fn main() {
   url = settings.url("URL") else panic("URL isn't set")
   var api = web.Client { site: web.site(url) }, server = start()
@@ -71,9 +83,7 @@ fn main() {
   latest = Clock.now().round_down(1s)
   timed("report the history", () => report_history(api, id, latest))
 
-  extra = json.object().put("uses", [Use { client: "extra", version: 1, at: latest }]).finish()
-  refused = api.send("/credentials/{id}/uses", web.Request { method: "POST", body: :json(extra) })
-  check(refused.status() == 409, "one more client is refused")
+  timed("turn clients away, twice", () => turn_away(api, id, latest))
 
   deadline = json.object().put("deadline", latest + 48h).finish()
   _ = api.post_json<Created>("/credentials/{id}/rotations", deadline)
