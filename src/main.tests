@@ -712,6 +712,47 @@ test "half a year of office hours is daily" with scenarios {
   })
 }
 
+// Returns when a client with these uses is next expected, and the answer for each deadline.
+fn promised(uses: List<Moment>, deadlines: List<Moment>) -> (Moment?, Text) {
+  ann = sign_up("ann")
+  listed = deadlines.map(deadline => {
+    db = register(ann)
+    _ = report(ann, db, uses.map(at => Sent { client: "job", version: 1, at }))
+    _ = rotate(ann, db, deadline)
+    ann.get("{db}/stragglers")
+  })
+
+  (
+    time.parse(listed[0].text_at("stragglers.0.next_expected_at")),
+    listed.map(reply => reply.json_at("stragglers.0.expected_before_deadline")).join(" "),
+  )
+}
+
+test "only a steady client is promised before its longest gap has ended" with scenarios {
+  (days_ago, next_in, deadlines, answers): (List<Int>, Int, List<Duration>, Text) = each(
+    // The last Friday of the month.
+    ([202, 167, 139, 111, 76, 48, 20], 8, [day * 5, day * 10, day * 16], "false null true"),
+    // Twice a month.
+    ([93, 70, 62, 39, 32, 9, 1], 7, [day * 10, day * 25], "null true"),
+    // Weekly, with an extra run.
+    ([44, 37, 30, 23, 16, 9, 2, 1], 5, [day * 5 + 12h], "true"),
+  )
+  with_server(() => {
+    today = utc("2027-03-01T09")
+    expect promised(days_ago.map(n => today - day * n), deadlines.map(left => today + left))
+      == (some(today + day * next_in), answers)
+  })
+}
+
+test "a client that rests on weekends isn't promised before Monday" with scenarios {
+  weekdays = List.filled_by(40, i => utc("2027-01-11T02") + day * (i / 5 * 7 + i % 5))
+  with_server(() => {
+    move_clock(utc("2027-03-05T12") - now())
+    expect promised(weekdays, [utc("2027-03-07T12"), utc("2027-03-08T12")])
+      == (some(utc("2027-03-06T02")), "null true")
+  })
+}
+
 // ## Forgetting
 
 test "a straggler can only be forgotten once it's written off, and is known again if it returns"
