@@ -1,10 +1,13 @@
 # Notes
 
 ## Open questions about the spec
-- **Should a client with two intervals get a prediction?** Taken as yes, from one period, though it
-  may say "before the deadline" wrongly. A job on the last Friday of the month can be predicted a
-  week early, one on the 2nd and the 25th two weeks early, and a monthly one that starts on either
-  side of midnight in UTC a day or so out. The alternative is to learn those, or mark them as rough.
+- **How late may a steady client's run be?** Taken as on its date in UTC, or for a fixed interval,
+  within a tenth of it and at most 20 hours. So a job on the 1st and the 16th isn't steady, and nor
+  is one on the month's first working day. A looser limit would give fewer nulls, and more broken
+  promises.
+- **Should a weekend count once it's no longer among the last six runs?** Taken as no, since the rule
+  looks at six. So a job that runs from Monday to Saturday is still promised for Sunday, and an
+  hourly one that stops on Friday night is promised for the next hour.
 
 ## Rules that must always hold
 1. A credential never has more than two valid versions, and its newest is always one of them.
@@ -24,6 +27,8 @@
 11. A known client's use in a valid report is recorded, however full my quotas are.
 12. No quota is ever exceeded, and each use in an acknowledged report is either recorded or has its
     client named in `turned_away`.
+13. Unless it's steady, a client is promised before the deadline only if the longest gap between its
+    last six runs, counted from its latest, ends before then. One that rests on weekends isn't steady.
 
 ## Other rules
 - The service holds no secrets. It numbers a credential's versions and says which are valid.
@@ -55,6 +60,10 @@
   from a scheduled start is never taken for that run.
 - A weekend counts as missed runs. So a client that rests for three days, or runs round the clock on
   weekdays, has no prediction for part of its weekend.
+- A client rests on weekends if its last two silences of 30 hours to four days ended a week apart,
+  and it hasn't run for a whole week since.
+- A run that comes after a missed one is late and not extra, so its client isn't steady.
+- If it's unclear whether some uses are one run or two, the longest gap is whichever ends later.
 - A steady client's latest run counts as a new, faster rhythm once it's over three times as long as
   its usual run, and has either lasted half the period, or lasted an hour and is still going on.
 - Ten minutes after logging in, an owner has to send `password` to make a gateway's key.

@@ -84,6 +84,13 @@ that with the deadline. Both are null for a client that has been seen only once,
 three runs and been silent for over 15 minutes. It's an estimate from one period: a job that rests
 at night and on weekends is daily, however long its history, and is expected on Saturday too.
 
+**`expected_before_deadline` is also null if the client may come too late.** Take the longest gap
+between the starts of its last six runs, or of all if it has fewer, and count it from the start of
+its latest. If that doesn't end before the deadline, what would be true is null, so keep chasing that
+client. False stays false. A steady client keeps its answer, also after one extra run. That's one
+that has kept to one date in the month, or one fixed interval, for its last six scheduled runs, and
+doesn't rest on weekends. **True is still an estimate,** since the next gap may be longer than those.
+
 **A client's schedule is the one that five of its last six runs kept to.** So one extra run changes
 neither the period nor the prediction, and a real change is learned by its sixth run at the latest.
 An extra run is still a use, and one that starts within a tenth of the period of a scheduled run may
@@ -149,8 +156,8 @@ statuses and sends the answer as it is, is only tested. So is the reply to a rep
 - Which new clients get the last places, and that `turned_away` has the others once each, in order.
 - That a job saves the retirement at the deadline. Until it has, which is at once unless the disk is
   full or failing, setting the clock back would make the old version valid again.
-- Rhythms and predictions, on drawn schedules with an extra run, changes of schedule and working
-  days. The compiler checks that only the routes that list clients use them.
+- Rhythms and predictions, on drawn schedules with an extra run, changes of schedule, uneven gaps and
+  working days. The compiler checks that only the routes that list clients use them.
 - Signing in, what a gateway's key opens, and that the lists and the writes tell nobody of another
   owner's data. How long a reply takes isn't compared, and an id shows how many others were made in
   the same millisecond.

@@ -43,7 +43,6 @@ ClientResponse is Json { writes_null = true }
 
 fn describe(name: Str, client: Client, credential: Credential, now: Moment) -> ClientResponse {
   forecast = rhythm.forecast(client.history, now)
-  next_expected_at = forecast?.next_at
   deadline = if credential.is_rotating(now) { credential.rotation?.deadline } else { none }
   ClientResponse {
     client: name,
@@ -51,9 +50,9 @@ fn describe(name: Str, client: Client, credential: Credential, now: Moment) -> C
     last_version: client.version(),
     last_used_at: client.latest.at,
     rhythm: forecast.map(describe_rhythm),
-    next_expected_at,
-    expected_before_deadline: if next_expected_at is some(next) and deadline is some(end) {
-      next < end
+    next_expected_at: forecast?.next_at,
+    expected_before_deadline: if forecast is some(next) and deadline is some(end) {
+      next.is_before(end)
     } else {
       none
     },

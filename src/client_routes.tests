@@ -67,3 +67,45 @@ test "a job with uneven gaps is promised once its longest has ended, and then it
     }
   }
 }
+
+fn on(date: Str) -> Moment { time.parse("2026-{date}T02:00:00Z") else panic("a bad date") }
+
+// Returns the answer, a minute after the last use, for a deadline that's just after the prediction.
+fn is_promised(uses: [Moment]) -> Bool {
+  now = (uses.max() else panic("there's a use")) + 1m
+  next = told(uses, now, now + day).next_expected_at else panic("there's a prediction")
+  told(uses, now, next + 1s).expected_before_deadline == true
+}
+
+fn is_promised_after(dates: Str) -> Bool { is_promised(dates.words().map(date => on(date))) }
+
+test is_promised_after {
+  "01-10 02-10 03-10 04-10 05-10 06-10"             => true  // steady, so it needn't wait for 31 days
+  "02-10 03-10 04-10 05-10 06-10"                   => false  // only five runs
+  "01-31 02-28 03-31 04-30 05-31 06-30 07-31 08-31" => true  // each month's last day
+  "01-10 02-10 03-10 04-10 05-11 06-10"             => false  // one was on another date
+  "01-10 02-10 03-10 04-10 05-10 06-10 06-20"       => true  // an extra run
+  "02-10 03-10 04-10 05-10 06-10 06-20"             => false  // an extra run, and five scheduled ones
+  "01-01 01-08 01-15 01-22 01-29 01-30"             => false  // the same, weekly
+  "01-01 01-08 01-15 01-22 01-29 02-05 02-13"       => false  // the latest was a day late
+  "01-01 01-08 01-22 01-29 02-05 02-12 02-19"       => false  // one of the last six was skipped
+  "01-01 01-15 01-22 01-29 02-05 02-12 02-19"       => true  // one before those was
+}
+
+test "a steady job whose runs start a little late keeps its answer after an extra run" (seed: u64) {
+  var rng = random.new(seed)
+  interval = each(1h, day, day * 7, day * 14)
+  starts = List.filled_by(6 + rng.below(20), i => {
+    on("01-05") + interval * i + 1s * rng.below(interval.seconds() / 50)
+  })
+
+  extra = starts[starts.size - 1 - rng.below(6)] + interval * (15 + rng.below(70)) / 100
+  expect is_promised(starts) and is_promised(starts + [extra])
+}
+
+test "a six-day week isn't steady, even on its sixth day" {
+  days_a_week = each(6, 7)
+  starts =
+    List.filled_by(27, n => n).filter(n => n % 7 < days_a_week).map(n => on("01-05") + day * n)
+  expect is_promised(starts + [on("01-31") + 8h]) == (days_a_week == 7)
+}

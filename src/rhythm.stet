@@ -33,8 +33,15 @@ pub type Period = fixed(Duration) | months(count: Int, day: Int)
 
 pub data Forecast {
   period: Period,
-  missed_runs: Int,  // since the last use
-  next_at: Moment?,  // none once the client has gone quiet
+  missed_runs: Int,                  // since the last use
+  next_at: Moment?,                  // none once the client has gone quiet
+  longest_gap_ends: Moment? = none,  // none for a steady client, which keeps to its period
+}
+
+// Returns none if the service can't say.
+pub fn Forecast.is_before(self, deadline: Moment) -> Bool? {
+  if (try @next_at) >= deadline { return false }
+  if @longest_gap_ends is some(end) and end >= deadline { none } else { true }
 }
 
 data Schedule {
@@ -42,13 +49,14 @@ data Schedule {
   interval: Duration,  // the usual time between runs, even if the period is in months
   anchor: Moment,      // when one of its runs began
   seen: Moment,        // Runs that were due by then are neither missed nor awaited.
+  longest_gap_ends: Moment?,
 }
 
 // Returns none if the client has only been seen at one moment.
 pub fn forecast(history: History, now: Moment) -> Forecast? {
   Grouping { runs, usual_pause, .. } = try current_runs(history.spans, now)
   schedule = steady_schedule(history.spans, usual_pause, now) else rough_schedule(runs)
-  Schedule { period, interval, anchor, seen } = schedule
+  Schedule { period, interval, anchor, seen, longest_gap_ends } = schedule
 
   // A run isn't missed until it's late by a tenth of the interval.
   passed = period.runs_between(anchor, max(now - interval / 10, seen))
@@ -56,18 +64,31 @@ pub fn forecast(history: History, now: Moment) -> Forecast? {
   last_use = runs[runs.size - 1].last
   is_quiet = missed_runs >= missed_runs_when_quiet and now - last_use > report_delay
   next_at = max(period.run_after(anchor, passed + 1), now)
-  Forecast { period, missed_runs, next_at: if is_quiet { none } else { next_at } }
+  Forecast { period, missed_runs, next_at: if is_quiet { none } else { next_at }, longest_gap_ends }
 }
 
 // For a client that keeps to no schedule, the best guess is its usual interval from its latest run.
 fn rough_schedule(runs: [Span]) -> Schedule {
   (starts, latest) = (latest_starts(runs), runs[runs.size - 1])
+  period = usual_period(starts)
   Schedule {
-    period: usual_period(starts),
+    period,
     interval: median_interval(starts),
     anchor: latest.first,
     seen: latest.last,
+    longest_gap_ends: if period.is_kept_by(runs) { none } else { end_of_longest_gap(runs) },
   }
+}
+
+// Takes the longest gap between the starts of the last six runs, and counts it from the latest.
+fn end_of_longest_gap(runs: [Span]) -> Moment {
+  recent = runs.last_items(steady_runs)
+  var longest = 0s
+  for i in 1..recent.size {
+    longest = max(longest, recent[i].first - recent[i - 1].first)
+  }
+
+  recent[recent.size - 1].first + longest
 }
 
 // ## Finding the runs

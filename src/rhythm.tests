@@ -48,8 +48,10 @@ test "a regular client is predicted exactly, in any order of reports" (
   (first, interval) = (on("2000-01-01"), 1s * seconds)
   var uses = regular(first, interval, count), rng = random.new(seed)
   rng.shuffle(edit uses)
-  expect predict(uses, first + interval * (count - 1))
-    == Forecast { period: :fixed(interval), missed_runs: 0, next_at: first + interval * count }
+  next_at = first + interval * count
+  longest_gap_ends = if count < 6 { next_at } else { none }
+  expect predict(uses, next_at - interval)
+    == Forecast { period: :fixed(interval), missed_runs: 0, next_at, longest_gap_ends }
 }
 
 test "a monthly job is monthly, however many calls each run makes" {
@@ -57,8 +59,12 @@ test "a monthly job is monthly, however many calls each run makes" {
   uses = ["2026-11-01", "2026-12-01", "2027-01-01", "2027-02-01"].flat_map(
     date => regular(on(date), pause, calls)
   )
-  expect predict(uses, uses[uses.size - 1] + each(0s, day * 10))
-    == Forecast { period: :months(1, 1), missed_runs: 0, next_at: on("2027-03-01") }
+  expect predict(uses, uses[uses.size - 1] + each(0s, day * 10)) == Forecast {
+    period: :months(1, 1),
+    missed_runs: 0,
+    next_at: on("2027-03-01"),
+    longest_gap_ends: on("2027-03-04"),
+  }
 }
 
 test "a daily job that starts up to ten minutes late is predicted to within twenty" (seed: u64) {
@@ -106,7 +112,13 @@ test "a client that's used every working day is daily, however long its history"
   later = regular(opens, day, days + 2).filter(at => at > uses[uses.size - 1])
   missed_runs = later.count(at => at + day / 10 <= now)
   next_at = if missed_runs < 3 { max(later[missed_runs], now) } else { none }
-  expect predict(uses, now) == Forecast { period: :fixed(day), missed_runs, next_at }
+  worked = regular(opens, day, days + 1).last_items(14).filter(at => uses.has(at)).last_items(6)
+  gap_ends = List.filled_by(5, i => worked[5] + (worked[i + 1] - worked[i]))
+
+  // After one day off and then six days of work, nothing shows yet that it rests every week.
+  longest_gap_ends = if worked == regular(opens + day * 7, day, 6) { none } else { gap_ends.max() }
+  expect predict(uses, now)
+    == Forecast { period: :fixed(day), missed_runs, next_at, longest_gap_ends }
 }
 
 test "a client is daily even if people use it at odd times, and take a holiday each month" (
@@ -131,14 +143,22 @@ test "a long, busy working day is daily, though the history keeps only its lates
 test "an office that works from Monday to Thursday is daily" {
   opens = on("2026-11-09") + 7h
   uses = working_days(59, opens, 8h, 1h, days_a_week: 4)
-  expect predict(uses, on("2027-01-07"))
-    == Forecast { period: :fixed(day), missed_runs: 0, next_at: on("2027-01-07") + 7h }
+  expect predict(uses, on("2027-01-07")) == Forecast {
+    period: :fixed(day),
+    missed_runs: 0,
+    next_at: on("2027-01-07") + 7h,
+    longest_gap_ends: on("2027-01-10") + 7h,
+  }
 }
 
 test "a client that's used at 08:00 and 18:00 on working days is daily" {
   uses = working_days(58, on("2026-11-09") + 6h, 10h, 10h)
-  expect predict(uses, on("2027-01-06"))
-    == Forecast { period: :fixed(day), missed_runs: 0, next_at: on("2027-01-06") + 6h }
+  expect predict(uses, on("2027-01-06")) == Forecast {
+    period: :fixed(day),
+    missed_runs: 0,
+    next_at: on("2027-01-06") + 6h,
+    longest_gap_ends: on("2027-01-08") + 6h,
+  }
 }
 
 test "a client that was tried out once, and has now gone live, has its new rhythm" {
@@ -161,7 +181,7 @@ test "a late run is due now, a missed one is counted, and after three nothing is
     (day * 2 + 3h, 3, none),
   )
   expect predict(uses, on("2027-01-06") + late_by)
-    == Forecast { period: :fixed(day), missed_runs, next_at }
+    == Forecast { period: :fixed(day), missed_runs, next_at, longest_gap_ends: on("2027-01-06") }
 }
 
 test "a busy client isn't taken to be quiet between its gateway's reports" {
@@ -245,9 +265,22 @@ fn expect_steady(
   last_use = uses.max() else panic("there's a use")
 
   predicted = predict(earlier + uses, now)
+
+  // A job that runs only after missing a run isn't steady, unless it's close enough to be that run.
+  late_by = extra_at - job.due[kept]
+  is_steady =
+    late_by <= 0s or (late_by <= job.interval / 10 + 10m and predicted?.longest_gap_ends is none)
+  starts = job.due[kept - 5..kept] + [extra_at]
+  gap_ends = List.filled_by(5, i => extra_at + (starts[i + 1] - starts[i]))
+  longest_gap_ends = if is_steady { none } else { gap_ends.max() }
+
   may_stand_for = job.due.first_where(at => last_use < at <= extra_at + job.interval / 10)
-  if may_stand_for is some(at) and predicted == job.expected(at, now) { return }
-  expect predicted == job.expected(last_use, now)
+  if may_stand_for is some(at)
+      and predicted == Forecast { ..job.expected(at, now), longest_gap_ends } {
+    return
+  }
+
+  expect predicted == Forecast { ..job.expected(last_use, now), longest_gap_ends }
 }
 
 type Kept = Int where 6 <= it <= 40

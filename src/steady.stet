@@ -20,6 +20,7 @@ data Fit { period: Period, interval: Duration, anchor: Moment, error: Duration }
 fn steady_schedule(spans: [Span], usual_pause: Duration, now: Moment) -> Schedule? {
   var fits = List<Fit>(), latest = spans[spans.size - 1], too_fast = min(usual_pause, nearly_a_day)
   var limit: Duration? = latest.last - spans[0].first
+  var is_steady = false, gap_ends = latest.first
   while limit is some(longest) {
     runs = join_pauses(spans, longest)
     recent = runs.last_items(steady_runs)
@@ -37,6 +38,11 @@ fn steady_schedule(spans: [Span], usual_pause: Duration, now: Moment) -> Schedul
     if found.is_empty() { continue }
     fits.append(found)
     latest = runs[runs.size - 1]
+    is_steady = is_steady or found.any(fit => fit.period.is_kept_by(runs))
+
+    // If several groupings fit, the most cautious counts. A pause between calls isn't a gap,
+    // though.
+    gap_ends = max(gap_ends, end_of_longest_gap(join_pauses(runs, interval / 10)))
 
     // A finer grouping may have the same period, and part an extra run from its neighbor.
     too_fast = interval * 2 / 3
@@ -47,7 +53,14 @@ fn steady_schedule(spans: [Span], usual_pause: Duration, now: Moment) -> Schedul
   Fit { period, interval, anchor, .. } = try fits.first_where(fit => fit.error <= least * 3)
 
   // A run that's a little early stands for the one that was due.
-  Schedule { period, interval, anchor, seen: max(latest.last, latest.first + period.tolerance()) }
+  seen = max(latest.last, latest.first + period.tolerance())
+  Schedule {
+    period,
+    interval,
+    anchor,
+    seen,
+    longest_gap_ends: if is_steady { none } else { gap_ends },
+  }
 }
 
 // Returns the longest silence that's within `limit`, or zero.
@@ -143,4 +156,61 @@ fn Period.worst_error(self, starts: [Moment], allows_gap: Bool) -> Duration? {
   }
 
   if worst <= @tolerance() { worst } else { none }
+}
+
+// ## Steady clients
+
+// Whether the last six scheduled runs all came, with at most one extra run. That's more than a fit
+// needs, which lets runs be few, skipped or days late.
+fn Period.is_kept_by(self, runs: [Span]) -> Bool {
+  if runs.size < steady_runs or rests_on_weekends(runs) { return false }
+  if @are_consecutive(runs.last_items(steady_runs)) { return true }
+  if runs.size == steady_runs { return false }
+
+  recent = runs.last_items(steady_runs + 1)
+  for extra in 1..recent.size {
+    scheduled = recent[..extra] + recent[extra + 1..]
+
+    // One that comes after the next was due is a late run, and not an extra one.
+    is_late = recent[extra].first > @run_after(scheduled[steady_runs - 1].last, 1)
+    if @are_consecutive(scheduled) and not is_late { return true }
+  }
+
+  false
+}
+
+// The history may have joined an extra run to one end of a scheduled run, so either end will do.
+fn Period.are_consecutive(self, runs: [Span]) -> Bool {
+  for i in 1..runs.size {
+    (run, next) = (runs[i - 1], runs[i])
+    if not @separates(run.first, next.first) and not @separates(run.last, next.last) {
+      return false
+    }
+  }
+
+  true
+}
+
+fn Period.separates(self, earlier: Moment, later: Moment) -> Bool {
+  match self {
+    // A tenth alone would let a job on the 1st and the 16th pass for one every 15 days.
+    :fixed(interval) => (later - earlier - interval).abs() <= min(@tolerance(), nearly_a_day)
+    :months(_, _) => time.date(earlier) == time.date(@run_after(earlier, 0))
+      and time.date(later) == time.date(@run_after(earlier, 1))
+  }
+}
+
+// Whether the client came back from time off within its latest week, and a week before that too.
+fn rests_on_weekends(runs: [Span]) -> Bool {
+  var returns = List<Moment>()
+  for i in 1..runs.size {
+    if longest_night < runs[i].first - runs[i - 1].last <= longest_weekend {
+      returns.push(runs[i].first)
+    }
+  }
+
+  [earlier, later] = returns.last_items(2) else return false
+  week = 24h * 7
+  (later - earlier - week).abs() <= nearly_a_day
+    and runs[runs.size - 1].first - later < week - nearly_a_day
 }
