@@ -55,7 +55,8 @@ data Schedule {
 // Returns none if the client has only been seen at one moment.
 pub fn forecast(history: History, now: Moment) -> Forecast? {
   Grouping { runs, usual_pause, .. } = try current_runs(history.spans, now)
-  schedule = steady_schedule(history.spans, usual_pause, now) else rough_schedule(runs)
+  schedule =
+    steady_schedule(history.spans, usual_pause, now) else rough_schedule(history.spans, runs)
   Schedule { period, interval, anchor, seen, longest_gap_ends } = schedule
 
   // A run isn't missed until it's late by a tenth of the interval.
@@ -68,7 +69,7 @@ pub fn forecast(history: History, now: Moment) -> Forecast? {
 }
 
 // For a client that keeps to no schedule, the best guess is its usual interval from its latest run.
-fn rough_schedule(runs: [Span]) -> Schedule {
+fn rough_schedule(spans: [Span], runs: [Span]) -> Schedule {
   (starts, latest) = (latest_starts(runs), runs[runs.size - 1])
   period = usual_period(starts)
   Schedule {
@@ -76,7 +77,7 @@ fn rough_schedule(runs: [Span]) -> Schedule {
     interval: median_interval(starts),
     anchor: latest.first,
     seen: latest.last,
-    longest_gap_ends: if period.is_kept_by(runs) { none } else { end_of_longest_gap(runs) },
+    longest_gap_ends: if period.is_kept_by(spans, runs) { none } else { end_of_longest_gap(runs) },
   }
 }
 

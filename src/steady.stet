@@ -38,7 +38,7 @@ fn steady_schedule(spans: [Span], usual_pause: Duration, now: Moment) -> Schedul
     if found.is_empty() { continue }
     fits.append(found)
     latest = runs[runs.size - 1]
-    is_steady = is_steady or found.any(fit => fit.period.is_kept_by(runs))
+    is_steady = is_steady or found.any(fit => fit.period.is_kept_by(spans, runs))
 
     // If several groupings fit, the most cautious counts. A pause between calls isn't a gap,
     // though.
@@ -162,8 +162,8 @@ fn Period.worst_error(self, starts: [Moment], allows_gap: Bool) -> Duration? {
 
 // Whether the last six scheduled runs all came, with at most one extra run. That's more than a fit
 // needs, which lets runs be few, skipped or days late.
-fn Period.is_kept_by(self, runs: [Span]) -> Bool {
-  if runs.size < steady_runs or rests_on_weekends(runs) { return false }
+fn Period.is_kept_by(self, spans: [Span], runs: [Span]) -> Bool {
+  if runs.size < steady_runs or rests_on_weekends(spans, runs[runs.size - 1].first) { return false }
   if @are_consecutive(runs.last_items(steady_runs)) { return true }
   if runs.size == steady_runs { return false }
 
@@ -201,16 +201,15 @@ fn Period.separates(self, earlier: Moment, later: Moment) -> Bool {
 }
 
 // Whether the client came back from time off within its latest week, and a week before that too.
-fn rests_on_weekends(runs: [Span]) -> Bool {
+fn rests_on_weekends(spans: [Span], latest_start: Moment) -> Bool {
   var returns = List<Moment>()
-  for i in 1..runs.size {
-    if longest_night < runs[i].first - runs[i - 1].last <= longest_weekend {
-      returns.push(runs[i].first)
+  for i in 1..spans.size {
+    if longest_night < spans[i].first - spans[i - 1].last <= longest_weekend {
+      returns.push(spans[i].first)
     }
   }
 
   [earlier, later] = returns.last_items(2) else return false
   week = 24h * 7
-  (later - earlier - week).abs() <= nearly_a_day
-    and runs[runs.size - 1].first - later < week - nearly_a_day
+  (later - earlier - week).abs() <= nearly_a_day and latest_start - later < week - nearly_a_day
 }
