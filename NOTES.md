@@ -8,6 +8,8 @@
 - **Should a weekend count once it's no longer among the last six runs?** Taken as no, since the rule
   looks at six. So a job that runs from Monday to Saturday is still promised for Sunday, and an
   hourly one that stops on Friday night is promised for the next hour.
+- **Should wrong join codes be limited?** Taken as no, since each is to get 403. So a short code can
+  be guessed.
 
 ## Rules that must always hold
 1. A credential never has more than two valid versions, and its newest is always one of them.

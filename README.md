@@ -14,7 +14,12 @@ rules, and the choices that were made where SPEC.md is silent.
     tmp/main
 
 It listens on 127.0.0.1:8080 and saves in data/. Set `HOST`, `PORT` and `DATA` to change those, and
-`HOSTS` to the names that it's called by. In another shell, with GNU `date`:
+`HOSTS` to the names that it's called by.
+
+Anyone may join unless you set `JOIN_CODE`. Choose a long, random one, since wrong guesses aren't
+limited. If it's set but empty, the service says so and doesn't start.
+
+In another shell, with GNU `date`:
 
 ```sh
 api=http://127.0.0.1:8080
@@ -41,7 +46,7 @@ use invoices 2 now                   # {"valid_versions":[2],"turned_away":[]}
 
 | Route | What it does |
 |-|-|
-| `POST /join`, `POST /login` | Take `name` and `password`, and return an owner's `token`. Anyone may join |
+| `POST /join`, `POST /login` | Take `name` and `password`, and return an owner's `token`. If `JOIN_CODE` is set, joining gets 403 without a `code` that equals it |
 | `POST /logout` | Ends the session |
 | `POST /gateways` | Takes a `label`, and returns a gateway's `key`, once |
 | `GET /gateways`, `DELETE /gateways/:id` | List and revoke those keys |
@@ -143,6 +148,8 @@ or in data that an earlier release saved:
   Those two GETs, and their refusals, don't depend on another owner's credentials or clients.
 - The lists of clients and stragglers have each client with a status that was asked for, and no
   other.
+- `POST /join` makes an account only after the check of its code has passed. The check itself is
+  only tested.
 
 These proofs stop at the handlers. That each passes the real caller and the time, asks for the right
 statuses and sends the answer as it is, is only tested. So is the reply to a repeated report.
@@ -158,6 +165,7 @@ statuses and sends the answer as it is, is only tested. So is the reply to a rep
   full or failing, setting the clock back would make the old version valid again.
 - Rhythms and predictions, on drawn schedules with an extra run, changes of schedule, uneven gaps and
   working days. The compiler checks that only the routes that list clients use them.
+- That only the right `JOIN_CODE` is taken, and that it isn't saved, logged or sent back.
 - Signing in, what a gateway's key opens, and that the lists and the writes tell nobody of another
   owner's data. How long a reply takes isn't compared, and an id shows how many others were made in
   the same millisecond.

@@ -69,6 +69,77 @@ fn statuses(owner: TestClient, path: Str) -> Text {
 
 fn versions(reply: Reply) -> Text { reply.json_at("valid_versions") }
 
+// ## Joining
+
+// `code` is JSON.
+fn join_with(name: Str, code: Str?) -> Reply {
+  field = if code is some(sent) { `,"code":` + sent } else { "" }
+  anonymous().post("/join", "\{\"name\":\"{name}\",\"password\":\"{name} password\"{field}}")
+}
+
+test "while JOIN_CODE is set, nobody joins without it, and it's never saved, logged or sent"
+    with scenarios {
+  with_server(() => {
+    ann = sign_up("ann")
+    start(["JOIN_CODE=open-sesame-42"])
+    for name in ["bob", "ann"] {
+      refused = join_with(name, none)
+      expect refused.status() == 403 and not refused.contains("sesame")
+      for wrong in [
+        `"open-sesame-43"`,
+        `"open-sesame-4"`,
+        `"open-sesame-42 "`,
+        `"OPEN-SESAME-42"`,
+        `"open-sesame-42\u0000"`,
+        `["open-sesame-42"]`,
+        `""`,
+        "null",
+        "true",
+        "42",
+      ] {
+        reply = join_with(name, wrong)
+        expect reply.status() == 403 and reply.body == refused.body
+      }
+    }
+
+    expect anonymous().post("/login", "name=bob&password=bob+password", :form).status() == 401
+    expect join_with("ann", `"open-sesame-42"`).status() == 409
+    joined = join_with("bob", `"open-sesame-42"`)
+    for owner in [as_user("bob").with_login(joined), ann, log_in("ann")] {
+      expect owner.get("/credentials").status() == 200
+    }
+
+    expect not joined.contains("sesame") and scenarios.count_writes_containing("sesame") == 0
+    expect not scenarios.server_log(0).any(line => line.contains("sesame"))
+  })
+}
+
+test "a form may have the code too, and an idempotency key neither saves it nor stands in for it"
+    with scenarios {
+  scenarios.run(main, settings: ["JOIN_CODE=open-sesame-42"], () => {
+    (keyed, form) =
+      (anonymous().with_header("idempotency-key", "k"), "name=bob&password=bob+password")
+    bob = as_user("bob").with_login(keyed.post("/join", "{form}&code=open-sesame-42", :form))
+    expect bob.get("/credentials").status() == 200
+    expect keyed.post("/join", form, :form).status() == 403
+    expect scenarios.count_writes_containing("sesame") == 0
+  })
+}
+
+test "without JOIN_CODE anyone may join, whatever code they send" with scenarios {
+  with_server(() => {
+    bob = as_user("bob").with_login(join_with("bob", each(`"anything"`, "42")))
+    expect bob.get("/credentials").status() == 200
+  })
+}
+
+test "the server doesn't start if JOIN_CODE is empty" with scenarios {
+  scenarios.run(main, autostart: false, () => {
+    ended = scenarios.run_command("JOIN_CODE=")
+    expect ended.exit_code == 2 and ended.stderr.contains("JOIN_CODE: is set but empty")
+  })
+}
+
 // ## Credentials
 
 test "a credential is saved once for each idempotency key, and survives a crash" with scenarios {
