@@ -522,10 +522,10 @@ pub State is saved_state.Stored {
       message: "You have too many credentials.",
     )
 
+    // These are README.md's numbers, written apart from the constants that `has_room_for` goes by.
     few_clients = clients.all_changes(before.clients, ((owner, id, _), was, _) => {
       was is not none
-        or (clients.count_under((owner, id)) <= max_clients_per_credential
-          and clients.count_under(owner) <= max_clients_per_owner)
+        or (clients.count_under((owner, id)) <= 10_000 and clients.count_under(owner) <= 100_000)
     })
 
     // Since this is proved, it never refuses a report, which would lose the other clients' uses.
