@@ -1,24 +1,21 @@
 # Notes
 
 ## Open questions about the spec
-- **How late may a steady client's run be?** Taken as on its date in UTC, or for a fixed interval,
-  within a tenth of it and at most 20 hours. So a job on the 1st and the 16th isn't steady, and nor
-  is one on the month's first working day. A looser limit would give fewer nulls, and more broken
-  promises.
-- **Should a weekend count once it's no longer among the last six runs?** Taken as no, since the rule
-  looks at six. So a job that runs from Monday to Saturday is still promised for Sunday, and an
-  hourly one that stops on Friday night is promised for the next hour.
-- **Should wrong join codes be limited?** Taken as no, since each is to get 403. So a short code can
-  be guessed.
+- **May an owner forget a moved client, or delete its credential, in the minute after a start?** Taken
+  as yes, since only stragglers stop those. So forgetting the last client that has a settling time
+  retires the old version at once, though a gateway may still have a slip of its to report.
+- **Does a client that was written off, and has since settled, count in that minute?** Taken as no,
+  though it's shown as `moved`. Its write-off lasts, so no report of it could hold the rotation open.
 
 ## Rules that must always hold
 1. A credential never has more than two valid versions, and its newest is always one of them.
 2. Before the deadline, the old version is retired only when every known client has moved to the
-   new one or been written off.
+   new one and settled, or been written off.
 3. A client that slips back counts as unmoved, in whatever order the reports arrive.
-4. The old version is retired as soon as all have moved, and at the deadline at the latest. Once
-   retired, it never comes back.
-5. Only I can rotate my credential or write off its clients, and no other owner can see it.
+4. The old version is retired within a second of when all have moved and settled, unless rule 17 holds
+   it, and at the deadline at the latest. Once retired, it never comes back.
+5. Only I can rotate my credential, write off its clients or set its settling times, and no other
+   owner can see it.
 6. A report or a change that was acknowledged is never lost.
 7. A client that's used every working day stays daily as its history grows.
 8. One extra run doesn't change a steady client's period, or take its prediction off its schedule.
@@ -31,6 +28,14 @@
     client named in `turned_away`.
 13. Unless it's steady, a client is promised before the deadline only if the longest gap between its
     last six runs, counted from its latest, ends before then. One that rests on weekends isn't steady.
+14. Before the deadline, the old version is never retired within a client's settling time of its last
+    recorded use of an older version, unless I've written it off.
+15. Settling never keeps a version valid past the deadline, or brings a retired one back, even after
+    a crash.
+16. While every settling time is 0, the old version is retired in the same change as the last move or
+    write-off, even just after a start.
+17. For 60 seconds after the service starts, it retires nothing early on a credential where a client
+    that isn't written off has a settling time above 0.
 
 ## Other rules
 - The service holds no secrets. It numbers a credential's versions and says which are valid.
@@ -38,6 +43,12 @@
 - With no known client, not "all" have moved. The rotation waits for a first client or for its
   deadline, since silence more likely means that the gateways haven't reported yet.
 - A write-off lasts for one rotation, even if that client uses the old version again.
+- Once its rotation is over, a written-off client that's on the new version is `moved`, even if it
+  hadn't settled.
+- A `client` of null in `PUT /credentials/:id/settling` is the same as none, and sets the credential's
+  time.
+- Waits and the minute after a start go by the server's clock. Setting it back makes them longer,
+  and setting it forward makes them shorter. A wait never starts before a use that's on record.
 - A deadline can't be moved, and a rotation can't be canceled. To finish sooner, the owner writes
   off the stragglers.
 - A deadline may be any time ahead, up to the end of the year 9999 in UTC.
@@ -56,6 +67,12 @@
 - A client that's first seen during a rotation counts like any other.
 - A client stays known until its owner forgets it, however long it has been silent.
 - Names are compared exactly, and have 1 to 200 bytes. Two credentials may have the same name.
+- A steady client's run is on its date in UTC, or for a fixed interval, within a tenth of it and at
+  most 20 hours. So a job on the 1st and the 16th isn't steady, and nor is one on the month's first
+  working day.
+- A weekend doesn't count toward a promise once it's no longer among the last six runs. So a job that
+  runs from Monday to Saturday is still promised for Sunday, and an hourly one that stops on Friday
+  night is promised for the next hour.
 - A working week has four to six days. Its nights last at least six hours, and are clearly longer
   than any pause in its days. A client with no such nights has the rhythm of its calls.
 - `missed_runs` counts only scheduled runs. An extra run that starts more than a tenth of the period
