@@ -129,6 +129,32 @@ pub fn Client.record(edit self, use: Use, now: Moment) {
   }
 }
 
+// Records all of the client's uses in one report.
+pub fn Client.record_report(edit self, uses: [Use], now: Moment) {
+  claim every use in uses { @has_recorded(use, now) }
+  claim @written_off_for == old @written_off_for
+  claim @last_dated() == old @last_dated() or uses.has(@last_dated())
+  claim @latest == old @latest or any use in uses { @latest == use.counted(now) }
+  claim not (old @last_dated()).outranks(@last_dated())
+
+  // Its last use says which version it's on, even if the gateway's clock is fast.
+  claim every last in uses {
+    if is_last(last, uses) and (old self).is_before(last, now) { @version() == last.version }
+  }
+
+  for use in uses { @record(use.stand_in(uses, now), now) }
+}
+
+// Whether a use is dated after all of the others.
+pub spec fn is_last(last: Use, uses: [Use]) -> Bool {
+  every other in uses { other.at < last.at or other == last }
+}
+
+// Whether the uses on record are all earlier than this one, both as dated and as counted.
+pub spec fn Client.is_before(self, use: Use, now: Moment) -> Bool {
+  @last_dated().at < use.at and @latest.at < min(use.at, now)
+}
+
 pub type Status = moved | unmoved | written_off
 
 pub fn Client.status(self, newest: Version) -> Status {

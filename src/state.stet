@@ -108,38 +108,13 @@ pub fn State.take_report(
   by_client = uses_by_client(uses)
   @last_report.clear()
   @last_report.put((key.0, key.1, tx.now), by_client)
-  var turned_away = Set<Text>()
-  for index, reported in uses {
-    // The uses that were taken so far are on record, and later ones don't take them off it.
-    invariant every i in 0..index {
-      @has_recorded(key, uses[i].client, uses[i].use(), tx.now) or turned_away.has(uses[i].client)
+  var turned_away = List<Text>()
+  for name, own in by_client {
+    if @has_room_for(key, name) {
+      @record_uses(key, name, own, tx.now)
+    } else {
+      turned_away.push(name)
     }
-
-    // A quota that's full stays full, so a client is taken with all of its uses or none.
-    invariant every name in turned_away { @shuts_out(key, name) }
-    invariant every name: Text {
-      if (old self).knows(key, name) { @knows(key, name) }
-    }
-
-    // A use that comes last is still later than its client's record, until it is that record.
-    invariant every i in 0..uses.size {
-      if (old self).comes_last(key, uses, uses[i], tx.now) and not turned_away.has(uses[i].client) {
-        @ends_with(key, uses[i], tx.now) or (i >= index and @is_before(key, uses[i], tx.now))
-      }
-    }
-
-    invariant if (old self).has_only_issued_versions() { @has_only_issued_versions() }
-    invariant every other: ClientKey {
-      if (other.0, other.1) != key { @clients.row(other) == (old self).clients.row(other) }
-    }
-
-    if not @has_room_for(key, reported.client) {
-      turned_away.add(reported.client)
-      continue
-    }
-
-    own = by_client.get(reported.client) else panic("each client's uses were listed")
-    @record_use(key, reported.client, reported.use().stand_in(own, tx.now), tx.now)
   }
 
   if not turned_away.is_empty() {
@@ -148,10 +123,7 @@ pub fn State.take_report(
 
   // This waits for the whole report, which may show that a client moved and then slipped back.
   @retire_if_due(edit tx, key)
-  Receipt {
-    valid_versions: @credential(key).valid_versions(tx.now),
-    turned_away: turned_away.keys(),
-  }
+  Receipt { valid_versions: @credential(key).valid_versions(tx.now), turned_away }
 }
 
 fn State.has_room_for(self, key: CredentialKey, name: Str) -> Bool {
@@ -170,6 +142,7 @@ spec fn State.shuts_out(self, key: CredentialKey, name: Str) -> Bool {
     and (@clients.count_in(:under(key)) >= 10_000 or @clients.count_in(:under(key.0)) >= 100_000)
 }
 
+// The clients are in the order that they first appear.
 fn uses_by_client(uses: [ReportedUse]) -> Map<Text, List<Use>> {
   claim every reported in uses {
     result.get(reported.client) is some(own) and own.has(reported.use())
@@ -204,54 +177,20 @@ spec fn State.comes_last(
 ) -> Bool {
   (every other in uses {
     other.client != last.client or other.at < last.at or other == last
-  }) and @is_before(key, last, now)
+  })
+    and (@clients.row((key.0, key.1, last.client)) is not some(client)
+      or client.is_before(last.use(), now))
 }
 
-spec fn State.is_before(self, key: CredentialKey, last: ReportedUse, now: Moment) -> Bool {
-  @clients.row((key.0, key.1, last.client)) is not some(client)
-    or (client.last_dated().at < last.at and client.latest.at < min(last.at, now))
-}
-
-spec fn State.ends_with(self, key: CredentialKey, last: ReportedUse, now: Moment) -> Bool {
-  @clients.row((key.0, key.1, last.client)) is some(client)
-    and client.last_dated() == last.use()
-    and client.latest == last.use().counted(now)
-}
-
-// A client becomes known by its first use.
-fn State.record_use(edit self, key: CredentialKey, name: Str, use: Use, now: Moment) {
+// Records one client's uses in a report. It becomes known by its first.
+fn State.record_uses(edit self, key: CredentialKey, name: Str, uses: [Use], now: Moment) {
   claim @clients.differs_only_at(old @clients, (key.0, key.1, name))
-  claim @clients.row((key.0, key.1, name)) is some(recorded)
-    and match (old self).clients.row((key.0, key.1, name)) {
-      none => recorded.last_dated() == use
-        and recorded.version() == use.version
-        and recorded.written_off_for is none
-      some(was) => recorded.written_off_for == was.written_off_for
-        and (recorded.version() <= use.version
-          or (use.at < was.latest.at and use.at < was.last_dated().at))
-    }
+  claim every use in uses { @has_recorded(key, name, use, now) }
 
-  claim @clients.row((key.0, key.1, name)) is some(recorded)
-    and match (old self).clients.row((key.0, key.1, name)) {
-      none => recorded.latest == use.counted(now)
-      some(was) => (recorded.last_dated() == use or recorded.last_dated() == was.last_dated())
-        and recorded.last_dated().at == max(use.at, was.last_dated().at)
-        and (recorded.latest == use.counted(now) or recorded.latest == was.latest)
-        and (use.counted(now).at <= was.latest.at or recorded.latest == use.counted(now))
-        and (not (use.at < was.latest.at <= now) or recorded.latest == was.latest)
-    }
-
-  claim @has_recorded(key, name, use, now)
-  claim every other_name: Text, other: Use {
-    if (old self).has_recorded(key, other_name, other, now) {
-      @has_recorded(key, other_name, other, now)
-    }
-  }
-
-  is_known = @clients.update((key.0, key.1, name), client => client.record(use, now))
-  if not is_known {
-    @clients.insert((key.0, key.1, name), Client.first_seen(use, now))
-  }
+  var client =
+    @clients.get((key.0, key.1, name)) else Client.first_seen(uses[0].stand_in(uses, now), now)
+  client.record_report(uses, now)
+  @clients.put((key.0, key.1, name), client)
 }
 
 // Writes a client off for the rotation that's under way, or takes that back.

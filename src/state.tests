@@ -49,6 +49,11 @@ fn report(edit state: State, uses: [ReportedUse], id: Str = "db", arrived: Momen
   _ = state.take_report(edit tx, ("ann", id), uses) catch _ { panic("the report was refused") }
 }
 
+// Records a use that no report has brought.
+fn State.record_use(edit self, at_key: CredentialKey, name: Str, use: Use, arrived: Moment) {
+  @record_uses(at_key, name, [use], arrived)
+}
+
 test "a new version only comes when a single one is valid" {
   rule = "a new version only comes when a single one is valid"
   expect broken_by(fresh(), "ann", state => set_version(edit state, 2)) is none
