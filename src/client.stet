@@ -1,5 +1,5 @@
 // One client of a credential, and whether it has moved to the newest version.
-import ./credential { Name, Version }
+import ./credential { Name, SettleSeconds, Version }
 import ./history { History }
 
 // A gateway's clock may be this far ahead of ours.
@@ -66,7 +66,8 @@ pub data Client {
   latest: Use,  // with a date that was ahead pulled back to its arrival
   history: History,
   written_off_for: Version? = none,
-  latest_by_date: Use? = none,  // none in a row that was saved before this was kept
+  latest_by_date: Use? = none,            // none in a row that was saved before this was kept
+  settle_seconds: SettleSeconds? = none,  // overrides the credential's
 }
 
 // The last use by the gateways' clocks alone.

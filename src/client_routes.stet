@@ -37,6 +37,7 @@ data ClientResponse {
   rhythm: RhythmResponse?,
   next_expected_at: Moment?,
   expected_before_deadline: Bool?,
+  settle_seconds: Int?,
 }
 
 ClientResponse is Json { writes_null = true }
@@ -56,6 +57,7 @@ fn describe(name: Str, client: Client, credential: Credential, now: Moment) -> C
     } else {
       none
     },
+    settle_seconds: client.settle_seconds,
   }
 }
 

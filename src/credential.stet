@@ -4,6 +4,9 @@
 pub type Name = Text where 1 <= it.size <= 200
 pub type Version = Int where 1 <= it
 
+// How long a client has to stay off the old version before it counts as moved.
+pub type SettleSeconds = Int where 0 <= it <= 2_592_000
+
 // A time during which the newest version and the one before it are both valid.
 pub data Rotation { started_at: Moment, deadline: Moment, retired_at: Moment? = none }
 
@@ -14,6 +17,7 @@ pub data Credential {
   rotation: Rotation? = none,
   // when a report last had a client that there was no room for
   last_turned_away_at: Moment? = none,
+  settle_seconds: SettleSeconds = 0,  // for each client that has no time of its own
 } where rotation is none or version >= 2
 
 // Returns when the old version was retired, or none if it's still valid. A deadline counts from the

@@ -5,7 +5,7 @@ import server/http { Created, Reply, Request, Response, SignedIn }
 import server/jobs
 import server/verbs { Verbs }
 import ./access { Owner }
-import ./credential { Credential, Name, Rotation }
+import ./credential { Credential, Name, Rotation, SettleSeconds }
 import ./state { database, State }
 
 pub fn add_routes(edit router: http.Router<Text>) {
@@ -17,6 +17,8 @@ pub fn add_routes(edit router: http.Router<Text>) {
   router.write("POST /credentials/:id/write-offs", write_off)
   router.write("DELETE /credentials/:id/write-offs", undo_write_off)
   router.write("DELETE /credentials/:id/clients", forget_client)
+  router.write("PUT /credentials/:id/settling", set_settling)
+  router.write("DELETE /credentials/:id/settling", remove_client_settling)
 
   router.background(() => {
     jobs.when_due(database, s => s.credentials.times(it => it.deadline), State.retire_if_due)
@@ -55,6 +57,7 @@ pub data CredentialResponse {
   valid_versions: List<Int>,
   rotation: RotationResponse?,
   last_turned_away_at: Moment?,
+  settle_seconds: Int,
 }
 
 CredentialResponse is Json { writes_null = true }
@@ -66,6 +69,7 @@ fn describe(id: Str, credential: Credential, now: Moment) -> CredentialResponse 
     valid_versions: credential.valid_versions(now),
     rotation: credential.rotation.map(rotation => describe_rotation(rotation, now)),
     last_turned_away_at: credential.last_turned_away_at,
+    settle_seconds: credential.settle_seconds,
   }
 }
 
@@ -174,5 +178,32 @@ fn forget_client(
   database.write(request, caller, (state, tx) => {
     state.forget_client(edit tx, access.writer(tx).key(id), named.client)
     http.empty(204)
+  })
+}
+
+data NewSettling is Json { seconds: SettleSeconds, client: Name? = none }
+
+fn set_settling(caller: SignedIn<Text>, request: Request, id: Str, new: NewSettling) -> Response {
+  database.write(request, caller, (state, tx) => {
+    key = access.writer(tx).key(id)
+    match new.client {
+      some(name) => state.set_client_settling(edit tx, key, name, new.seconds)
+      none => state.set_settling(edit tx, key, new.seconds)
+    }
+
+    http.json_of(200, describe(id, state.credential(key), tx.now))
+  })
+}
+
+fn remove_client_settling(
+  caller: SignedIn<Text>,
+  request: Request,
+  id: Str,
+  named: ClientInQuery,
+) -> Response {
+  database.write(request, caller, (state, tx) => {
+    key = access.writer(tx).key(id)
+    state.set_client_settling(edit tx, key, named.client, none)
+    http.json_of(200, describe(id, state.credential(key), tx.now))
   })
 }

@@ -669,13 +669,16 @@ test "stragglers are listed with when each will next appear, the most worrying f
     expect listed.int_at("stragglers.size") == 3
     expect listed.json_at("stragglers.0")
       == `{"client":"script","status":"unmoved","last_version":1,"last_used_at":"2027-02-02T15:00:00.000Z",`
-        + `"rhythm":null,"next_expected_at":null,"expected_before_deadline":null}`
+        + `"rhythm":null,"next_expected_at":null,"expected_before_deadline":null,`
+        + `"settle_seconds":null}`
     expect listed.json_at("stragglers.1")
       == `{"client":"invoices","status":"unmoved","last_version":1,"last_used_at":"2027-02-20T02:00:00.000Z",`
-        + `"rhythm":{"every_months":1,"missed_runs":0},"next_expected_at":"2027-03-20T02:00:00.000Z","expected_before_deadline":false}`
+        + `"rhythm":{"every_months":1,"missed_runs":0},"next_expected_at":"2027-03-20T02:00:00.000Z","expected_before_deadline":false,`
+        + `"settle_seconds":null}`
     expect listed.json_at("stragglers.2")
       == `{"client":"backup","status":"unmoved","last_version":1,"last_used_at":"2027-03-01T03:00:00.000Z",`
-        + `"rhythm":{"every_seconds":86400,"missed_runs":0},"next_expected_at":"2027-03-02T03:00:00.000Z","expected_before_deadline":true}`
+        + `"rhythm":{"every_seconds":86400,"missed_runs":0},"next_expected_at":"2027-03-02T03:00:00.000Z","expected_before_deadline":true,`
+        + `"settle_seconds":null}`
   })
 }
 
@@ -846,6 +849,96 @@ test "a credential is deleted with its clients, but not while it waits for one" 
     expect ann.delete(db).status() == 204
     expect gateway.get("{db}/versions").status() == 404
     expect stored_rows("clients").size == 1
+  })
+}
+
+// ## Settling
+
+data Settling is json.Json { seconds: Int, client: Text? }
+
+fn set_settling(owner: TestClient, path: Str, seconds: Int, client: Text? = none) -> Reply {
+  owner.put("{path}/settling", json.encode(Settling { seconds, client }))
+}
+
+// A time such as "10:00" or "10:14:59", on the day after a scene begins.
+fn today(clock: Str) -> Moment {
+  seconds = if clock.size == 5 { ":00" } else { "" }
+  time.parse("2027-03-02T{clock}{seconds}Z") else panic("a bad time")
+}
+
+// The last seconds really pass, so that jobs have noticed the jump.
+fn go_to(clock: Str) {
+  if today(clock) - now() > 3s { move_clock(today(clock) - 3s - now()) }
+  wait(today(clock) - now())
+}
+
+// These clients used version 1 at 08:30, and the credential's time is 600. A rotation began at
+// 09:00.
+fn with_settling(clients: Str, deadline: Str = "18:00", scene: fn(TestClient, Str)) {
+  with_server(() => {
+    go_to("08:30")
+    ann = sign_up("ann")
+    db = register(ann)
+    _ = report(ann, db, clients.words().map(client => Sent { client, version: 1 }))
+    expect set_settling(ann, db, 600).int_at("settle_seconds") == 600
+    go_to("09:00")
+    expect rotate(ann, db, today(deadline)).status() == 201
+    scene(ann, db)
+  })
+}
+
+test "a settling time is a whole number of seconds, up to 30 days" with scenarios {
+  with_settling("web", scene: (ann, db) => {
+    for body in [
+      `{"seconds":-1}`,
+      `{"seconds":1.5}`,
+      `{"seconds":2592001}`,
+      `{}`,
+      `{"client":"web"}`,
+    ] {
+      expect ann.put("{db}/settling", body).status() == 400
+    }
+
+    expect ann.delete("{db}/settling").status() == 400
+    expect ann.get(db).int_at("settle_seconds") == 600
+    expect set_settling(ann, db, 2_592_000).status() == 200
+    expect ann.get(db).int_at("settle_seconds") == 2_592_000
+    expect ann.get(register(ann)).int_at("settle_seconds") == 0
+  })
+}
+
+test "only the owner sets a settling time, and only for a known client" with scenarios {
+  with_settling("web", scene: (ann, db) => {
+    expect set_settling(ann, db, 60, "ghost").status() == 404
+    expect ann.delete("{db}/settling?client=ghost").status() == 404
+    expect statuses(ann, db) == "web=unmoved"
+    for (other, status) in [(sign_up("bo"), 404), (add_gateway(log_in("ann")), 401)] {
+      expect set_settling(other, db, 60).status() == status
+      expect set_settling(other, db, 60, "web").status() == status
+      expect other.delete("{db}/settling?client=web").status() == status
+    }
+
+    expect ann.delete("{db}/settling?client=web").status() == 200
+  })
+}
+
+test "a client's own time lasts across rotations, until it's removed or the client is forgotten"
+    with scenarios {
+  with_settling("job web", scene: (ann, db) => {
+    for client in ["job", "web"] {
+      expect set_settling(ann, db, 60, client).int_at("settle_seconds") == 600
+    }
+
+    _ = write_off(ann, db, "job")
+    expect ann.delete("{db}/clients?client=job").status() == 204
+    _ = use(ann, db, "job", 1)
+    expect ann.get("{db}/clients").json_at("clients.0.settle_seconds") == "null"
+
+    go_to("18:00")
+    expect rotate(ann, db, now() + day).int_at("settle_seconds") == 600
+    expect ann.get("{db}/clients").int_at("clients.1.settle_seconds") == 60
+    expect ann.delete("{db}/settling?client=web").int_at("settle_seconds") == 600
+    expect ann.get("{db}/clients").json_at("clients.1.settle_seconds") == "null"
   })
 }
 
@@ -1136,6 +1229,9 @@ fn set_up_customer(name: Str) -> Customer {
   _ = rotate(owner, db, now() + day)
   _ = write_off(owner, db, "{name} cron")
   _ = owner.delete("{db}/write-offs?client={name}%20cron")
+  _ = set_settling(owner, db, 600)
+  _ = set_settling(owner, db, 60, "{name} cron")
+  _ = owner.delete("{db}/settling?client={name}%20cron")
   Customer {
     people: [owner, gateway],
     refused: [
@@ -1179,12 +1275,16 @@ test "nobody else can tell who uses Ann's credential, or how its rotation is goi
       // One of her clients has the same name as one of Bo's.
       _ = report(ann, db, ["bo cron", "payroll"].map(client => Sent { client, version: 1 }))
       _ = rotate(ann, db, now() + day)
+      _ = set_settling(ann, db, 60, "bo cron")
       write_off(ann, db, "payroll")
     })
 
     for other in others + [anonymous()] {
       _ = report(other, db, [Sent { client: "bo cron", version: 2 }])
       _ = write_off(other, db, "bo cron")
+      _ = set_settling(other, db, 0)
+      _ = set_settling(other, db, 0, "bo cron")
+      _ = other.delete("{db}/settling?client=bo%20cron")
       _ = other.delete("{db}/clients?client=payroll")
       _ = other.delete(db)
     }

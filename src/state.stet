@@ -3,7 +3,7 @@ import error
 import server/saved_state { Tx }
 import server/store
 import ./client { Client, ReportedUse, Use, UseRefusal }
-import ./credential { Credential, Rotation, Version }
+import ./credential { Credential, Rotation, SettleSeconds, Version }
 
 const max_credentials_per_owner = 1_000
 const max_clients_per_credential = 10_000
@@ -209,6 +209,25 @@ pub fn State.set_written_off(
 
   client.written_off_for = if is_written_off { credential.version } else { none }
   @clients.put((key.0, key.1, name), client)
+  @retire_if_due(edit tx, key)
+}
+
+// Sets the settling time of each client that has none of its own.
+pub fn State.set_settling(edit self, edit tx: Tx, key: CredentialKey, seconds: SettleSeconds) {
+  @credentials.put(key, Credential { ..@credential(key), settle_seconds: seconds })
+  @retire_if_due(edit tx, key)
+}
+
+// Sets a client's own settling time, or removes it.
+pub fn State.set_client_settling(
+  edit self,
+  edit tx: Tx,
+  key: CredentialKey,
+  name: Str,
+  seconds: SettleSeconds?,
+) {
+  client = error.found(@clients.get((key.0, key.1, name)))
+  @clients.put((key.0, key.1, name), Client { ..client, settle_seconds: seconds })
   @retire_if_due(edit tx, key)
 }
 
@@ -450,6 +469,16 @@ pub State is saved_state.Stored {
     kept_cleared_by_owner =
       tx.keeps_rule("only its owner writes a client off or forgets it", cleared_by_owner)
     proved require kept_cleared_by_owner
+
+    timed_by_owner = credentials.all_changes(before.credentials, ((owner, _), was, next) => {
+      owner == tx.user_id or was?.settle_seconds == next?.settle_seconds
+    })
+      and clients.all_changes(before.clients, ((owner, _, _), was, next) => {
+        owner == tx.user_id or was?.settle_seconds == next?.settle_seconds
+      })
+
+    kept_timed_by_owner = tx.keeps_rule("only its owner sets a settling time", timed_by_owner)
+    proved require kept_timed_by_owner
 
     few_credentials = credentials.all_changes(before.credentials, ((owner, _), was, _) => {
       was is not none or credentials.count_under(owner) <= max_credentials_per_owner

@@ -189,6 +189,23 @@ test "only its owner writes a client off" {
   if user == "ann" { expect broken is none } else { expect broken == cleared_by_owner }
 }
 
+test "only its owner sets a settling time" {
+  (user, is_clients_own) = (each("ann", "bo", "key:gateway", ""), each(true, false))
+  broken = broken_by(waiting(), user, state => {
+    if is_clients_own {
+      _ = state.clients.update(("ann", "db", "cron"), client => { client.settle_seconds = 60 })
+    } else {
+      _ = state.credentials.update(key, credential => { credential.settle_seconds = 60 })
+    }
+  })
+
+  if user == "ann" {
+    expect broken is none
+  } else {
+    expect broken == "only its owner sets a settling time"
+  }
+}
+
 test "a rotation never forgets a straggler, and only the owner forgets another client" {
   var before = rotating()
   before.record_use(key, "cron", Use { version: 1, at: now }, now)
