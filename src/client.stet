@@ -68,6 +68,7 @@ pub data Client {
   written_off_for: Version? = none,
   latest_by_date: Use? = none,            // none in a row that was saved before this was kept
   settle_seconds: SettleSeconds? = none,  // overrides the credential's
+  waiting_since: Moment? = none,          // none in a row that was saved before this was kept
 }
 
 // The last use by the gateways' clocks alone.
@@ -75,6 +76,9 @@ pub fn Client.last_dated(self) -> Use { @latest_by_date else @latest }
 
 // The version that the client is on. If its two last uses disagree, the older version wins.
 pub fn Client.version(self) -> Version { min(@latest.version, @last_dated().version) }
+
+// When it began to wait on the version that it's on.
+pub fn Client.wait_start(self) -> Moment { @waiting_since else @latest.at }
 
 // Whether this use is on record: it's in the history, and the client is on no newer version unless
 // it has a use that's dated later.
@@ -86,11 +90,11 @@ pub spec fn Client.has_recorded(self, use: Use, arrived: Moment) -> Bool {
 
 pub fn Client.first_seen(use: Use, now: Moment) -> Client {
   claim result.last_dated() == use and result.latest == use.counted(now)
-  claim result.written_off_for is none
+  claim result.written_off_for is none and result.wait_start() == now
 
   var history = History.empty()
   history.add(use.counted(now).at)
-  Client { latest: use.counted(now), history, latest_by_date: use }
+  Client { latest: use.counted(now), history, latest_by_date: use, waiting_since: now }
 }
 
 // `use` has the date that the gateway gave it.
@@ -143,7 +147,16 @@ pub fn Client.record_report(edit self, uses: [Use], now: Moment) {
     if is_last(last, uses) and (old self).is_before(last, now) { @version() == last.version }
   }
 
+  (was_on, began) = (@version(), @wait_start())
   for use in uses { @record(use.stand_in(uses, now), now) }
+
+  // A move counts from its arrival. The history is later only if our clock has been set back.
+  var start = if @version() > was_on { max(now, @history.last_use() else now) } else { began }
+  for use in uses {
+    if use.version < @version() { start = max(start, use.counted(now).at) }
+  }
+
+  @waiting_since = start
 }
 
 // Whether a use is dated after all of the others.

@@ -39,3 +39,45 @@ test "a use that's a little ahead counts as now, and one that's far ahead is ref
   expect reported_use(1, noon + 5m + 1ms, 1, noon) fails :in_the_future
   expect reported_use(2, noon, 1, noon) fails :unknown_version
 }
+
+// Returns the hour at which a client's wait starts after these reports, which come at 10:00, 11:00
+// and so on. Each use is a version and an hour. The client used version 1 at 08:00.
+fn wait_starts(reports: List<List<(Version, Int)>>) -> Int {
+  var client = Client.first_seen(use_at(1, 8), noon - 4h)
+  for index, uses in reports {
+    client.record_report(
+      uses.map(((version, hour)) => use_at(version, hour)),
+      noon + 1h * (index - 2),
+    )
+  }
+
+  (client.wait_start() - Moment.epoch()) / 1h
+}
+
+test wait_starts {
+  [[(2, 9)]]                            => 10  // from its arrival
+  [[(2, 10)], [(2, 11)]]                => 10
+  [[(2, 10)], [(1, 9)]]                 => 10  // a late use, from before the wait
+  [[(2, 10)], [(1, 11)], [(2, 12)]]     => 12  // a slip, and a new move
+  [[(2, 10)], [], [(1, 11), (2, 12)]]   => 11  // a slip beside a newer use
+  [[(2, 10)], [], [(2, 12)], [(1, 11)]] => 11  // a slip that's reported late
+  [[(2, 10)], [(1, 12), (2, 13)]]       => 11  // a slip that's dated ahead
+  [[(2, 10)], [], [(3, 11)]]            => 12  // the next rotation
+}
+
+test "a client that had moved in an older row has waited since its last saved use" {
+  var client = Client { latest: use_at(2, 10), history: History.empty() }
+  expect client.wait_start() == noon - 2h
+  client.record_report([use_at(2, 12), use_at(1, 9)], noon)
+  expect client.wait_start() == noon - 2h
+  client.record_report([use_at(1, 11)], noon)
+  expect client.wait_start() == noon - 1h
+}
+
+test "setting the clock back doesn't start a wait before a use of the old version" {
+  var client = Client.first_seen(Use { version: 1, at: noon }, noon)
+  client.record_report([Use { version: 1, at: noon + 2m }], noon + 1m)
+  client.record_report([Use { version: 2, at: noon + 90s }], noon + 90s)
+  client.record_report([Use { version: 2, at: noon + 3m }], noon)
+  expect client.version() == 2 and client.wait_start() == noon + 90s
+}

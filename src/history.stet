@@ -34,6 +34,14 @@ spec fn is_covered(spans: [Span], at: Moment) -> Bool {
 
 pub spec fn History.covers(self, at: Moment) -> Bool { is_covered(@spans, at) }
 
+pub fn History.last_use(self) -> Moment? {
+  claim every at: Moment {
+    if @covers(at) { result is some(last) and at <= last }
+  }
+
+  @spans.last()?.last
+}
+
 // Uses may come in any order, and a repeat changes nothing.
 pub fn History.add(edit self, at: Moment) {
   claim @covers(at)
