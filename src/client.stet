@@ -1,5 +1,5 @@
 // One client of a credential, and whether it has moved to the newest version.
-import ./credential { Name, SettleSeconds, Version }
+import ./credential { Credential, Name, SettleSeconds, Version }
 import ./history { History }
 
 // A gateway's clock may be this far ahead of ours.
@@ -169,20 +169,54 @@ pub spec fn Client.is_before(self, use: Use, now: Moment) -> Bool {
   @last_dated().at < use.at and @latest.at < min(use.at, now)
 }
 
-pub type Status = moved | unmoved | written_off
+// When its wait ends, or none if its settling time is 0. Such a client doesn't wait even if the
+// clock has been set back.
+pub fn Client.wait_end(self, credential: Credential) -> Moment? {
+  seconds = @settle_seconds else credential.settle_seconds
+  if seconds == 0 { none } else { @wait_start() + 1s * seconds }
+}
 
-pub fn Client.status(self, newest: Version) -> Status {
-  claim (result is :moved) == (@version() == newest)
+// The same rule, written apart from the code that decides it.
+pub spec fn Client.has_waited(self, credential: Credential, now: Moment) -> Bool {
+  not @has_time(credential) or @wait_start() + @settling_time(credential) <= now
+}
+
+pub spec fn Client.has_time(self, credential: Credential) -> Bool {
+  @settling_time(credential) > 0s
+}
+
+pub spec fn Client.settling_time(self, credential: Credential) -> Duration {
+  match @settle_seconds {
+    some(own) => Duration.from_seconds(own)
+    none => Duration.from_seconds(credential.settle_seconds)
+  }
+}
+
+pub table Status | is_straggler: Bool {
+  moved          | false
+  settling       | true
+  unmoved        | true
+  written_off    | false
+}
+
+pub fn Client.status(self, credential: Credential, now: Moment) -> Status {
+  spec newest = credential.version
+  claim (result is :moved)
+    == (@version() == newest and (@has_waited(credential, now) or not credential.is_rotating(now)))
   claim (result is :unmoved) == (@version() != newest and @written_off_for != newest)
+  claim (result is :written_off) == (result is not :moved and @written_off_for == newest)
 
   // A slip that's on record counts, however its report arrived, until a newer use is dated after
   // it.
   claim every slip: Use, arrived: Moment {
-    if result is :moved and @has_recorded(slip, arrived) and slip.version < newest {
+    if result is :moved | :settling and @has_recorded(slip, arrived) and slip.version < newest {
       @last_dated().version >= newest and @last_dated().at > slip.at
     }
   }
 
-  if @version() == newest { return :moved }
-  if @written_off_for == newest { :written_off } else { :unmoved }
+  is_on_newest = @version() == credential.version
+  is_waiting = credential.is_rotating(now) and @wait_end(credential) is some(end) and now < end
+  if is_on_newest and not is_waiting { return :moved }
+  if @written_off_for == credential.version { return :written_off }
+  if is_on_newest { :settling } else { :unmoved }
 }

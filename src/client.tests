@@ -1,8 +1,18 @@
+import ./credential { Rotation }
+
 const noon = Moment.epoch() + 12h
 
 type Few = Int where 1 <= it <= 3
 
 fn use_at(version: Version, hour: Int) -> Use { Use { version, at: Moment.epoch() + 1h * hour } }
+
+fn rotating_to(version: Version) -> Credential {
+  Credential {
+    name: "db",
+    version,
+    rotation: Rotation { started_at: noon - 12h, deadline: noon + 12h },
+  }
+}
 
 test "in any order of reports, a client has moved only if its new use is after all its old ones" (
   first: (Few, Few),
@@ -16,21 +26,21 @@ test "in any order of reports, a client has moved only if its new use is after a
     version == 3 and all.all(((other, other_hour)) => other == 3 or other_hour < hour)
   })
 
-  expect (client.status(3) is :moved) == has_moved
+  expect (client.status(rotating_to(3), noon) is :moved) == has_moved
 }
 
 test "a slip counts even if the clock has been set back since the client moved" {
   var client = Client.first_seen(use_at(2, 13), noon + 1h)
   client.record(use_at(1, 12), noon)
-  expect client.status(2) is :unmoved
+  expect client.status(rotating_to(2), noon) is :unmoved
 }
 
 test "a row that was saved with one last use goes by that use" {
   var client = Client { latest: use_at(1, 10), history: History.empty() }
   client.record(use_at(2, 9), noon)
-  expect client.last_dated() == use_at(1, 10) and client.status(2) is :unmoved
+  expect client.last_dated() == use_at(1, 10) and client.status(rotating_to(2), noon) is :unmoved
   client.record(use_at(2, 11), noon)
-  expect client.status(2) is :moved
+  expect client.status(rotating_to(2), noon) is :moved
 }
 
 test "a use that's a little ahead counts as now, and one that's far ahead is refused" {
@@ -80,4 +90,12 @@ test "setting the clock back doesn't start a wait before a use of the old versio
   client.record_report([Use { version: 2, at: noon + 90s }], noon + 90s)
   client.record_report([Use { version: 2, at: noon + 3m }], noon)
   expect client.version() == 2 and client.wait_start() == noon + 90s
+}
+
+test "a client settles just as its time ends, and with a time of 0 even if the clock is set back" {
+  var client = Client.first_seen(use_at(2, 12), noon)
+  expect client.status(rotating_to(2), noon - 1h) is :moved
+  client.settle_seconds = 600
+  expect client.status(rotating_to(2), noon + 10m - 1us) is :settling
+  expect client.status(rotating_to(2), noon + 10m) is :moved
 }

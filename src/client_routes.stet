@@ -38,6 +38,7 @@ data ClientResponse {
   next_expected_at: Moment?,
   expected_before_deadline: Bool?,
   settle_seconds: Int?,
+  settles_at: Moment?,
 }
 
 ClientResponse is Json { writes_null = true }
@@ -45,9 +46,10 @@ ClientResponse is Json { writes_null = true }
 fn describe(name: Str, client: Client, credential: Credential, now: Moment) -> ClientResponse {
   forecast = rhythm.forecast(client.history, now)
   deadline = if credential.is_rotating(now) { credential.rotation?.deadline } else { none }
+  status = client.status(credential, now)
   ClientResponse {
     client: name,
-    status: client.status(credential.version),
+    status,
     last_version: client.version(),
     last_used_at: client.latest.at,
     rhythm: forecast.map(describe_rhythm),
@@ -58,6 +60,7 @@ fn describe(name: Str, client: Client, credential: Credential, now: Moment) -> C
       none
     },
     settle_seconds: client.settle_seconds,
+    settles_at: if status is :settling { client.wait_end(credential) } else { none },
   }
 }
 
@@ -72,12 +75,12 @@ fn describe_all(
   claim if state.credentials.row(key) is some(stored) {
     succeeds
       and (every listed in result {
-        state.clients.row((key.0, key.1, listed.client))?.status(stored.version) == listed.status
+        state.clients.row((key.0, key.1, listed.client))?.status(stored, now) == listed.status
           and is_wanted(listed.status)
       })
       and every name: Text {
         if state.clients.row((key.0, key.1, name)) is some(client)
-            and is_wanted(client.status(stored.version)) {
+            and is_wanted(client.status(stored, now)) {
           any listed in result { listed.client == name }
         }
       }
@@ -86,7 +89,7 @@ fn describe_all(
   credential = state.credential(key)
   state.clients.all().under(key).filter_map(row => {
     client = row.value()
-    if not is_wanted(client.status(credential.version)) { return none }
+    if not is_wanted(client.status(credential, now)) { return none }
     describe(row.key().2, client, credential, now)
   })
 }
@@ -102,15 +105,19 @@ fn list_clients(caller: SignedIn<Text>, request: Request, id: Str) -> ClientsRes
 
 data StragglersResponse is Json { stragglers: List<ClientResponse> }
 
-// The most worrying come first: those with no prediction, and then those that are furthest off.
-// Once a rotation is over, these are the clients that it left behind.
+// The most worrying come first: the unmoved with no prediction, the unmoved that are furthest off,
+// and then those that have the longest to settle. Once a rotation is over, these are the clients
+// that it left behind.
 fn list_stragglers(caller: SignedIn<Text>, request: Request, id: Str) -> StragglersResponse {
   (key, now) = (access.owner(caller).key(id), Clock.now())
   database.read(request, state => {
-    var stragglers = describe_all(state, key, now, status => status is :unmoved)
-    stragglers.sort_by(
-      client => (client.next_expected_at is not none, now - (client.next_expected_at else now))
-    )
+    var stragglers = describe_all(state, key, now, status => status.is_straggler)
+    stragglers.sort_by(client => match (client.settles_at, client.next_expected_at) {
+      (none, none) => (0, 0s)
+      (none, some(expected)) => (1, now - expected)
+      (some(settles), _) => (2, now - settles)
+    })
+
     StragglersResponse { stragglers }
   })
 }

@@ -8,7 +8,12 @@ pub type Version = Int where 1 <= it
 pub type SettleSeconds = Int where 0 <= it <= 2_592_000
 
 // A time during which the newest version and the one before it are both valid.
-pub data Rotation { started_at: Moment, deadline: Moment, retired_at: Moment? = none }
+pub data Rotation {
+  started_at: Moment,
+  deadline: Moment,
+  retired_at: Moment? = none,
+  settles_at: Moment? = none,  // when it can end early, if it's waiting only for time to pass
+}
 
 // `version` is the newest one, and `rotation` is the one that brought it in.
 pub data Credential {
@@ -25,6 +30,9 @@ pub data Credential {
 pub fn Rotation.ended_at(self, now: Moment) -> Moment? {
   @retired_at else if now >= @deadline { @deadline } else { none }
 }
+
+// When a job has to look at it, unless it has ended.
+pub fn Rotation.due_at(self) -> Moment { min(@settles_at else @deadline, @deadline) }
 
 pub fn Credential.is_rotating(self, now: Moment) -> Bool {
   @rotation is some(rotation) and rotation.ended_at(now) is none

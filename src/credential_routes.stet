@@ -21,7 +21,7 @@ pub fn add_routes(edit router: http.Router<Text>) {
   router.write("DELETE /credentials/:id/settling", remove_client_settling)
 
   router.background(() => {
-    jobs.when_due(database, s => s.credentials.times(it => it.deadline), State.retire_if_due)
+    jobs.when_due(database, s => s.credentials.times(it => it.due), State.retire_if_due)
   })
 }
 
@@ -32,6 +32,7 @@ data RotationResponse {
   started_at: Moment,
   deadline: Moment,
   retired_at: Moment?,
+  retires_at: Moment?,
 }
 
 RotationResponse is Json { writes_null = true }
@@ -48,6 +49,7 @@ fn describe_rotation(rotation: Rotation, now: Moment) -> RotationResponse {
     started_at: rotation.started_at,
     deadline: rotation.deadline,
     retired_at,
+    retires_at: if retired_at is none { rotation.due_at() } else { none },
   }
 }
 

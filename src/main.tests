@@ -670,15 +670,15 @@ test "stragglers are listed with when each will next appear, the most worrying f
     expect listed.json_at("stragglers.0")
       == `{"client":"script","status":"unmoved","last_version":1,"last_used_at":"2027-02-02T15:00:00.000Z",`
         + `"rhythm":null,"next_expected_at":null,"expected_before_deadline":null,`
-        + `"settle_seconds":null}`
+        + `"settle_seconds":null,"settles_at":null}`
     expect listed.json_at("stragglers.1")
       == `{"client":"invoices","status":"unmoved","last_version":1,"last_used_at":"2027-02-20T02:00:00.000Z",`
         + `"rhythm":{"every_months":1,"missed_runs":0},"next_expected_at":"2027-03-20T02:00:00.000Z","expected_before_deadline":false,`
-        + `"settle_seconds":null}`
+        + `"settle_seconds":null,"settles_at":null}`
     expect listed.json_at("stragglers.2")
       == `{"client":"backup","status":"unmoved","last_version":1,"last_used_at":"2027-03-01T03:00:00.000Z",`
         + `"rhythm":{"every_seconds":86400,"missed_runs":0},"next_expected_at":"2027-03-02T03:00:00.000Z","expected_before_deadline":true,`
-        + `"settle_seconds":null}`
+        + `"settle_seconds":null,"settles_at":null}`
   })
 }
 
@@ -939,6 +939,169 @@ test "a client's own time lasts across rotations, until it's removed or the clie
     expect ann.get("{db}/clients").int_at("clients.1.settle_seconds") == 60
     expect ann.delete("{db}/settling?client=web").int_at("settle_seconds") == 600
     expect ann.get("{db}/clients").json_at("clients.1.settle_seconds") == "null"
+  })
+}
+
+// A time in a reply, without its date and the moment that a request takes, as in "10:15:00".
+fn clock_at(reply: Reply, field: Str) -> Text {
+  if reply.json_at(field) == "null" { "null" } else { copy reply.text_at(field)[11..19] }
+}
+
+// The valid versions, `retires_at`, and each client's status and any `settles_at`.
+fn outlook(owner: TestClient, path: Str) -> Text {
+  (reply, listed) = (owner.get(path), owner.get("{path}/clients"))
+  clients = List.filled_by(listed.int_at("clients.size"), i => {
+    (name, status) = (listed.text_at("clients.{i}.client"), listed.text_at("clients.{i}.status"))
+    "{name}={status}@{clock_at(listed, "clients.{i}.settles_at")}".replace("@null", "")
+  })
+
+  "{versions(reply)} {clock_at(reply, "rotation.retires_at")} {clients.join(" ")}"
+}
+
+fn use_at(clock: Str, gateway: TestClient, path: Str, client: Str, version: Int) -> Reply {
+  go_to(clock)
+  report(gateway, path, [Sent { client, version }])
+}
+
+// Reports a use of version 1 and a later one of version 2.
+fn report_both(gateway: TestClient, path: Str, client: Str, slipped: Str, moved: Str) {
+  uses = [
+    Sent { client, version: 1, at: today(slipped) },
+    Sent { client, version: 2, at: today(moved) },
+  ]
+  expect report(gateway, path, uses).status() == 200
+}
+
+// The old version is valid a second before this time, and is retired a second after it, with no
+// request in between.
+fn expect_retirement(owner: TestClient, path: Str, clock: Str) {
+  move_clock(today(clock) - 10s - now())
+  wait(9s)
+  expect versions(owner.get(path)) == "[1,2]"
+  wait(today(clock) + 1s - now())
+  reply = owner.get(path)
+  expect versions(reply) == "[2]" and reply.text_at("rotation.status") == "all_moved"
+  expect clock_at(reply, "rotation.retired_at") == "{clock}:00"
+  expect reply.json_at("rotation.retires_at") == "null"
+}
+
+test "the old version is retired when the last client has settled, with no request" with scenarios {
+  with_settling("web", scene: (ann, db) => {
+    expect use_at("10:00", ann, db, "web", 2).body == `{"valid_versions":[1,2],"turned_away":[]}`
+    expect outlook(ann, db) == "[1,2] 10:10:00 web=settling@10:10:00"
+    _ = use_at("10:04", ann, db, "web", 1)
+    expect outlook(ann, db) == "[1,2] 18:00:00 web=unmoved"
+    for clock in ["10:05", "10:12"] {
+      _ = use_at(clock, ann, db, "web", 2)
+      expect outlook(ann, db) == "[1,2] 10:15:00 web=settling@10:15:00"
+    }
+
+    expect_retirement(ann, db, "10:15")
+    expect versions(use_at("10:16", ann, db, "web", 1)) == "[2]"
+  })
+}
+
+test "an old use restarts a wait, even if it's late, dated ahead or beside a newer one"
+    with scenarios {
+  with_settling("web", scene: (ann, db) => {
+    go_to("10:00")
+    _ = report(ann, db, [Sent { client: "web", version: 2, at: today("09:30") }])
+    expect outlook(ann, db) == "[1,2] 10:10:00 web=settling@10:10:00"
+    go_to("10:06")
+    report_both(ann, db, "web", "10:03", "10:05")
+    expect outlook(ann, db) == "[1,2] 10:13:00 web=settling@10:13:00"
+    go_to("10:07")
+    _ = report(ann, db, [Sent { client: "web", version: 1, at: today("09:59") }])
+    expect outlook(ann, db) == "[1,2] 10:13:00 web=settling@10:13:00"
+    go_to("10:08")
+    report_both(ann, db, "web", "10:10", "10:11")
+    expect outlook(ann, db) == "[1,2] 10:18:00 web=settling@10:18:00"
+  })
+}
+
+test "a client's own time overrides the credential's, and the settling are listed last"
+    with scenarios {
+  with_settling("cron etl job web", scene: (ann, db) => {
+    _ = set_settling(ann, db, 3600, "web")
+    _ = set_settling(ann, db, 0, "cron")
+    go_to("10:00")
+    _ = report(ann, db, ["cron", "etl", "web"].map(client => Sent { client, version: 2 }))
+    expect outlook(ann, db)
+      == "[1,2] 18:00:00 cron=moved etl=settling@10:10:00 job=unmoved web=settling@11:00:00"
+    expect stragglers(ann, db) == "job web etl"
+    go_to("10:20")
+    expect statuses(ann, db) == "cron=moved etl=moved job=unmoved web=settling"
+    go_to("10:25")
+    report_both(ann, db, "etl", "10:21", "10:22")
+    expect outlook(ann, db).contains("etl=settling@10:31:00")
+
+    go_to("10:40")
+    reply = write_off(ann, db, "job")
+    expect versions(reply) == "[1,2]" and clock_at(reply, "rotation.retires_at") == "11:00:00"
+    go_to("10:45")
+    expect versions(ann.delete("{db}/settling?client=web")) == "[2]"
+  })
+}
+
+test "clients that settle together are listed by name, whatever their predictions" with scenarios {
+  with_settling("a c z", scene: (ann, db) => {
+    _ = use_at("09:30", ann, db, "z", 1)
+    go_to("10:00")
+    _ = report(ann, db, ["c", "b", "a"].map(client => Sent { client, version: 2 }))
+    expect stragglers(ann, db) == "z a b c"
+  })
+}
+
+test "a changed time applies at once, to waits that have started or ended" with scenarios {
+  with_settling("job web", scene: (ann, db) => {
+    go_to("09:30")
+    _ = set_settling(ann, db, 0)
+    _ = use_at("10:00", ann, db, "web", 2)
+    expect statuses(ann, db) == "job=unmoved web=moved"
+    go_to("10:05")
+    _ = set_settling(ann, db, 1800)
+    expect outlook(ann, db) == "[1,2] 18:00:00 job=unmoved web=settling@10:30:00"
+    go_to("10:06")
+    expect versions(write_off(ann, db, "job")) == "[1,2]"
+    go_to("10:20")
+    lowered = set_settling(ann, db, 900)
+    expect versions(lowered) == "[2]" and clock_at(lowered, "rotation.retired_at") == "10:20:00"
+    _ = set_settling(ann, db, 3600)
+    expect outlook(ann, db) == "[2] null job=written_off web=moved"
+
+    _ = rotate(ann, db, today("18:00"))
+    _ = use_at("12:00", ann, db, "web", 3)
+    expect outlook(ann, db) == "[2,3] 18:00:00 job=unmoved web=settling@13:00:00"
+  })
+}
+
+test "a settling client is a straggler, unless it's written off" with scenarios {
+  with_settling("job web", scene: (ann, db) => {
+    _ = use_at("10:00", ann, db, "web", 2)
+    go_to("10:01")
+    expect ann.delete("{db}/clients?client=web").status() == 409
+    _ = write_off(ann, db, "web")
+    expect outlook(ann, db) == "[1,2] 18:00:00 job=unmoved web=written_off"
+    go_to("10:03")
+    _ = ann.delete("{db}/write-offs?client=web")
+    _ = write_off(ann, db, "job")
+    expect outlook(ann, db) == "[1,2] 10:10:00 job=written_off web=settling@10:10:00"
+    expect ann.delete(db).status() == 409
+
+    _ = use_at("10:05", ann, db, "new", 2)
+    expect clock_at(ann.get(db), "rotation.retires_at") == "10:15:00"
+    go_to("10:11")
+    expect versions(write_off(ann, db, "new")) == "[2]"
+  })
+}
+
+test "the deadline ends a wait" with scenarios {
+  with_settling("web", scene: (ann, db) => {
+    _ = use_at("17:55", ann, db, "web", 2)
+    expect outlook(ann, db) == "[1,2] 18:00:00 web=settling@18:05:00"
+    go_to("18:00")
+    expect outlook(ann, db) == "[2] null web=moved" and stragglers(ann, db) == ""
+    expect ann.get(db).text_at("rotation.status") == "deadline_reached"
   })
 }
 

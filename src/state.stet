@@ -15,12 +15,12 @@ pub type CredentialKey = (Text, Text)
 // The same, and then the client's name.
 pub type ClientKey = (Text, Text, Text)
 
-pub data CredentialIndexes { deadline: store.Due }
+pub data CredentialIndexes { due: store.Due }
 
 pub CredentialIndexes is store.Indexes<CredentialKey, Credential> {
   fn add_keys(edit self, _key: CredentialKey, credential: Credential) {
     if credential.rotation is some(rotation) and rotation.retired_at is none {
-      @deadline.add(rotation.deadline)
+      @due.add(rotation.due_at())
     }
   }
 }
@@ -236,7 +236,7 @@ pub fn State.set_client_settling(
 pub fn State.forget_client(edit self, edit tx: Tx, key: CredentialKey, name: Str) {
   credential = @credential(key)
   client = error.found(@clients.get((key.0, key.1, name)))
-  if credential.is_rotating(tx.now) and client.status(credential.version) is :unmoved {
+  if credential.is_rotating(tx.now) and client.status(credential, tx.now).is_straggler {
     fail error.conflict("the rotation is waiting for this client", code: "straggler")
   }
 
@@ -250,7 +250,7 @@ pub fn State.forget_client(edit self, edit tx: Tx, key: CredentialKey, name: Str
 // Deleting a credential ends all of its versions, so the stragglers have to be written off first.
 pub fn State.delete_credential(edit self, key: CredentialKey, now: Moment) {
   credential = @credential(key)
-  if credential.is_rotating(now) and @has_stragglers(key, credential.version) {
+  if credential.is_rotating(now) and @has_stragglers(key, credential, now) {
     fail error.conflict("the rotation is waiting for a client", code: "straggler")
   }
 
@@ -258,7 +258,7 @@ pub fn State.delete_credential(edit self, key: CredentialKey, now: Moment) {
   @credentials.remove(key)
 }
 
-// The spec's condition for retiring early, written apart from the code that decides it.
+// The spec's conditions for retiring early, written apart from the code that decides it.
 spec fn State.all_have_moved(self, key: CredentialKey, version: Int) -> Bool {
   every name: Text {
     if @clients.row((key.0, key.1, name)) is some(client) {
@@ -268,12 +268,28 @@ spec fn State.all_have_moved(self, key: CredentialKey, version: Int) -> Bool {
   }
 }
 
-// Whether any known client has neither moved to this version nor been written off.
-fn State.has_stragglers(self, key: CredentialKey, version: Version) -> Bool {
-  claim result == not @all_have_moved(key, version)
+spec fn State.all_have_waited(
+  self,
+  key: CredentialKey,
+  credential: Credential,
+  now: Moment,
+) -> Bool {
+  every name: Text {
+    if @clients.row((key.0, key.1, name)) is some(client) {
+      client.has_waited(credential, now) or client.written_off_for == credential.version
+    }
+  }
+}
+
+// Whether any known client is unmoved or settling.
+fn State.has_stragglers(self, key: CredentialKey, credential: Credential, now: Moment) -> Bool {
+  claim if credential.is_rotating(now) {
+    result
+      == not (@all_have_moved(key, credential.version) and @all_have_waited(key, credential, now))
+  }
 
   for row in @clients.all().under(key) {
-    if row.value().status(version) is :unmoved {
+    if row.value().status(credential, now).is_straggler {
       prove @clients.row((key.0, key.1, row.key().2)) == row.value()
       return true
     }
@@ -282,8 +298,24 @@ fn State.has_stragglers(self, key: CredentialKey, version: Version) -> Bool {
   false
 }
 
+// When the old version can be retired early if nothing more happens, or none if it can't.
+fn State.earliest_end(self, key: CredentialKey, credential: Credential, now: Moment) -> Moment? {
+  // With no client known, the gateways probably haven't reported yet.
+  if @clients.count_under(key) == 0 { return none }
+
+  var end = now
+  for row in @clients.all().under(key) {
+    client = row.value()
+    if client.written_off_for == credential.version { continue }
+    if client.version() != credential.version { return none }
+    if client.wait_end(credential) is some(own) { end = max(end, own) }
+  }
+
+  end
+}
+
 // Retires the old version if no straggler is left or the deadline has come. Saving the latter keeps
-// it retired even if the clock is set back.
+// it retired even if the clock is set back. If only time has to pass, it saves when to look again.
 pub fn State.retire_if_due(edit self, edit tx: Tx, key: CredentialKey) {
   claim identical(@clients, old @clients)
 
@@ -297,15 +329,27 @@ pub fn State.retire_if_due(edit self, edit tx: Tx, key: CredentialKey) {
       and next.version == was.version
       and next.is_rotating(tx.now)
         == (was.is_rotating(tx.now)
-          and (@clients.count_under(key) == 0 or not @all_have_moved(key, was.version)))
+          and (@clients.count_under(key) == 0
+            or not @all_have_moved(key, was.version)
+            or not @all_have_waited(key, was, tx.now)))
   }
 
   var credential = @credential(key)
-  if credential.rotation is not some(Rotation { retired_at: none, .. }) { return }
+  rotation = credential.rotation else return
+  if rotation.retired_at is not none { return }
 
   if credential.is_rotating(tx.now) {
-    // With no client known, the gateways probably haven't reported yet.
-    if @clients.count_under(key) == 0 or @has_stragglers(key, credential.version) { return }
+    settles_at = @earliest_end(key, credential, tx.now)
+    if settles_at is not some(end) or end > tx.now {
+      if settles_at != rotation.settles_at {
+        @credentials.put(key, Credential {
+          ..credential,
+          rotation: Rotation { ..rotation, settles_at },
+        })
+      }
+
+      return
+    }
   }
 
   credential.retire_old_version(tx.now)
@@ -351,7 +395,7 @@ spec fn State.has_only_issued_versions(self) -> Bool {
 // Whether the old version hasn't been retired, though there are clients and none is a straggler.
 spec fn State.waits_for_nobody(self, key: CredentialKey) -> Bool {
   @credentials.row(key) is some(credential)
-    and credential.rotation is some(Rotation { retired_at: none, .. })
+    and credential.rotation is some(Rotation { retired_at: none, settles_at: none, .. })
     and (any name: Text { @clients.row((key.0, key.1, name)) is not none })
     and @all_have_moved(key, credential.version)
 }
@@ -404,7 +448,15 @@ pub State is saved_state.Stored {
       was is not some(earlier)
         or not earlier.is_rotating(tx.now)
         or (next is some(later) and later.is_rotating(tx.now))
-        or not after.has_stragglers(key, earlier.version)
+        // A settling time that this change has set applies at once.
+        or not after.has_stragglers(
+          key,
+          Credential {
+            ..earlier,
+            settle_seconds: next?.settle_seconds else earlier.settle_seconds,
+          },
+          tx.now,
+        )
     })
 
     kept_nobody_cut_off =
@@ -427,7 +479,7 @@ pub State is saved_state.Stored {
       next is not none
         or before.credentials.get((owner, id)) is not some(credential)
         or not credential.is_rotating(tx.now)
-        or was?.status(credential.version) != :unmoved
+        or was?.status(credential, tx.now) is not some(:unmoved | :settling)
     })
 
     kept_stragglers_kept = tx.keeps_rule("a rotation never forgets a straggler", stragglers_kept)

@@ -82,6 +82,26 @@ test "a rotation ends early only if it has no stragglers" {
   expect broken_by(before, "ann", state => set_version(edit state, 2, retired_at: now)) is none
 }
 
+test "a settling client is a straggler, by the times that a change leaves" {
+  var before = rotating()
+  before.record_use(key, "web", Use { version: 2, at: now - 1h }, now - 1m)
+  _ = before.credentials.update(key, credential => { credential.settle_seconds = 61 })
+  seconds = each(0, 60, 61)
+  broken = broken_by(before, "ann", state => {
+    set_version(edit state, 2, retired_at: now)
+    _ = state.credentials.update(key, credential => { credential.settle_seconds = seconds })
+  })
+
+  if seconds <= 60 {
+    expect broken is none
+  } else {
+    expect broken == "a rotation ends early only if it has no stragglers"
+  }
+
+  expect broken_by(before, "ann", state => state.clients.remove(("ann", "db", "web")))
+    == "a rotation never forgets a straggler"
+}
+
 test "a new version can't skip its overlap" {
   var before = fresh()
   before.record_use(key, "cron", Use { version: 1, at: now }, now)
