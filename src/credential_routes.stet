@@ -37,19 +37,21 @@ data RotationResponse {
 
 RotationResponse is Json { writes_null = true }
 
-fn describe_rotation(rotation: Rotation, now: Moment) -> RotationResponse {
+fn describe_rotation(state: State, rotation: Rotation, now: Moment) -> RotationResponse {
   retired_at = rotation.ended_at(now)
   status: RotationStatus = match retired_at {
     none => :overlapping
     some(at) => if at < rotation.deadline { :all_moved } else { :deadline_reached }
   }
 
+  // Just after a start, the job may not have put the saved time off yet.
+  retires_at = min(state.after_catching_up(rotation.due_at()), rotation.deadline)
   RotationResponse {
     status,
     started_at: rotation.started_at,
     deadline: rotation.deadline,
     retired_at,
-    retires_at: if retired_at is none { rotation.due_at() } else { none },
+    retires_at: if retired_at is none { retires_at } else { none },
   }
 }
 
@@ -64,12 +66,12 @@ pub data CredentialResponse {
 
 CredentialResponse is Json { writes_null = true }
 
-fn describe(id: Str, credential: Credential, now: Moment) -> CredentialResponse {
+fn describe(state: State, id: Str, credential: Credential, now: Moment) -> CredentialResponse {
   CredentialResponse {
     id,
     name: credential.name,
     valid_versions: credential.valid_versions(now),
-    rotation: credential.rotation.map(rotation => describe_rotation(rotation, now)),
+    rotation: credential.rotation.map(rotation => describe_rotation(state, rotation, now)),
     last_turned_away_at: credential.last_turned_away_at,
     settle_seconds: credential.settle_seconds,
   }
@@ -82,7 +84,7 @@ fn create(caller: SignedIn<Text>, request: Request, new: NewCredential) -> Respo
     id = tx.new_id()
     created = Credential { name: new.name }
     state.credentials.insert(access.writer(tx).key(id), created)
-    Created(describe(id, created, tx.now)).respond()
+    Created(describe(state, id, created, tx.now)).respond()
   })
 }
 
@@ -93,7 +95,9 @@ fn list(caller: SignedIn<Text>, request: Request) -> CredentialsResponse {
   now = Clock.now()
   database.read(request, state => {
     rows = state.credentials.all().under(access.owner(caller).id)
-    CredentialsResponse { credentials: rows.map(row => describe(row.key().1, row.value(), now)) }
+    CredentialsResponse {
+      credentials: rows.map(row => describe(state, row.key().1, row.value(), now)),
+    }
   })
 }
 
@@ -108,7 +112,7 @@ pub fn shown_to(owner: Owner, state: State, id: Str, now: Moment) -> CredentialR
     none => fails
   }
 
-  describe(id, state.credential(owner.key(id)), now)
+  describe(state, id, state.credential(owner.key(id)), now)
 }
 
 fn delete(caller: SignedIn<Text>, request: Request, id: Str) -> Response {
@@ -136,7 +140,7 @@ fn start_rotation(caller: SignedIn<Text>, request: Request, id: Str, new: NewRot
     }
 
     state.credentials.put(key, rotated)
-    Created(describe(id, rotated, tx.now)).respond()
+    Created(describe(state, id, rotated, tx.now)).respond()
   })
 }
 
@@ -167,7 +171,7 @@ fn set_written_off(
   database.write(request, caller, (state, tx) => {
     key = access.writer(tx).key(id)
     state.set_written_off(edit tx, key, client, is_written_off)
-    http.json_of(200, describe(id, state.credential(key), tx.now))
+    http.json_of(200, describe(state, id, state.credential(key), tx.now))
   })
 }
 
@@ -193,7 +197,7 @@ fn set_settling(caller: SignedIn<Text>, request: Request, id: Str, new: NewSettl
       none => state.set_settling(edit tx, key, new.seconds)
     }
 
-    http.json_of(200, describe(id, state.credential(key), tx.now))
+    http.json_of(200, describe(state, id, state.credential(key), tx.now))
   })
 }
 
@@ -206,6 +210,6 @@ fn remove_client_settling(
   database.write(request, caller, (state, tx) => {
     key = access.writer(tx).key(id)
     state.set_client_settling(edit tx, key, named.client, none)
-    http.json_of(200, describe(id, state.credential(key), tx.now))
+    http.json_of(200, describe(state, id, state.credential(key), tx.now))
   })
 }

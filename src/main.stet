@@ -8,6 +8,7 @@ import server/auth
 import server/config
 import server/http
 import server/members
+import server/rules
 import server/saved_state
 import ./accounts
 import ./client_routes
@@ -47,6 +48,12 @@ fn main() {
   http_config.validate(host)
   join_code = accounts.JoinCode.from_env()
   with saved_state.Store = database.open(), settings.Given = settings.give(join_code) {
+    // The gateways' minute begins only now, since opening the data can take a while.
+    database.change(rules.no_caller(), (state, tx) => {
+      tx.allow_when_full()
+      state.start_run(tx.now)
+    })
+
     // Up to four cores serve requests. They share what's provided above, and each has its own
     // copy of anything that's created inside this call.
     cores.each(config.core_count(port), _ => {

@@ -6,8 +6,8 @@ import server/access_test { Customer }
 import server/request_search
 import server/two_worlds
 import server/scenarios {
-  TestClient, anonymous, as_user, kill, power_loss, start, Reply, checkpoint, day, move_clock,
-  stored_rows, wait,
+  TestClient, anonymous, as_user, becomes_true, kill, power_loss, set_disk_fault, start, Reply,
+  checkpoint, day, move_clock, stored_rows, wait,
 }
 
 fn with_server(scenario: fn()) { scenarios.run(main, scenario) }
@@ -866,10 +866,10 @@ fn today(clock: Str) -> Moment {
   time.parse("2027-03-02T{clock}{seconds}Z") else panic("a bad time")
 }
 
-// The last seconds really pass, so that jobs have noticed the jump.
+// After the clock jumps, a job may be two seconds late, so a short time really passes.
 fn go_to(clock: Str) {
-  if today(clock) - now() > 3s { move_clock(today(clock) - 3s - now()) }
-  wait(today(clock) - now())
+  left = today(clock) - now()
+  if left > 10m { move_clock(left) } else { wait(left) }
 }
 
 // These clients used version 1 at 08:30, and the credential's time is 600. A rotation began at
@@ -975,8 +975,7 @@ fn report_both(gateway: TestClient, path: Str, client: Str, slipped: Str, moved:
 // The old version is valid a second before this time, and is retired a second after it, with no
 // request in between.
 fn expect_retirement(owner: TestClient, path: Str, clock: Str) {
-  move_clock(today(clock) - 10s - now())
-  wait(9s)
+  wait(today(clock) - 1s - now())
   expect versions(owner.get(path)) == "[1,2]"
   wait(today(clock) + 1s - now())
   reply = owner.get(path)
@@ -1102,6 +1101,68 @@ test "the deadline ends a wait" with scenarios {
     go_to("18:00")
     expect outlook(ann, db) == "[2] null web=moved" and stragglers(ann, db) == ""
     expect ann.get(db).text_at("rotation.status") == "deadline_reached"
+  })
+}
+
+// "web" uses version 2 at 10:00, and the server is down from 10:05 to 10:20.
+fn have_outage(gateway: TestClient, path: Str, disk: scenarios.DiskFault = :ok) {
+  _ = use_at("10:00", gateway, path, "web", 2)
+  go_to("10:05")
+  kill()
+  move_clock(today("10:20") - now())
+  set_disk_fault(disk)
+  start([])
+}
+
+test "after a start, gateways get a minute before a settled rotation ends" with scenarios {
+  with_settling("web", scene: (ann, db) => {
+    have_outage(ann, db)
+    expect outlook(ann, db) == "[1,2] 10:21:00 web=moved"
+    expect_retirement(ann, db, "10:21")
+  })
+}
+
+test "a slip from an outage that's reported in that minute restarts the wait" with scenarios {
+  with_settling("web", scene: (ann, db) => {
+    have_outage(ann, db)
+    go_to("10:20:30")
+    report_both(ann, db, "web", "10:15", "10:19")
+    expect outlook(ann, db) == "[1,2] 10:25:00 web=settling@10:25:00"
+    expect_retirement(ann, db, "10:25")
+  })
+}
+
+test "that minute doesn't outlast the deadline" with scenarios {
+  (deadline, expected) = each(("10:15", "[2] null"), ("10:20:30", "[1,2] 10:20:30"))
+  with_settling("web", deadline, (ann, db) => {
+    have_outage(ann, db)
+    expect outlook(ann, db) == "{expected} web=moved"
+    go_to("10:20:30")
+    expect ann.get(db).text_at("rotation.status") == "deadline_reached"
+  })
+}
+
+test "in that minute, no request retires the old version while a client has a time that counts"
+    with scenarios {
+  with_settling("job web", scene: (ann, db) => {
+    _ = set_settling(ann, db, 0, "job")
+    have_outage(ann, db)
+    expect versions(use(ann, db, "job", 2)) == "[1,2]"
+    expect versions(set_settling(ann, db, 1)) == "[1,2]"
+    expect outlook(ann, db) == "[1,2] 10:21:00 job=moved web=moved"
+    last = if each(true, false) { set_settling(ann, db, 0) } else { write_off(ann, db, "web") }
+    expect versions(last) == "[2]"
+  })
+}
+
+test "the server starts on a full disk, and retires the old version once it can save that"
+    with scenarios {
+  with_settling("web", scene: (ann, db) => {
+    have_outage(ann, db, :full)
+    expect outlook(ann, db) == "[1,2] 10:21:00 web=moved"
+    wait(2m)
+    set_disk_fault(:ok)
+    expect becomes_true(2m, () => versions(ann.get(db)) == "[2]")
   })
 }
 

@@ -9,6 +9,9 @@ const max_credentials_per_owner = 1_000
 const max_clients_per_credential = 10_000
 const max_clients_per_owner = 100_000
 
+// Gateways can't report while the service is down, so they get this long once it has started.
+const catch_up_time = 60s
+
 // The owner's id, and the credential's.
 pub type CredentialKey = (Text, Text)
 
@@ -34,6 +37,10 @@ pub type State {
   // `take_report` can set this, so the rules can tell a reported use from one that a route made up.
   last_report: store.Table<(Text, Text, Moment), Map<Text, List<Use>>, store.Unsaved> =
     store.Table(),
+
+  // One row, with when this run of the service began. It isn't saved, so a full disk can't stop a
+  // start.
+  run: store.Table<Text, Moment, store.Unsaved> = store.Table(),
 }
 
 pub State is store.Tables
@@ -43,6 +50,13 @@ pub const database = saved_state.Database<State>.new()
 // Fails with 404 if there's none, as when the id is another owner's.
 pub fn State.credential(self, key: CredentialKey) -> Credential {
   error.found(@credentials.get(key))
+}
+
+pub fn State.start_run(edit self, now: Moment) { @run.put("started_at", now) }
+
+// Puts a time off until the gateways have had their minute to catch up.
+pub fn State.after_catching_up(self, at: Moment) -> Moment {
+  if @run.get("started_at") is some(started_at) { max(at, started_at + catch_up_time) } else { at }
 }
 
 pub data BadUse { index: Int, refusal: UseRefusal }
@@ -281,6 +295,20 @@ spec fn State.all_have_waited(
   }
 }
 
+// Whether the service started under a minute ago, and a client that isn't written off has a
+// settling time. Only the rules use this, which check `earliest_end`.
+fn State.is_catching_up(self, key: CredentialKey, credential: Credential, now: Moment) -> Bool {
+  if @run.get("started_at") is not some(started_at) or now >= started_at + 60s { return false }
+  for row in @clients.all().under(key) {
+    client = row.value()
+    if client.written_off_for != credential.version and client.wait_end(credential) is not none {
+      return true
+    }
+  }
+
+  false
+}
+
 // Whether any known client is unmoved or settling.
 fn State.has_stragglers(self, key: CredentialKey, credential: Credential, now: Moment) -> Bool {
   claim if credential.is_rotating(now) {
@@ -303,12 +331,13 @@ fn State.earliest_end(self, key: CredentialKey, credential: Credential, now: Mom
   // With no client known, the gateways probably haven't reported yet.
   if @clients.count_under(key) == 0 { return none }
 
+  caught_up_at = @after_catching_up(now)
   var end = now
   for row in @clients.all().under(key) {
     client = row.value()
     if client.written_off_for == credential.version { continue }
     if client.version() != credential.version { return none }
-    if client.wait_end(credential) is some(own) { end = max(end, own) }
+    if client.wait_end(credential) is some(own) { end = max(max(end, own), caught_up_at) }
   }
 
   end
@@ -331,7 +360,8 @@ pub fn State.retire_if_due(edit self, edit tx: Tx, key: CredentialKey) {
         == (was.is_rotating(tx.now)
           and (@clients.count_under(key) == 0
             or not @all_have_moved(key, was.version)
-            or not @all_have_waited(key, was, tx.now)))
+            or not @all_have_waited(key, was, tx.now)
+            or @is_catching_up(key, was, tx.now)))
   }
 
   var credential = @credential(key)
@@ -406,7 +436,7 @@ pub State is saved_state.Stored {
   // This runs after every change, whichever route or job made it. If a rule is broken, nothing is
   // saved. All but the quota on credentials are also proved, for every route and job.
   fn rules(before: State, after: State, edit tx: Tx) {
-    State { credentials, clients, last_report: _ } = after
+    State { credentials, clients, last_report: _, run: _ } = after
 
     one_at_a_time = credentials.all_changes(before.credentials, (_, was, next) => {
       match (was, next) {
@@ -474,6 +504,18 @@ pub State is saved_state.Stored {
     kept_waits_for_a_client =
       tx.keeps_rule("a rotation with no known client isn't retired early", waits_for_a_client)
     proved require kept_waits_for_a_client
+
+    waits_for_gateways = credentials.all_changes(before.credentials, (key, was, next) => {
+      match (was, next) {
+        (some(earlier), some(later)) if earlier.is_rotating(tx.now) =>
+          later.is_rotating(tx.now) or not after.is_catching_up(key, later, tx.now)
+        else => true
+      }
+    })
+
+    kept_waits_for_gateways =
+      tx.keeps_rule("gateways get a minute to catch up after a start", waits_for_gateways)
+    proved require kept_waits_for_gateways
 
     stragglers_kept = clients.all_changes(before.clients, ((owner, id, _), was, next) => {
       next is not none

@@ -102,6 +102,24 @@ test "a settling client is a straggler, by the times that a change leaves" {
     == "a rotation never forgets a straggler"
 }
 
+test "gateways get a minute to catch up after a start" {
+  (up_for, seconds, is_written_off) = (each(0s, 60s - 1ms, 60s), each(0, 1), each(true, false))
+  var before = rotating()
+  before.start_run(now - up_for)
+  before.record_use(key, "web", Use { version: 2, at: now - 1h }, now - 1h)
+  _ = before.clients.update(("ann", "db", "web"), client => {
+    client.settle_seconds = seconds
+    if is_written_off { client.written_off_for = 2 }
+  })
+
+  broken = broken_by(before, "ann", state => set_version(edit state, 2, retired_at: now))
+  if up_for < 60s and seconds > 0 and not is_written_off {
+    expect broken == "gateways get a minute to catch up after a start"
+  } else {
+    expect broken is none
+  }
+}
+
 test "a new version can't skip its overlap" {
   var before = fresh()
   before.record_use(key, "cron", Use { version: 1, at: now }, now)
