@@ -1221,6 +1221,15 @@ table When        | minutes: Int {
   too_far_ahead   | 6
 }
 
+// A wait never ends near the start of a minute, when the server is compared with the model.
+table Wait          | seconds: Int {
+  no_wait           | 0
+  under_a_minute    | 30
+  a_few_minutes     | 150
+  half_an_hour      | 1_830
+  past_the_deadline | 9_030
+}
+
 data Seen { who: Who, is_newest: Bool, when: When }
 
 type Action =
@@ -1233,6 +1242,9 @@ type Action =
   | give_up(Who)
   | take_back(Who)
   | forget(Who)
+  | set_time(Wait)
+  | set_own_time(Who, Wait?)
+  | a_minute_passes
   | delete
   | an_hour_passes
   | crash
@@ -1251,31 +1263,65 @@ data Model {
   deadline_minute: Int = 0,
   uses: List<ModelUse> = [],
   written_off: List<Who> = [],
+  seconds: Int = 0,
+  own_seconds: Map<Who, Int> = Map(),
+  moved_at: Map<Who, Int> = Map(),  // in seconds, as is the next
+  caught_up_at: Int = 0,
 }
 
 fn Model.newest(self) -> Int { @valid[@valid.size - 1] }
 fn Model.is_rotating(self) -> Bool { @valid.size == 2 }
 fn Model.known(self) -> List<Who> { Who.all.filter(who => @uses.any(each => each.who == who)) }
-fn Model.stragglers(self) -> List<Who> { @known().filter(who => @status(who) == "unmoved") }
+fn Model.time_of(self, who: Who) -> Int { @own_seconds.get(who) else @seconds }
+
+fn Model.stragglers(self) -> List<Who> {
+  @known().filter(who => @status(who) is "unmoved" | "settling")
+}
 
 fn Model.version_in(self, seen: Seen) -> Int {
   if seen.is_newest { @newest() } else { max(@newest() - 1, 1) }
 }
 
-fn Model.status(self, who: Who) -> Str {
+fn Model.is_on_newest(self, who: Who) -> Bool {
   new = @uses.filter(each => each.who == who and each.version == @newest())
   older = @uses.filter(each => each.who == who and each.version < @newest())
-  has_moved = older.all(slip => {
+  not new.is_empty() and older.all(slip => {
     new.any(move => move.dated > slip.dated)
       and new.any(move => (move.counted, move.dated) > (slip.counted, slip.dated))
   })
+}
 
-  if has_moved { "moved" } else if @written_off.has(who) { "written_off" } else { "unmoved" }
+// For a client that's on the newest version.
+fn Model.settles_at(self, who: Who) -> Int {
+  older = @uses.filter(each => each.who == who and each.version < @newest())
+  starts = older.map(slip => slip.counted) + [@moved_at.get(who) else panic("it has moved")]
+  (starts.max() else panic("there's a start")) + @time_of(who)
+}
+
+fn Model.status(self, who: Who) -> Str {
+  if @is_on_newest(who) {
+    if not @is_rotating() or @time_of(who) == 0 or @settles_at(who) <= @minute * 60 {
+      return "moved"
+    }
+
+    if not @written_off.has(who) { return "settling" }
+  }
+
+  if @written_off.has(who) { "written_off" } else { "unmoved" }
+}
+
+fn Model.retires_at(self) -> Int {
+  awaited = @known().filter(who => not @written_off.has(who))
+  if @known().is_empty() or not awaited.all(who => @is_on_newest(who)) {
+    return @deadline_minute * 60
+  }
+
+  ends = awaited.filter(who => @time_of(who) > 0).map(who => max(@settles_at(who), @caught_up_at))
+  min(ends.max() else @minute * 60, @deadline_minute * 60)
 }
 
 fn Model.settle(edit self) {
-  all_moved = not @known().is_empty() and @stragglers().is_empty()
-  if all_moved or @minute >= @deadline_minute { @valid = [@newest()] }
+  if @retires_at() <= @minute * 60 { @valid = [@newest()] }
 }
 
 fn Model.begin(edit self, deadline_minute: Int) -> Int {
@@ -1288,12 +1334,24 @@ fn Model.begin(edit self, deadline_minute: Int) -> Int {
 
 fn Model.see(edit self, uses: [Seen]) -> Int {
   if uses.any(seen => seen.when.minutes > 5) { return 400 }
+  elsewhere = Who.all.filter(who => not @is_on_newest(who))
   for seen in uses {
     dated = (@minute + seen.when.minutes) * 60
     counted = min(dated, @minute * 60 + 1)
     @uses.push(ModelUse { who: seen.who, version: @version_in(seen), dated, counted })
   }
 
+  for who in elsewhere {
+    if @is_on_newest(who) { @moved_at[who] = @minute * 60 }
+  }
+
+  200
+}
+
+fn Model.set_own_time(edit self, who: Who, wait: Wait?) -> Int {
+  if not @known().has(who) { return 404 }
+  @own_seconds.retain((other, _) => other != who)
+  if wait is some(own) { @own_seconds[who] = own.seconds }
   200
 }
 
@@ -1309,13 +1367,14 @@ fn Model.forget(edit self, who: Who) -> Int {
   if not @known().has(who) { return 404 }
   if @is_rotating() and @stragglers().has(who) { return 409 }
   @uses.retain(each => each.who != who)
+  @own_seconds.retain((other, _) => other != who)
   @written_off.retain(other => other != who)
   204
 }
 
 fn Model.delete(edit self) -> Int {
   if @is_rotating() and not @stragglers().is_empty() { return 409 }
-  self = Model { minute: @minute }
+  self = Model { minute: @minute, caught_up_at: @caught_up_at }
   204
 }
 
@@ -1333,7 +1392,10 @@ fn Pair.at(self, minute: Int) -> Moment { @began + 1m * minute }
 
 fn Pair.pass(edit self, minutes: Int) {
   @model.minute += minutes
-  move_clock(@at(@model.minute) + 1ms - now())
+
+  // A job may take two seconds to notice that the clock has jumped.
+  move_clock(@at(@model.minute) - 3s - now())
+  wait(3s + 1ms)
   @model.settle()
 }
 
@@ -1385,6 +1447,19 @@ fn Pair.act(edit self, action: Action) {
     :forget(who) => {
       expect @owner.delete("{@path}/clients?client={who.name}").status() == @model.forget(who)
     }
+    :set_time(chosen) => {
+      expect set_settling(@owner, @path, chosen.seconds).status() == 200
+      @model.seconds = chosen.seconds
+    }
+    :set_own_time(who, chosen) => {
+      reply = match chosen {
+        some(own) => set_settling(@owner, @path, own.seconds, who.name)
+        none => @owner.delete("{@path}/settling?client={who.name}")
+      }
+
+      expect reply.status() == @model.set_own_time(who, chosen)
+    }
+    :a_minute_passes => {}
     :delete => {
       status = @owner.delete(@path).status()
       expect status == @model.delete()
@@ -1397,16 +1472,16 @@ fn Pair.act(edit self, action: Action) {
     :an_hour_passes => @pass(60)
     :crash => {
       if @model.minute % 2 == 0 { kill() } else { power_loss() }
+      move_clock(15s)
       start([])
+      @model.caught_up_at = @model.minute * 60 + 15 + 60
     }
   }
 
   @model.settle()
 }
 
-test "the server agrees with a plain model of the spec" (is_midway: Bool, actions: Actions)
-    with scenarios {
-  set_time_limit(120s)
+fn compare_with_model(actions: [Action]) {
   with_server(() => {
     ann = sign_up("ann")
     gateway = add_gateway(ann)
@@ -1416,11 +1491,8 @@ test "the server agrees with a plain model of the spec" (is_midway: Bool, action
     _ = report(gateway, other, Who.all.map(who => Sent { client: who.name, version: 1 }))
     _ = rotate(ann, other, now() + day * 7)
 
-    // Drawn actions are slow to reach a rotation that has clients, so half of the runs begin in
-    // one.
-    opening: List<Action> = if is_midway { [:all_move(none), :begin] } else { [] }
     var pair = Pair { owner: ann, gateway, path: register(ann), began: now(), model: Model {} }
-    for action in opening + actions {
+    for action in actions {
       pair.pass(1)
       pair.act(action)
 
@@ -1430,11 +1502,32 @@ test "the server agrees with a plain model of the spec" (is_midway: Bool, action
         == model.known().map(who => "{who.name}={model.status(who)}").sorted().join(" ")
       expect ann.get("{path}/stragglers").int_at("stragglers.size") == model.stragglers().size
       expect stored_rows("clients").size == model.known().size + Who.all.size
+      if model.is_rotating() {
+        retires_at =
+          time.parse(ann.get(path).text_at("rotation.retires_at")) else panic("a bad time")
+        expect ((retires_at - pair.began).seconds() - model.retires_at()).abs() <= 1
+      }
     }
 
     expect versions(ann.get(other)) == "[1,2]"
     expect statuses(ann, other) == "batch=unmoved cron=unmoved web=unmoved"
   })
+}
+
+test "the server agrees with a plain model of the spec" (is_midway: Bool, actions: Actions)
+    with scenarios {
+  set_time_limit(120s)
+
+  // Drawn actions are slow to reach a rotation that has clients, so half of the runs begin in one.
+  opening: List<Action> = if is_midway { [:all_move(none), :begin] } else { [] }
+  compare_with_model(opening + actions)
+}
+
+test "it agrees too once clients are settling" (chosen: Wait, but: Who?, actions: Actions)
+    with scenarios {
+  set_time_limit(120s)
+  opening: List<Action> = [:all_move(none), :set_time(chosen), :begin, :all_move(but)]
+  compare_with_model(opening + actions)
 }
 
 // ## Every route
