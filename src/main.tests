@@ -1,5 +1,6 @@
 // These tests run the real server on a simulated network, disk and clock.
 import json
+import random
 import tasks
 import time
 import server/access_test { Customer }
@@ -1166,6 +1167,86 @@ test "the server starts on a full disk, and retires the old version once it can 
   })
 }
 
+test "the old version outlasts a deploy of ten replicas, in any order" (seed: u64) with scenarios {
+  set_time_limit(120s)
+  with_settling("web", scene: (ann, db) => {
+    var rng = random.new(seed), replicas = List.filled_by(10, i => i)
+
+    // One more is replaced each minute, and each makes a call in every minute.
+    for minute in 0..10 {
+      go_to("10:0{minute}")
+      rng.shuffle(edit replicas)
+      uses = List.filled_by(10, i => Sent {
+        client: "web",
+        version: if replicas[i] <= minute { 2 } else { 1 },
+        at: now() - 1s * i,
+      })
+
+      for batch in uses.chunks(1 + rng.below(10)) {
+        expect versions(report(ann, db, copy batch)) == "[1,2]"
+      }
+    }
+
+    go_to("10:17:50")
+    expect versions(ann.get(db)) == "[1,2]"
+    go_to("10:19:01")
+    expect versions(ann.get(db)) == "[2]"
+  })
+}
+
+test "a wait that ends between two milliseconds still ends" with scenarios {
+  with_settling("web", scene: (ann, db) => {
+    _ = use_at("10:00", ann, db, "web", 2)
+    go_to("10:02")
+    report_both(ann, db, "web", "10:01:00.000500", "10:01:30")
+    expect_retirement(ann, db, "10:11")
+  })
+}
+
+test "a slip and a longer time that race the end of a wait hold the rotation open, or are too late"
+    with scenarios {
+  offset = each(-1ms, 0ms, 10ms, 20ms)
+  with_settling("web", scene: (ann, db) => {
+    _ = set_settling(ann, db, 5)
+    _ = use_at("10:00", ann, db, "web", 2)
+    answers = simulate(only: [], () => tasks.map_index(2, task => {
+      wait(5s + offset)
+      versions(
+        if task == 0 {
+          report(ann, db, [Sent { client: "web", version: 1 }])
+        } else {
+          set_settling(ann, db, 600)
+        }
+      )
+    }))
+
+    wait(10s)
+    expect answers[0] == answers[1] and versions(ann.get(db)) == answers[0]
+  })
+}
+
+test "whatever fails, a settled rotation ends, and an end that was shown is never undone"
+    with scenarios {
+  set_time_limit(120s)
+  with_settling("web", scene: (ann, db) => {
+    _ = set_settling(ann, db, 1)
+    _ = use_at("10:00", ann, db, "web", 2)
+    seen = simulate(() => {
+      wait(2s)
+      ann.get(db)
+    })
+
+    power_loss()
+    start([])
+    if seen.end is :status(200) and versions(seen) == "[2]" {
+      expect versions(use(ann, db, "web", 1)) == "[2]"
+    } else {
+      wait(61s)
+      expect versions(ann.get(db)) == "[2]"
+    }
+  })
+}
+
 // ## Faults
 
 // What Ann is shown of a credential, as in "[1,2] cron=unmoved".
@@ -1174,7 +1255,15 @@ fn shown(ann: TestClient, path: Str) -> Text {
   if reply.status() == 404 { "gone" } else { "{versions(reply)} {statuses(ann, path)}" }
 }
 
-type Change = write_off | last_write_off | take_back | forget | rotate | delete
+type Change =
+  | write_off
+  | last_write_off
+  | take_back
+  | forget
+  | rotate
+  | delete
+  | raise_time
+  | lower_time
 
 test "whatever fails, an owner's change is saved whole or not at all, and kept if it's acknowledged"
     with scenarios {
@@ -1184,6 +1273,13 @@ test "whatever fails, an owner's change is saved whole or not at all, and kept i
     _ = write_off(ann, db, "cron")
     if change is :write_off { _ = use(gateway, db, "new", 1) }
     if change is :rotate | :delete { _ = use(gateway, db, "web", 2) }
+
+    if change is :raise_time | :lower_time {
+      _ = use(gateway, db, "new", 1)
+      if change is :lower_time { _ = set_settling(ann, db, 600, "web") }
+      _ = use(gateway, db, "web", 2)
+      if change is :lower_time { _ = use(gateway, db, "new", 2) }
+    }
 
     before = shown(ann, db)
     (reply, status, after) = simulate(() => match change {
@@ -1195,6 +1291,10 @@ test "whatever fails, an owner's change is saved whole or not at all, and kept i
       :forget => (ann.delete("{db}/clients?client=cron"), 204, "[1,2] web=unmoved")
       :rotate => (rotate(ann, db, now() + day), 201, "[2,3] cron=unmoved web=unmoved")
       :delete => (ann.delete(db), 204, "gone")
+      :raise_time =>
+        (set_settling(ann, db, 600), 200, "[1,2] cron=written_off new=unmoved web=settling")
+      :lower_time =>
+        (ann.delete("{db}/settling?client=web"), 200, "[2] cron=written_off new=moved web=moved")
     })
 
     power_loss()
