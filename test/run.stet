@@ -15,7 +15,7 @@ data Joined is Json { token: Text }
 data Created is Json { id: Text }
 data Use is Json { client: Text, version: Int, at: Moment }
 data Receipt is Json { valid_versions: List<Int>, turned_away: List<Text> }
-data Straggler is Json { next_expected_at: Moment }
+data Straggler is Json { next_expected_at: Moment?, settles_at: Moment? }
 data Stragglers is Json { stragglers: List<Straggler> }
 
 // Starts the server, and waits until it says that it's ready.
@@ -74,6 +74,40 @@ fn turn_away(api: web.Client, id: Str, at: Moment) {
   }
 }
 
+fn set_settling(api: web.Client, id: Str, seconds: Int) {
+  body = json.object().put("seconds", seconds).finish()
+  _ = api.request("/credentials/{id}/settling", web.Request { method: "PUT", body: :json(body) })
+}
+
+// A second rotation, in which every client has to settle.
+fn settle_everyone(api: web.Client, id: Str) {
+  set_settling(api, id, 600)
+  deadline = json.object().put("deadline", Clock.now() + 48h).finish()
+  _ = api.post_json<Created>("/credentials/{id}/rotations", deadline)
+  timed("start every wait", () => {
+    for batch in List
+        .filled_by(clients, i => Use { client: client_name(i), version: 3, at: Clock.now() })
+        .chunks(uses_per_report) {
+      check(report(api, id, copy batch) == [2, 3], "the old version is still valid")
+    }
+  })
+
+  timed("100 small reports while they settle", () => {
+    for i in 0..100 {
+      _ = report(api, id, [Use { client: client_name(i), version: 3, at: Clock.now() }])
+    }
+  })
+
+  timed("list the settling", () => {
+    listed = api.get_json<Stragglers>("/credentials/{id}/stragglers").stragglers
+    check(listed.size == clients, "every client is settling")
+    check(listed.all(each => each.settles_at is not none), "each says when it settles")
+  })
+
+  timed("set the time to 0", () => set_settling(api, id, 0))
+  check(report(api, id, []) == [3], "a time of 0 retires the old version")
+}
+
 fn main() {
   url = settings.url("URL") else panic("URL isn't set")
   var api = web.Client { site: web.site(url) }, server = start()
@@ -117,6 +151,7 @@ fn main() {
 
   last = Use { client: client_name(clients - 1), version: 2, at: Clock.now() }
   check(report(api, id, [last]) == [2], "the last move retires the old version")
+  settle_everyone(api, id)
   timed("delete", () => {
     _ = api.request("/credentials/{id}", web.Request { method: "DELETE" })
   })
