@@ -88,6 +88,12 @@ pub spec fn Client.has_recorded(self, use: Use, arrived: Moment) -> Bool {
       or (use.at == @last_dated().at and @last_dated().version <= use.version))
 }
 
+// Whether a use, at the time that it counts from, is in the history and holds the client up: either
+// it's on no newer version, or its wait began no sooner.
+pub spec fn Client.waits_out(self, use: Use) -> Bool {
+  @history.covers(use.at) and (@version() <= use.version or use.at <= @wait_start())
+}
+
 pub fn Client.first_seen(use: Use, now: Moment) -> Client {
   claim result.last_dated() == use and result.latest == use.counted(now)
   claim result.written_off_for is none and result.wait_start() == now
@@ -104,7 +110,11 @@ pub fn Client.record(edit self, use: Use, now: Moment) {
     if (old self).has_recorded(other, arrived) { @has_recorded(other, arrived) }
   }
 
-  claim @written_off_for == old @written_off_for
+  claim every at: Moment {
+    if (old self).history.covers(at) { @history.covers(at) }
+  }
+
+  claim @written_off_for == old @written_off_for and @settle_seconds == old @settle_seconds
   claim @latest == use.counted(now) or @latest == old @latest
   claim if use.counted(now).at > old @latest.at { @latest == use.counted(now) }
   claim @last_dated() == use or @last_dated() == old @last_dated()
@@ -137,18 +147,47 @@ pub fn Client.record(edit self, use: Use, now: Moment) {
 // Records all of the client's uses in one report.
 pub fn Client.record_report(edit self, uses: [Use], now: Moment) {
   claim every use in uses { @has_recorded(use, now) }
-  claim @written_off_for == old @written_off_for
+  claim @written_off_for == old @written_off_for and @settle_seconds == old @settle_seconds
   claim @last_dated() == old @last_dated() or uses.has(@last_dated())
   claim @latest == old @latest or any use in uses { @latest == use.counted(now) }
   claim not (old @last_dated()).outranks(@last_dated())
 
   // Its last use says which version it's on, even if the gateway's clock is fast.
   claim every last in uses {
-    if is_last(last, uses) and (old self).is_before(last, now) { @version() == last.version }
+    if is_last(last, uses)
+        and ((old self).is_before(last, now) or (old self).ends_with(last, now)) {
+      @version() == last.version
+    }
+  }
+
+  // No use of an older version, in this report or before it, is later than the wait's start.
+  claim every use in uses { @waits_out(use.counted(now)) }
+  claim every earlier: Use {
+    if (old self).waits_out(earlier) { @waits_out(earlier) }
+  }
+
+  // A move starts the wait. Otherwise only a later use of an older version changes it.
+  claim if @version() > old @version() {
+    @wait_start() == now or (@wait_start() > now and @history.last_use() == @wait_start())
+  } else {
+    @wait_start() == old @wait_start()
+      or (@wait_start() > old @wait_start() and any use in uses {
+        use.version < @version() and use.counted(now).at == @wait_start()
+      })
   }
 
   (was_on, began) = (@version(), @wait_start())
-  for use in uses { @record(use.stand_in(uses, now), now) }
+  for index, use in uses {
+    // A use that comes last is still later than the record, until it is that record.
+    invariant every i in 0..uses.size {
+      if is_last(uses[i], uses)
+          and ((old self).is_before(uses[i], now) or (old self).ends_with(uses[i], now)) {
+        @ends_with(uses[i], now) or (i >= index and @is_before(uses[i], now))
+      }
+    }
+
+    @record(use.stand_in(uses, now), now)
+  }
 
   // A move counts from its arrival. The history is later only if our clock has been set back.
   var start = if @version() > was_on { max(now, @history.last_use() else now) } else { began }
@@ -159,6 +198,27 @@ pub fn Client.record_report(edit self, uses: [Use], now: Moment) {
   @waiting_since = start
 }
 
+// What the store's rules need to know of a row after a report. `was` is none for a new client.
+pub spec fn Client.follows(self, was: Client?, uses: [Use], now: Moment) -> Bool {
+  (every use in uses { @has_recorded(use, now) and @waits_out(use.counted(now)) })
+    and @written_off_for == was?.written_off_for
+    and @settle_seconds == was?.settle_seconds
+    and (@last_dated() == was?.last_dated() or uses.has(@last_dated()))
+    and (@latest == was?.latest or any use in uses { @latest == use.counted(now) })
+    and (every last in uses {
+      if is_last(last, uses) and was?.is_before(last, now) != false { @version() == last.version }
+    })
+    and match was {
+      none => @wait_start() >= now
+      some(earlier) => not earlier.last_dated().outranks(@last_dated())
+        and @wait_start()
+          >= (if @version() > earlier.version() { now } else { earlier.wait_start() })
+        and every use: Use {
+          if earlier.waits_out(use) { @waits_out(use) }
+        }
+    }
+}
+
 // Whether a use is dated after all of the others.
 pub spec fn is_last(last: Use, uses: [Use]) -> Bool {
   every other in uses { other.at < last.at or other == last }
@@ -167,6 +227,10 @@ pub spec fn is_last(last: Use, uses: [Use]) -> Bool {
 // Whether the uses on record are all earlier than this one, both as dated and as counted.
 pub spec fn Client.is_before(self, use: Use, now: Moment) -> Bool {
   @last_dated().at < use.at and @latest.at < min(use.at, now)
+}
+
+spec fn Client.ends_with(self, use: Use, now: Moment) -> Bool {
+  @last_dated() == use and @latest == use.counted(now)
 }
 
 // When its wait ends, or none if its settling time is 0. Such a client doesn't wait even if the

@@ -44,6 +44,8 @@ data ClientResponse {
 ClientResponse is Json { writes_null = true }
 
 fn describe(name: Str, client: Client, credential: Credential, now: Moment) -> ClientResponse {
+  claim result.client == name and result.status == client.status(credential, now)
+
   forecast = rhythm.forecast(client.history, now)
   deadline = if credential.is_rotating(now) { credential.rotation?.deadline } else { none }
   status = client.status(credential, now)
@@ -87,11 +89,23 @@ fn describe_all(
   }
 
   credential = state.credential(key)
-  state.clients.all().under(key).filter_map(row => {
+  var described = List<ClientResponse>()
+  for row in state.clients.all().under(key) {
+    invariant every name: Text {
+      if state.clients.row((key.0, key.1, name)) is some(seen)
+          and not _rest.rows_left().has((key.0, key.1, name))
+          and is_wanted(seen.status(credential, now)) {
+        any listed in described { listed.client == name }
+      }
+    }
+
     client = row.value()
-    if not is_wanted(client.status(credential, now)) { return none }
-    describe(row.key().2, client, credential, now)
-  })
+    if is_wanted(client.status(credential, now)) {
+      described.push(describe(row.key().2, client, credential, now))
+    }
+  }
+
+  described
 }
 
 data ClientsResponse is Json { clients: List<ClientResponse> }

@@ -84,6 +84,14 @@ pub fn State.take_report(
     }
   }
 
+  // A client that's on a newer version has waited only since that use, or since later.
+  claim if succeeds {
+    every reported in uses {
+      @waits_out((key.0, key.1, reported.client), reported.use().counted(tx.now))
+        or result.turned_away.has(reported.client)
+    }
+  }
+
   // A client is turned away only at a quota, and only if it wasn't known. It stays unknown.
   claim if succeeds {
     every name in result.turned_away { not (old self).knows(key, name) and @shuts_out(key, name) }
@@ -124,6 +132,27 @@ pub fn State.take_report(
   @last_report.put((key.0, key.1, tx.now), by_client)
   var turned_away = List<Text>()
   for name, own in by_client {
+    // Each client is dealt with once, and no other row changes.
+    invariant every other: ClientKey {
+      if (other.0, other.1) == key
+          and by_client.get(other.2) is some(its_uses)
+          and not _rest.has(other.2)
+          and not turned_away.has(other.2) {
+        @clients.row(other) is some(client)
+          and client.follows((old self).clients.row(other), its_uses, tx.now)
+      } else {
+        @clients.row(other) == (old self).clients.row(other)
+      }
+    }
+
+    // A quota that's full stays full.
+    invariant every other in turned_away { @shuts_out(key, other) and not _rest.has(other) }
+    invariant every other: Text {
+      if @knows(key, other) and not (old self).knows(key, other) {
+        @clients.count_in(:under(key)) <= 10_000 and @clients.count_in(:under(key.0)) <= 100_000
+      }
+    }
+
     if @has_room_for(key, name) {
       @record_uses(key, name, own, tx.now)
     } else {
@@ -180,6 +209,10 @@ spec fn State.has_recorded(self, key: CredentialKey, name: Str, use: Use, now: M
   @clients.row((key.0, key.1, name)) is some(client) and client.has_recorded(use, now)
 }
 
+spec fn State.waits_out(self, key: ClientKey, use: Use) -> Bool {
+  @clients.row(key) is some(client) and client.waits_out(use)
+}
+
 // Whether a use is dated after its client's others in the report, and is later than those on
 // record, both as dated and as counted.
 spec fn State.comes_last(
@@ -199,7 +232,8 @@ spec fn State.comes_last(
 // Records one client's uses in a report. It becomes known by its first.
 fn State.record_uses(edit self, key: CredentialKey, name: Str, uses: [Use], now: Moment) {
   claim @clients.differs_only_at(old @clients, (key.0, key.1, name))
-  claim every use in uses { @has_recorded(key, name, use, now) }
+  claim @clients.row((key.0, key.1, name)) is some(recorded)
+    and recorded.follows((old self).clients.row((key.0, key.1, name)), uses, now)
 
   var client =
     @clients.get((key.0, key.1, name)) else Client.first_seen(uses[0].stand_in(uses, now), now)
@@ -295,13 +329,37 @@ spec fn State.all_have_waited(
   }
 }
 
+// Whether a client that isn't written off has a settling time above 0.
+spec fn State.has_a_time(self, key: CredentialKey, credential: Credential) -> Bool {
+  any name: Text {
+    @clients.row((key.0, key.1, name)) is some(client)
+      and client.written_off_for != credential.version
+      and client.has_time(credential)
+  }
+}
+
+// Whether the old version may be retired early at this time, if nothing changes before then.
+spec fn State.may_end(self, key: CredentialKey, credential: Credential, at: Moment) -> Bool {
+  @clients.count_under(key) > 0
+    and @all_have_moved(key, credential.version)
+    and @all_have_waited(key, credential, at)
+    and not (@has_just_started(at) and @has_a_time(key, credential))
+}
+
+spec fn State.has_just_started(self, now: Moment) -> Bool {
+  @run.row("started_at") is some(started_at) and now < started_at + 60s
+}
+
 // Whether the service started under a minute ago, and a client that isn't written off has a
 // settling time. Only the rules use this, which check `earliest_end`.
 fn State.is_catching_up(self, key: CredentialKey, credential: Credential, now: Moment) -> Bool {
+  claim result == (@has_just_started(now) and @has_a_time(key, credential))
+
   if @run.get("started_at") is not some(started_at) or now >= started_at + 60s { return false }
   for row in @clients.all().under(key) {
     client = row.value()
     if client.written_off_for != credential.version and client.wait_end(credential) is not none {
+      prove @clients.row((key.0, key.1, row.key().2)) == client
       return true
     }
   }
@@ -328,16 +386,47 @@ fn State.has_stragglers(self, key: CredentialKey, credential: Credential, now: M
 
 // When the old version can be retired early if nothing more happens, or none if it can't.
 fn State.earliest_end(self, key: CredentialKey, credential: Credential, now: Moment) -> Moment? {
+  claim (result is none)
+    == (@clients.count_under(key) == 0 or not @all_have_moved(key, credential.version))
+  claim if result is some(end) { end == now or (end > now and @has_a_time(key, credential)) }
+  claim every at: Moment {
+    if at >= now {
+      @may_end(key, credential, at) == (result is some(end) and end <= at)
+    }
+  }
+
   // With no client known, the gateways probably haven't reported yet.
   if @clients.count_under(key) == 0 { return none }
 
   caught_up_at = @after_catching_up(now)
   var end = now
+  spec var latest = ""
   for row in @clients.all().under(key) {
+    invariant every name: Text {
+      if @clients.row((key.0, key.1, name)) is some(seen)
+          and not _rest.rows_left().has((key.0, key.1, name))
+          and seen.written_off_for != credential.version {
+        seen.version() == credential.version
+          and (seen.wait_end(credential) is not some(its_end) or max(its_end, caught_up_at) <= end)
+      }
+    }
+
+    // `latest` is the client that's waited for the longest so far.
+    invariant end == now
+      or (end > now
+        and @clients.row((key.0, key.1, latest)) is some(last)
+        and last.written_off_for != credential.version
+        and last.wait_end(credential) is some(its_end)
+        and end == max(its_end, caught_up_at))
+
     client = row.value()
+    prove @clients.row((key.0, key.1, row.key().2)) == client
     if client.written_off_for == credential.version { continue }
     if client.version() != credential.version { return none }
-    if client.wait_end(credential) is some(own) { end = max(max(end, own), caught_up_at) }
+    if client.wait_end(credential) is some(own) and max(own, caught_up_at) > end {
+      end = max(own, caught_up_at)
+      spec latest = row.key().2
+    }
   }
 
   end
@@ -356,12 +445,19 @@ pub fn State.retire_if_due(edit self, edit tx: Tx, key: CredentialKey) {
     succeeds
       and @credentials.row(key) is some(next)
       and next.version == was.version
+      and next.settle_seconds == was.settle_seconds
+      and next.is_rotating(tx.now) == (was.is_rotating(tx.now) and not @may_end(key, was, tx.now))
+  }
+
+  // If it goes on, the job is due just when it may end, or else at the deadline.
+  claim if @credentials.row(key) is some(next)
       and next.is_rotating(tx.now)
-        == (was.is_rotating(tx.now)
-          and (@clients.count_under(key) == 0
-            or not @all_have_moved(key, was.version)
-            or not @all_have_waited(key, was, tx.now)
-            or @is_catching_up(key, was, tx.now)))
+      and next.rotation is some(rotation) {
+    every at: Moment {
+      if at >= tx.now {
+        (rotation.due_at() <= at) == (@may_end(key, next, at) or rotation.deadline <= at)
+      }
+    }
   }
 
   var credential = @credential(key)
@@ -422,12 +518,38 @@ spec fn State.has_only_issued_versions(self) -> Bool {
   }
 }
 
-// Whether the old version hasn't been retired, though there are clients and none is a straggler.
+// Whether the old version hasn't been retired, though there are clients and all have moved, and
+// either none has to settle or no time is set for the job.
 spec fn State.waits_for_nobody(self, key: CredentialKey) -> Bool {
   @credentials.row(key) is some(credential)
-    and credential.rotation is some(Rotation { retired_at: none, settles_at: none, .. })
+    and credential.rotation is some(Rotation { retired_at: none, settles_at, .. })
+    and (settles_at is none or not @has_a_time(key, credential))
     and (any name: Text { @clients.row((key.0, key.1, name)) is not none })
     and @all_have_moved(key, credential.version)
+}
+
+// A use that holds a client up goes on doing so, for as long as the client is known.
+spec fn State.remembers_old_uses(self, before: State) -> Bool {
+  every key: ClientKey, use: Use {
+    if before.waits_out(key, use) and @clients.row(key) is not none { @waits_out(key, use) }
+  }
+}
+
+// The harm that settling prevents: an early retirement within a client's settling time of a use of
+// an older version.
+spec fn State.spares_old_uses(self, before: State, now: Moment) -> Bool {
+  every key: ClientKey, use: Use {
+    if before.credentials.row((key.0, key.1))?.is_rotating(now) == true
+        and @credentials.row((key.0, key.1)) is some(credential)
+        and not credential.is_rotating(now)
+        and @clients.row(key) is some(client)
+        and client.written_off_for != credential.version
+        and client.has_time(credential)
+        and client.waits_out(use)
+        and use.version < credential.version {
+      use.at + client.settling_time(credential) <= now
+    }
+  }
 }
 
 pub State is saved_state.Stored {
@@ -547,6 +669,18 @@ pub State is saved_state.Stored {
       tx.keeps_rule("a slip is undone only by a use that's dated after it", slips_kept)
     proved require kept_slips_kept
 
+    waits_kept = clients.all_changes(before.clients, (_, was, next) => {
+      match (was, next) {
+        (_, none) => true
+        (some(earlier), some(later)) if later.version() <= earlier.version() =>
+          later.wait_start() >= earlier.wait_start()
+        (_, some(later)) => later.wait_start() >= tx.now
+      }
+    })
+
+    kept_waits_kept = tx.keeps_rule("a wait starts with a move, and is never backdated", waits_kept)
+    proved require kept_waits_kept
+
     only_by_owner = credentials.all_changes(before.credentials, ((owner, _), was, next) => {
       owner == tx.user_id or was?.version == next?.version
     })
@@ -595,6 +729,8 @@ pub State is saved_state.Stored {
     proved require kept_few_clients
 
     if not tx.skips_proof {
+      proved require after.remembers_old_uses(before)
+      proved require after.spares_old_uses(before, tx.now)
       proved require if before.is_settled() { after.is_settled() }
     }
   }

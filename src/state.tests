@@ -208,6 +208,16 @@ test "a slip is undone only by a use that's dated after it" {
   }) == "a slip is undone only by a use that's dated after it"
 }
 
+test "a wait starts with a move, and is never backdated" {
+  var before = waiting()
+  before.record_use(key, "web", Use { version: 2, at: now - 1h }, now)
+  client = each("cron", "web", "new")
+  expect broken_by(before, "key:gateway", state => {
+    report(edit state, [ReportedUse { client, version: 2, at: now }])
+    _ = state.clients.update(("ann", "db", client), row => { row.waiting_since = now - 1ms })
+  }) == "a wait starts with a move, and is never backdated"
+}
+
 test "only its owner adds, rotates or deletes a credential" {
   rule = "only its owner adds, rotates or deletes a credential"
   expect broken_by(fresh(), "bo", state => set_version(edit state, 2)) == rule
