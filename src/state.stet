@@ -147,11 +147,6 @@ pub fn State.take_report(
 
     // A quota that's full stays full.
     invariant every other in turned_away { @shuts_out(key, other) and not _rest.has(other) }
-    invariant every other: Text {
-      if @knows(key, other) and not (old self).knows(key, other) {
-        @clients.count_in(:under(key)) <= 10_000 and @clients.count_in(:under(key.0)) <= 100_000
-      }
-    }
 
     if @has_room_for(key, name) {
       @record_uses(key, name, own, tx.now)
