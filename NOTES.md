@@ -1,11 +1,14 @@
 # Notes
 
 ## Open questions about the spec
-- **May an owner forget a moved client, or delete its credential, in the minute after a start?** Taken
-  as yes, since only stragglers stop those. So forgetting the last client that has a settling time
-  retires the old version at once, though a gateway may still have a slip of its to report.
+- **May an owner forget a moved client, or delete its credential, in the minute after a start?**
+  Taken as yes, since only stragglers stop those. So forgetting the last client that has a settling
+  time can retire the old version at once, though a gateway may still have a slip to report.
 - **Does a client that was written off, and has since settled, count in that minute?** Taken as no,
-  though it's shown as `moved`. Its write-off lasts, so no report of it could hold the rotation open.
+  though it's shown as `moved`. Its write-off lasts, so no slip of its could hold the rotation open.
+- **Should gateways also get a minute after a full disk has refused their reports?** Taken as no,
+  since only a start gives one. So once there's room, the job may retire the old version before a
+  refused slip is sent again. A restart avoids that, if room is made while the service is down.
 
 ## Rules that must always hold
 1. A credential never has more than two valid versions, and its newest is always one of them.
@@ -48,7 +51,8 @@
 - A `client` of null in `PUT /credentials/:id/settling` is the same as none, and sets the credential's
   time.
 - Waits and the minute after a start go by the server's clock. Setting it back makes them longer,
-  and setting it forward makes them shorter. A wait never starts before a use that's on record.
+  and setting it forward makes them shorter. A move never starts a wait before the client's last
+  use.
 - A deadline can't be moved, and a rotation can't be canceled. To finish sooner, the owner writes
   off the stragglers.
 - A deadline may be any time ahead, up to the end of the year 9999 in UTC.

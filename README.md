@@ -3,7 +3,7 @@
 An HTTP service that keeps a credential's old version valid until its slow, occasional clients have
 switched. An owner starts a rotation, and gateways report which client used which version. The
 service lists the stragglers, predicts when each will next appear, and retires the old version once
-all have moved, or at a hard deadline.
+all have moved and settled, or at a hard deadline.
 
 It holds no secret values. Versions are numbers, and gateways ask which are valid. NOTES.md has the
 rules, and the choices that were made where SPEC.md is silent.
@@ -51,16 +51,18 @@ use invoices 2 now                   # {"valid_versions":[2],"turned_away":[]}
 | `POST /gateways` | Takes a `label`, and returns a gateway's `key`, once |
 | `GET /gateways`, `DELETE /gateways/:id` | List and revoke those keys |
 | `POST /credentials` | Takes a `name`, and starts at version 1 |
-| `GET /credentials`, `GET /credentials/:id` | Show `valid_versions`, `last_turned_away_at` and the latest `rotation`, whose `status` is `overlapping`, `all_moved` or `deadline_reached` |
+| `GET /credentials`, `GET /credentials/:id` | Show `valid_versions`, `settle_seconds`, `last_turned_away_at` and the latest `rotation`, with its `retires_at` and a `status` of `overlapping`, `all_moved` or `deadline_reached` |
 | `DELETE /credentials/:id` | Deletes it and its clients, unless a rotation is waiting for one |
 | `POST /credentials/:id/rotations` | Takes a `deadline`, and adds the next version. It's a 409 while two are valid |
 | `GET /credentials/:id/versions` | Returns `valid_versions`, oldest first |
 | `POST /credentials/:id/uses` | Takes `uses`, each with a `client`, a `version` and an `at`, and returns `valid_versions` and `turned_away`. One bad use refuses them all with 400. Past uses may come in any order |
-| `GET /credentials/:id/clients` | Lists every client, as `moved`, `unmoved` or `written_off`, with its prediction |
-| `GET /credentials/:id/stragglers` | Lists the unmoved: first those with no prediction, and then the furthest off. After a deadline, they're the ones left behind |
+| `GET /credentials/:id/clients` | Lists every client, as `moved`, `settling`, `unmoved` or `written_off`, with its prediction, `settles_at` and its own `settle_seconds` or null |
+| `GET /credentials/:id/stragglers` | Lists the unmoved: first those with no prediction, and then the furthest off. The settling follow, by the latest `settles_at` and then by name. After a deadline, they're the ones left behind |
 | `POST /credentials/:id/write-offs` | Takes a `client`, which this rotation then doesn't wait for |
 | `DELETE /credentials/:id/write-offs?client=NAME` | Takes that back |
 | `DELETE /credentials/:id/clients?client=NAME` | Forgets a client, unless a rotation is waiting for it |
+| `PUT /credentials/:id/settling` | Takes `seconds`, a whole number from 0 to 2,592,000, and sets the credential's settling time. With a `client` too, it sets that client's own |
+| `DELETE /credentials/:id/settling?client=NAME` | Removes a client's own time |
 
 A gateway's key opens only `/versions` and `/uses`, for all of its owner's credentials. Times are
 RFC 3339, and an error is `{"error": CODE, "message": TEXT}`. A report has up to 1,000 uses and
@@ -77,6 +79,36 @@ A gateway should give each report an `idempotency-key` header, and use the same 
 again. The report is then recorded once, and each reply has the first `turned_away` and the versions
 that are valid by then. While memory is over half full, the store keeps no reply of over 2,000
 bytes, so the repeat of a report with such a long `turned_away` gets 409 `already_done`.
+
+## Settling
+
+A client that has several replicas is on the new version as soon as one of them uses it. A settling
+time makes the rotation wait until the old version has gone quiet. A credential's starts at 0, and a
+client's own overrides it. Times last across rotations, and forgetting a client drops its own.
+
+**Choose a time that's longer than any replica stays silent, plus the gateways' delay.** If each
+replica calls at least every five minutes, and reports take up to a minute, 600 is enough.
+
+- A client's wait starts when a report arrives that leaves it on the new version, where it wasn't
+  before. A later use of an older version restarts it from that use, even if it's reported late or
+  beside a newer one. A use that's dated ahead counts from its arrival.
+- It's `settling` until `settles_at`, and then `moved`. A slip makes it `unmoved`. Nobody is settling
+  with a time of 0, or while no rotation is under way.
+- A settling client is a straggler. If you write it off, it's `written_off` until it has settled, and
+  taking that back doesn't restart its wait.
+- A changed time applies at once, also to waits that have ended. So raising it can make a moved
+  client settle again, and **lowering it can retire the old version in that request.**
+- When the last straggler settles, a job retires the old version within a second. It may take two if
+  the clock has jumped, and has to wait while the disk is full or failing. The deadline ends every
+  wait.
+- Gateways can't report while the service is down. So for 60 seconds after it starts, it retires
+  nothing early on a credential where a client that isn't written off has a time above 0.
+
+A rotation's `retires_at` is when the old version will be retired if nothing more happens. It's the
+deadline at the latest, and null once the rotation is over.
+
+In data from before settling, every time is 0, and a client that had moved has waited since its last
+saved use. Take a backup before you upgrade, since the earlier release won't open what this one saves.
 
 ## Predictions
 
@@ -114,18 +146,27 @@ panics, which saves nothing.
 **Proved for every route and job,** and also checked at run time on every change:
 - A version is added only when a single one is valid, and leaves that one valid.
 - The old version is retired before the deadline only if some client is known, and every one has
-  moved or been written off. A client that a rotation is waiting for is never forgotten.
+  moved and settled, or been written off. A client that a rotation is waiting for is never forgotten.
+- It isn't retired early within 60 seconds of the recorded start, while a client that isn't written
+  off has a settling time. That each start is recorded is only tested.
+- A client's wait starts no sooner than the report that moved it, and is never backdated after that.
 - A deadline never moves, and a saved retirement is never undone.
 - A client is added or moves only by a use that has just been reported for it. The compiler checks
   that only `POST /credentials/:id/uses` takes a report.
 - A slip that's on record is undone only by a use that's dated after it, while its client is known.
-- Only a change that's made for a credential's owner adds, rotates or deletes it, or writes off or
-  forgets one of its clients.
+- Only a change that's made for a credential's owner adds, rotates or deletes it, sets a settling
+  time, or writes off or forgets one of its clients.
 - No client is added beyond either quota.
+
+**Proved for every route and job,** but not checked at run time:
+- Before the deadline, the old version is never retired within a known client's settling time of a
+  use of an older version that was recorded since it became known, unless it's written off. For
+  uses that an earlier release saved, that's only tested.
 
 **Proved for every route and job,** starting from an empty store. Nothing checks these at run time,
 or in data that an earlier release saved:
-- The old version is retired in the same change as the last move or write-off.
+- If no client that's waited for has a settling time, the old version is retired in the same change
+  as the last move or write-off. Otherwise that change leaves a time for the job.
 - No client is on a version that hasn't been issued, or outlasts its credential.
 
 **Proved of the functions that the routes call:**
@@ -142,6 +183,10 @@ or in data that an earlier release saved:
 - A use of the new version does move its client, if it has the last date of that client's uses in
   the report, and is later than those on record, both as dated and as counted, and the client isn't
   turned away.
+- A move starts a client's wait at its report's arrival, or at its last use if the clock has been
+  set back. Otherwise only a later use of an older version changes the wait, to start at that use.
+- The step that follows each report, write-off and change of time retires the old version if it may
+  be. Otherwise it makes the job due at the first moment when it may, or at the deadline.
 - Adding to a history loses no use, though it may forget the silences around one. Its spans stay in
   order, and are never more than 64.
 - The replies to a report, `GET /credentials/:id` and `/versions` have the stored valid versions.
@@ -159,7 +204,9 @@ statuses and sends the answer as it is, is only tested. So is the reply to a rep
 **Only tested:**
 - That the routes accept valid requests, and refuse others with the right status. The whole server
   is compared with a plain model of the spec, with three clients, uses that are late, tied or dated
-  ahead, repeated reports, write-offs, forgetting, deleting and crashes.
+  ahead, repeated reports, write-offs, settling times, forgetting, deleting and crashes.
+- That the job retires the old version within a second of the last wait's end, and what `settles_at`
+  and `retires_at` show. So is the order of the stragglers.
 - Which new clients get the last places, and that `turned_away` has the others once each, in order.
 - That a job saves the retirement at the deadline. Until it has, which is at once unless the disk is
   full or failing, setting the clock back would make the old version valid again.
@@ -169,6 +216,7 @@ statuses and sends the answer as it is, is only tested. So is the reply to a rep
 - Signing in, what a gateway's key opens, and that the lists and the writes tell nobody of another
   owner's data. How long a reply takes isn't compared, and an id shows how many others were made in
   the same millisecond.
-- That acknowledged reports, rotations, write-offs and deletions survive crashes, power losses and
-  disk faults, and that requests may overlap.
-- A rotation of 10,000 clients with 660,000 uses, on the built program.
+- That acknowledged reports, rotations, write-offs, settling times and deletions survive crashes, power
+  losses and disk faults, and that requests may overlap.
+- A rotation of 10,000 clients with 660,000 uses, and one in which they all settle, on the built
+  program.
