@@ -1,14 +1,14 @@
 # Notes
 
 ## Open questions about the spec
-- **May an owner forget a moved client, or delete its credential, in the minute after a start?**
-  Taken as yes, since only stragglers stop those. So forgetting the last client that has a settling
-  time can retire the old version at once, though a gateway may still have a slip to report.
-- **Does a client that was written off, and has since settled, count in that minute?** Taken as no,
-  though it's shown as `moved`. Its write-off lasts, so no slip of its could hold the rotation open.
-- **Should gateways also get a minute after a full disk has refused their reports?** Taken as no,
-  since only a start gives one. So once there's room, the job may retire the old version before a
-  refused slip is sent again. A restart avoids that, if room is made while the service is down.
+- **What should a sweep do with a silent client that a rotation is waiting for?** The ticket would
+  forget it, but that could retire the old version under a monthly job, against rule 2, and it can't
+  be forgotten by name either. Taken as: the sweep leaves it, and forgets the rest. So runners that
+  were known when a rotation began keep their places until they're written off or it ends.
+- **Is a use that's dated ahead "at or after `silent_since`" by its date, or by its arrival?** Taken
+  as its arrival, which is what `last_used_at` shows. The two are at most five minutes apart.
+- **Does a preview use up its `idempotency-key`?** Taken as no, since it changes nothing. It ignores
+  the key, so a repeat is worked out afresh, and the real sweep may have the same key.
 
 ## Rules that must always hold
 1. A credential never has more than two valid versions, and its newest is always one of them.
@@ -17,8 +17,8 @@
 3. A client that slips back counts as unmoved, in whatever order the reports arrive.
 4. The old version is retired within a second of when all have moved and settled, unless rule 17 holds
    it, and at the deadline at the latest. Once retired, it never comes back.
-5. Only I can rotate my credential, write off its clients or set its settling times, and no other
-   owner can see it.
+5. Only I can rotate my credential, write off or sweep its clients or set its settling times, and no
+   other owner can see it.
 6. A report or a change that was acknowledged is never lost.
 7. A client that's used every working day stays daily as its history grows.
 8. One extra run doesn't change a steady client's period, or take its prediction off its schedule.
@@ -39,6 +39,11 @@
     write-off, even just after a start.
 17. For 60 seconds after the service starts, it retires nothing early on a credential where a client
     that isn't written off has a settling time above 0.
+18. A sweep never forgets a client that has a recorded use at or after `silent_since`, or whose name
+    lacks the prefix.
+19. A sweep happens whole or not at all, even in a crash, and `forgotten` names exactly the clients
+    that it forgot.
+20. A preview changes nothing.
 
 ## Other rules
 - The service holds no secrets. It numbers a credential's versions and says which are valid.
@@ -53,6 +58,11 @@
 - Waits and the minute after a start go by the server's clock. Setting it back makes them longer,
   and setting it forward makes them shorter. A move never starts a wait before the client's last
   use.
+- In the minute after a start, an owner may still forget or sweep a moved client, or delete its
+  credential. So forgetting the last client that has a settling time can retire the old version at
+  once, though a gateway may still have a slip to report.
+- A client that was written off, and has since settled, doesn't count in that minute, though it's
+  shown as `moved`.
 - A deadline can't be moved, and a rotation can't be canceled. To finish sooner, the owner writes
   off the stragglers.
 - A deadline may be any time ahead, up to the end of the year 9999 in UTC.
@@ -69,7 +79,11 @@
 - A use of a retired version is recorded, and makes its client a straggler. It doesn't revive that
   version.
 - A client that's first seen during a rotation counts like any other.
-- A client stays known until its owner forgets it, however long it has been silent.
+- A client stays known until its owner forgets it, by name or in a sweep, however long it has been
+  silent.
+- If the server's clock has been set back, a client's `last_used_at` can be earlier than another use
+  that's on record. A sweep then goes by the later one.
+- A sweep's `prefix` or `preview` of null gets 400, so that a script's unset value can't widen it.
 - Names are compared exactly, and have 1 to 200 bytes. Two credentials may have the same name.
 - A steady client's run is on its date in UTC, or for a fixed interval, within a tenth of it and at
   most 20 hours. So a job on the 1st and the 16th isn't steady, and nor is one on the month's first

@@ -103,6 +103,9 @@ replica calls at least every five minutes, and reports take up to a minute, 600 
   wait.
 - Gateways can't report while the service is down. So for 60 seconds after it starts, it retires
   nothing early on a credential where a client that isn't written off has a time above 0.
+- **Gateways get no such minute after a full disk has refused their reports.** Once there's room, the
+  job may retire the old version before a refused slip is sent again. To avoid that, stop the
+  service, make room, and then start it.
 
 A rotation's `retires_at` is when the old version will be retired if nothing more happens. It's the
 deadline at the latest, and null once the rotation is over.
