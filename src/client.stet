@@ -80,6 +80,11 @@ pub fn Client.version(self) -> Version { min(@latest.version, @last_dated().vers
 // When it began to wait on the version that it's on.
 pub fn Client.wait_start(self) -> Moment { @waiting_since else @latest.at }
 
+// The history has a later use than `latest` only if our clock has been set back.
+pub fn Client.is_silent_since(self, since: Moment) -> Bool {
+  @latest.at < since and (@history.last_use() is not some(last) or last < since)
+}
+
 // Whether this use is on record: it's in the history, and the client is on no newer version unless
 // it has a use that's dated later.
 pub spec fn Client.has_recorded(self, use: Use, arrived: Moment) -> Bool {
@@ -283,4 +288,9 @@ pub fn Client.status(self, credential: Credential, now: Moment) -> Status {
   if is_on_newest and not is_waiting { return :moved }
   if @written_off_for == credential.version { return :written_off }
   if is_on_newest { :settling } else { :unmoved }
+}
+
+// Whether a rotation is under way, and has this client as a straggler.
+pub fn Client.is_waited_for(self, credential: Credential, now: Moment) -> Bool {
+  credential.is_rotating(now) and @status(credential, now).is_straggler
 }

@@ -6,7 +6,7 @@ import server/jobs
 import server/verbs { Verbs }
 import ./access { Owner }
 import ./credential { Credential, Name, Rotation, SettleSeconds }
-import ./state { database, State }
+import ./state { database, State, Sweep }
 
 pub fn add_routes(edit router: http.Router<Text>) {
   router.write("POST /credentials", create)
@@ -19,6 +19,11 @@ pub fn add_routes(edit router: http.Router<Text>) {
   router.write("DELETE /credentials/:id/clients", forget_client)
   router.write("PUT /credentials/:id/settling", set_settling)
   router.write("DELETE /credentials/:id/settling", remove_client_settling)
+
+  // A sweep is a single change, even if it takes all 10,000 clients.
+  router.with(http.Options { cpu: 5s }, group => {
+    group.write("POST /credentials/:id/sweeps", sweep_clients)
+  })
 
   router.background(() => {
     jobs.when_due(database, s => s.credentials.times(it => it.due), State.retire_if_due)
@@ -184,6 +189,20 @@ fn forget_client(
   database.write(request, caller, (state, tx) => {
     state.forget_client(edit tx, access.writer(tx).key(id), named.client)
     http.empty(204)
+  })
+}
+
+// A null prefix is refused, since taking it for none would sweep clients of every name.
+data NewSweep { silent_since: Moment, prefix: Name? = none }
+NewSweep is Json { null_is_none = false }
+
+data SweepResponse is Json { forgotten: List<Text> }
+
+fn sweep_clients(caller: SignedIn<Text>, request: Request, id: Str, new: NewSweep) -> Response {
+  sweep = Sweep { silent_since: new.silent_since, prefix: new.prefix else "" }
+  database.write(request, caller, (state, tx) => {
+    forgotten = state.sweep(edit tx, access.writer(tx).key(id), sweep)
+    http.json_of(200, SweepResponse { forgotten })
   })
 }
 

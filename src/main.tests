@@ -1247,6 +1247,202 @@ test "whatever fails, a settled rotation ends, and an end that was shown is neve
   })
 }
 
+// ## Sweeps
+
+data SentSweep is json.Json { silent_since: Moment, prefix: Text? }
+
+// `since` is a week ago, unless it's given.
+fn sweep(owner: TestClient, path: Str, prefix: Text? = none, since: Moment? = none) -> Reply {
+  silent_since = since else (now() - day * 7)
+  owner.post("{path}/sweeps", json.encode(SentSweep { silent_since, prefix }))
+}
+
+data Swept is json.Json { forgotten: List<Text> }
+
+fn forgotten(reply: Reply) -> List<Text> {
+  expect reply.status() == 200
+  json.decode<Swept>(reply.body).forgotten
+}
+
+fn known(owner: TestClient, path: Str) -> Text { statuses(owner, path).replace("=moved", "") }
+
+fn used_ago(client: Str, ago: Duration) -> Sent { Sent { client, version: 1, at: now() - ago } }
+
+const the_five = "CI-4 ci-1 ci-2 ci-3 invoices"
+
+fn with_the_five(scene: fn(TestClient, Str)) {
+  with_server(() => {
+    ann = sign_up("ann")
+    db = register(ann)
+    _ = report(ann, db, [
+      used_ago("ci-1", day * 10),
+      used_ago("ci-2", day * 8),
+      used_ago("ci-3", 1h),
+      used_ago("CI-4", day * 10),
+      used_ago("invoices", day * 20),
+    ])
+    scene(ann, db)
+  })
+}
+
+test "a sweep forgets the silent clients whose names begin with its prefix" with scenarios {
+  with_the_five((ann, db) => {
+    expect sweep(ann, db, "i-").body == `{"forgotten":[]}`
+    expect sweep(ann, db, "ci-").body == `{"forgotten":["ci-1","ci-2"]}`
+    expect known(ann, db) == "CI-4 ci-3 invoices"
+    expect forgotten(sweep(ann, db, "ci-")) == []
+    expect forgotten(sweep(ann, db)) == ["CI-4", "invoices"]
+    expect known(ann, db) == "ci-3"
+  })
+}
+
+test "a client is silent by when its last use happened, and not at a tie" with scenarios {
+  with_server(() => {
+    ann = sign_up("ann")
+    (db, nine) = (register(ann), utc("2027-02-28T09"))
+    for sent in [
+      Sent { client: "a", version: 1, at: nine },
+      Sent { client: "b", version: 1, at: nine - 1s },
+      used_ago("c", 1h),
+      used_ago("c", day * 30),
+      used_ago("d", day * 30),
+    ] {
+      _ = report(ann, db, [sent])
+    }
+
+    expect forgotten(sweep(ann, db, since: nine)) == ["b", "d"]
+  })
+}
+
+test "a use that's dated ahead keeps a client as of its arrival" with scenarios {
+  with_server(() => {
+    ann = sign_up("ann")
+    (db, sent_at) = (register(ann), now())
+    _ = report(ann, db, [Sent { client: "web", version: 1, at: sent_at + 4m }])
+    wait(1m)
+    expect forgotten(sweep(ann, db, since: sent_at)) == []
+    expect forgotten(sweep(ann, db, since: now())) == ["web"]
+  })
+}
+
+test "a use on record keeps a client, even if setting the clock back has hidden it" with scenarios {
+  with_one_client((ann, db) => {
+    moved_at = now()
+    _ = use(ann, db, "web", 2)
+    move_clock(-1h)
+    _ = report(ann, db, [used_ago("web", day * 10)])
+    move_clock(2h)
+    expect ann.get("{db}/clients").text_at("clients.0.last_used_at").starts_with("2027-02-19")
+    expect forgotten(sweep(ann, db, since: moved_at)) == []
+  })
+}
+
+test "a swept client loses its history and its own time, on that credential alone" with scenarios {
+  with_server(() => {
+    ann = sign_up("ann")
+    (db, other) = (register(ann), register(ann))
+    for path in [db, other] {
+      _ = report(ann, path, [12, 11, 10].map(days => used_ago("ci-1", day * days)))
+      expect set_settling(ann, path, 60, "ci-1").status() == 200
+    }
+
+    expect forgotten(sweep(ann, db, "ci-1")) == ["ci-1"]
+    kill()
+    start([])
+    expect known(ann, db) == ""
+    kept = ann.get("{other}/clients")
+    expect kept.int_at("clients.0.settle_seconds") == 60
+    expect kept.int_at("clients.0.rhythm.every_seconds") == 86_400
+
+    _ = use(ann, db, "ci-1", 1)
+    for field in ["rhythm", "settle_seconds"] {
+      expect ann.get("{db}/clients").json_at("clients.0.{field}") == "null"
+    }
+  })
+}
+
+test "a sweep of a full credential frees its places at once" with scenarios {
+  set_time_limit(120s)
+  with_server(() => {
+    ann = sign_up("ann")
+    (db, names) = (register(ann), List.filled_by(10_000, i => "ci-{i}"))
+    for batch in names.chunks(1_000) {
+      _ = report(ann, db, batch.map(name => used_ago(name, day * 10)))
+    }
+
+    expect turned_away(use(ann, db, "web", 1)) == `["web"]`
+    turned_away_at = ann.get(db).text_at("last_turned_away_at")
+    wait(1m)
+    swept = forgotten(sweep(ann, db))
+    expect swept == names.sorted() and swept[..3] == ["ci-0", "ci-1", "ci-10"]
+    expect ann.get(db).text_at("last_turned_away_at") == turned_away_at
+    expect turned_away(use(ann, db, "web", 1)) == "[]" and known(ann, db) == "web"
+  })
+}
+
+test "a sweep that's repeated under its key gets its first reply, and forgets no more"
+    with scenarios {
+  with_the_five((ann, db) => {
+    (keyed, since) = (ann.with_header("idempotency-key", "k"), now() - day * 7)
+    expect forgotten(sweep(keyed, db, "ci-", since)) == ["ci-1", "ci-2"]
+    _ = report(ann, db, [used_ago("ci-9", day * 10)])
+    expect forgotten(sweep(keyed, db, "ci-", since)) == ["ci-1", "ci-2"]
+    expect known(ann, db) == "CI-4 ci-3 ci-9 invoices"
+  })
+}
+
+test "a sweep needs a time that has come, a prefix of 1 to 200 bytes if any, and the owner"
+    with scenarios {
+  with_the_five((ann, db) => {
+    since = `"silent_since":"2027-02-22T09:00:00Z"`
+    for (fields, bad) in [
+      ("", "silent_since"),
+      (`"silent_since":"last week"`, "silent_since"),
+      (`"silent_since":"2027-03-01T10:01:00Z"`, "silent_since"),
+      (since + `,"prefix":""`, "prefix"),
+      (since + `,"prefix":null`, "prefix"),
+      (since + `,"prefix":"` + "é".repeat(100) + `x"`, "prefix"),
+    ] {
+      refused = ann.post("{db}/sweeps", "\{{fields}}")
+      expect refused.status() == 400 and refused.text_at("field") == bad
+    }
+
+    expect sweep(ann, db, since: now() + 1s).text_at("error") == "in_the_future"
+    expect forgotten(sweep(ann, db, "é".repeat(100))) == []
+    expect sweep(sign_up("bo"), db).status() == 404
+    expect sweep(add_gateway(ann), db).status() == 401
+    expect known(ann, db) == the_five
+    expect forgotten(sweep(ann, register(ann))) == []
+  })
+}
+
+test "a sweep leaves the clients that a rotation is waiting for, until its deadline"
+    with scenarios {
+  with_settling("cron etl job web", scene: (ann, db) => {
+    _ = use_at("10:00", ann, db, "etl", 2)
+    _ = write_off(ann, db, "job")
+    _ = use_at("10:15", ann, db, "web", 2)
+    go_to("10:20")
+    expect statuses(ann, db) == "cron=unmoved etl=moved job=written_off web=settling"
+    expect forgotten(sweep(ann, db, since: now())) == ["etl", "job"]
+    expect outlook(ann, db) == "[1,2] 18:00:00 cron=unmoved web=settling@10:25:00"
+    go_to("18:00")
+    expect forgotten(sweep(ann, db, since: now())) == ["cron", "web"]
+  })
+}
+
+test "in the minute after a start, a sweep retires the old version only if it leaves a client"
+    with scenarios {
+  (prefix, expected): (Text?, Text) = each(("web", "[2] null job=moved"), (none, "[1,2] 18:00:00 "))
+  with_settling("job web", scene: (ann, db) => {
+    _ = set_settling(ann, db, 0, "job")
+    _ = use_at("09:30", ann, db, "job", 2)
+    have_outage(ann, db)
+    expect sweep(ann, db, prefix, now()).status() == 200
+    expect outlook(ann, db) == expected
+  })
+}
+
 // ## Faults
 
 // What Ann is shown of a credential, as in "[1,2] cron=unmoved".
@@ -1643,6 +1839,8 @@ fn set_up_customer(name: Str) -> Customer {
   ])
   _ = use(gateway, db, "{name} gone", 1)
   _ = owner.delete("{db}/clients?client={name}%20gone")
+  _ = report(gateway, db, [used_ago("{name} runner", day * 10)])
+  _ = sweep(owner, db, "{name} run")
   _ = rotate(owner, db, now() + day)
   _ = write_off(owner, db, "{name} cron")
   _ = owner.delete("{db}/write-offs?client={name}%20cron")
@@ -1703,6 +1901,7 @@ test "nobody else can tell who uses Ann's credential, or how its rotation is goi
       _ = set_settling(other, db, 0, "bo cron")
       _ = other.delete("{db}/settling?client=bo%20cron")
       _ = other.delete("{db}/clients?client=payroll")
+      _ = sweep(other, db, since: now())
       _ = other.delete(db)
     }
   })

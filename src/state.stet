@@ -279,7 +279,7 @@ pub fn State.set_client_settling(
 pub fn State.forget_client(edit self, edit tx: Tx, key: CredentialKey, name: Str) {
   credential = @credential(key)
   client = error.found(@clients.get((key.0, key.1, name)))
-  if credential.is_rotating(tx.now) and client.status(credential, tx.now).is_straggler {
+  if client.is_waited_for(credential, tx.now) {
     fail error.conflict("the rotation is waiting for this client", code: "straggler")
   }
 
@@ -288,6 +288,41 @@ pub fn State.forget_client(edit self, edit tx: Tx, key: CredentialKey, name: Str
   // It may be a straggler whose deadline has just come. If that wasn't saved, setting the clock
   // back would reopen the rotation without it.
   @retire_if_due(edit tx, key)
+}
+
+// Which clients a sweep asks for. An empty prefix takes any name.
+pub data Sweep { silent_since: Moment, prefix: Text }
+
+// The clients that a sweep would forget, in the order of their names. It leaves any that a rotation
+// is waiting for, since those can't be forgotten by name either.
+pub fn State.sweepable(self, key: CredentialKey, sweep: Sweep, now: Moment) -> List<Text> {
+  credential = @credential(key)
+  if sweep.silent_since > now {
+    fail error.with_field(
+      error.bad_request("that time is in the future", code: "in_the_future"),
+      "silent_since",
+    )
+  }
+
+  var names = List<Text>()
+  for row in @clients.all().under(key) {
+    (name, client) = (row.key().2, row.value())
+    if name.starts_with(sweep.prefix)
+        and client.is_silent_since(sweep.silent_since)
+        and not client.is_waited_for(credential, now) {
+      names.push(name)
+    }
+  }
+
+  names
+}
+
+// Forgets those clients, and returns their names.
+pub fn State.sweep(edit self, edit tx: Tx, key: CredentialKey, sweep: Sweep) -> List<Text> {
+  names = @sweepable(key, sweep, tx.now)
+  for name in names { @clients.remove((key.0, key.1, name)) }
+  @retire_if_due(edit tx, key)
+  names
 }
 
 // Deleting a credential ends all of its versions, so the stragglers have to be written off first.

@@ -267,7 +267,12 @@ test "a rotation never forgets a straggler, and only the owner forgets another c
 
 test "a straggler that's forgotten at the deadline isn't left out of a reopened rotation" {
   var state = waiting(), tx = saved_state.fake_tx("ann", now + 1h)
-  state.forget_client(edit tx, key, "cron")
+  if each(true, false) {
+    state.forget_client(edit tx, key, "cron")
+  } else {
+    expect state.sweep(edit tx, key, Sweep { silent_since: now, prefix: "" }) == ["cron"]
+  }
+
   expect state.credential(key).valid_versions(now) == [2]
 }
 
