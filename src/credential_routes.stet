@@ -193,13 +193,22 @@ fn forget_client(
 }
 
 // A null prefix is refused, since taking it for none would sweep clients of every name.
-data NewSweep { silent_since: Moment, prefix: Name? = none }
+data NewSweep { silent_since: Moment, prefix: Name? = none, preview: Bool = false }
 NewSweep is Json { null_is_none = false }
 
 data SweepResponse is Json { forgotten: List<Text> }
 
 fn sweep_clients(caller: SignedIn<Text>, request: Request, id: Str, new: NewSweep) -> Response {
   sweep = Sweep { silent_since: new.silent_since, prefix: new.prefix else "" }
+
+  // A preview is a read, so it doesn't even use up an idempotency key.
+  if new.preview {
+    (key, now) = (access.owner(caller).key(id), Clock.now())
+    return database.read(request, state => {
+      http.json_of(200, SweepResponse { forgotten: state.sweepable(key, sweep, now) })
+    })
+  }
+
   database.write(request, caller, (state, tx) => {
     forgotten = state.sweep(edit tx, access.writer(tx).key(id), sweep)
     http.json_of(200, SweepResponse { forgotten })

@@ -1249,12 +1249,18 @@ test "whatever fails, a settled rotation ends, and an end that was shown is neve
 
 // ## Sweeps
 
-data SentSweep is json.Json { silent_since: Moment, prefix: Text? }
+data SentSweep is json.Json { silent_since: Moment, prefix: Text?, preview: Bool? }
 
 // `since` is a week ago, unless it's given.
-fn sweep(owner: TestClient, path: Str, prefix: Text? = none, since: Moment? = none) -> Reply {
+fn sweep(
+  owner: TestClient,
+  path: Str,
+  prefix: Text? = none,
+  since: Moment? = none,
+  preview: Bool? = none,
+) -> Reply {
   silent_since = since else (now() - day * 7)
-  owner.post("{path}/sweeps", json.encode(SentSweep { silent_since, prefix }))
+  owner.post("{path}/sweeps", json.encode(SentSweep { silent_since, prefix, preview }))
 }
 
 data Swept is json.Json { forgotten: List<Text> }
@@ -1391,6 +1397,30 @@ test "a sweep that's repeated under its key gets its first reply, and forgets no
   })
 }
 
+test "a preview says what a sweep would forget now, and changes nothing" with scenarios {
+  with_the_five((ann, db) => {
+    before = ann.get("{db}/clients").body
+    expect forgotten(sweep(ann, db, "ci-", preview: true)) == ["ci-1", "ci-2"]
+    expect ann.get("{db}/clients").body == before
+    _ = use(ann, db, "ci-1", 1)
+    expect forgotten(sweep(ann, db, "ci-", preview: false)) == ["ci-2"]
+  })
+}
+
+test "a preview doesn't use up its idempotency key, and works on a full disk" with scenarios {
+  with_the_five((ann, db) => {
+    (keyed, since) = (ann.with_header("idempotency-key", "k"), now() - day * 7)
+    set_disk_fault(:full)
+    expect use(ann, db, "web", 1).status() == 507
+    expect forgotten(sweep(keyed, db, "ci-", since, preview: true)) == ["ci-1", "ci-2"]
+    set_disk_fault(:ok)
+    _ = use(ann, db, "ci-1", 1)
+    expect forgotten(sweep(keyed, db, "ci-", since, preview: true)) == ["ci-2"]
+    expect forgotten(sweep(keyed, db, "ci-", since)) == ["ci-2"]
+    expect known(ann, db) == "CI-4 ci-1 ci-3 invoices"
+  })
+}
+
 test "a sweep needs a time that has come, a prefix of 1 to 200 bytes if any, and the owner"
     with scenarios {
   with_the_five((ann, db) => {
@@ -1402,17 +1432,20 @@ test "a sweep needs a time that has come, a prefix of 1 to 200 bytes if any, and
       (since + `,"prefix":""`, "prefix"),
       (since + `,"prefix":null`, "prefix"),
       (since + `,"prefix":"` + "é".repeat(100) + `x"`, "prefix"),
+      (since + `,"preview":"yes"`, "preview"),
+      (since + `,"preview":null`, "preview"),
     ] {
       refused = ann.post("{db}/sweeps", "\{{fields}}")
       expect refused.status() == 400 and refused.text_at("field") == bad
     }
 
-    expect sweep(ann, db, since: now() + 1s).text_at("error") == "in_the_future"
-    expect forgotten(sweep(ann, db, "é".repeat(100))) == []
-    expect sweep(sign_up("bo"), db).status() == 404
-    expect sweep(add_gateway(ann), db).status() == 401
+    preview = each(true, false)
+    expect sweep(ann, db, since: now() + 1s, preview: preview).text_at("error") == "in_the_future"
+    expect forgotten(sweep(ann, db, "é".repeat(100), preview: preview)) == []
+    expect sweep(sign_up("bo"), db, preview: preview).status() == 404
+    expect sweep(add_gateway(ann), db, preview: preview).status() == 401
     expect known(ann, db) == the_five
-    expect forgotten(sweep(ann, register(ann))) == []
+    expect forgotten(sweep(ann, register(ann), preview: preview)) == []
   })
 }
 
@@ -1424,7 +1457,10 @@ test "a sweep leaves the clients that a rotation is waiting for, until its deadl
     _ = use_at("10:15", ann, db, "web", 2)
     go_to("10:20")
     expect statuses(ann, db) == "cron=unmoved etl=moved job=written_off web=settling"
-    expect forgotten(sweep(ann, db, since: now())) == ["etl", "job"]
+    for preview in [true, false] {
+      expect forgotten(sweep(ann, db, since: now(), preview: preview)) == ["etl", "job"]
+    }
+
     expect outlook(ann, db) == "[1,2] 18:00:00 cron=unmoved web=settling@10:25:00"
     go_to("18:00")
     expect forgotten(sweep(ann, db, since: now())) == ["cron", "web"]
@@ -1901,7 +1937,7 @@ test "nobody else can tell who uses Ann's credential, or how its rotation is goi
       _ = set_settling(other, db, 0, "bo cron")
       _ = other.delete("{db}/settling?client=bo%20cron")
       _ = other.delete("{db}/clients?client=payroll")
-      _ = sweep(other, db, since: now())
+      for preview in [true, false] { _ = sweep(other, db, since: now(), preview: preview) }
       _ = other.delete(db)
     }
   })
