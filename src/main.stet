@@ -41,6 +41,8 @@ fn main() {
 
   http_config = http.Config {
     max_body: 65_536,
+    // A repeated sweep gets its first reply: up to 10,000 names, of 1,200 bytes each when escaped.
+    max_kept_response: 12 << 20,
     logged_params: ["id"],  // The log shows each write's :id, so it mustn't be a secret.
   }
 

@@ -17,6 +17,8 @@ data Use is Json { client: Text, version: Int, at: Moment }
 data Receipt is Json { valid_versions: List<Int>, turned_away: List<Text> }
 data Straggler is Json { next_expected_at: Moment?, settles_at: Moment? }
 data Stragglers is Json { stragglers: List<Straggler> }
+data Sweep is Json { silent_since: Moment, preview: Bool }
+data Swept is Json { forgotten: List<Text> }
 
 // Starts the server, and waits until it says that it's ready.
 fn start() -> exec.Child {
@@ -108,6 +110,33 @@ fn settle_everyone(api: web.Client, id: Str) {
   check(report(api, id, []) == [3], "a time of 0 retires the old version")
 }
 
+// Sweeps a full credential whose names give the longest reply, of nearly 12 MB.
+fn sweep_everyone(api: web.Client, at: Moment) {
+  id = api.post_json<Created>("/credentials", `{"name":"runners"}`).id
+  names = List.filled_by(clients, i => {
+    // Each digit is a control character too, from 0x10 to 0x19.
+    var name = "\u{1}".repeat(196)
+    for digit in i.zero_pad(4).bytes { name.push_char(Char(digit - '0' + 0x10)) }
+    name
+  })
+
+  for batch in names.chunks(500) {
+    _ = report(api, id, batch.map(client => Use { client, version: 1, at }))
+  }
+
+  for (step, preview) in [("preview", true), ("sweep", false), ("repeat the sweep", false)] {
+    body = json.encode(Sweep { silent_since: at + 1s, preview })
+    request = web.Request { method: "POST", body: :json(body), headers: [("idempotency-key", "s")] }
+    timed(step, () => {
+      swept = json.decode<Swept>(api.request("/credentials/{id}/sweeps", request).body)
+      check(swept.forgotten == names, "every client is named")
+    })
+  }
+
+  left = api.get("/credentials/{id}/clients").body
+  check(left.utf8() == `{"clients":[]}`, "no client is left")
+}
+
 fn main() {
   url = settings.url("URL") else panic("URL isn't set")
   var api = web.Client { site: web.site(url) }, server = start()
@@ -155,6 +184,8 @@ fn main() {
   timed("delete", () => {
     _ = api.request("/credentials/{id}", web.Request { method: "DELETE" })
   })
+
+  sweep_everyone(api, latest - 24h)
 
   // On Windows, :term is a kill.
   stopped = exec.stop(server, :term, 10s)
