@@ -1479,6 +1479,38 @@ test "in the minute after a start, a sweep retires the old version only if it le
   })
 }
 
+test "of two sweeps and a use at once, each client is forgotten once, and the use is kept"
+    with scenarios {
+  with_the_five((ann, db) => {
+    _ = set_settling(ann, db, 60, "ci-1")
+    answers = simulate(only: [], () => tasks.map_index(3, task => {
+      if task > 0 { return forgotten(sweep(ann, db, "ci-")) }
+      expect report(ann, db, [used_ago("ci-1", 0s)]).status() == 200
+      []
+    }))
+
+    // If it was swept before its use came, it's new, and has no time of its own.
+    expect known(ann, db) == "CI-4 ci-1 ci-3 invoices"
+    is_new = ann.get("{db}/clients").json_at("clients.1.settle_seconds") == "null"
+    expect answers.sorted() == [[], [], if is_new { ["ci-1", "ci-2"] } else { ["ci-2"] }]
+  })
+}
+
+test "whatever fails, a sweep is saved whole or not at all, and its repeat names whom it forgot"
+    with scenarios {
+  set_time_limit(120s)
+  with_the_five((ann, db) => {
+    (keyed, since) = (ann.with_header("idempotency-key", "k"), now() - day * 7)
+    reply = simulate(() => sweep(keyed, db, since: since))
+    power_loss()
+    start([])
+    found = known(ann, db)
+    expect found == "ci-3" or (found == the_five and reply.end is not :status(200))
+    expect forgotten(sweep(keyed, db, since: since)) == ["CI-4", "ci-1", "ci-2", "invoices"]
+    expect known(ann, db) == "ci-3"
+  })
+}
+
 // ## Faults
 
 // What Ann is shown of a credential, as in "[1,2] cron=unmoved".
@@ -1574,6 +1606,7 @@ type Action =
   | give_up(Who)
   | take_back(Who)
   | forget(Who)
+  | sweep(since: When, only: Who?, is_preview: Bool)  // by the first letter of that name
   | set_time(Wait)
   | set_own_time(Who, Wait?)
   | a_minute_passes
@@ -1704,6 +1737,18 @@ fn Model.forget(edit self, who: Who) -> Int {
   204
 }
 
+// Returns the clients that it forgets, or none if it's refused.
+fn Model.sweep(edit self, since: When, only: Who?) -> List<Text>? {
+  if since.minutes > 0 { return none }
+  var gone = List<Text>()
+  for who in @known() {
+    is_heard = @uses.any(each => each.who == who and each.counted >= (@minute + since.minutes) * 60)
+    if not is_heard and (only else who) == who and @forget(who) == 204 { gone.push(who.name) }
+  }
+
+  gone.sorted()
+}
+
 fn Model.delete(edit self) -> Int {
   if @is_rotating() and not @stragglers().is_empty() { return 409 }
   self = Model { minute: @minute, caught_up_at: @caught_up_at }
@@ -1778,6 +1823,17 @@ fn Pair.act(edit self, action: Action) {
     }
     :forget(who) => {
       expect @owner.delete("{@path}/clients?client={who.name}").status() == @model.forget(who)
+    }
+    :sweep(since, only, is_preview) => {
+      prefix = only.map(who => copy who.name[..1])
+      reply = sweep(@owner, @path, prefix, @at(@model.minute + since.minutes), is_preview)
+      var swept = copy @model
+      match swept.sweep(since, only) {
+        some(names) => expect forgotten(reply) == names
+        none => expect reply.status() == 400
+      }
+
+      if not is_preview { @model = swept }
     }
     :set_time(chosen) => {
       expect set_settling(@owner, @path, chosen.seconds).status() == 200
@@ -1860,6 +1916,19 @@ test "it agrees too once clients are settling" (chosen: Wait, but: Who?, actions
   set_time_limit(120s)
   opening: List<Action> = [:all_move(none), :set_time(chosen), :begin, :all_move(but)]
   compare_with_model(opening + actions)
+}
+
+test "it agrees too on a sweep in the middle of a rotation" (
+  chosen: Wait,
+  but: Who?,
+  only: Who?,
+  actions: Actions,
+) with scenarios {
+  set_time_limit(120s)
+  opening: List<Action> = [:all_move(none), :set_time(chosen), :begin, :all_move(but)]
+  sweeps: List<Action> = [:sweep(:just_now, only, true), :sweep(:just_now, only, false)]
+  (first, rest) = (actions.first_items(3), actions[min(3, actions.size)..])
+  compare_with_model(opening + first + sweeps + rest)
 }
 
 // ## Every route
