@@ -82,7 +82,14 @@ pub fn Client.wait_start(self) -> Moment { @waiting_since else @latest.at }
 
 // The history has a later use than `latest` only if our clock has been set back.
 pub fn Client.is_silent_since(self, since: Moment) -> Bool {
+  claim result == @has_no_use_since(since)
+
   @latest.at < since and (@history.last_use() is not some(last) or last < since)
+}
+
+// The same rule, written apart from the code that decides it.
+pub spec fn Client.has_no_use_since(self, since: Moment) -> Bool {
+  @latest.at < since and every span in @history.spans { span.last < since }
 }
 
 // Whether this use is on record: it's in the history, and the client is on no newer version unless

@@ -3,6 +3,7 @@ import error
 import json { Json }
 import server/http { Created, Reply, Request, Response, SignedIn }
 import server/jobs
+import server/saved_state
 import server/verbs { Verbs }
 import ./access { Owner }
 import ./credential { Credential, Name, Rotation, SettleSeconds }
@@ -199,6 +200,10 @@ NewSweep is Json { null_is_none = false }
 data SweepResponse is Json { forgotten: List<Text> }
 
 fn sweep_clients(caller: SignedIn<Text>, request: Request, id: Str, new: NewSweep) -> Response {
+  claim if new.preview {
+    saved_state.Database.write never called and saved_state.Database.change never called
+  }
+
   sweep = Sweep { silent_since: new.silent_since, prefix: new.prefix else "" }
 
   // A preview is a read, so it doesn't even use up an idempotency key.
