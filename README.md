@@ -61,6 +61,7 @@ use invoices 2 now                   # {"valid_versions":[2],"turned_away":[]}
 | `POST /credentials/:id/write-offs` | Takes a `client`, which this rotation then doesn't wait for |
 | `DELETE /credentials/:id/write-offs?client=NAME` | Takes that back |
 | `DELETE /credentials/:id/clients?client=NAME` | Forgets a client, unless a rotation is waiting for it |
+| `POST /credentials/:id/sweeps` | Takes `silent_since`, and optionally `prefix` and `preview`. Forgets the silent clients that no rotation is waiting for, and returns their names as `forgotten` |
 | `PUT /credentials/:id/settling` | Takes `seconds`, a whole number from 0 to 2,592,000, and sets the credential's settling time. With a `client` too, it sets that client's own |
 | `DELETE /credentials/:id/settling?client=NAME` | Removes a client's own time |
 
@@ -78,7 +79,32 @@ credential's `last_turned_away_at`, which is when the latest such report arrived
 A gateway should give each report an `idempotency-key` header, and use the same one if it tries
 again. The report is then recorded once, and each reply has the first `turned_away` and the versions
 that are valid by then. While memory is over half full, the store keeps no reply of over 2,000
-bytes, so the repeat of a report with such a long `turned_away` gets 409 `already_done`.
+bytes, so the repeat of a report with such a long `turned_away` gets 409 `already_done`. So does
+that of a sweep with such a long `forgotten`.
+
+## Sweeps
+
+Short-lived clients, such as build runners, keep their places in the quotas until they're forgotten.
+A sweep forgets many at once, so you can run one every night. To go on from the example above:
+
+```sh
+use ci-1 2 '10 days ago'; use ci-2 2 '1 hour ago'
+week='"silent_since":"'$(at '7 days ago')'"'
+curl -s $db/sweeps -H "$owner" --json '{'$week',"prefix":"ci-","preview":true}'  # only says whom
+curl -s $db/sweeps -H "$owner" --json '{'$week',"prefix":"ci-"}'                 # {"forgotten":["ci-1"]}
+```
+
+**A sweep with no prefix can take a monthly job too,** since that's silent for weeks at a time. The
+next rotation then wouldn't wait for it. So give a prefix, and try a preview first.
+
+- A client is silent if its `last_used_at` is before `silent_since`, which can't be in the future.
+- `prefix` has 1 to 200 bytes, and is compared exactly with the start of each name.
+- `forgotten` is in the order of the list of clients. With `preview` true, it's what the sweep would
+  give now, and nothing changes.
+- A swept client is gone as if you'd forgotten it by name, with its history and its own settling
+  time. Its places in the quotas are free at once, and it's new if it's reported again.
+- **A sweep leaves the stragglers of a rotation that's under way,** however silent they are, until
+  you write them off or it ends. So sweep just before you start one.
 
 ## Settling
 
@@ -194,23 +220,32 @@ or in data that an earlier release saved:
   order, and are never more than 64.
 - The replies to a report, `GET /credentials/:id` and `/versions` have the stored valid versions.
   Those two GETs, and their refusals, don't depend on another owner's credentials or clients.
+- A sweep forgets just that credential's silent clients that have the prefix and that no rotation is
+  waiting for. `forgotten` names those and no others, as a preview does, and no other client
+  changes. It's refused only for an unknown credential or a time in the future, and leaves
+  `last_turned_away_at` as it was.
+- A sweep never forgets a client that has a recorded use at or after `silent_since`, even if the
+  clock has been set back. A use that was dated ahead counts from its arrival.
+- The handler of a preview starts no change to the store.
 - The lists of clients and stragglers have each client with a status that was asked for, and no
   other.
 - `POST /join` makes an account only after the check of its code has passed. The check itself is
   only tested.
 
 These proofs stop at the handlers. That each passes the real caller and the time, asks for the right
-statuses and sends the answer as it is, is only tested. So is the reply to a repeated report.
+statuses or sweep, and sends the answer as it is, is only tested. So is the reply to a repeated
+report or sweep.
 
 **Only checked at run time:** the quota on credentials.
 
 **Only tested:**
 - That the routes accept valid requests, and refuse others with the right status. The whole server
   is compared with a plain model of the spec, with three clients, uses that are late, tied or dated
-  ahead, repeated reports, write-offs, settling times, forgetting, deleting and crashes.
+  ahead, repeated reports, write-offs, settling times, forgetting, sweeps, deleting and crashes.
 - That the job retires the old version within a second of the last wait's end, and what `settles_at`
   and `retires_at` show. So is the order of the stragglers.
 - Which new clients get the last places, and that `turned_away` has the others once each, in order.
+- That a sweep is saved whole or not at all, whatever fails, and that `forgotten` is in order.
 - That a job saves the retirement at the deadline. Until it has, which is at once unless the disk is
   full or failing, setting the clock back would make the old version valid again.
 - Rhythms and predictions, on drawn schedules with an extra run, changes of schedule, uneven gaps and
@@ -221,5 +256,5 @@ statuses and sends the answer as it is, is only tested. So is the reply to a rep
   the same millisecond.
 - That acknowledged reports, rotations, write-offs, settling times and deletions survive crashes, power
   losses and disk faults, and that requests may overlap.
-- A rotation of 10,000 clients with 660,000 uses, and one in which they all settle, on the built
-  program.
+- A rotation of 10,000 clients with 660,000 uses, one in which they all settle, and a sweep of
+  10,000 with the longest reply, on the built program.
