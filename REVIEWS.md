@@ -1,0 +1,88 @@
+# Reviews
+
+## 2027-01-07, of 1493c71
+
+Three bugs, each seen on the built program. Times are in UTC, and the predictions were asked for at
+about 08:25 on that day, so move their dates to repeat them.
+
+### 1. Two large reports at once can get one refused, and its slip is lost
+**Input.** A credential has `web` and 7,000 runners, named `ci-runner-` and a number of 30 digits. A
+rotation is under way, and all but one runner have moved. Two reports are sent at the same time,
+each with 999 new runners on version 2. The second also has a use of version 1 by `web`. Then the
+last runner moves.
+
+**The right answer.** Both get 200, `web` is unmoved, and the versions stay `[1,2]`. Each report is
+within README.md's 1,000 uses and 1 MiB, and rule 11 says that a known client's use in a valid report
+is recorded.
+
+**What it did.** In four tries of four, one report got 422 `over_cpu` after a second, and saved
+nothing. In three it was the one with the slip, and the last move then gave `[2]` while `web` was on
+version 1. A gateway is told of the refusal, but may well not retry a 4xx.
+
+More simply, send a new credential eight reports of 1,000 new clients with 40-byte names. One at a
+time, all get 200 within 0.4 s. Two at a time, they take over 3 s, and two or three get 422. Reports
+of known clients weren't affected.
+
+### 2. A monthly job that's rerun twice is promised before a deadline that it will miss
+**Input.** One use at 02:00 on the 5th of each month from 2026-07 to 2027-01, and then at 02:00 on
+01-06 and 01-07. The deadline is 01-21.
+
+**The right answer.** `expected_before_deadline` is null or false. With two extra runs it isn't
+steady, and the longest gap between its last six runs is 31 days, which ends in February (rule 13).
+Taking the last three uses for one run gives February too.
+
+**What it did.** It gave true, with `every_seconds` 86400 and `next_expected_at` 01-08. So the owner
+is told that the monthly job needs no chasing. With one rerun it rightly gives false.
+
+These also give true where rule 13 doesn't allow it. Their uses are at 02:00 unless a time is given:
+- 2026-12-05, 2027-01-05, 01-06 and 01-07, with the same deadline.
+- The 7th of each month from 2026-07 to 2027-01, with retries on 01-07 at 05:00 and 08:00, and the
+  same deadline.
+- 2026-11-04, 12-02, 12-30 and 2027-01-06, with a deadline of 02-01. The longest gap ends on 02-03,
+  and NOTES.md takes the later end if it's unclear whether uses are one run or two.
+
+### 3. A client that's used once each day from Monday to Thursday isn't always daily
+**Input.** Uses on 2026-12-23 at 11:00, 12-24 at 10:00, 12-28 and 12-29 at 17:00, 12-30 at 14:00,
+12-31 at 11:00, 2027-01-04 at 14:00, and 01-05 and 01-06 at 17:00. The deadline is 01-09.
+
+**The right answer.** It's daily, and next expected on Thursday 01-07. It has missed no working day,
+and NOTES.md says that a working week has four to six days (rule 7).
+
+**What it did.** It gave `every_seconds` 453600, which is over five days, with `next_expected_at`
+Sunday 01-10 at 23:00, and `expected_before_deadline` false.
+
+Of 1,500 such clients with an hour drawn from 09:00 to 17:00 each day, and 2 to 26 weeks of history,
+67 were over 12 hours from daily. From 07:00 to 20:00, 193 were, and 44 of those had 26 weeks. None
+was with a week of five or six days.
+
+### For the owner to decide
+README.md or NOTES.md gives each of these gaps. I tried them, and each could hurt a user.
+- **Dead runners can crowd a real client out of a rotation.** With 10,000 silent runners and a
+  rotation under way, a sweep gave `[]`, and `web` was turned away. They can only be written off one
+  at a time. Once the runners had moved, the old version was retired while `web` was on it. Should a
+  sweep be able to write them off, and should turning a client away hold the rotation open?
+- **A gateway's wrong clock hides a slip.** A slip through one that's 5 s slow, just after a move, was
+  ignored, and the old version was retired. So was a slip after a move that was dated 4 minutes
+  ahead, once that move was sent again with no key. Should there be a margin?
+- **A full disk loses a slip.** It got 507 two minutes before its client settled, and the old version
+  was retired within 30 s of there being room. Should gateways get their minute then too?
+- **A sweep with no prefix took a monthly job,** and the next rotation ended without it. Should a
+  sweep spare a client whose next run isn't due yet?
+- **A sweep in the minute after a start can retire the old version at once,** if it takes the last
+  client that has a settling time. A gateway may still have that client's slip to report.
+- **With a full disk at the deadline,** setting the clock back made the old version valid again.
+- **A six-day job, or an hourly one on weekdays, is promised for its day off.**
+- **Without `JOIN_CODE`, strangers can fill the memory.** Under a limit of 128 MB, 267,000 clients did
+  it in 16 s, and their next report got 507. Another owner's slip was still recorded, but the repeat
+  of a sweep got 409 `already_done` in place of its names.
+
+### Also tried, with no bug found
+- The routes for credentials, clients and keys, as a stranger, another owner and each one's gateway.
+- Names and prefixes with spaces, NUL, line breaks, `+`, `%`, emoji and 200 bytes. Times with
+  offsets, nanoseconds and a leap second. Misspelled, repeated and null fields in a sweep.
+- Three sweeps of 10,000 clients at once under one key, a repeat after a kill, and settling across a
+  kill.
+- 8,000 odd histories, with gaps from a microsecond to ten years, which were all listed. 3,343 steady
+  jobs, from hourly to quarterly, which all kept their schedules after one extra run.
+
+The full disk, the clock and the sweep after a start were tried in simulated scenes.
