@@ -170,63 +170,68 @@ first new run to the last old one, so that with an extra run too, five of six ar
 ## What's proved, and what's tested
 
 Every proof takes the store library's word for how it keeps rows, and says nothing of a request that
-panics, which saves nothing.
+panics, which saves nothing. The rules protect only the clients that are known, so not one that was
+turned away, forgotten or swept. A *slip* is a use of an older version by a client that had moved.
+REVIEWS.md has the bugs that have been found in what's only tested.
 
 **Proved for every route and job,** and also checked at run time on every change:
 - A version is added only when a single one is valid, and leaves that one valid.
 - The old version is retired before the deadline only if some client is known, and every one has
   moved and settled, or been written off. A client that a rotation is waiting for is never forgotten.
-- It isn't retired early within 60 seconds of the recorded start, while a client that isn't written
-  off has a settling time. That each start is recorded is only tested.
+- It isn't retired early within 60 seconds of the service's start, while a client that isn't written
+  off has a settling time. Forgetting or sweeping the last such client lifts that at once. That the
+  service notes when it starts is only tested.
 - A client's wait starts no sooner than the report that moved it, and is never backdated after that.
 - A deadline never moves, and a saved retirement is never undone.
 - A client is added or moves only by a use that has just been reported for it. The compiler checks
   that only `POST /credentials/:id/uses` takes a report.
-- A slip that's on record is undone only by a use that's dated after it, while its client is known.
-- Only a change that's made for a credential's owner adds, rotates or deletes it, sets a settling
-  time, or writes off or forgets one of its clients.
+- A recorded slip is undone only if a use with a later date is on record too. That use may have
+  arrived first.
+- Only a credential's owner adds, rotates or deletes it, sets a settling time, or writes off or
+  forgets one of its clients.
 - No client is added beyond either quota.
 
 **Proved for every route and job,** but not checked at run time:
-- Before the deadline, the old version is never retired within a known client's settling time of a
-  use of an older version that was recorded since it became known, unless it's written off. For
-  uses that an earlier release saved, that's only tested.
+- Once a client's use of an older version is recorded, the old version isn't retired early until
+  that client's settling time has passed, unless it's written off. A use that was dated ahead counts
+  from its arrival. For uses that an earlier release saved, this is only tested.
 
 **Proved for every route and job,** starting from an empty store. Nothing checks these at run time,
 or in data that an earlier release saved:
-- If no client that's waited for has a settling time, the old version is retired in the same change
-  as the last move or write-off. Otherwise that change leaves a time for the job.
+- The last move or write-off retires the old version in the same change, unless a client that isn't
+  written off has a settling time. Then it sets a time for the background job to look again.
 - No client is on a version that hasn't been issued, or outlasts its credential.
 
 **Proved of the functions that the routes call:**
 - The valid versions are the newest, and at most the one before it, which isn't valid from the
   deadline on.
-- Each use in a report is recorded, from the decoded request to the client's row, or has its client
-  in `turned_away`. The step that takes a report refuses it only for an unknown credential or
-  version, or a date too far ahead.
+- Each use in a report that's accepted is recorded, or has its client in `turned_away`. Recording
+  fails only for an unknown credential or version, or a date too far ahead. **That doesn't prove
+  that every valid report is accepted.** The server can also refuse one for lack of disk, memory or
+  CPU time, and then none of its uses is recorded.
 - A client is turned away only if it's unknown and a quota is full, and it stays unknown. A report
   sets `last_turned_away_at` just if it turns one away.
 - A use of an older version makes its client count as not having moved, unless a use with a later
   date is on record. That holds in any order of reports, and for a use that's dated ahead. The dates
   are the gateways', so a wrong clock can still hide a slip (NOTES.md).
-- A use of the new version does move its client, if it has the last date of that client's uses in
-  the report, and is later than those on record, both as dated and as counted, and the client isn't
-  turned away.
+- A use of the new version does put its client on that version, if it's later than all of that
+  client's other uses. If it's dated ahead, its arrival has to be later than the recorded ones too.
 - A move starts a client's wait at its report's arrival, or at its last use if the clock has been
   set back. Otherwise only a later use of an older version changes the wait, to start at that use.
-- The step that follows each report, write-off and change of time retires the old version if it may
-  be. Otherwise it makes the job due at the first moment when it may, or at the deadline.
-- Adding to a history loses no use, though it may forget the silences around one. Its spans stay in
-  order, and are never more than 64.
+- Whenever a rotation is checked, the old version is retired if it may be. Otherwise the job is set
+  for the first moment when it may, or for the deadline. That every change that shortens a wait,
+  such as lowering a settling time, is followed by this check is only tested.
+- A client's history loses no use, though it may forget the silences around one. It stays in order,
+  with at most 64 entries. That it never gains a use that didn't happen is only tested.
 - The replies to a report, `GET /credentials/:id` and `/versions` have the stored valid versions.
   Those two GETs, and their refusals, don't depend on another owner's credentials or clients.
-- A sweep forgets just that credential's silent clients that have the prefix and that no rotation is
-  waiting for. `forgotten` names those and no others, as a preview does, and no other client
-  changes. It's refused only for an unknown credential or a time in the future, and leaves
-  `last_turned_away_at` as it was.
+- A sweep forgets just those of a credential's clients that have the prefix, are silent by their
+  histories and aren't holding a rotation open. `forgotten` names those and no others, as a preview
+  does. No other client changes, and nor does `last_turned_away_at`. Given enough disk, memory and
+  CPU time, it's refused only for an unknown credential or a time in the future.
 - A sweep never forgets a client that has a recorded use at or after `silent_since`, even if the
   clock has been set back. A use that was dated ahead counts from its arrival.
-- The handler of a preview starts no change to the store.
+- A preview changes no stored data.
 - The lists of clients and stragglers have each client with a status that was asked for, and no
   other.
 - `POST /join` makes an account only after the check of its code has passed. The check itself is
