@@ -86,3 +86,67 @@ README.md or NOTES.md gives each of these gaps. I tried them, and each could hur
   jobs, from hourly to quarterly, which all kept their schedules after one extra run.
 
 The full disk, the clock and the sweep after a start were tried in simulated scenes.
+
+## 2027-01-07, of 9b019bd
+
+A second review of the same code, which looked where the first didn't. It found one more bug, seen
+on the built program at about 08:50 UTC, so move its dates to repeat it.
+
+### 1. A monthly job that takes several days is called daily, and promised before a deadline that it will miss
+This is like bug 2 above, but needs no rerun. The job only keeps to its usual schedule.
+
+**Input.** A job runs at 02:00 on four nights from each month's first Monday: 2026-11-02 to 11-05,
+12-07 to 12-10, and 2027-01-04 to 01-07. The deadline is 01-21.
+
+**The right answer.** `expected_before_deadline` is null or false, since the job next runs on 02-01.
+It isn't steady, so rule 13 applies. If each night is a run, the longest gap in the last six is 25
+days, and ends on 02-01. If each week's four nights are one run, it's 35 days, and ends on 02-08.
+
+**What it did.** It gave true, with `every_seconds` 86400 and `next_expected_at` 01-08. It's still
+true 74 hours after the last use, and then there's no prediction for about a day. So an owner who
+starts a rotation in those three days is told that the job needs no chasing. A year of history gives
+the same. On fixed dates, the 4th to the 7th, it rightly gives false.
+
+These also give true where rule 13 doesn't allow it, with the same deadline:
+- A use on each hour from 09:00 to 17:00, on three days from each month's first Monday, for a year.
+- Uses at 01:00, 02:00 and 03:00 on each first Thursday of 2026, and then on each hour from 01:00 to
+  06:00 on 2027-01-07. It was called hourly. If that last run ends at 05:00, it rightly gives false.
+
+### For the owner to decide
+- **A gateway that gives each report an `idempotency-key`, as README.md tells it to, is shut out after
+  100,000 reports in a day.** That's under 1.2 a second, for all who share its key. I sent that many
+  to one credential, and then a slip by `web` to another. It got 429 `too_many` with a `retry-after`
+  of 86,370 s, also after a restart. The last straggler then moved through a second gateway, and the
+  versions became `[2]` while `web` was on version 1. A report with no `idempotency-key` was still
+  taken. It's the server library's default limit on a caller, so I don't count it as a bug, but
+  neither README.md nor NOTES.md gives it, and rule 11 reads as if there were none. Should it be
+  raised, or should gateways be told what to do at it?
+- **A short `JOIN_CODE` is soon guessed,** as README.md warns. A stranger found one of five digits in
+  12 s, after 48,213 wrong guesses, and joined. The service starts even with a code of one character.
+  Should it refuse a short one?
+- **A repeat of `POST /gateways` under its `idempotency-key` gets 409 `already_done`,** where NOTES.md
+  promises the first reply. If that reply was lost, the owner has to revoke the key and make another.
+  That looks right for a secret. Should NOTES.md say so?
+
+### Also tried, with no bug found
+- `JOIN_CODE` with spaces, `+`, `%` and accents, in JSON and in a form. Codes that are nearly right,
+  aren't text, are in the query or are left out of a repeat. Logging out, and the quotas on keys and
+  credentials.
+- Data saved in mid-rotation by b8e30e8 and by 6bf9d9e, and then settled and swept. A report was
+  repeated across the upgrade. Each earlier build then refused the data, and left it whole.
+- The data folder opened twice, reached through a link and replaced while in use, and each of its
+  files cut short or removed. Damage stops the start or loses nothing, unless it's in the journal's
+  last write after a kill. That write is then dropped with a line in the log, even if it's a
+  retirement.
+- An owner with 100,000 clients. Four sweeps or deletions of 10,000 at once, and each among other
+  reports. Twelve lists of 10,000 full histories at once. 990 rotations that were due at the same
+  moment after a kill, which all ended within 0.2 s.
+- 4,000 histories with gaps from a nanosecond to 57 years, which were all listed. 888 changes of
+  schedule, 230 jobs that missed a run, and busy runs reported in any order, which were all right.
+- Yearly and quarterly jobs, and 2,240 monthly ones in seven time zones, of which 48 were over two
+  hours off. Those that I read were a day early, and on no one date in UTC.
+- 3,120 clients with working weeks of four to six days and many calls. Two weren't daily, both with
+  random calls over 16-hour days, which I take for bug 3 above.
+- Steady jobs with long runs, with and without an extra one. They lost their period only where a run
+  was two or three uses that were a sixth of the period or more apart, which may fairly be separate
+  runs.
