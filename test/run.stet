@@ -2,50 +2,21 @@
 // longest names and full histories, in the largest reports.
 import exec
 import json { Json }
-import settings
 import tasks
 import unix
 import web
+import ./harness { Receipt, Use, check, register, report, rotate, sign_up, start, timed }
 
 const clients = 10_000
 const uses_per_report = 1_000
 const days_of_history = 66
 
-data Joined is Json { token: Text }
-data Created is Json { id: Text }
-data Use is Json { client: Text, version: Int, at: Moment }
-data Receipt is Json { valid_versions: List<Int>, turned_away: List<Text> }
 data Straggler is Json { next_expected_at: Moment?, settles_at: Moment? }
 data Stragglers is Json { stragglers: List<Straggler> }
 data Sweep is Json { silent_since: Moment, preview: Bool }
 data Swept is Json { forgotten: List<Text> }
 
-// Starts the server, and waits until it says that it's ready.
-fn start() -> exec.Child {
-  program = settings.program("PROGRAM") else panic("PROGRAM isn't set")
-  options = exec.Start { output: :pipe, error: :inherit, overrides: exec.any_environment() }
-  :started(server) = exec.start(program, options) else panic("the server didn't start")
-  if Exec.stream(server, :output)?.next() is none { panic("the server didn't start") }
-  server
-}
-
-fn check(holds: Bool, what: Str) {
-  if not holds { panic("expected that {what}") }
-}
-
-fn timed<E>(step: Str, work: fn() fails E) {
-  began = Clock.monotonic()
-  work()
-  Console.print("{step}: {(Clock.monotonic() - began).ms()} ms")
-}
-
 fn client_name(number: Int) -> Text { number.zero_pad(5).pad_start(200, 'c') }
-
-// Reports the uses, and returns the versions that are then valid.
-fn report(api: web.Client, id: Str, uses: List<Use>) -> List<Int> {
-  body = json.object().put("uses", uses).finish()
-  api.post_json<Receipt>("/credentials/{id}/uses", body).valid_versions
-}
 
 // Four gateways report at once that each client has run daily, up to `latest`.
 fn report_history(api: web.Client, id: Str, latest: Moment) {
@@ -84,8 +55,7 @@ fn set_settling(api: web.Client, id: Str, seconds: Int) {
 // A second rotation, in which every client has to settle.
 fn settle_everyone(api: web.Client, id: Str) {
   set_settling(api, id, 600)
-  deadline = json.object().put("deadline", Clock.now() + 48h).finish()
-  _ = api.post_json<Created>("/credentials/{id}/rotations", deadline)
+  rotate(api, id, Clock.now() + 48h)
   timed("start every wait", () => {
     for batch in List
         .filled_by(clients, i => Use { client: client_name(i), version: 3, at: Clock.now() })
@@ -112,7 +82,7 @@ fn settle_everyone(api: web.Client, id: Str) {
 
 // Sweeps a full credential whose names give the longest reply, of nearly 12 MB.
 fn sweep_everyone(api: web.Client, at: Moment) {
-  id = api.post_json<Created>("/credentials", `{"name":"runners"}`).id
+  id = register(api)
   names = List.filled_by(clients, i => {
     // Each digit is a control character too, from 0x10 to 0x19.
     var name = "\u{1}".repeat(196)
@@ -138,18 +108,15 @@ fn sweep_everyone(api: web.Client, at: Moment) {
 }
 
 fn main() {
-  url = settings.url("URL") else panic("URL isn't set")
-  var api = web.Client { site: web.site(url) }, server = start()
-  token = api.post_json<Joined>("/join", `{"name":"ann","password":"a long password"}`).token
-  api.auth = web.bearer_from_secret(copy token, url)
-  id = api.post_json<Created>("/credentials", `{"name":"db"}`).id
+  var server = start()
+  api = sign_up()
+  id = register(api)
   latest = Clock.now().round_down(1s)
   timed("report the history", () => report_history(api, id, latest))
 
   timed("turn clients away, twice", () => turn_away(api, id, latest))
 
-  deadline = json.object().put("deadline", latest + 48h).finish()
-  _ = api.post_json<Created>("/credentials/{id}/rotations", deadline)
+  rotate(api, id, latest + 48h)
 
   // It's all really on the disk.
   _ = exec.stop(server, :kill, 0s)
