@@ -62,3 +62,10 @@ pub fn report(api: web.Client, id: Str, uses: List<Use>, key: Text? = none) -> L
   request = web.Request { method: "POST", body: :json(body), headers }
   json.decode<Receipt>(api.request("/credentials/{id}/uses", request).body).valid_versions
 }
+
+data Listed is Json { client: Text }
+data Stragglers is Json { stragglers: List<Listed> }
+
+pub fn stragglers(owner: web.Client, id: Str) -> List<Text> {
+  owner.get_json<Stragglers>("/credentials/{id}/stragglers").stragglers.map(listed => listed.client)
+}
