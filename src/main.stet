@@ -20,6 +20,9 @@ import ./state { database, State }
 // A client moves only by a use in a report, so no other route or job may make one up.
 claim never uses State.take_report except [gateway_routes.report_uses]
 
+// How many idempotency keys are remembered for each gateway or owner, each for a day.
+const max_keys_per_caller = 100_000
+
 fn add_routes(edit router: http.Router<Text>) {
   accounts.add_routes(edit router)
   credential_routes.add_routes(edit router)
@@ -34,7 +37,9 @@ fn sign_in(request: http.SignInRequest) -> auth.SignIn<Text> {
 
 // HOSTS lists the names that the server answers to, DATA is the folder for its data, and JOIN_CODE
 // is what a new owner has to send, if it's set.
-fn main() {
+fn main() { serve(max_keys_per_caller) }
+
+fn serve(max_keys: Int) {
   system.private_file_modes()  // so that this machine's other users can't read what it saves
   host = settings.host("HOST") else "127.0.0.1"
   port = settings.port("PORT") else 8080
@@ -49,7 +54,8 @@ fn main() {
   // Check the settings first, since opening the data may upgrade it, and that can't be undone.
   http_config.validate(host)
   join_code = accounts.JoinCode.from_env()
-  with saved_state.Store = database.open(), settings.Given = settings.give(join_code) {
+  options = saved_state.Options { max_idempotency_keys_per_caller: max_keys }
+  with saved_state.Store = database.open(options), settings.Given = settings.give(join_code) {
     // The gateways' minute begins only now, since opening the data can take a while.
     database.change(rules.no_caller(), (state, tx) => {
       tx.allow_when_full()

@@ -11,7 +11,13 @@ pub data Receipt is Json { valid_versions: List<Int>, turned_away: List<Text> }
 // Starts the server, and waits until it says that it's ready. It logs two lines for each write.
 pub fn start(log: exec.Stdio = :inherit, variables: List<exec.EnvVar> = []) -> exec.Child {
   program = settings.program("PROGRAM") else panic("PROGRAM isn't set")
-  options = exec.Start { output: :pipe, error: log, settings: variables, overrides: exec.any_environment() }
+  options = exec.Start {
+    output: :pipe,
+    error: log,
+    settings: variables,
+    overrides: exec.any_environment(),
+  }
+
   :started(server) = exec.start(program, options) else panic("the server didn't start")
   if Exec.stream(server, :output)?.next() is none { panic("the server didn't start") }
   server
@@ -29,7 +35,10 @@ pub fn timed<E>(step: Str, work: fn() fails E) {
 
 fn caller(token: Text?) -> web.Client {
   url = settings.url("URL") else panic("URL isn't set")
-  web.Client { site: web.site(url), auth: token.map(text => web.bearer_from_secret(copy text, url)) }
+  web.Client {
+    site: web.site(url),
+    auth: token.map(text => web.bearer_from_secret(copy text, url)),
+  }
 }
 
 data Joined is Json { token: Text }

@@ -38,4 +38,23 @@ fn slip_after_a_busy_day() {
   _ = exec.stop(server, :kill, 0s)
 }
 
-fn main() { slip_after_a_busy_day() }
+// Here the keys fill their share of memory before the second gateway has sent its 100,000.
+fn reports_in_little_memory() {
+  server = start(log: :discard, variables: [exec.EnvVar { name: "STET_MEMORY", value: "64M" }])
+  owner = sign_up()
+  (gateway, db) = (add_gateway(owner), register(owner))
+  timed("200,000 reports in 64 MB", () => {
+    keep_busy(add_gateway(owner), db, 100_000)
+    keep_busy(gateway, db, 100_000)
+  })
+
+  rotate(owner, db, Clock.now() + 24h)
+  check(report(gateway, db, use_by("web", 1), "new") == [1, 2], "a new client is taken")
+  check(stragglers(owner, db).has("web"), "it's a straggler")
+  _ = exec.stop(server, :kill, 0s)
+}
+
+fn main() {
+  slip_after_a_busy_day()
+  reports_in_little_memory()
+}
