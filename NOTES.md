@@ -44,6 +44,8 @@
 19. A sweep happens whole or not at all, even in a crash, and `forgotten` names exactly the clients
     that it forgot.
 20. A preview changes nothing.
+21. A valid report isn't refused because of how many came before it, while the service has disk and
+    memory to spare.
 
 ## Other rules
 - The service holds no secrets. It numbers a credential's versions and says which are valid.
@@ -104,5 +106,5 @@
 - A steady client's latest run counts as a new, faster rhythm once it's over three times as long as
   its usual run, and has either lasted half the period, or lasted an hour and is still going on.
 - Ten minutes after logging in, an owner has to send `password` to make a gateway's key.
-- A write that repeats an `idempotency-key` within a day isn't done again. A report then gets the
-  versions that are valid now, and any other write gets its first reply.
+- A write that repeats a remembered `idempotency-key` within a day isn't done again. A report then
+  gets the versions that are valid now, and any other write gets its first reply.

@@ -5,6 +5,8 @@ import server/account
 import server/api_keys
 import server/http { Created, Reply, Request, Response, SignedIn }
 import server/members
+import server/rules
+import server/saved_state { Tx }
 import server/verbs { Verbs }
 import ./access { Owner }
 import ./client { ReportedUse }
@@ -79,17 +81,18 @@ fn report_uses(caller: SignedIn<Text>, request: Request, id: Str, report: Report
     claim if succeeds { State.take_report(uses: report.uses) returned _ }
     claim before State.take_report(_, _, to, uses) { to.1 == id and uses == report.uses }
 
-    key = access.served_owner(tx.members, caller).key(id)
-    Receipt { valid_versions, turned_away } = state.take_report(
-      edit tx,
-      key,
-      report.uses,
-    ) catch BadUse(bad) {
-      fail refuse_use(bad.refusal, bad.index)
-    }
+    record(edit state, edit tx, caller, id, report)
+  }) catch refusal {
+    if not may_be_for_its_key(refusal) { fail refusal }
 
-    http.json_of(200, ReportResponse { valid_versions, turned_away })
-  })
+    // Losing a slip is worse than recording a repeat, so this goes without the key.
+    return database.change(caller, (state, tx) => {
+      claim if succeeds { State.take_report(uses: report.uses) returned _ }
+      claim before State.take_report(_, _, to, uses) { to.1 == id and uses == report.uses }
+
+      record(edit state, edit tx, caller, id, report)
+    })
+  }
 
   if not response.is_repeat { return response }
 
@@ -101,6 +104,31 @@ fn report_uses(caller: SignedIn<Text>, request: Request, id: Str, report: Report
 
   valid_versions = show_versions(caller, id).valid_versions
   http.json_of(200, ReportResponse { ..first, valid_versions }).as_repeat()
+}
+
+// Whether the store may have refused a write only because it has no room for another idempotency
+// key. It has a limit for each caller, and stops taking keys before memory is too full for data.
+fn may_be_for_its_key(refusal: error.Error) -> Bool {
+  refusal.had_no_effect() and (refusal.code == rules.many_keys or refusal.cause is :no_memory)
+}
+
+inline fn record(
+  edit state: State,
+  edit tx: Tx,
+  caller: SignedIn<Text>,
+  id: Str,
+  report: Report,
+) -> Response {
+  key = access.served_owner(tx.members, caller).key(id)
+  Receipt { valid_versions, turned_away } = state.take_report(
+    edit tx,
+    key,
+    report.uses,
+  ) catch BadUse(bad) {
+    fail refuse_use(bad.refusal, bad.index)
+  }
+
+  http.json_of(200, ReportResponse { valid_versions, turned_away })
 }
 
 fn refuse_use(refusal: client.UseRefusal, index: Int) -> error.Error {

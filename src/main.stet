@@ -39,7 +39,7 @@ fn sign_in(request: http.SignInRequest) -> auth.SignIn<Text> {
 // is what a new owner has to send, if it's set.
 fn main() { serve(max_keys_per_caller) }
 
-fn serve(max_keys: Int) {
+pub fn serve(max_keys: Int) {
   system.private_file_modes()  // so that this machine's other users can't read what it saves
   host = settings.host("HOST") else "127.0.0.1"
   port = settings.port("PORT") else 8080

@@ -10,6 +10,7 @@ import server/scenarios {
   TestClient, anonymous, as_user, becomes_true, kill, power_loss, set_disk_fault, start, Reply,
   checkpoint, day, move_clock, stored_rows, wait,
 }
+import ./few_keys
 
 fn with_server(scenario: fn()) { scenarios.run(main, scenario) }
 
@@ -373,12 +374,6 @@ test "a report that's sent again under its key gets the versions that are valid 
   })
 }
 
-// Stands in for `main`, since 100,000 keys are too many for a scene.
-fn run_with(max_keys: Int) -> u8 {
-  serve(max_keys) catch _ { return 1 }
-  0
-}
-
 type FewKeys = Int where 1 <= it <= 4
 
 test "a report is recorded however many keys came before it, and only once if its key is remembered" (
@@ -386,36 +381,33 @@ test "a report is recorded however many keys came before it, and only once if it
   seed: u64,
 ) with scenarios {
   set_time_limit(120s)
-  scenarios.run(
-    () => run_with(max_keys),
-    () => {
-      ann = sign_up("ann")
-      (db, gateways, began) = (register(ann), [add_gateway(ann), add_gateway(ann)], now())
-      var rng = random.new(seed), remembered = [Set<Int>(), Set<Int>()]
-      for _ in 0..60 {
-        (sender, key) = (rng.below(2), rng.below(6))
-        keyed = gateways[sender].with_header("idempotency-key", "k{key}")
-        reply = report(keyed, db, [Sent { client: "c{key}", version: 1, at: began }])
-        expect reply.body == `{"valid_versions":[1],"turned_away":[]}`
+  scenarios.run(few_keys.main, settings: ["MAX_KEYS={max_keys}"], () => {
+    ann = sign_up("ann")
+    (db, gateways, began) = (register(ann), [add_gateway(ann), add_gateway(ann)], now())
+    var rng = random.new(seed), remembered = [Set<Int>(), Set<Int>()]
+    for _ in 0..60 {
+      (sender, key) = (rng.below(2), rng.below(6))
+      keyed = gateways[sender].with_header("idempotency-key", "k{key}")
+      reply = report(keyed, db, [Sent { client: "c{key}", version: 1, at: began }])
+      expect reply.body == `{"valid_versions":[1],"turned_away":[]}`
 
-        // The client can only be forgotten if this report has recorded it.
-        expect ann.delete("{db}/clients?client=c{key}").status()
-          == if remembered[sender].has(key) { 404 } else { 204 }
-        if remembered[sender].size < max_keys { remembered[sender].add(key) }
+      // The client can only be forgotten if this report has recorded it.
+      expect ann.delete("{db}/clients?client=c{key}").status()
+        == if remembered[sender].has(key) { 404 } else { 204 }
+      if remembered[sender].size < max_keys { remembered[sender].add(key) }
 
-        if rng.below(20) == 0 {
-          kill()
-          start([])
-        }
-
-        if rng.below(20) == 0 {
-          move_clock(day)
-          wait(1m)
-          remembered = [Set(), Set()]
-        }
+      if rng.below(20) == 0 {
+        kill()
+        start([])
       }
-    },
-  )
+
+      if rng.below(20) == 0 {
+        move_clock(day)
+        wait(1m)
+        remembered = [Set(), Set()]
+      }
+    }
+  })
 }
 
 test "a use has to say when it happened" with scenarios {

@@ -40,7 +40,10 @@ fn slip_after_a_busy_day() {
 
 // Here the keys fill their share of memory before the second gateway has sent its 100,000.
 fn reports_in_little_memory() {
-  server = start(log: :discard, variables: [exec.EnvVar { name: "STET_MEMORY", value: "64M" }])
+  server = start(log: :discard, variables: [
+    exec.EnvVar { name: "STET_MEMORY", value: "64M" },
+    exec.EnvVar { name: "DATA", value: "little" },
+  ])
   owner = sign_up()
   (gateway, db) = (add_gateway(owner), register(owner))
   timed("200,000 reports in 64 MB", () => {
