@@ -644,6 +644,52 @@ test "of three newcomers that are reported at once, only one gets the last place
   })
 }
 
+// ## Reports that overlap
+
+// These names have 40 bytes.
+fn runners(from: Int, count: Int, version: Int) -> List<Sent> {
+  List.filled_by(count, i => Sent { client: "ci-runner-{(from + i).zero_pad(30)}", version })
+}
+
+// A rotation of "web" and 7,000 runners, which is waiting only for the first runner.
+fn with_runners(scene: fn(TestClient, Str)) {
+  with_server(() => {
+    ann = sign_up("ann")
+    db = register(ann)
+    _ = report(ann, db, runners(0, 1, version: 1))
+    expect rotate(ann, db, now() + day).status() == 201
+    moves = [Sent { client: "web", version: 2 }] + runners(1, 6_999, version: 2)
+    for batch in moves.chunks(1_000) { expect report(ann, db, copy batch).status() == 200 }
+    wait(1s)
+    scene(ann, db)
+  })
+}
+
+test "a slip in one of two large reports at once holds the rotation open" with scenarios {
+  set_time_limit(120s)
+  with_runners((ann, db) => {
+    slip = Sent { client: "web", version: 1 }
+    reports = [runners(7_000, 999, version: 2), runners(8_000, 999, version: 2) + [slip]]
+    set_disk_fault(:slow(100ms))  // so that the first is still being saved when the second comes
+    expect tasks.map(reports, uses => report(ann, db, uses).status()) == [200, 200]
+    wait(1s)
+    expect versions(report(ann, db, runners(0, 1, version: 2))) == "[1,2]"
+  })
+}
+
+test "ten large reports at once fill a credential" with scenarios {
+  set_time_limit(120s)
+  with_server(() => {
+    ann = sign_up("ann")
+    db = register(ann)
+    set_disk_fault(:slow(100ms))
+    codes =
+      tasks.map_index(10, n => report(ann, db, runners(n * 1_000, 1_000, version: 1)).status())
+    expect codes == List.filled(10, 200)
+    expect ann.get("{db}/clients").int_at("clients.size") == 10_000
+  })
+}
+
 // ## Write-offs
 
 test "writing off the last straggler retires the old version" with scenarios {
