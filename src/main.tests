@@ -690,6 +690,60 @@ test "ten large reports at once fill a credential" with scenarios {
   })
 }
 
+// Whether these replies are the ones that the reports would get one at a time, in some order.
+// `known` has the clients' names, and `reports` has each report's clients and its `turned_away`.
+fn fit_an_order(known: Set<Text>, reports: [(List<Text>, Text)]) -> Bool {
+  if reports.is_empty() { return true }
+  for first, (names, answer) in reports {
+    var after = copy known
+    for name in names {
+      if after.size < 10_000 { after.add(name) }
+    }
+
+    if answer == json.encode(names.filter(name => not after.has(name)))
+        and fit_an_order(after, reports[..first] + reports[first + 1..]) {
+      return true
+    }
+  }
+
+  false
+}
+
+test "reports of any size that overlap get the answers that they'd get in some order"
+    with scenarios {
+  set_time_limit(120s)
+  var rng = random.new(each(1, 2, 3))
+  with_runners((ann, db) => {
+    // Some of their clients are known, some are in several reports, and some won't fit.
+    reports = List.filled_by(6, n => {
+      runners(6_500 + n * 700 + rng.below(300), [1_000, 1_000, rng.below(1_000)][n % 3], version: 2)
+    })
+
+    set_disk_fault(:slow(100ms))
+    replies = tasks.map(reports, uses => report(ann, db, uses))
+    for reply in replies { expect reply.status() == 200 and versions(reply) == "[1,2]" }
+
+    known = Set.of(runners(0, 7_000, version: 2).map(sent => sent.client) + ["web"])
+    expect fit_an_order(known, List.filled_by(reports.size, n => {
+      (reports[n].map(sent => sent.client), turned_away(replies[n]))
+    }))
+  })
+}
+
+test "reports are taken however many overlap, and however long they wait for each other"
+    with scenarios {
+  set_time_limit(120s)
+  (count, delay) = each((20, 40s), (1_200, 10s))
+  with_server(() => {
+    ann = sign_up("ann").with_timeout(day)
+    db = register(ann)
+    set_disk_fault(:slow(delay))
+    ends = tasks.map_index(count, n => report(ann, db, runners(n, 1, version: 1)).end)
+    expect ends.first_where(end => end is not :status(200)) == none
+    expect ann.get("{db}/clients").int_at("clients.size") == count
+  })
+}
+
 // ## Write-offs
 
 test "writing off the last straggler retires the old version" with scenarios {
