@@ -44,8 +44,8 @@
 19. A sweep happens whole or not at all, even in a crash, and `forgotten` names exactly the clients
     that it forgot.
 20. A preview changes nothing.
-21. A valid report isn't refused because of how many came before it, while the service has disk and
-    memory to spare.
+21. A valid report isn't refused because of how many came before it or overlap it, while the service
+    has disk and memory to spare.
 
 ## Other rules
 - The service holds no secrets. It numbers a credential's versions and says which are valid.

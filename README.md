@@ -76,6 +76,10 @@ uses. `turned_away` lists the rest, once each, in that order. A client that's tu
 known and holds no rotation open, so the old version can be retired while it's using it. Watch a
 credential's `last_turned_away_at`, which is when the latest such report arrived, or null.
 
+**Reports that overlap wait for each other,** and each gets the answer that it would get if they came
+one at a time. One gets 503 only after waiting for an hour, or if the server is short of memory or
+connections, and should then be sent again.
+
 A gateway should give each report an `idempotency-key` header, and use the same one if it tries
 again. The report is then recorded once, and each reply has the first `turned_away` and the versions
 that are valid by then. While memory is over half full, the store keeps no reply of over 2,000

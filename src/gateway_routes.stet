@@ -20,7 +20,9 @@ pub fn add_routes(edit router: http.Router<Text>) {
   // A gateway's key works only in this group. Owners may call it too.
   router.with(http.Options { caller_kinds: ["_", "team_key"] }, group => {
     group.read("GET /credentials/:id/versions", show_versions)
-    group.with(http.Options { max_body: 1 << 20 }, large => {
+
+    // `:finish` keeps a busy server from dropping a report that's waiting for its turn.
+    group.with(http.Options { max_body: 1 << 20, slow: :finish }, large => {
       large.write("POST /credentials/:id/uses", report_uses)
     })
   })

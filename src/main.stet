@@ -46,6 +46,9 @@ pub fn serve(max_keys: Int) {
 
   http_config = http.Config {
     max_body: 65_536,
+    // Reports are saved one at a time, and one that's refused for its wait may lose a slip. Setting
+    // this on their route alone would let more run at once than fit in memory.
+    time_limit: 1h,
     // A repeated sweep gets its first reply: up to 10,000 names, of 1,200 bytes each when escaped.
     max_kept_response: 12 << 20,
     logged_params: ["id"],  // The log shows each write's :id, so it mustn't be a secret.

@@ -130,7 +130,7 @@ pub fn State.take_report(
   by_client = uses_by_client(uses)
   @last_report.clear()
   @last_report.put((key.0, key.1, tx.now), by_client)
-  var turned_away = List<Text>()
+  var turned_away = List<Text>(), places = @free_places(key)
   for name, own in by_client {
     // Each client is dealt with once, and no other row changes.
     invariant every other: ClientKey {
@@ -145,13 +145,21 @@ pub fn State.take_report(
       }
     }
 
+    // No client is added without a place.
+    invariant places == @places_left(key)
+    invariant places >= 0 or every other: ClientKey {
+      (old self).clients.row(other) is not none or @clients.row(other) is none
+    }
+
     // A quota that's full stays full.
     invariant every other in turned_away { @shuts_out(key, other) and not _rest.has(other) }
 
-    if @has_room_for(key, name) {
-      @record_uses(key, name, own, tx.now)
-    } else {
+    is_new = not @clients.has((key.0, key.1, name))
+    if is_new and places <= 0 {
       turned_away.push(name)
+    } else {
+      @record_uses(key, name, own, tx.now)
+      if is_new { places -= 1 }
     }
   }
 
@@ -164,10 +172,21 @@ pub fn State.take_report(
   Receipt { valid_versions: @credential(key).valid_versions(tx.now), turned_away }
 }
 
-fn State.has_room_for(self, key: CredentialKey, name: Str) -> Bool {
-  @clients.has((key.0, key.1, name))
-    or (@clients.count_under(key) < max_clients_per_credential
-      and @clients.count_under(key.0) < max_clients_per_owner)
+// How many more clients the quotas allow. While changes overlap, a count takes time for each row
+// that its change has edited. So don't count once for each client, or a large report runs out of
+// CPU time.
+fn State.free_places(self, key: CredentialKey) -> Int {
+  claim result == @places_left(key)
+
+  min(
+    max_clients_per_credential - @clients.count_under(key),
+    max_clients_per_owner - @clients.count_under(key.0),
+  )
+}
+
+// The same, in the numbers that README.md gives.
+spec fn State.places_left(self, key: CredentialKey) -> Int {
+  min(10_000 - @clients.count_in(:under(key)), 100_000 - @clients.count_in(:under(key.0)))
 }
 
 spec fn State.knows(self, key: CredentialKey, name: Str) -> Bool {
@@ -229,6 +248,8 @@ fn State.record_uses(edit self, key: CredentialKey, name: Str, uses: [Use], now:
   claim @clients.differs_only_at(old @clients, (key.0, key.1, name))
   claim @clients.row((key.0, key.1, name)) is some(recorded)
     and recorded.follows((old self).clients.row((key.0, key.1, name)), uses, now)
+  claim @places_left(key)
+    == (old self).places_left(key) - if (old self).knows(key, name) { 0 } else { 1 }
 
   var client =
     @clients.get((key.0, key.1, name)) else Client.first_seen(uses[0].stand_in(uses, now), now)
@@ -796,10 +817,17 @@ pub State is saved_state.Stored {
       message: "You have too many credentials.",
     )
 
-    // These are README.md's numbers, written apart from the constants that `has_room_for` goes by.
+    // These are README.md's numbers, written apart from the constants that `free_places` goes by.
+    // As there, a credential is counted once, and not for each of its new clients.
+    var counted: CredentialKey? = none
     few_clients = clients.all_changes(before.clients, ((owner, id, _), was, _) => {
-      was is not none
-        or (clients.count_under((owner, id)) <= 10_000 and clients.count_under(owner) <= 100_000)
+      if was is not none or counted == (owner, id) { return true }
+      if clients.count_under((owner, id)) > 10_000 or clients.count_under(owner) > 100_000 {
+        return false
+      }
+
+      counted = (owner, id)
+      true
     })
 
     // Since this is proved, it never refuses a report, which would lose the other clients' uses.
