@@ -1,14 +1,9 @@
 # Notes
 
 ## Open questions about the spec
-- **What should a sweep do with a silent client that a rotation is waiting for?** The ticket would
-  forget it, but that could retire the old version under a monthly job, against rule 2, and it can't
-  be forgotten by name either. Taken as: the sweep leaves it, and forgets the rest. So runners that
-  were known when a rotation began keep their places until they're written off or it ends.
-- **Is a use that's dated ahead "at or after `silent_since`" by its date, or by its arrival?** Taken
-  as its arrival, which is what `last_used_at` shows. The two are at most five minutes apart.
-- **Does a preview use up its `idempotency-key`?** Taken as no, since it changes nothing. It ignores
-  the key, so a repeat is worked out afresh, and the real sweep may have the same key.
+- **Are a gateway's first 100,000 keys remembered even when memory is short?** Taken as no, since
+  they could crowd out reports, against rule 21. No report's key is added while 60% of the memory
+  limit is in use, and those that are held stay.
 
 ## Rules that must always hold
 1. A credential never has more than two valid versions, and its newest is always one of them.
@@ -85,6 +80,9 @@
   silent.
 - If the server's clock has been set back, a client's `last_used_at` can be earlier than another use
   that's on record. A sweep then goes by the later one.
+- A sweep goes by `last_used_at`, so a use that was dated ahead counts from its arrival.
+- A preview ignores its `idempotency-key`. So a repeat is worked out afresh, and the real sweep may
+  have the same key.
 - A sweep's `prefix` or `preview` of null gets 400, so that a script's unset value can't widen it.
 - Names are compared exactly, and have 1 to 200 bytes. Two credentials may have the same name.
 - A steady client's run is on its date in UTC, or for a fixed interval, within a tenth of it and at
@@ -107,4 +105,5 @@
   its usual run, and has either lasted half the period, or lasted an hour and is still going on.
 - Ten minutes after logging in, an owner has to send `password` to make a gateway's key.
 - A write that repeats a remembered `idempotency-key` within a day isn't done again. A report then
-  gets the versions that are valid now, and any other write gets its first reply.
+  gets the versions that are valid now, and any other write gets its first reply, except that
+  `POST /gateways` gets 409 `already_done`, since its reply is a secret.

@@ -86,14 +86,16 @@ that are valid by then. While memory is over half full, the store keeps no reply
 bytes, so the repeat of a report with such a long `turned_away` gets 409 `already_done`. So does
 that of a sweep with such a long `forgotten`.
 
-**A report is recorded even if there's no room to remember its key.** The service remembers 100,000
-keys for each gateway, each for a day, which takes about 30 MB. It takes no more of a gateway's while
-it holds that many, or while memory is 70% full and it holds 1,000. A repeat of such a report is
-then a new report: it's recorded again, and gets a fresh `turned_away`. That's harmless, unless a
-client has been forgotten since, which brings it back, or a use was dated ahead. That use then
-counts from its new arrival, and can hide a slip. Repeats under the keys that it holds work as ever.
-An owner has the same limits, but past them only its reports are taken with a new key. Its other
-writes get 429 or 507, unless they have none.
+**A report is recorded even if there's no room to remember its key.** The service remembers up to
+100,000 keys for each gateway, each for a day. It takes no more of a gateway's while it holds that
+many, and no report's while 60% of its memory limit is in use. So allow 50 MB for each busy gateway.
+
+A repeat under a key that wasn't remembered is a new report. It's recorded again, and gets a fresh
+`turned_away`. That's harmless, unless a client has been forgotten since, which brings it back, or a
+use was dated ahead. That use then counts from its new arrival, and can hide a slip.
+
+An owner has 100,000 keys too. Past them its reports are still taken, but another write with a new
+key gets 429.
 
 ## Sweeps
 

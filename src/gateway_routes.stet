@@ -1,11 +1,11 @@
 // The keys that owners give their gateways, and the routes that those keys open.
 import error
 import json { Json }
+import serving
 import server/account
 import server/api_keys
 import server/http { Created, Reply, Request, Response, SignedIn }
 import server/members
-import server/rules
 import server/saved_state { Tx }
 import server/verbs { Verbs }
 import ./access { Owner }
@@ -78,11 +78,18 @@ data Report is Json { uses: ReportedUses }
 // A reply that an earlier release kept for a repeat has no `turned_away`.
 data ReportResponse is Json { valid_versions: List<Int>, turned_away: List<Text> = [] }
 
+// Once this much of the memory limit is in use, reports' idempotency keys take no more. The store
+// would let them have 70%, which leaves too little for a large report.
+const max_percent_for_keys = 60
+
 fn report_uses(caller: SignedIn<Text>, request: Request, id: Str, report: Report) -> Response {
+  is_short_of_memory = serving.lasts_past(max_percent_for_keys, pages: 0)
   response = database.write(request, caller, (state, tx) => {
     claim if succeeds { State.take_report(uses: report.uses) returned _ }
     claim before State.take_report(_, _, to, uses) { to.1 == id and uses == report.uses }
 
+    // A repeat under a key that's already held doesn't get this far.
+    if is_short_of_memory { fail error.new(429, code: "too_many") }
     record(edit state, edit tx, caller, id, report)
   }) catch refusal {
     if not may_be_for_its_key(refusal) { fail refusal }
@@ -108,10 +115,9 @@ fn report_uses(caller: SignedIn<Text>, request: Request, id: Str, report: Report
   http.json_of(200, ReportResponse { ..first, valid_versions }).as_repeat()
 }
 
-// Whether the store may have refused a write only because it has no room for another idempotency
-// key. It has a limit for each caller, and stops taking keys before memory is too full for data.
+// Whether a write may have been refused only because there's no room for another idempotency key.
 fn may_be_for_its_key(refusal: error.Error) -> Bool {
-  refusal.had_no_effect() and (refusal.code == rules.many_keys or refusal.cause is :no_memory)
+  refusal.had_no_effect() and (refusal.code == "too_many" or refusal.cause is :no_memory)
 }
 
 inline fn record(

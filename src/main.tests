@@ -250,6 +250,17 @@ test "a gateway sees which of its owner's versions are valid, until its key is r
   })
 }
 
+test "a repeat of the request that made a gateway's key doesn't show it, or make another"
+    with scenarios {
+  with_server(() => {
+    ann = sign_up("ann").with_header("idempotency-key", "k")
+    expect ann.post("/gateways", `{"label":"edge"}`).status() == 201
+    repeated = ann.post("/gateways", `{"label":"edge"}`)
+    expect repeated.status() == 409 and repeated.text_at("error") == "already_done"
+    expect ann.get("/gateways").int_at("gateways.size") == 1
+  })
+}
+
 test "an old session needs the password to make a key" with scenarios {
   with_server(() => {
     ann = sign_up("ann")
