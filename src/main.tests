@@ -142,6 +142,23 @@ test "the server doesn't start if JOIN_CODE is empty" with scenarios {
   })
 }
 
+test "the server doesn't start with a JOIN_CODE of 11 bytes, and does with one of 12"
+    with scenarios {
+  with_server(() => {
+    db = register(sign_up("ann"))
+    kill()
+    writes = scenarios.count_writes_containing("")
+    ended = scenarios.run_command("JOIN_CODE=open-sesame")
+    expect ended.exit_code == 2 and ended.stderr.contains("JOIN_CODE: is too short")
+    expect not (ended.stdout + ended.stderr).contains("sesame")
+    expect writes > 0 and scenarios.count_writes_containing("") == writes
+
+    start(["JOIN_CODE=open-sesame4"])
+    expect join_with("bob", `"open-sesame4"`).status() == 201
+    expect log_in("ann").get(db).status() == 200
+  })
+}
+
 // ## Credentials
 
 test "a credential is saved once for each idempotency key, and survives a crash" with scenarios {
