@@ -10,6 +10,7 @@ import ./state { database }
 
 // It's none if anyone may join.
 pub type JoinCode { secret: settings.Secret? }
+  claim @secret is not some(code) or code.expose().size >= 12
 
 pub fn JoinCode.from_env() -> JoinCode {
   secret = settings.secret("JOIN_CODE")
