@@ -17,7 +17,7 @@ It listens on 127.0.0.1:8080 and saves in data/. Set `HOST`, `PORT` and `DATA` t
 `HOSTS` to the names that it's called by.
 
 Anyone may join unless you set `JOIN_CODE`. Choose a long, random one, since wrong guesses aren't
-limited. If it's set but empty, the service says so and doesn't start.
+limited. If it's set but empty, or has under 12 bytes, the service says so and doesn't start.
 
 In another shell, with GNU `date`:
 
@@ -251,6 +251,7 @@ or in data that an earlier release saved:
   other.
 - `POST /join` makes an account only after the check of its code has passed. The check itself is
   only tested.
+- A join code that the service holds has at least 12 bytes.
 
 These proofs stop at the handlers. That each passes the real caller and the time, asks for the right
 statuses or sweep, and sends the answer as it is, is only tested. So is the reply to a repeated

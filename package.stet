@@ -12,5 +12,5 @@ limits src/main.stet
   nobody may use saved_state.Tx.skip_proof
   // A prediction is only shown to the owner, so it can't retire a version or delay that.
   only src/client_routes may use src/rhythm.forecast
-  // The join code is only ever compared.
+  // The join code is only ever measured and compared.
   only src/accounts may use settings.Secret.expose

@@ -20,6 +20,11 @@ pub fn JoinCode.from_env() -> JoinCode {
     fail settings.invalid("JOIN_CODE", "is set but empty")
   }
 
+  // Wrong guesses aren't limited.
+  if secret is some(code) and code.expose().size < 12 {
+    fail settings.invalid("JOIN_CODE", "is too short, and needs at least 12 bytes")
+  }
+
   JoinCode { secret }
 }
 

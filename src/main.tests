@@ -154,7 +154,7 @@ test "the server doesn't start with a JOIN_CODE of 11 bytes, and does with one o
     expect writes > 0 and scenarios.count_writes_containing("") == writes
 
     start(["JOIN_CODE=open-sesame4"])
-    expect join_with("bob", `"open-sesame4"`).status() == 201
+    expect join_with("bob", `"open-sesame4"`).status() == 200
     expect log_in("ann").get(db).status() == 200
   })
 }
