@@ -109,3 +109,64 @@ test "a six-day week isn't steady, even on its sixth day" {
     List.filled_by(27, n => n).filter(n => n % 7 < days_a_week).map(n => on("01-05") + day * n)
   expect is_promised(starts + [on("01-31") + 8h]) == (days_a_week == 7)
 }
+
+// ## Slow jobs with close uses
+
+// A date such as "12-05", in the second half of 2026 or the first of 2027, and at 02:00 unless it
+// has an hour, as in "01-07T08".
+fn winter(date: Str) -> Moment {
+  (year, hour) = (if date < "07" { 2027 } else { 2026 }, if date.has('T') { "" } else { "T02" })
+  time.parse("{year}-{date}{hour}:00:00Z") else panic("a bad date")
+}
+
+// Returns the answers on Thursday 2027-01-07 at 09:00, for deadlines at the start of these days.
+fn answers(uses: [Moment], deadlines: Str) -> Text {
+  deadlines.words()
+    .map(date => told(uses, winter("01-07T09"), winter("{date}T00")).expected_before_deadline)
+    .map(answer => json.encode(answer))
+    .join(" ")
+}
+
+fn answers_after(dates: Str, deadlines: Str) -> Text {
+  answers(dates.words().map(date => winter(date)), deadlines)
+}
+
+const the_5th = "07-05 08-05 09-05 10-05 11-05 12-05 01-05"
+
+test "a monthly job that was rerun twice isn't promised before its longest gap has ended" {
+  dates = each(
+    "{the_5th} 01-06 01-07",
+    "12-05 01-05 01-06 01-07",
+    "07-07 08-07 09-07 10-07 11-07 12-07 01-07 01-07T05 01-07T08",
+  )
+  expect answers_after(dates, "01-21 02-07 02-08 02-15") == "null null true true"
+}
+
+test "a job that takes four nights each month has the longer gap of its nights and its months" {
+  nights =
+    ["11-02", "12-07", "01-04"].flat_map(first => List.filled_by(4, n => winter(first) + day * n))
+  expect answers(nights, "01-21 02-08 02-09 02-15") == "null null true true"
+}
+
+test "a job's longest gap is counted from its latest run, even if that came early" {
+  expect answers_after("09-21 10-14 10-22 11-14 11-22 12-15 12-20", "01-09 01-13") == "null true"
+  expect answers_after("11-04 12-02 12-30 01-06", "02-01 02-15") == "null true"
+}
+
+test "a steady job keeps its answer, after one rerun or a slower past" {
+  rerun = told(
+    "{the_5th} 01-06".words().map(date => winter(date)),
+    winter("01-07T09"),
+    winter("01-21T00"),
+  )
+  expect rerun.next_expected_at == winter("02-05") and rerun.expected_before_deadline == false
+
+  months = List.filled_by(12, i => on("{(i + 1).zero_pad(2)}-01"))
+  for uses in [
+    List.filled_by(30, n => winter("01-07") - day * n),
+    List.filled_by(200, n => winter("01-07T09") - 1h * n),
+    months + List.filled_by(19, n => winter("12-20") + day * n),
+  ] {
+    expect answers(uses, "01-09") == "true"
+  }
+}
