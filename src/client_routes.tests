@@ -170,3 +170,79 @@ test "a steady job keeps its answer, after one rerun or a slower past" {
     expect answers(uses, "01-09") == "true"
   }
 }
+
+// Rule 13's time, for one way of counting runs.
+fn gap_end(starts: [Moment]) -> Moment {
+  recent = starts.last_items(6)
+  ends = List.filled_by(recent.size - 1, i => recent[recent.size - 1] + (recent[i + 1] - recent[i]))
+  ends.max() else panic("there are two runs")
+}
+
+// Whether six of the last seven come in a row, at gaps that are within a tenth of one interval.
+fn may_be_steady(starts: [Moment]) -> Bool {
+  recent = starts.last_items(7)
+  List.filled_by(recent.size + 1, n => n).any(extra => {
+    kept = (recent[..extra] + recent[min(extra + 1, recent.size)..]).last_items(6)
+    gaps = List.filled_by(kept.size - 1, i => kept[i + 1] - kept[i]).sorted()
+    gaps.size == 5 and gaps[4] * 9 <= gaps[0] * 11
+  })
+}
+
+type Gaps = List<u16> where 1 <= it.size <= 40
+
+test "whatever its gaps, an unsteady client is promised only once the longest has ended" (
+  gaps: Gaps,
+  waited: u16,
+) {
+  // Uses that are a day apart can always be counted as separate runs.
+  var uses = [on("01-01")].list()
+  spread = each(100, 2_000)
+  for hours in gaps {
+    uses.push(uses[uses.size - 1] + day + 1h * (Int(hours) % spread))
+  }
+
+  now = uses[uses.size - 1] + 1m * Int(waited)
+  if not may_be_steady(uses) and now < gap_end(uses) {
+    expect told(uses, now, gap_end(uses)).expected_before_deadline != true
+  }
+}
+
+test "two reruns aren't taken for part of a steady job's run, however long ago they were" {
+  (step, waited) = (each(3h, day), each(1h, day * 10))
+  due = List.filled_by(8, i => on("0{i + 2}-05"))
+  uses = due + [due[7] + step, due[7] + step * 2]
+  expect told(uses, uses[9] + waited, gap_end(uses)).expected_before_deadline == none
+}
+
+test "a job that runs in bursts is promised only once its longest gap has ended, both ways" (
+  bursts: Runs,
+  seed: u64,
+) {
+  var rng = random.new(seed), firsts = [on("01-01") + 1h * rng.below(24 * 28)].list()
+  (apart, step) = each((day * 7, 3h), (day * 28, 3h), (day * 28, day), (day * 91, day * 2))
+  for _ in 1..bursts {
+    firsts.push(firsts[firsts.size - 1] + apart + apart / 4 * rng.below(2))
+  }
+
+  // The earlier bursts are much alike, and the latest may be cut short or have reruns.
+  (usual, is_punctual, calls) = (1 + rng.below(4), rng.below(2) == 0, each(1, 30))
+  var runs = List<Moment>()
+  for i, first in firsts {
+    runs.push(first)
+    for n in 1..if i == bursts - 1 { 1 + rng.below(5) } else { usual } {
+      runs.push(first + step * n + if is_punctual { 0s } else { step * rng.below(20) / 100 })
+    }
+  }
+
+  uses = runs.flat_map(start => List.filled_by(calls, i => start + 1s * i))
+  now = uses[uses.size - 1] + step * rng.below(40) / 10
+  if step >= day or not may_be_steady(firsts) {
+    too_soon = max(gap_end(runs), gap_end(firsts))
+    expect now >= too_soon or told(uses, now, too_soon).expected_before_deadline != true
+  }
+
+  // It's null only for a reason.
+  late = uses[uses.size - 1] + apart * 5 / 4 + 1s
+  answer = told(uses, now, late)
+  expect answer.expected_before_deadline == answer.next_expected_at.map(at => at < late)
+}
