@@ -100,7 +100,13 @@
 - A client rests on weekends if its last two silences of 30 hours to four days ended a week apart,
   and it hasn't run for a whole week since.
 - A run that comes after a missed one is late and not extra, so its client isn't steady.
-- If it's unclear whether some uses are one run or two, the longest gap is whichever ends later.
+- If it's unclear whether some uses are one run or several, the longest gap is whichever ends later.
+  Each use may be a run. Close ones may be one run if their pauses are at most a quarter of the
+  longest silence between such runs. A working week is never one run, and nor is a stretch of use
+  that has lasted over 14 days and over three times as long as the earlier runs.
+- To be steady, a client has to be so with its runs split at each pause of over 20 hours, and at each
+  that's over both an hour and twice its usual run. So a job that takes four nights isn't steady even
+  on fixed dates, and nor is one that was retried twice, hours apart.
 - A steady client's latest run counts as a new, faster rhythm once it's over three times as long as
   its usual run, and has either lasted half the period, or lasted an hour and is still going on.
 - Ten minutes after logging in, an owner has to send `password` to make a gateway's key.

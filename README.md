@@ -172,6 +172,12 @@ client. False stays false. A steady client keeps its answer, also after one extr
 that has kept to one date in the month, or one fixed interval, for its last six scheduled runs, and
 doesn't rest on weekends. **True is still an estimate,** since the next gap may be longer than those.
 
+Close uses, such as a monthly job's reruns or its four nights, may be one run or several. The gap is
+then counted both ways, and the later end decides, whatever `rhythm` says. **But six evenly spaced
+runs in a row may pass for a steady schedule.** So a monthly job that takes six nights or more can be
+promised for the next night. So can one that calls at even intervals, for its next call, while a run
+is going on.
+
 **A client's schedule is the one that five of its last six runs kept to.** So one extra run changes
 neither the period nor the prediction, and a real change is learned by its sixth run at the latest.
 An extra run is still a use, and one that starts within a tenth of the period of a scheduled run may

@@ -236,7 +236,10 @@ test "a job that runs in bursts is promised only once its longest gap has ended,
 
   uses = runs.flat_map(start => List.filled_by(calls, i => start + 1s * i))
   now = uses[uses.size - 1] + step * rng.below(40) / 10
-  if step >= day or not may_be_steady(firsts) {
+
+  // Even calls that are still going on may pass for a steady schedule, as README.md says.
+  is_calling = calls >= 6 and now - uses[uses.size - 1] <= 16m
+  if not is_calling and not may_be_steady(runs) and (step >= day or not may_be_steady(firsts)) {
     too_soon = max(gap_end(runs), gap_end(firsts))
     expect now >= too_soon or told(uses, now, too_soon).expected_before_deadline != true
   }

@@ -1,6 +1,6 @@
 // Works out a client's rhythm from its history, and predicts when it will next appear. This only
 // informs the owner. No version is ever retired because of it.
-part steady
+part gaps, steady
 
 import time
 import ./history { History, Span }
@@ -28,6 +28,9 @@ const shortest_night = 6h
 const longest_night = 30h
 const longest_weekend = 24h * 4
 
+// A working day's uses are all within this many hours of the day.
+const longest_day = 13h
+
 // How far apart a client's runs begin. In a month that's too short for `day`, it's the last day.
 pub type Period = fixed(Duration) | months(count: Int, day: Int)
 
@@ -46,10 +49,10 @@ pub fn Forecast.is_before(self, deadline: Moment) -> Bool? {
 
 data Schedule {
   period: Period,
-  interval: Duration,  // the usual time between runs, even if the period is in months
-  anchor: Moment,      // when one of its runs began
-  seen: Moment,        // Runs that were due by then are neither missed nor awaited.
-  longest_gap_ends: Moment?,
+  interval: Duration,         // the usual time between runs, even if the period is in months
+  anchor: Moment,             // when one of its runs began
+  seen: Moment,               // Runs that were due by then are neither missed nor awaited.
+  longest_gap_ends: Moment?,  // going by the runs that it was found in
 }
 
 // Returns none if the client has only been seen at one moment.
@@ -65,7 +68,12 @@ pub fn forecast(history: History, now: Moment) -> Forecast? {
   last_use = runs[runs.size - 1].last
   is_quiet = missed_runs >= missed_runs_when_quiet and now - last_use > report_delay
   next_at = max(period.run_after(anchor, passed + 1), now)
-  Forecast { period, missed_runs, next_at: if is_quiet { none } else { next_at }, longest_gap_ends }
+  Forecast {
+    period,
+    missed_runs,
+    next_at: if is_quiet { none } else { next_at },
+    longest_gap_ends: longest_gap_ends.map(end => max(end, latest_gap_end(history.spans))),
+  }
 }
 
 // For a client that keeps to no schedule, the best guess is its usual interval from its latest run.
@@ -79,17 +87,6 @@ fn rough_schedule(spans: [Span], runs: [Span]) -> Schedule {
     seen: latest.last,
     longest_gap_ends: if period.is_kept_by(spans, runs) { none } else { end_of_longest_gap(runs) },
   }
-}
-
-// Takes the longest gap between the starts of the last six runs, and counts it from the latest.
-fn end_of_longest_gap(runs: [Span]) -> Moment {
-  recent = runs.last_items(steady_runs)
-  var longest = 0s
-  for i in 1..recent.size {
-    longest = max(longest, recent[i].first - recent[i - 1].first)
-  }
-
-  recent[recent.size - 1].first + longest
 }
 
 // ## Finding the runs

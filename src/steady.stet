@@ -25,9 +25,8 @@ fn steady_schedule(spans: [Span], usual_pause: Duration, now: Moment) -> Schedul
     runs = join_pauses(spans, longest)
     recent = runs.last_items(steady_runs)
 
-    // The next grouping splits the recent runs at their longest pause, and any that are much alike.
     pause = longest_pause_in(spans_from(spans, recent[0].first), longest)
-    limit = if pause > 0s { pause * 3 / 4 } else { none }
+    limit = finer_limit(pause)
 
     if runs.size < 2 { continue }
     interval = median_interval(latest_starts(recent))
@@ -61,6 +60,11 @@ fn steady_schedule(spans: [Span], usual_pause: Duration, now: Moment) -> Schedul
     seen,
     longest_gap_ends: if is_steady { none } else { gap_ends },
   }
+}
+
+// The next grouping splits the recent runs at their longest pause, and any that are much alike.
+fn finer_limit(pause: Duration) -> Duration? {
+  if pause > 0s { pause * 3 / 4 } else { none }
 }
 
 // Returns the longest silence that's within `limit`, or zero.
@@ -162,7 +166,8 @@ fn Period.worst_error(self, starts: [Moment], allows_gap: Bool) -> Duration? {
 
 // Whether the last six scheduled runs all came, with at most one extra run. That's more than a fit
 // needs, which lets runs be few, skipped or days late.
-fn Period.is_kept_by(self, spans: [Span], runs: [Span]) -> Bool {
+fn Period.is_kept_by(self, spans: [Span], groups: [Span]) -> Bool {
+  runs = split_off_reruns(spans, groups.last_items(steady_runs + 1))
   if runs.size < steady_runs or rests_on_weekends(spans, runs[runs.size - 1].first) { return false }
   if @are_consecutive(runs.last_items(steady_runs)) { return true }
   if runs.size == steady_runs { return false }
@@ -177,6 +182,17 @@ fn Period.is_kept_by(self, spans: [Span], runs: [Span]) -> Bool {
   }
 
   false
+}
+
+// Splits the runs at each pause that may be more than one between calls, since it's nearly a day,
+// or far longer than a usual run.
+fn split_off_reruns(spans: [Span], runs: [Span]) -> List<Span> {
+  usual_length = runs.map(run => run.length()).sorted()[runs.size / 2]
+  longest_pause = min(max(usual_length * 2, longest_rerun), nearly_a_day)
+  runs.flat_map(run => {
+    until_end = spans[..spans.partition_point(span => span.last <= run.last)]
+    join_pauses(spans_from(until_end, run.first), longest_pause)
+  })
 }
 
 // The history may have joined an extra run to one end of a scheduled run, so either end will do.

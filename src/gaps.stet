@@ -1,0 +1,63 @@
+// Finds when a client's longest recent gap ends, before which it isn't promised unless it's steady.
+part of rhythm
+
+// Use that has gone on for longer than this, and far longer than before, is a rhythm and not a run.
+const longest_unusual_run = 24h * 14
+
+// Takes the longest gap between the starts of the last six runs, and counts it from the latest.
+fn end_of_longest_gap(runs: [Span]) -> Moment {
+  recent = runs.last_items(steady_runs)
+  var longest = 0s
+  for i in 1..recent.size {
+    longest = max(longest, recent[i].first - recent[i - 1].first)
+  }
+
+  recent[recent.size - 1].first + longest
+}
+
+// Close uses may be one run or several, and the best guess at a rhythm may have them the wrong way.
+// So this tries each way to group them, down to a run for each use, and takes the latest end.
+fn latest_gap_end(spans: [Span]) -> Moment {
+  var end = spans[spans.size - 1].first
+  var limit: Duration? = end - spans[0].first
+  while limit is some(longest) {
+    runs = join_pauses(spans, longest)
+    recent = runs.last_items(steady_runs)
+    limit = finer_limit(longest_pause_in(spans_from(spans, recent[0].first), longest))
+    if gap_end_if_runs(spans, recent, longest) is some(its_end) { end = max(end, its_end) }
+  }
+
+  end
+}
+
+// Returns none unless these groups of uses could be a job's runs. No pause in them is over `limit`.
+fn gap_end_if_runs(spans: [Span], groups: [Span], limit: Duration) -> Moment? {
+  latest = groups[groups.size - 1]
+  var earliest = latest, longest_gap = 0s, longest_silence = 0s
+  var longest_run = 0s, longest_whole = latest.length()
+  for group in reverse groups[..groups.size - 1] {
+    silence = earliest.first - group.last
+    longest_silence = max(longest_silence, silence)
+
+    // A stretch of regular use is many runs, so the gap after it begins at its end.
+    is_working_week =
+      group.length() > longest_usual_run and silence <= longest_weekend + longest_day
+    if group.length() > silence or is_working_week {
+      longest_gap = max(longest_gap, silence)
+      break
+    }
+
+    // The history may have forgotten where this group splits. Its last run is then taken to be no
+    // longer than the later ones.
+    is_whole = spans[spans.partition_point(span => span.last < group.last)].length() <= limit
+    if is_whole { longest_whole = max(longest_whole, group.length()) }
+    longest_gap = max(longest_gap, silence + min(group.length(), longest_whole))
+    longest_run = max(longest_run, group.length())
+    earliest = group
+  }
+
+  pause = longest_pause_in(spans_from(spans, earliest.first), limit)
+  if pause * pause_ratio > longest_silence { return none }
+  if latest.length() > max(longest_unusual_run, longest_run * 3) { return none }
+  latest.first + longest_gap
+}
