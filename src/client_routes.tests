@@ -249,3 +249,17 @@ test "a job that runs in bursts is promised only once its longest gap has ended,
   answer = told(uses, now, late)
   expect answer.expected_before_deadline == answer.next_expected_at.map(at => at < late)
 }
+
+// ## Working days
+
+test "a client that's used once a day from Monday to Thursday, at varying hours, is daily" {
+  dates = each("", "12-21T13 12-22T16 ")
+    + "12-23T11 12-24T10 12-28T17 12-29T17 12-30T14 12-31T11 01-04T14 01-05T17 01-06T17"
+  uses = dates.words().map(date => winter(date))
+  answer = told(uses, winter("01-07T09"), winter("01-09T00"))
+  expect answer.rhythm == RhythmResponse { every_seconds: 86_400, missed_runs: 0 }
+  expect answer.next_expected_at == winter("01-07T17")
+  expect answers(uses, "01-09 01-13") == "null true"
+  expect told(uses, winter("01-07T09"), winter("01-10T20")).expected_before_deadline == none
+  expect told(uses, winter("01-07T09"), winter("01-10T20") + 1s).expected_before_deadline == true
+}
