@@ -263,3 +263,58 @@ test "a client that's used once a day from Monday to Thursday, at varying hours,
   expect told(uses, winter("01-07T09"), winter("01-10T20")).expected_before_deadline == none
   expect told(uses, winter("01-07T09"), winter("01-10T20") + 1s).expected_before_deadline == true
 }
+
+// How a client is used on one working day.
+type Habit = once | a_few_times | at_either_end | at_both_ends | hourly | in_flurries
+
+// Returns how long after opening each use comes.
+fn Habit.draw_day(self, edit rng: random.Rng, open_for: Duration) -> List<Duration> {
+  times = List.filled_by(1 + rng.below(5), _ => open_for * rng.below(781) / 780)
+  match self {
+    :once => [times[0]]
+    :a_few_times => times
+    :at_either_end => [open_for * rng.below(2)]
+    :at_both_ends => [0s, max(open_for - 1s * rng.below(120), 0s)]
+    :hourly => List.filled_by(open_for / 1h + 1, n => 1h * n).filter(time => time >= times[0] - 1h)
+    :in_flurries =>
+      times.flat_map(time => List.filled_by(8, n => min(time + 1s * (1 << n), open_for)))
+  }
+}
+
+type Weeks = Int where 0 <= it <= 26
+
+test "a client that's been used on each working day for 14 days, within 13 hours, is daily" (
+  habit: Habit,
+  weeks_before: Weeks,
+  seed: u64,
+) {
+  var rng = random.new(seed), week = List.filled_by(7, n => n)
+  if rng.below(4) == 0 { rng.shuffle(edit week) }
+  working = week[..each(4..=6)]
+  (opens, open_for) =
+    (on("01-05") + 30m * rng.below(48), 1h * [13, 13, 12, 8, rng.below(14)][rng.below(5)])
+  now = opens + day * 7 * (weeks_before + 2) + 1m * rng.below(7 * 24 * 60)
+
+  // Before those 14 days, it may have done the same or anything else.
+  (since, is_changed) = (now - day * 14, rng.below(3) == 0)
+  var uses = List<Moment>()
+  for n in 0..=(now - opens) / day {
+    if not working.has(n % 7) or (is_changed and opens + day * n + open_for < since) { continue }
+    uses.extend(habit.draw_day(edit rng, open_for).map(time => opens + day * n + time))
+  }
+
+  if is_changed {
+    step = 1m * (1 + rng.below([60, 1_440, 50_000][rng.below(3)]))
+    uses.extend(List.filled_by(rng.below(100), n => since - 1s - step * n))
+  }
+
+  uses.retain(at => at <= now)
+  if rng.below(2) == 0 { uses.sort() } else { rng.shuffle(edit uses) }
+  every = told(uses, now, now + day).rhythm?.every_seconds
+  expect every is some(seconds) and 43_200 <= seconds <= 129_600
+
+  // Rule 13 holds too, with each day as a run.
+  days = uses.filter(at => at >= since - day).sorted().chunks_by(at => (at - opens) / day)
+  too_soon = gap_end(days.map(of_day => of_day[0]))
+  expect now >= too_soon or told(uses, now, too_soon).expected_before_deadline != true
+}
