@@ -15,7 +15,9 @@
 5. Only I can rotate my credential, write off or sweep its clients or set its settling times, and no
    other owner can see it.
 6. A report or a change that was acknowledged is never lost.
-7. A client that's used every working day stays daily as its history grows.
+7. A client that's used every working day stays daily as its history grows. That holds for any that
+   has been used on each day of its working week for the last 14 days, always within the same 13
+   hours of the day. Daily means that `every_seconds` is within 12 hours of a day.
 8. One extra run doesn't change a steady client's period, or take its prediction off its schedule.
    A client is steady if it has kept to one date in the month, or one fixed interval, for at least
    its last six scheduled runs.
@@ -91,14 +93,17 @@
 - A weekend doesn't count toward a promise once it's no longer among the last six runs. So a job that
   runs from Monday to Saturday is still promised for Sunday, and an hourly one that stops on Friday
   night is promised for the next hour.
-- A working week has four to six days. Its nights last at least six hours, and are clearly longer
-  than any pause in its days. A client with no such nights has the rhythm of its calls.
+- A working week has four to six days, which needn't be in a row. If they're longer than 13 hours, its
+  nights have to last at least six, and be clearly longer than any pause in its days. A client with
+  no such nights has the rhythm of its calls.
+- A client whose working days begin at varying hours is expected a day after its latest began.
 - `missed_runs` counts only scheduled runs. An extra run that starts more than a tenth of the period
   from a scheduled start is never taken for that run.
 - A weekend counts as missed runs. So a client that rests for three days, or runs round the clock on
   weekdays, has no prediction for part of its weekend.
 - A client rests on weekends if its last two silences of 30 hours to four days ended a week apart,
-  and it hasn't run for a whole week since.
+  and it hasn't run for a whole week since. So does one that meets rule 7 with the same day off in
+  both weeks, unless its runs are evenly a day and a half apart.
 - A run that comes after a missed one is late and not extra, so its client isn't steady.
 - If it's unclear whether some uses are one run or several, the longest gap is whichever ends later.
   Each use may be a run. Close ones may be one run if their pauses are at most a quarter of the

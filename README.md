@@ -165,6 +165,11 @@ that with the deadline. Both are null for a client that has been seen only once,
 three runs and been silent for over 15 minutes. It's an estimate from one period: a job that rests
 at night and on weekends is daily, however long its history, and is expected on Saturday too.
 
+**A client is sure to be daily once it has been used on each day of its working week for the last 14
+days, always within the same 13 hours of the day.** That week has four to six days, the hours are by
+UTC, and daily means that `every_seconds` is within 12 hours of a day. With a shorter history, a
+missed day or a use outside those hours, one whose hours vary may get another period.
+
 **`expected_before_deadline` is also null if the client may come too late.** Take the longest gap
 between the starts of its last six runs, or of all if it has fewer, and count it from the start of
 its latest. If that doesn't end before the deadline, what would be true is null, so keep chasing that

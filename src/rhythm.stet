@@ -1,6 +1,6 @@
 // Works out a client's rhythm from its history, and predicts when it will next appear. This only
 // informs the owner. No version is ever retired because of it.
-part gaps, steady
+part gaps, steady, working_week
 
 import time
 import ./history { History, Span }
@@ -58,8 +58,12 @@ data Schedule {
 // Returns none if the client has only been seen at one moment.
 pub fn forecast(history: History, now: Moment) -> Forecast? {
   Grouping { runs, usual_pause, .. } = try current_runs(history.spans, now)
-  schedule =
-    steady_schedule(history.spans, usual_pause, now) else rough_schedule(history.spans, runs)
+  fitted = steady_schedule(history.spans, usual_pause, now)
+  var schedule = fitted else rough_schedule(history.spans, runs)
+  if working_week(history.spans, now) is some(week) {
+    schedule = week.schedule(schedule, is_fit: fitted is not none)
+  }
+
   Schedule { period, interval, anchor, seen, longest_gap_ends } = schedule
 
   // A run isn't missed until it's late by a tenth of the interval.

@@ -115,8 +115,9 @@ test "a client that's used every working day is daily, however long its history"
   worked = regular(opens, day, days + 1).last_items(14).filter(at => uses.has(at)).last_items(6)
   gap_ends = List.filled_by(5, i => worked[5] + (worked[i + 1] - worked[i]))
 
-  // After one day off and then six days of work, nothing shows yet that it rests every week.
-  longest_gap_ends = if worked == regular(opens + day * 7, day, 6) { none } else { gap_ends.max() }
+  // After one day off and then six of over 13 hours, nothing shows yet that it rests every week.
+  is_steady = step * (1h * hours / step) > 13h and worked == regular(opens + day * 7, day, 6)
+  longest_gap_ends = if is_steady { none } else { gap_ends.max() }
   expect predict(uses, now)
     == Forecast { period: :fixed(day), missed_runs, next_at, longest_gap_ends }
 }

@@ -1,0 +1,116 @@
+// Finds a working week by the days and hours of its uses. Their silences can't always show it,
+// since a night may be anything from 11 to 37 hours, and a day's own pause may be 13.
+part of rhythm
+
+const fewest_working_days = 4
+
+// Each day's uses are one run. A day off is one that the client had in both of the last two weeks.
+data WorkingWeek { latest: Span, longest_gap_ends: Moment, days_a_week: Int, has_day_off: Bool }
+
+// Returns none unless the last 14 days' uses are all within the same hours of the day, and on four
+// or more of the same days in each week.
+fn working_week(all: [Span], now: Moment) -> WorkingWeek? {
+  since = max(now, all[all.size - 1].last) - 24h * 14
+  spans = all[all.partition_point(span => span.last < since)..]
+  var times = List<Duration>()
+  for span in spans {
+    for at in [span.first, span.last] {
+      if at >= since { times.push(at - since - 24h * ((at - since) / 24h)) }
+    }
+  }
+
+  // Two parts of the day may be empty for long enough. The longer is more likely the night, but
+  // nothing is promised that the other wouldn't allow.
+  times.sort()
+  lulls =
+    List.filled_by(times.size, i => ((times.get(i + 1) else (times[0] + 24h)) - times[i], times[i]))
+  nights = lulls.filter(lull => lull.0 >= 24h - longest_day).sorted()
+  var weeks =
+    nights.filter_map(((night, closes)) => week_in_hours(spans, since, closes, 24h - night))
+
+  // Taking the day for the night spreads the uses over more days, and can hide the day off.
+  if weeks.any(week => week.has_day_off) { weeks.retain(week => week.has_day_off) }
+  likeliest = try weeks.last()
+  WorkingWeek { ..likeliest, longest_gap_ends: try weeks.map(week => week.longest_gap_ends).max() }
+}
+
+// The first day's hours end `closes` after `since`, and have lasted for `open_for`.
+fn week_in_hours(
+  spans: [Span],
+  since: Moment,
+  closes: Duration,
+  open_for: Duration,
+) -> WorkingWeek? {
+  first_dawn = since + closes - longest_day
+  var days = List<Span>(), numbers = List<Int>()
+  for span in spans {
+    first = max(span.first, since)
+
+    // A span that has forgotten its nights is taken to fill each of its days.
+    (from, to) = ((first - first_dawn) / 24h, (span.last - first_dawn) / 24h)
+    for number in from..=to {
+      closed = since + closes + 24h * number
+      last = min(span.last, closed)
+      if numbers.last() == number {
+        days[days.size - 1].last = last
+      } else {
+        days.push(Span { first: if number == from { first } else { closed - open_for }, last })
+        numbers.push(number)
+      }
+    }
+  }
+
+  // Today's use may be still to come.
+  today = (since + 24h * 14 - first_dawn) / 24h
+  days_a_week = numbers.count(
+    number => number + 7 == today or (number + 14 > today and numbers.has(number + 7))
+  )
+  if days_a_week < fewest_working_days { return none }
+
+  // Use round the clock leaves one long span too, so the latest nights have to be on record.
+  on_record = days[days.size - 3].first
+  if spans.any(span => span.last >= on_record and span.length() > longest_day) { return none }
+
+  has_day_off =
+    List.filled_by(7, n => today - n).any(day => not numbers.has(day) and not numbers.has(day - 7))
+  WorkingWeek {
+    latest: days[days.size - 1],
+    longest_gap_ends: end_of_longest_gap(days),
+    days_a_week,
+    has_day_off,
+  }
+}
+
+// `found` is what the silences gave, and `is_fit` says whether the latest runs keep to it.
+fn WorkingWeek.schedule(self, found: Schedule, is_fit: Bool) -> Schedule {
+  WorkingWeek { latest, longest_gap_ends, days_a_week, has_day_off } = self
+  is_steady = found.longest_gap_ends is none
+  if not has_day_off and (is_fit or is_steady) { return found }
+
+  if found.period is :fixed(every) {
+    // Late starts mustn't put its period just over 12 hours from a day.
+    period = Period.fixed(min(max(every, 12h), 36h))
+
+    // A shorter week has no six days in a row, so those are a new schedule. Runs that are a day and
+    // a half apart keep to 13 hours too, and skip days without resting.
+    if is_steady and ((is_about(every, 24h) and days_a_week < 6) or is_about(every, 36h)) {
+      return Schedule { ..found, period }
+    }
+
+    // A fit looks past an extra run. But varying hours can fit an odd period by chance, and so can
+    // the calls within a day.
+    if is_fit and (is_about(every, 24h) or is_about(every, 12h)) {
+      return Schedule { ..found, period, longest_gap_ends }
+    }
+  }
+
+  Schedule {
+    period: :fixed(24h),
+    interval: 24h,
+    anchor: latest.first,
+    seen: latest.last,
+    longest_gap_ends,
+  }
+}
+
+fn is_about(interval: Duration, usual: Duration) -> Bool { (interval - usual).abs() <= usual / 24 }
