@@ -404,3 +404,8 @@ test "an extra use doesn't move a working day" {
   predicted = predict(uses, opens + day * days - 2h)
   expect predicted?.period == :fixed(day) and predicted?.next_at == opens + day * days
 }
+
+test "a job on every second month's 2nd keeps its date, though 61 days also fit with an old run" {
+  dates = "2028-01-18 2028-02-01 2028-02-02 2028-03-30 2028-04-02 2028-06-02 2028-08-02 2028-10-02 2028-12-02"
+  expect next_date(dates) == "2029-02-02"
+}
