@@ -20,7 +20,7 @@ data Fit { period: Period, interval: Duration, anchor: Moment, error: Duration }
 fn steady_schedule(spans: [Span], usual_pause: Duration, now: Moment) -> Schedule? {
   var fits = List<Fit>(), latest = spans[spans.size - 1], too_fast = min(usual_pause, nearly_a_day)
   var limit: Duration? = latest.last - spans[0].first
-  var is_steady = false, gap_ends = latest.first
+  var kept = List<Fit>(), gap_ends = latest.first
   while limit is some(longest) {
     runs = join_pauses(spans, longest)
     recent = runs.last_items(steady_runs)
@@ -37,7 +37,7 @@ fn steady_schedule(spans: [Span], usual_pause: Duration, now: Moment) -> Schedul
     if found.is_empty() { continue }
     fits.append(found)
     latest = runs[runs.size - 1]
-    is_steady = is_steady or found.any(fit => fit.period.is_kept_by(spans, runs))
+    kept.append(found.filter(fit => fit.period.is_kept_by(spans, runs)))
 
     // If several groupings fit, the most cautious counts. A pause between calls isn't a gap,
     // though.
@@ -47,9 +47,11 @@ fn steady_schedule(spans: [Span], usual_pause: Duration, now: Moment) -> Schedul
     too_fast = interval * 2 / 3
   }
 
-  // No job is exactly on time, so a later fit that's only a little better is chance.
+  // No job is exactly on time, so a later fit that's only a little better is chance. Of those that
+  // are as good, one that makes the client steady comes first.
   least = try fits.map(fit => fit.error).min()
-  Fit { period, interval, anchor, .. } = try fits.first_where(fit => fit.error <= least * 3)
+  candidates = kept + fits
+  Fit { period, interval, anchor, .. } = try candidates.first_where(fit => fit.error <= least * 3)
 
   // A run that's a little early stands for the one that was due.
   seen = max(latest.last, latest.first + period.tolerance())
@@ -58,7 +60,7 @@ fn steady_schedule(spans: [Span], usual_pause: Duration, now: Moment) -> Schedul
     interval,
     anchor,
     seen,
-    longest_gap_ends: if is_steady { none } else { gap_ends },
+    longest_gap_ends: if kept.is_empty() { gap_ends } else { none },
   }
 }
 
