@@ -198,7 +198,7 @@ first new run to the last old one, so that with an extra run too, five of six ar
 Every proof takes the store library's word for how it keeps rows, and says nothing of a request that
 panics, which saves nothing. The rules protect only the clients that are known, so not one that was
 turned away, forgotten or swept. A *slip* is a use of an older version by a client that had moved.
-REVIEWS.md has the bugs that have been found in what's only tested.
+REVIEWS.md has the bugs that reviews have found in what's only tested, all since fixed.
 
 **Proved for every route and job,** and also checked at run time on every change:
 - A version is added only when a single one is valid, and leaves that one valid.
@@ -280,8 +280,13 @@ report or sweep.
 - That a sweep is saved whole or not at all, whatever fails, and that `forgotten` is in order.
 - That a job saves the retirement at the deadline. Until it has, which is at once unless the disk is
   full or failing, setting the clock back would make the old version valid again.
-- Rhythms and predictions, on drawn schedules with an extra run, changes of schedule, uneven gaps and
-  working days. The compiler checks that only the routes that list clients use them.
+- Rhythms and predictions, on drawn schedules with an extra run, changes of schedule, uneven gaps,
+  bursts of runs, and working days with any hours. The compiler checks that only the routes that list
+  clients use them.
+- That a report is recorded when there's no room for its key, and only once when there is. The built
+  program gets 100,000 keys in a day, and more than fit in 128 MB.
+- That overlapping reports are all taken, with the answers of some order. The built program gets 100
+  reports of 1,000 new clients at once.
 - That only the right `JOIN_CODE` is taken, and that it isn't saved, logged or sent back.
 - Signing in, what a gateway's key opens, and that the lists and the writes tell nobody of another
   owner's data. How long a reply takes isn't compared, and an id shows how many others were made in
