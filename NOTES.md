@@ -93,9 +93,9 @@
 - A weekend doesn't count toward a promise once it's no longer among the last six runs. So a job that
   runs from Monday to Saturday is still promised for Sunday, and an hourly one that stops on Friday
   night is promised for the next hour.
-- A working week has four to six days, which needn't be in a row. If they're longer than 13 hours, its
-  nights have to last at least six, and be clearly longer than any pause in its days. A client with
-  no such nights has the rhythm of its calls.
+- A working week has four to six days, which needn't be in a row. If they're longer than 13 hours,
+  its nights have to last at least six, and be clearly longer than any pause in its days. A client
+  with no such nights has the rhythm of its calls.
 - A client whose working days begin at varying hours is expected a day after its latest began.
 - `missed_runs` counts only scheduled runs. An extra run that starts more than a tenth of the period
   from a scheduled start is never taken for that run.
@@ -109,9 +109,9 @@
   Each use may be a run. Close ones may be one run if their pauses are at most a quarter of the
   longest silence between such runs. A working week is never one run, and nor is a stretch of use
   that has lasted over 14 days and over three times as long as the earlier runs.
-- To be steady, a client has to be so with its runs split at each pause of over 20 hours, and at each
-  that's over both an hour and twice its usual run. So a job that takes four nights isn't steady even
-  on fixed dates, and nor is one that was retried twice, hours apart.
+- To be steady, a client has to be so with its runs split at each pause of over 20 hours, and at
+  each that's over both an hour and twice its usual run. So a job that takes four nights isn't
+  steady even on fixed dates, and nor is one that was retried twice, hours apart.
 - A steady client's latest run counts as a new, faster rhythm once it's over three times as long as
   its usual run, and has either lasted half the period, or lasted an hour and is still going on.
 - Ten minutes after logging in, an owner has to send `password` to make a gateway's key.

@@ -76,9 +76,9 @@ uses. `turned_away` lists the rest, once each, in that order. A client that's tu
 known and holds no rotation open, so the old version can be retired while it's using it. Watch a
 credential's `last_turned_away_at`, which is when the latest such report arrived, or null.
 
-**Reports that overlap wait for each other,** and each gets the answer that it would get if they came
-one at a time. One gets 503 only after waiting for an hour, or if the server is short of memory or
-connections, and should then be sent again.
+**Reports that overlap wait for each other,** and each gets the answer that it would get if they
+came one at a time. One gets 503 only after waiting for an hour, or if the server is short of memory
+or connections, and should then be sent again.
 
 A gateway should give each report an `idempotency-key` header, and use the same one if it tries
 again. The report is then recorded once, and each reply has the first `turned_away` and the versions
@@ -88,7 +88,8 @@ that of a sweep with such a long `forgotten`.
 
 **A report is recorded even if there's no room to remember its key.** The service remembers up to
 100,000 keys for each gateway, each for a day. It takes no more of a gateway's while it holds that
-many, and no report's while 60% of its memory limit is in use. So allow 50 MB for each busy gateway.
+many, and no report's while 60% of its memory limit is in use. So allow 50 MB for each busy gateway,
+or more if its clients are being turned away.
 
 A repeat under a key that wasn't remembered is a new report. It's recorded again, and gets a fresh
 `turned_away`. That's harmless, unless a client has been forgotten since, which brings it back, or a
@@ -179,9 +180,9 @@ doesn't rest on weekends. **True is still an estimate,** since the next gap may 
 
 Close uses, such as a monthly job's reruns or its four nights, may be one run or several. The gap is
 then counted both ways, and the later end decides, whatever `rhythm` says. **But six evenly spaced
-runs in a row may pass for a steady schedule.** So a monthly job that takes six nights or more can be
-promised for the next night. So can one that calls at even intervals, for its next call, while a run
-is going on.
+runs in a row may pass for a steady schedule.** So a monthly job that takes six nights or more can
+be promised for the next night. So can one that calls at even intervals, for its next call, while a
+run is going on.
 
 **A client's schedule is the one that five of its last six runs kept to.** So one extra run changes
 neither the period nor the prediction, and a real change is learned by its sixth run at the latest.
@@ -281,8 +282,8 @@ report or sweep.
 - That a job saves the retirement at the deadline. Until it has, which is at once unless the disk is
   full or failing, setting the clock back would make the old version valid again.
 - Rhythms and predictions, on drawn schedules with an extra run, changes of schedule, uneven gaps,
-  bursts of runs, and working days with any hours. The compiler checks that only the routes that list
-  clients use them.
+  bursts of runs, and working days with any hours. The compiler checks that only the routes that
+  list clients use them.
 - That a report is recorded when there's no room for its key, and only once when there is. The built
   program gets 100,000 keys in a day, and more than fit in 128 MB.
 - That overlapping reports are all taken, with the answers of some order. The built program gets 100

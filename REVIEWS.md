@@ -1,7 +1,7 @@
 # Reviews
 
-Both reviews' bugs have since been fixed, as have the second's limit on keys and short join codes. The
-other gaps stay, as limits that README.md or NOTES.md gives.
+Both reviews' bugs have since been fixed, as have the second's limit on keys and short join codes.
+The other gaps stay, as limits that README.md or NOTES.md gives.
 
 ## 2027-01-07, of 1493c71
 
