@@ -1,52 +1,46 @@
 # Notes
 
 ## Open questions about the spec
-- **Are a gateway's first 100,000 keys remembered even when memory is short?** Taken as no, since
-  they could crowd out reports, against rule 21. No report's key is added while 60% of the memory
-  limit is in use, and those that are held stay.
+None.
 
 ## Rules that must always hold
-1. A credential never has more than two valid versions, and its newest is always one of them.
-2. Before the deadline, the old version is retired only when every known client has moved to the
-   new one and settled, or been written off.
-3. A client that slips back counts as unmoved, in whatever order the reports arrive.
-4. The old version is retired within a second of when all have moved and settled, unless rule 17 holds
-   it, and at the deadline at the latest. Once retired, it never comes back.
-5. Only I can rotate my credential, write off or sweep its clients or set its settling times, and no
-   other owner can see it.
-6. A report or a change that was acknowledged is never lost.
-7. A client that's used every working day stays daily as its history grows. That holds for any that
-   has been used on each day of its working week for the last 14 days, always within the same 13
-   hours of the day. Daily means that `every_seconds` is within 12 hours of a day.
-8. One extra run doesn't change a steady client's period, or take its prediction off its schedule.
-   A client is steady if it has kept to one date in the month, or one fixed interval, for at least
-   its last six scheduled runs.
-9. A prediction never retires a version, or delays that.
-10. While `JOIN_CODE` is set, nobody joins without it. The code is never saved, logged or sent back.
-11. A known client's use in a valid report is recorded, however full my quotas are.
-12. No quota is ever exceeded, and each use in an acknowledged report is either recorded or has its
-    client named in `turned_away`.
-13. Unless it's steady, a client is promised before the deadline only if the longest gap between its
-    last six runs, counted from its latest, ends before then. One that rests on weekends isn't steady.
-14. Before the deadline, the old version is never retired within a client's settling time of its last
-    recorded use of an older version, unless I've written it off.
-15. Settling never keeps a version valid past the deadline, or brings a retired one back, even after
-    a crash.
-16. While every settling time is 0, the old version is retired in the same change as the last move or
-    write-off, even just after a start.
-17. For 60 seconds after the service starts, it retires nothing early on a credential where a client
-    that isn't written off has a settling time above 0.
-18. A sweep never forgets a client that has a recorded use at or after `silent_since`, or whose name
-    lacks the prefix.
-19. A sweep happens whole or not at all, even in a crash, and `forgotten` names exactly the clients
-    that it forgot.
-20. A preview changes nothing.
-21. A valid report isn't refused because of how many came before it or overlap it, while the service
-    has disk and memory to spare.
+1. **Versions.** A credential never has more than two valid versions, and its newest is always one
+   of them.
+2. **Retirement.** The old version is retired at the deadline at the latest, and never comes back,
+   even after a crash.
+   - It's retired sooner only when every known client has moved to the new one and settled, or been
+     written off. So that's never within a client's settling time of its last recorded use of an
+     older version, unless I've written that client off.
+   - It isn't retired early for 60 seconds after the service starts, if a client that isn't written
+     off has a settling time above 0.
+   - Once it may be retired, it is within a second. While every settling time is 0, that's in the
+     same change as the last move or write-off.
+3. **Slips.** A client that slips back counts as unmoved, in whatever order the reports arrive.
+4. **Reports.** While the service has disk and memory to spare, a valid report is taken, however full
+   my quotas are and however many reports came before it or overlap it. Each of its uses is
+   recorded, unless its client is new and would exceed a quota, and then `turned_away` names that
+   client. No quota is ever exceeded. When memory is short, taking reports comes before remembering
+   their idempotency keys.
+5. **Saving.** A report or a change that was acknowledged is never lost.
+6. **Sweeps.** A sweep never forgets a client that has a recorded use at or after `silent_since`, or
+   whose name lacks the prefix. It happens whole or not at all, even in a crash, and `forgotten`
+   names exactly the clients that it forgot. A preview changes nothing.
+7. **Working days.** A client that's used every working day stays daily as its history grows. That
+   holds for any that has been used on each day of its working week for the last 14 days, always
+   within the same 13 hours of the day. Daily means that `every_seconds` is within 12 hours of a day.
+8. **Extra runs.** One extra run doesn't change a steady client's period, or take its prediction off
+   its schedule. A client is steady if it has kept to one date in the month, or one fixed interval,
+   for at least its last six scheduled runs.
+9. **Promises.** Unless it's steady, a client is promised before the deadline only if the longest gap
+   between its last six runs, counted from its latest, ends before then. One that rests on weekends
+   isn't steady.
+10. **Predictions only inform.** A prediction never retires a version, or delays that.
+11. **Owners.** Only I can rotate my credential, write off or sweep its clients or set its settling
+    times, and no other owner can see it.
+12. **Joining.** While `JOIN_CODE` is set, nobody joins without it. The code is never saved, logged
+    or sent back.
 
 ## Other rules
-- The service holds no secrets. It numbers a credential's versions and says which are valid.
-  Gateways hold the values, and enforce its answer.
 - With no known client, not "all" have moved. The rotation waits for a first client or for its
   deadline, since silence more likely means that the gateways haven't reported yet.
 - A write-off lasts for one rotation, even if that client uses the old version again.
@@ -55,11 +49,8 @@
 - A `client` of null in `PUT /credentials/:id/settling` is the same as none, and sets the credential's
   time.
 - Waits and the minute after a start go by the server's clock. Setting it back makes them longer,
-  and setting it forward makes them shorter. A move never starts a wait before the client's last
-  use.
-- In the minute after a start, an owner may still forget or sweep a moved client, or delete its
-  credential. So forgetting the last client that has a settling time can retire the old version at
-  once, though a gateway may still have a slip to report.
+  and setting it forward makes them shorter.
+- In the minute after a start, an owner may still delete a credential whose clients have moved.
 - A client that was written off, and has since settled, doesn't count in that minute, though it's
   shown as `moved`.
 - A deadline can't be moved, and a rotation can't be canceled. To finish sooner, the owner writes
@@ -69,20 +60,16 @@
   if two of them differ by more than the time since the move. At a tie, or if the server's clock has
   been set back since a client's latest use, the older version wins.
 - A use that's dated up to five minutes ahead counts as now, and keeps its date too. A client has
-  moved only if its last use is of the new version both ways: as counted, and as dated. So after a
-  slip that's dated ahead, only a use with a later date moves it. Within one report, the dates alone
-  give the order.
-- If a use that was dated ahead is sent again without its `idempotency-key`, it counts from its new
-  arrival, as it would have if it had come late.
+  moved only if its last use is of the new version both ways: as counted, and as dated. So a
+  recorded slip is undone only if a use with a later date is on record too, and that use may have
+  arrived first. Within one report, the dates alone give the order.
 - A use that's further ahead, is before 1970 or names a version that hasn't been issued is refused.
 - A use of a retired version is recorded, and makes its client a straggler. It doesn't revive that
   version.
-- A client that's first seen during a rotation counts like any other.
 - A client stays known until its owner forgets it, by name or in a sweep, however long it has been
   silent.
 - If the server's clock has been set back, a client's `last_used_at` can be earlier than another use
   that's on record. A sweep then goes by the later one.
-- A sweep goes by `last_used_at`, so a use that was dated ahead counts from its arrival.
 - A preview ignores its `idempotency-key`. So a repeat is worked out afresh, and the real sweep may
   have the same key.
 - A sweep's `prefix` or `preview` of null gets 400, so that a script's unset value can't widen it.
@@ -115,6 +102,5 @@
 - A steady client's latest run counts as a new, faster rhythm once it's over three times as long as
   its usual run, and has either lasted half the period, or lasted an hour and is still going on.
 - Ten minutes after logging in, an owner has to send `password` to make a gateway's key.
-- A write that repeats a remembered `idempotency-key` within a day isn't done again. A report then
-  gets the versions that are valid now, and any other write gets its first reply, except that
-  `POST /gateways` gets 409 `already_done`, since its reply is a secret.
+- An owner's write that repeats a remembered `idempotency-key` isn't done again, and gets its first
+  reply. `POST /gateways` gets 409 `already_done` instead, since its reply is a secret.

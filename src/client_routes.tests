@@ -171,7 +171,7 @@ test "a steady job keeps its answer, after one rerun or a slower past" {
   }
 }
 
-// Rule 13's time, for one way of counting runs.
+// Rule 9's time, for one way of counting runs.
 fn gap_end(starts: [Moment]) -> Moment {
   recent = starts.last_items(6)
   ends = List.filled_by(recent.size - 1, i => recent[recent.size - 1] + (recent[i + 1] - recent[i]))
@@ -313,7 +313,7 @@ test "a client that's been used on each working day for 14 days, within 13 hours
   every = told(uses, now, now + day).rhythm?.every_seconds
   expect every is some(seconds) and 43_200 <= seconds <= 129_600
 
-  // Rule 13 holds too, with each day as a run, unless six happen to be evenly a day and a half
+  // Rule 9 holds too, with each day as a run, unless six happen to be evenly a day and a half
   // apart.
   days = uses.filter(at => at >= since - day).sorted().chunks_by(at => (at - opens) / day)
   too_soon = gap_end(days.map(of_day => of_day[0]))
