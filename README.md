@@ -199,7 +199,6 @@ first new run to the last old one, so that with an extra run too, five of six ar
 Every proof takes the store library's word for how it keeps rows, and says nothing of a request that
 panics, which saves nothing. The rules protect only the clients that are known, so not one that was
 turned away, forgotten or swept. A *slip* is a use of an older version by a client that had moved.
-REVIEWS.md has the bugs that reviews have found in what's only tested, all since fixed.
 
 **Proved for every route and job,** and also checked at run time on every change:
 - A version is added only when a single one is valid, and leaves that one valid.
