@@ -11,65 +11,14 @@ import server/scenarios {
   checkpoint, day, move_clock, stored_rows, wait,
 }
 import ./few_keys
-
-fn with_server(scenario: fn()) { scenarios.run(main, scenario) }
-
-fn sign_up(name: Str) -> TestClient {
-  as_user(name).with_login(anonymous().post("/join", "name={name}&password={name}+password", :form))
+import ./scenes/helpers {
+  Sent, add_gateway, clock_at, forgotten, go_to, have_outage, log_in, now, outlook, register,
+  report, rotate, runners, set_settling, sign_up, statuses, stragglers, sweep, today, turned_away,
+  use, use_at, used_ago, versions, with_one_client, with_rotation, with_runners, with_settling,
+  write_off,
 }
 
-fn log_in(name: Str) -> TestClient {
-  as_user(name)
-    .with_login(anonymous().post("/login", "name={name}&password={name}+password", :form))
-}
-
-// The server's date.
-fn now() -> Moment { Moment.from_ms(checkpoint().at) }
-
-// Registers a credential, and returns its path.
-fn register(owner: TestClient, name: Str = "db") -> Text {
-  id = owner.post("/credentials", json.object().put("name", name).finish()).text_at("id")
-  "/credentials/{id}"
-}
-
-fn rotate(owner: TestClient, path: Str, deadline: Moment) -> Reply {
-  owner.post("{path}/rotations", json.object().put("deadline", deadline).finish())
-}
-
-fn add_gateway(owner: TestClient) -> TestClient {
-  created = owner.post("/gateways", json.object().put("label", "{owner.name} edge").finish())
-  as_user("{owner.name}-gateway").with_login(created, token_at: "key")
-}
-
-data Sent is json.Json { client: Text, version: Int, at: Moment? = none }
-
-// A use that has no time is sent with the present one.
-fn report(gateway: TestClient, path: Str, uses: List<Sent>) -> Reply {
-  dated = uses.map(sent => Sent { ..sent, at: sent.at else now() })
-  gateway.post("{path}/uses", json.object().put("uses", dated).finish())
-}
-
-// Reports one use, a second after the last step so that it's no tie.
-fn use(gateway: TestClient, path: Str, client: Str, version: Int) -> Reply {
-  wait(1s)
-  report(gateway, path, [Sent { client, version }])
-}
-
-fn write_off(owner: TestClient, path: Str, client: Str) -> Reply {
-  owner.post("{path}/write-offs", json.object().put("client", client).finish())
-}
-
-// Each client's name and status, as in "cron=unmoved web=moved".
-fn statuses(owner: TestClient, path: Str) -> Text {
-  listed = owner.get("{path}/clients")
-  List
-    .filled_by(listed.int_at("clients.size"), i => {
-      listed.text_at("clients.{i}.client") + "=" + listed.text_at("clients.{i}.status")
-    })
-    .join(" ")
-}
-
-fn versions(reply: Reply) -> Text { reply.json_at("valid_versions") }
+pub fn with_server(scenario: fn()) { scenarios.run(main, scenario) }
 
 // ## Joining
 
@@ -289,17 +238,6 @@ test "an old session needs the password to make a key" with scenarios {
 
 // ## Reports
 
-// Ann's credential, whose clients "cron" and "web" use version 1, a day before its deadline.
-fn with_rotation(scene: fn(TestClient, TestClient, Str)) {
-  with_server(() => {
-    ann = sign_up("ann")
-    (db, gateway) = (register(ann), add_gateway(ann))
-    for client in ["cron", "web"] { expect use(gateway, db, client, 1).status() == 200 }
-    expect rotate(ann, db, now() + day).status() == 201
-    scene(ann, gateway, db)
-  })
-}
-
 test "a client that slips back is unmoved, and a late report doesn't undo that" with scenarios {
   with_rotation((ann, gateway, db) => {
     _ = use(gateway, db, "web", 2)
@@ -308,18 +246,6 @@ test "a client that slips back is unmoved, and a late report doesn't undo that" 
     _ = use(gateway, db, "web", 1)
     expect report(gateway, db, [Sent { client: "web", version: 2, at: moved_at }]).status() == 200
     expect statuses(ann, db) == "cron=unmoved web=unmoved"
-  })
-}
-
-// A rotation whose only client is "web".
-fn with_one_client(scene: fn(TestClient, Str)) {
-  with_server(() => {
-    ann = sign_up("ann")
-    db = register(ann)
-    _ = use(ann, db, "web", 1)
-    expect rotate(ann, db, now() + day).status() == 201
-    wait(1s)
-    scene(ann, db)
   })
 }
 
@@ -556,13 +482,6 @@ fn use_by_many(gateway: TestClient, path: Str, count: Int, version: Int) {
   }
 }
 
-fn stragglers(owner: TestClient, path: Str) -> Text {
-  listed = owner.get("{path}/stragglers")
-  List
-    .filled_by(listed.int_at("stragglers.size"), i => listed.text_at("stragglers.{i}.client"))
-    .join(" ")
-}
-
 // A rotation of 10,000 clients, which is waiting only for c9999.
 fn with_full_rotation(scene: fn(TestClient, Str)) {
   with_server(() => {
@@ -601,8 +520,6 @@ test "at the quota, a bad use still refuses its whole report" with scenarios {
     expect ann.get(db).json_at("last_turned_away_at") == "null"
   })
 }
-
-fn turned_away(reply: Reply) -> Text { reply.json_at("turned_away") }
 
 test "new clients are taken in a report's order, and a repeat is told of the same ones"
     with scenarios {
@@ -673,25 +590,6 @@ test "of three newcomers that are reported at once, only one gets the last place
 }
 
 // ## Reports that overlap
-
-// These names have 40 bytes.
-fn runners(from: Int, count: Int, version: Int) -> List<Sent> {
-  List.filled_by(count, i => Sent { client: "ci-runner-{(from + i).zero_pad(30)}", version })
-}
-
-// A rotation of "web" and 7,000 runners, which is waiting only for the first runner.
-fn with_runners(scene: fn(TestClient, Str)) {
-  with_server(() => {
-    ann = sign_up("ann")
-    db = register(ann)
-    _ = report(ann, db, runners(0, 1, version: 1))
-    expect rotate(ann, db, now() + day).status() == 201
-    moves = [Sent { client: "web", version: 2 }] + runners(1, 6_999, version: 2)
-    for batch in moves.chunks(1_000) { expect report(ann, db, copy batch).status() == 200 }
-    wait(1s)
-    scene(ann, db)
-  })
-}
 
 test "a slip in one of two large reports at once holds the rotation open" with scenarios {
   set_time_limit(120s)
@@ -1020,39 +918,6 @@ test "a credential is deleted with its clients, but not while it waits for one" 
 
 // ## Settling
 
-data Settling is json.Json { seconds: Int, client: Text? }
-
-fn set_settling(owner: TestClient, path: Str, seconds: Int, client: Text? = none) -> Reply {
-  owner.put("{path}/settling", json.encode(Settling { seconds, client }))
-}
-
-// A time such as "10:00" or "10:14:59", on the day after a scene begins.
-fn today(clock: Str) -> Moment {
-  seconds = if clock.size == 5 { ":00" } else { "" }
-  time.parse("2027-03-02T{clock}{seconds}Z") else panic("a bad time")
-}
-
-// After the clock jumps, a job may be two seconds late, so a short time really passes.
-fn go_to(clock: Str) {
-  left = today(clock) - now()
-  if left > 10m { move_clock(left) } else { wait(left) }
-}
-
-// These clients used version 1 at 08:30, and the credential's time is 600. A rotation began at
-// 09:00.
-fn with_settling(clients: Str, deadline: Str = "18:00", scene: fn(TestClient, Str)) {
-  with_server(() => {
-    go_to("08:30")
-    ann = sign_up("ann")
-    db = register(ann)
-    _ = report(ann, db, clients.words().map(client => Sent { client, version: 1 }))
-    expect set_settling(ann, db, 600).int_at("settle_seconds") == 600
-    go_to("09:00")
-    expect rotate(ann, db, today(deadline)).status() == 201
-    scene(ann, db)
-  })
-}
-
 test "a settling time is a whole number of seconds, up to 30 days" with scenarios {
   with_settling("web", scene: (ann, db) => {
     for body in [
@@ -1106,27 +971,6 @@ test "a client's own time lasts across rotations, until it's removed or the clie
     expect ann.delete("{db}/settling?client=web").int_at("settle_seconds") == 600
     expect ann.get("{db}/clients").json_at("clients.1.settle_seconds") == "null"
   })
-}
-
-// A time in a reply, without its date and the moment that a request takes, as in "10:15:00".
-fn clock_at(reply: Reply, field: Str) -> Text {
-  if reply.json_at(field) == "null" { "null" } else { copy reply.text_at(field)[11..19] }
-}
-
-// The valid versions, `retires_at`, and each client's status and any `settles_at`.
-fn outlook(owner: TestClient, path: Str) -> Text {
-  (reply, listed) = (owner.get(path), owner.get("{path}/clients"))
-  clients = List.filled_by(listed.int_at("clients.size"), i => {
-    (name, status) = (listed.text_at("clients.{i}.client"), listed.text_at("clients.{i}.status"))
-    "{name}={status}@{clock_at(listed, "clients.{i}.settles_at")}".replace("@null", "")
-  })
-
-  "{versions(reply)} {clock_at(reply, "rotation.retires_at")} {clients.join(" ")}"
-}
-
-fn use_at(clock: Str, gateway: TestClient, path: Str, client: Str, version: Int) -> Reply {
-  go_to(clock)
-  report(gateway, path, [Sent { client, version }])
 }
 
 // Reports a use of version 1 and a later one of version 2.
@@ -1270,16 +1114,6 @@ test "the deadline ends a wait" with scenarios {
   })
 }
 
-// "web" uses version 2 at 10:00, and the server is down from 10:05 to 10:20.
-fn have_outage(gateway: TestClient, path: Str, disk: scenarios.DiskFault = :ok) {
-  _ = use_at("10:00", gateway, path, "web", 2)
-  go_to("10:05")
-  kill()
-  move_clock(today("10:20") - now())
-  set_disk_fault(disk)
-  start([])
-}
-
 test "after a start, gateways get a minute before a settled rotation ends" with scenarios {
   with_settling("web", scene: (ann, db) => {
     have_outage(ann, db)
@@ -1414,30 +1248,7 @@ test "whatever fails, a settled rotation ends, and an end that was shown is neve
 
 // ## Sweeps
 
-data SentSweep is json.Json { silent_since: Moment, prefix: Text?, preview: Bool? }
-
-// `since` is a week ago, unless it's given.
-fn sweep(
-  owner: TestClient,
-  path: Str,
-  prefix: Text? = none,
-  since: Moment? = none,
-  preview: Bool? = none,
-) -> Reply {
-  silent_since = since else (now() - day * 7)
-  owner.post("{path}/sweeps", json.encode(SentSweep { silent_since, prefix, preview }))
-}
-
-data Swept is json.Json { forgotten: List<Text> }
-
-fn forgotten(reply: Reply) -> List<Text> {
-  expect reply.status() == 200
-  json.decode<Swept>(reply.body).forgotten
-}
-
 fn known(owner: TestClient, path: Str) -> Text { statuses(owner, path).replace("=moved", "") }
-
-fn used_ago(client: Str, ago: Duration) -> Sent { Sent { client, version: 1, at: now() - ago } }
 
 const the_five = "CI-4 ci-1 ci-2 ci-3 invoices"
 
