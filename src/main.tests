@@ -13,9 +13,9 @@ import server/scenarios {
 import ./few_keys
 import ./scenes/helpers {
   Sent, add_gateway, clock_at, forgotten, go_to, have_outage, log_in, now, outlook, register,
-  report, rotate, runners, set_settling, sign_up, statuses, stragglers, sweep, today, turned_away,
-  use, use_at, used_ago, versions, with_one_client, with_rotation, with_runners, with_settling,
-  write_off,
+  report, report_all, rotate, runner, runners, set_settling, sign_up, statuses, stragglers, sweep,
+  today, turned_away, use, used_ago, versions, with_one_client, with_rotation, with_runners,
+  with_settling, without_times, write_off,
 }
 
 pub fn with_server(scenario: fn()) { scenarios.run(main, scenario) }
@@ -249,31 +249,26 @@ test "a client that slips back is unmoved, and a late report doesn't undo that" 
   })
 }
 
-fn use_dated(gateway: TestClient, path: Str, version: Int, at: Moment) -> Reply {
-  wait(1s)
-  report(gateway, path, [Sent { client: "web", version, at }])
-}
-
 test "a slip that's dated ahead counts, until a use that's dated after it" with scenarios {
   with_one_client((ann, db) => {
     began = now()
-    expect versions(use_dated(ann, db, 1, began + 30s)) == "[1,2]"
-    expect versions(use_dated(ann, db, 2, began + 20s)) == "[1,2]"
+    expect versions(use(ann, db, "web", 1, began + 30s)) == "[1,2]"
+    expect versions(use(ann, db, "web", 2, began + 20s)) == "[1,2]"
     expect ann.get("{db}/stragglers").int_at("stragglers.0.last_version") == 1
 
     // Its date is saved, and still counts once it has passed.
     kill()
     start([])
     wait(1m)
-    expect versions(use_dated(ann, db, 2, began + 30s)) == "[1,2]"
-    expect versions(use_dated(ann, db, 2, began + 31s)) == "[2]"
+    expect versions(use(ann, db, "web", 2, began + 30s)) == "[1,2]"
+    expect versions(use(ann, db, "web", 2, began + 31s)) == "[2]"
   })
 }
 
 test "a gateway whose clock is fast doesn't hold up a client that has moved" with scenarios {
   with_one_client((ann, db) => {
-    expect versions(use_dated(ann, db, 1, now() + 4m)) == "[1,2]"
-    expect versions(use_dated(ann, db, 2, now() + 4m)) == "[2]"
+    expect versions(use(ann, db, "web", 1, now() + 4m)) == "[1,2]"
+    expect versions(use(ann, db, "web", 2, now() + 4m)) == "[2]"
   })
 }
 
@@ -289,7 +284,7 @@ test "a fast gateway's report of an old use and then a new one moves the client"
 
 test "a move that's dated ahead doesn't hide a slip that comes before that date" with scenarios {
   with_rotation((ann, gateway, db) => {
-    _ = use_dated(gateway, db, 2, now() + 4m)
+    _ = use(gateway, db, "web", 2, now() + 4m)
     expect statuses(ann, db) == "cron=unmoved web=moved"
     _ = use(gateway, db, "web", 1)
     expect versions(use(gateway, db, "cron", 2)) == "[1,2]"
@@ -474,49 +469,28 @@ test "whatever fails, the last move and the retirement are saved together" with 
 
 // ## Quotas
 
-// Reports a use by each of the clients c0, c1 and so on.
-fn use_by_many(gateway: TestClient, path: Str, count: Int, version: Int) {
-  wait(1s)
-  for batch in List.filled_by(count, i => Sent { client: "c{i}", version }).chunks(1_000) {
-    expect report(gateway, path, copy batch).status() == 200
-  }
-}
-
-// A rotation of 10,000 clients, which is waiting only for c9999.
-fn with_full_rotation(scene: fn(TestClient, Str)) {
-  with_server(() => {
-    ann = sign_up("ann")
-    db = register(ann)
-    _ = use(ann, db, "c9999", 1)
-    expect rotate(ann, db, now() + day).status() == 201
-    use_by_many(ann, db, 9_999, version: 2)
-    wait(1s)
-    scene(ann, db)
-  })
-}
-
 fn slip_and_newcomer() -> List<Sent> {
-  [Sent { client: "c0", version: 1 }, Sent { client: "newcomer", version: 1 }]
+  [Sent { client: runner(0), version: 1 }, Sent { client: "newcomer", version: 1 }]
 }
 
 test "at the quota, a slip that's reported with a newcomer holds the rotation open" with scenarios {
   set_time_limit(120s)
-  with_full_rotation((ann, db) => {
+  with_runners(9_999, (ann, db) => {
     slip = report(ann, db, slip_and_newcomer())
-    expect stragglers(ann, db) == "c9999 c0"  // c9999 has no prediction, so it comes first.
+    expect stragglers(ann, db) == "web {runner(0)}"  // web has no prediction, so it comes first.
     expect slip.status() == 200
     expect slip.body == `{"valid_versions":[1,2],"turned_away":["newcomer"]}`
-    expect use(ann, db, "c9999", 2).body == `{"valid_versions":[1,2],"turned_away":[]}`
-    expect versions(use(ann, db, "c0", 2)) == "[2]"
+    expect use(ann, db, "web", 2).body == `{"valid_versions":[1,2],"turned_away":[]}`
+    expect versions(use(ann, db, runner(0), 2)) == "[2]"
   })
 }
 
 test "at the quota, a bad use still refuses its whole report" with scenarios {
   set_time_limit(120s)
-  with_full_rotation((ann, db) => {
+  with_runners(9_999, (ann, db) => {
     expect report(ann, db, slip_and_newcomer() + [Sent { client: "other", version: 3 }]).status()
       == 400
-    expect stragglers(ann, db) == "c9999"
+    expect stragglers(ann, db) == "web"
     expect ann.get(db).json_at("last_turned_away_at") == "null"
   })
 }
@@ -527,7 +501,7 @@ test "new clients are taken in a report's order, and a repeat is told of the sam
   with_server(() => {
     ann = sign_up("ann")
     (db, keyed) = (register(ann), ann.with_header("idempotency-key", "k"))
-    use_by_many(ann, db, 9_998, version: 1)
+    report_all(ann, db, runners(0, 9_998, version: 1))
     (names, began) = (["z", "y", "x", "z", "w", "x"], now() - 1h)
     uses = List.filled_by(6, i => Sent { client: names[i], version: 1, at: began + 1m * i })
     expect turned_away(report(keyed, db, uses)) == `["x","w"]`
@@ -554,7 +528,10 @@ test "an owner who has 100,000 clients sees which credential turned one away, an
   set_time_limit(120s)
   with_server(() => {
     ann = sign_up("ann")
-    for _ in 0..10 { use_by_many(ann, register(ann), 10_000, version: 1) }
+    for _ in 0..10 {
+      report_all(ann, register(ann), runners(0, 10_000, version: 1))
+    }
+
     db = register(ann)
     expect ann.get(db).json_at("last_turned_away_at") == "null"
 
@@ -579,7 +556,7 @@ test "of three newcomers that are reported at once, only one gets the last place
   with_server(() => {
     ann = sign_up("ann")
     db = register(ann)
-    use_by_many(ann, db, 9_999, version: 1)
+    report_all(ann, db, runners(0, 9_999, version: 1))
     names = ["x", "y", "z"]
     answers = tasks.map(names, name => turned_away(use(ann, db, name, 1)))
     listed = ann.get("{db}/clients")
@@ -593,13 +570,12 @@ test "of three newcomers that are reported at once, only one gets the last place
 
 test "a slip in one of two large reports at once holds the rotation open" with scenarios {
   set_time_limit(120s)
-  with_runners((ann, db) => {
-    slip = Sent { client: "web", version: 1 }
+  with_runners(7_000, (ann, db) => {
+    slip = Sent { client: runner(0), version: 1 }
     reports = [runners(7_000, 999, version: 2), runners(8_000, 999, version: 2) + [slip]]
     set_disk_fault(:slow(100ms))  // so that the first is still being saved when the second comes
     expect tasks.map(reports, uses => report(ann, db, uses).status()) == [200, 200]
-    wait(1s)
-    expect versions(report(ann, db, runners(0, 1, version: 2))) == "[1,2]"
+    expect versions(use(ann, db, "web", 2)) == "[1,2]"
   })
 }
 
@@ -639,7 +615,7 @@ test "reports of any size that overlap get the answers that they'd get in some o
     with scenarios {
   set_time_limit(120s)
   var rng = random.new(each(1, 2, 3))
-  with_runners((ann, db) => {
+  with_runners(7_000, (ann, db) => {
     // Some of their clients are known, some are in several reports, and some won't fit.
     reports = List.filled_by(6, n => {
       runners(6_500 + n * 700 + rng.below(300), [1_000, 1_000, rng.below(1_000)][n % 3], version: 2)
@@ -996,17 +972,22 @@ fn expect_retirement(owner: TestClient, path: Str, clock: Str) {
 
 test "the old version is retired when the last client has settled, with no request" with scenarios {
   with_settling("web", scene: (ann, db) => {
-    expect use_at("10:00", ann, db, "web", 2).body == `{"valid_versions":[1,2],"turned_away":[]}`
-    expect outlook(ann, db) == "[1,2] 10:10:00 web=settling@10:10:00"
-    _ = use_at("10:04", ann, db, "web", 1)
-    expect outlook(ann, db) == "[1,2] 18:00:00 web=unmoved"
+    go_to("10:00")
+    expect report(ann, db, [Sent { client: "web", version: 2 }]).body
+      == `{"valid_versions":[1,2],"turned_away":[]}`
+    expect outlook(ann, db) == "[1,2]@10:10:00 web=settling@10:10:00"
+    go_to("10:04")
+    _ = report(ann, db, [Sent { client: "web", version: 1 }])
+    expect outlook(ann, db) == "[1,2]@18:00:00 web=unmoved"
     for clock in ["10:05", "10:12"] {
-      _ = use_at(clock, ann, db, "web", 2)
-      expect outlook(ann, db) == "[1,2] 10:15:00 web=settling@10:15:00"
+      go_to(clock)
+      _ = report(ann, db, [Sent { client: "web", version: 2 }])
+      expect outlook(ann, db) == "[1,2]@10:15:00 web=settling@10:15:00"
     }
 
     expect_retirement(ann, db, "10:15")
-    expect versions(use_at("10:16", ann, db, "web", 1)) == "[2]"
+    go_to("10:16")
+    expect versions(report(ann, db, [Sent { client: "web", version: 1 }])) == "[2]"
   })
 }
 
@@ -1015,16 +996,16 @@ test "an old use restarts a wait, even if it's late, dated ahead or beside a new
   with_settling("web", scene: (ann, db) => {
     go_to("10:00")
     _ = report(ann, db, [Sent { client: "web", version: 2, at: today("09:30") }])
-    expect outlook(ann, db) == "[1,2] 10:10:00 web=settling@10:10:00"
+    expect outlook(ann, db) == "[1,2]@10:10:00 web=settling@10:10:00"
     go_to("10:06")
     report_both(ann, db, "web", "10:03", "10:05")
-    expect outlook(ann, db) == "[1,2] 10:13:00 web=settling@10:13:00"
+    expect outlook(ann, db) == "[1,2]@10:13:00 web=settling@10:13:00"
     go_to("10:07")
     _ = report(ann, db, [Sent { client: "web", version: 1, at: today("09:59") }])
-    expect outlook(ann, db) == "[1,2] 10:13:00 web=settling@10:13:00"
+    expect outlook(ann, db) == "[1,2]@10:13:00 web=settling@10:13:00"
     go_to("10:08")
     report_both(ann, db, "web", "10:10", "10:11")
-    expect outlook(ann, db) == "[1,2] 10:18:00 web=settling@10:18:00"
+    expect outlook(ann, db) == "[1,2]@10:18:00 web=settling@10:18:00"
   })
 }
 
@@ -1036,10 +1017,10 @@ test "a client's own time overrides the credential's, and the settling are liste
     go_to("10:00")
     _ = report(ann, db, ["cron", "etl", "web"].map(client => Sent { client, version: 2 }))
     expect outlook(ann, db)
-      == "[1,2] 18:00:00 cron=moved etl=settling@10:10:00 job=unmoved web=settling@11:00:00"
+      == "[1,2]@18:00:00 cron=moved etl=settling@10:10:00 job=unmoved web=settling@11:00:00"
     expect stragglers(ann, db) == "job web etl"
     go_to("10:20")
-    expect statuses(ann, db) == "cron=moved etl=moved job=unmoved web=settling"
+    expect statuses(ann, db) == "cron=moved etl=moved job=unmoved web=settling@11:00:00"
     go_to("10:25")
     report_both(ann, db, "etl", "10:21", "10:22")
     expect outlook(ann, db).contains("etl=settling@10:31:00")
@@ -1054,7 +1035,8 @@ test "a client's own time overrides the credential's, and the settling are liste
 
 test "clients that settle together are listed by name, whatever their predictions" with scenarios {
   with_settling("a c z", scene: (ann, db) => {
-    _ = use_at("09:30", ann, db, "z", 1)
+    go_to("09:30")
+    _ = report(ann, db, [Sent { client: "z", version: 1 }])
     go_to("10:00")
     _ = report(ann, db, ["c", "b", "a"].map(client => Sent { client, version: 2 }))
     expect stragglers(ann, db) == "z a b c"
@@ -1065,39 +1047,43 @@ test "a changed time applies at once, to waits that have started or ended" with 
   with_settling("job web", scene: (ann, db) => {
     go_to("09:30")
     _ = set_settling(ann, db, 0)
-    _ = use_at("10:00", ann, db, "web", 2)
+    go_to("10:00")
+    _ = report(ann, db, [Sent { client: "web", version: 2 }])
     expect statuses(ann, db) == "job=unmoved web=moved"
     go_to("10:05")
     _ = set_settling(ann, db, 1800)
-    expect outlook(ann, db) == "[1,2] 18:00:00 job=unmoved web=settling@10:30:00"
+    expect outlook(ann, db) == "[1,2]@18:00:00 job=unmoved web=settling@10:30:00"
     go_to("10:06")
     expect versions(write_off(ann, db, "job")) == "[1,2]"
     go_to("10:20")
     lowered = set_settling(ann, db, 900)
     expect versions(lowered) == "[2]" and clock_at(lowered, "rotation.retired_at") == "10:20:00"
     _ = set_settling(ann, db, 3600)
-    expect outlook(ann, db) == "[2] null job=written_off web=moved"
+    expect outlook(ann, db) == "[2] job=written_off web=moved"
 
     _ = rotate(ann, db, today("18:00"))
-    _ = use_at("12:00", ann, db, "web", 3)
-    expect outlook(ann, db) == "[2,3] 18:00:00 job=unmoved web=settling@13:00:00"
+    go_to("12:00")
+    _ = report(ann, db, [Sent { client: "web", version: 3 }])
+    expect outlook(ann, db) == "[2,3]@18:00:00 job=unmoved web=settling@13:00:00"
   })
 }
 
 test "a settling client is a straggler, unless it's written off" with scenarios {
   with_settling("job web", scene: (ann, db) => {
-    _ = use_at("10:00", ann, db, "web", 2)
+    go_to("10:00")
+    _ = report(ann, db, [Sent { client: "web", version: 2 }])
     go_to("10:01")
     expect ann.delete("{db}/clients?client=web").status() == 409
     _ = write_off(ann, db, "web")
-    expect outlook(ann, db) == "[1,2] 18:00:00 job=unmoved web=written_off"
+    expect outlook(ann, db) == "[1,2]@18:00:00 job=unmoved web=written_off"
     go_to("10:03")
     _ = ann.delete("{db}/write-offs?client=web")
     _ = write_off(ann, db, "job")
-    expect outlook(ann, db) == "[1,2] 10:10:00 job=written_off web=settling@10:10:00"
+    expect outlook(ann, db) == "[1,2]@10:10:00 job=written_off web=settling@10:10:00"
     expect ann.delete(db).status() == 409
 
-    _ = use_at("10:05", ann, db, "new", 2)
+    go_to("10:05")
+    _ = report(ann, db, [Sent { client: "new", version: 2 }])
     expect clock_at(ann.get(db), "rotation.retires_at") == "10:15:00"
     go_to("10:11")
     expect versions(write_off(ann, db, "new")) == "[2]"
@@ -1106,10 +1092,11 @@ test "a settling client is a straggler, unless it's written off" with scenarios 
 
 test "the deadline ends a wait" with scenarios {
   with_settling("web", scene: (ann, db) => {
-    _ = use_at("17:55", ann, db, "web", 2)
-    expect outlook(ann, db) == "[1,2] 18:00:00 web=settling@18:05:00"
+    go_to("17:55")
+    _ = report(ann, db, [Sent { client: "web", version: 2 }])
+    expect outlook(ann, db) == "[1,2]@18:00:00 web=settling@18:05:00"
     go_to("18:00")
-    expect outlook(ann, db) == "[2] null web=moved" and stragglers(ann, db) == ""
+    expect outlook(ann, db) == "[2] web=moved" and stragglers(ann, db) == ""
     expect ann.get(db).text_at("rotation.status") == "deadline_reached"
   })
 }
@@ -1117,7 +1104,7 @@ test "the deadline ends a wait" with scenarios {
 test "after a start, gateways get a minute before a settled rotation ends" with scenarios {
   with_settling("web", scene: (ann, db) => {
     have_outage(ann, db)
-    expect outlook(ann, db) == "[1,2] 10:21:00 web=moved"
+    expect outlook(ann, db) == "[1,2]@10:21:00 web=moved"
     expect_retirement(ann, db, "10:21")
   })
 }
@@ -1127,13 +1114,13 @@ test "a slip from an outage that's reported in that minute restarts the wait" wi
     have_outage(ann, db)
     go_to("10:20:30")
     report_both(ann, db, "web", "10:15", "10:19")
-    expect outlook(ann, db) == "[1,2] 10:25:00 web=settling@10:25:00"
+    expect outlook(ann, db) == "[1,2]@10:25:00 web=settling@10:25:00"
     expect_retirement(ann, db, "10:25")
   })
 }
 
 test "that minute doesn't outlast the deadline" with scenarios {
-  (deadline, expected) = each(("10:15", "[2] null"), ("10:20:30", "[1,2] 10:20:30"))
+  (deadline, expected) = each(("10:15", "[2]"), ("10:20:30", "[1,2]@10:20:30"))
   with_settling("web", deadline, (ann, db) => {
     have_outage(ann, db)
     expect outlook(ann, db) == "{expected} web=moved"
@@ -1149,7 +1136,7 @@ test "in that minute, no request retires the old version while a client has a ti
     have_outage(ann, db)
     expect versions(use(ann, db, "job", 2)) == "[1,2]"
     expect versions(set_settling(ann, db, 1)) == "[1,2]"
-    expect outlook(ann, db) == "[1,2] 10:21:00 job=moved web=moved"
+    expect outlook(ann, db) == "[1,2]@10:21:00 job=moved web=moved"
     last = if each(true, false) { set_settling(ann, db, 0) } else { write_off(ann, db, "web") }
     expect versions(last) == "[2]"
   })
@@ -1159,7 +1146,7 @@ test "the server starts on a full disk, and retires the old version once it can 
     with scenarios {
   with_settling("web", scene: (ann, db) => {
     have_outage(ann, db, :full)
-    expect outlook(ann, db) == "[1,2] 10:21:00 web=moved"
+    expect outlook(ann, db) == "[1,2]@10:21:00 web=moved"
     wait(2m)
     set_disk_fault(:ok)
     expect becomes_true(2m, () => versions(ann.get(db)) == "[2]")
@@ -1195,7 +1182,8 @@ test "the old version outlasts a deploy of ten replicas, in any order" (seed: u6
 
 test "a wait that ends between two milliseconds still ends" with scenarios {
   with_settling("web", scene: (ann, db) => {
-    _ = use_at("10:00", ann, db, "web", 2)
+    go_to("10:00")
+    _ = report(ann, db, [Sent { client: "web", version: 2 }])
     go_to("10:02")
     report_both(ann, db, "web", "10:01:00.000500", "10:01:30")
     expect_retirement(ann, db, "10:11")
@@ -1207,7 +1195,8 @@ test "a slip and a longer time that race the end of a wait hold the rotation ope
   offset = each(-1ms, 0ms, 10ms, 20ms)
   with_settling("web", scene: (ann, db) => {
     _ = set_settling(ann, db, 5)
-    _ = use_at("10:00", ann, db, "web", 2)
+    go_to("10:00")
+    _ = report(ann, db, [Sent { client: "web", version: 2 }])
     answers = simulate(only: [], () => tasks.map_index(2, task => {
       wait(5s + offset)
       versions(
@@ -1229,7 +1218,8 @@ test "whatever fails, a settled rotation ends, and an end that was shown is neve
   set_time_limit(120s)
   with_settling("web", scene: (ann, db) => {
     _ = set_settling(ann, db, 1)
-    _ = use_at("10:00", ann, db, "web", 2)
+    go_to("10:00")
+    _ = report(ann, db, [Sent { client: "web", version: 2 }])
     seen = simulate(() => {
       wait(2s)
       ann.get(db)
@@ -1248,9 +1238,7 @@ test "whatever fails, a settled rotation ends, and an end that was shown is neve
 
 // ## Sweeps
 
-fn known(owner: TestClient, path: Str) -> Text { statuses(owner, path).replace("=moved", "") }
-
-const the_five = "CI-4 ci-1 ci-2 ci-3 invoices"
+const the_five = "CI-4=moved ci-1=moved ci-2=moved ci-3=moved invoices=moved"
 
 fn with_the_five(scene: fn(TestClient, Str)) {
   with_server(() => {
@@ -1271,10 +1259,10 @@ test "a sweep forgets the silent clients whose names begin with its prefix" with
   with_the_five((ann, db) => {
     expect sweep(ann, db, "i-").body == `{"forgotten":[]}`
     expect sweep(ann, db, "ci-").body == `{"forgotten":["ci-1","ci-2"]}`
-    expect known(ann, db) == "CI-4 ci-3 invoices"
+    expect statuses(ann, db) == "CI-4=moved ci-3=moved invoices=moved"
     expect forgotten(sweep(ann, db, "ci-")) == []
     expect forgotten(sweep(ann, db)) == ["CI-4", "invoices"]
-    expect known(ann, db) == "ci-3"
+    expect statuses(ann, db) == "ci-3=moved"
   })
 }
 
@@ -1331,7 +1319,7 @@ test "a swept client loses its history and its own time, on that credential alon
     expect forgotten(sweep(ann, db, "ci-1")) == ["ci-1"]
     kill()
     start([])
-    expect known(ann, db) == ""
+    expect statuses(ann, db) == ""
     kept = ann.get("{other}/clients")
     expect kept.int_at("clients.0.settle_seconds") == 60
     expect kept.int_at("clients.0.rhythm.every_seconds") == 86_400
@@ -1348,17 +1336,14 @@ test "a sweep of a full credential frees its places at once" with scenarios {
   with_server(() => {
     ann = sign_up("ann")
     (db, names) = (register(ann), List.filled_by(10_000, i => "ci-{i}"))
-    for batch in names.chunks(1_000) {
-      _ = report(ann, db, batch.map(name => used_ago(name, day * 10)))
-    }
-
+    report_all(ann, db, names.map(name => used_ago(name, day * 10)))
     expect turned_away(use(ann, db, "web", 1)) == `["web"]`
     turned_away_at = ann.get(db).text_at("last_turned_away_at")
     wait(1m)
     swept = forgotten(sweep(ann, db))
     expect swept == names.sorted() and swept[..3] == ["ci-0", "ci-1", "ci-10"]
     expect ann.get(db).text_at("last_turned_away_at") == turned_away_at
-    expect turned_away(use(ann, db, "web", 1)) == "[]" and known(ann, db) == "web"
+    expect turned_away(use(ann, db, "web", 1)) == "[]" and statuses(ann, db) == "web=moved"
   })
 }
 
@@ -1369,7 +1354,7 @@ test "a sweep that's repeated under its key gets its first reply, and forgets no
     expect forgotten(sweep(keyed, db, "ci-", since)) == ["ci-1", "ci-2"]
     _ = report(ann, db, [used_ago("ci-9", day * 10)])
     expect forgotten(sweep(keyed, db, "ci-", since)) == ["ci-1", "ci-2"]
-    expect known(ann, db) == "CI-4 ci-3 ci-9 invoices"
+    expect statuses(ann, db) == "CI-4=moved ci-3=moved ci-9=moved invoices=moved"
   })
 }
 
@@ -1393,7 +1378,7 @@ test "a preview doesn't use up its idempotency key, and works on a full disk" wi
     _ = use(ann, db, "ci-1", 1)
     expect forgotten(sweep(keyed, db, "ci-", since, preview: true)) == ["ci-2"]
     expect forgotten(sweep(keyed, db, "ci-", since)) == ["ci-2"]
-    expect known(ann, db) == "CI-4 ci-1 ci-3 invoices"
+    expect statuses(ann, db) == "CI-4=moved ci-1=moved ci-3=moved invoices=moved"
   })
 }
 
@@ -1420,7 +1405,7 @@ test "a sweep needs a time that has come, a prefix of 1 to 200 bytes if any, and
     expect forgotten(sweep(ann, db, "é".repeat(100), preview: preview)) == []
     expect sweep(sign_up("bo"), db, preview: preview).status() == 404
     expect sweep(add_gateway(ann), db, preview: preview).status() == 401
-    expect known(ann, db) == the_five
+    expect statuses(ann, db) == the_five
     expect forgotten(sweep(ann, register(ann), preview: preview)) == []
   })
 }
@@ -1428,16 +1413,18 @@ test "a sweep needs a time that has come, a prefix of 1 to 200 bytes if any, and
 test "a sweep leaves the clients that a rotation is waiting for, until its deadline"
     with scenarios {
   with_settling("cron etl job web", scene: (ann, db) => {
-    _ = use_at("10:00", ann, db, "etl", 2)
+    go_to("10:00")
+    _ = report(ann, db, [Sent { client: "etl", version: 2 }])
     _ = write_off(ann, db, "job")
-    _ = use_at("10:15", ann, db, "web", 2)
+    go_to("10:15")
+    _ = report(ann, db, [Sent { client: "web", version: 2 }])
     go_to("10:20")
-    expect statuses(ann, db) == "cron=unmoved etl=moved job=written_off web=settling"
+    expect statuses(ann, db) == "cron=unmoved etl=moved job=written_off web=settling@10:25:00"
     for preview in [true, false] {
       expect forgotten(sweep(ann, db, since: now(), preview: preview)) == ["etl", "job"]
     }
 
-    expect outlook(ann, db) == "[1,2] 18:00:00 cron=unmoved web=settling@10:25:00"
+    expect outlook(ann, db) == "[1,2]@18:00:00 cron=unmoved web=settling@10:25:00"
     go_to("18:00")
     expect forgotten(sweep(ann, db, since: now())) == ["cron", "web"]
   })
@@ -1445,10 +1432,11 @@ test "a sweep leaves the clients that a rotation is waiting for, until its deadl
 
 test "in the minute after a start, a sweep retires the old version only if it leaves a client"
     with scenarios {
-  (prefix, expected): (Text?, Text) = each(("web", "[2] null job=moved"), (none, "[1,2] 18:00:00 "))
+  (prefix, expected): (Text?, Text) = each(("web", "[2] job=moved"), (none, "[1,2]@18:00:00 "))
   with_settling("job web", scene: (ann, db) => {
     _ = set_settling(ann, db, 0, "job")
-    _ = use_at("09:30", ann, db, "job", 2)
+    go_to("09:30")
+    _ = report(ann, db, [Sent { client: "job", version: 2 }])
     have_outage(ann, db)
     expect sweep(ann, db, prefix, now()).status() == 200
     expect outlook(ann, db) == expected
@@ -1466,7 +1454,7 @@ test "of two sweeps and a use at once, each client is forgotten once, and the us
     }))
 
     // If it was swept before its use came, it's new, and has no time of its own.
-    expect known(ann, db) == "CI-4 ci-1 ci-3 invoices"
+    expect statuses(ann, db) == "CI-4=moved ci-1=moved ci-3=moved invoices=moved"
     is_new = ann.get("{db}/clients").json_at("clients.1.settle_seconds") == "null"
     expect answers.sorted() == [[], [], if is_new { ["ci-1", "ci-2"] } else { ["ci-2"] }]
   })
@@ -1480,20 +1468,14 @@ test "whatever fails, a sweep is saved whole or not at all, and its repeat names
     reply = simulate(() => sweep(keyed, db, since: since))
     power_loss()
     start([])
-    found = known(ann, db)
-    expect found == "ci-3" or (found == the_five and reply.end is not :status(200))
+    found = statuses(ann, db)
+    expect found == "ci-3=moved" or (found == the_five and reply.end is not :status(200))
     expect forgotten(sweep(keyed, db, since: since)) == ["CI-4", "ci-1", "ci-2", "invoices"]
-    expect known(ann, db) == "ci-3"
+    expect statuses(ann, db) == "ci-3=moved"
   })
 }
 
 // ## Faults
-
-// What Ann is shown of a credential, as in "[1,2] cron=unmoved".
-fn shown(ann: TestClient, path: Str) -> Text {
-  reply = ann.get(path)
-  if reply.status() == 404 { "gone" } else { "{versions(reply)} {statuses(ann, path)}" }
-}
 
 type Change =
   | write_off
@@ -1521,7 +1503,7 @@ test "whatever fails, an owner's change is saved whole or not at all, and kept i
       if change is :lower_time { _ = use(gateway, db, "new", 2) }
     }
 
-    before = shown(ann, db)
+    before = without_times(outlook(ann, db))
     (reply, status, after) = simulate(() => match change {
       :write_off =>
         (write_off(ann, db, "new"), 200, "[1,2] cron=written_off new=written_off web=unmoved")
@@ -1539,7 +1521,7 @@ test "whatever fails, an owner's change is saved whole or not at all, and kept i
 
     power_loss()
     start([])
-    found = shown(ann, db)
+    found = without_times(outlook(ann, db))
     expect found == after or (found == before and reply.end != :status(status))
     if found == "gone" { expect stored_rows("clients").is_empty() }
   })
@@ -1862,7 +1844,7 @@ fn compare_with_model(actions: [Action]) {
 
       Pair { path, model, .. } = pair
       expect versions(gateway.get("{path}/versions")) == json.encode(model.valid)
-      expect statuses(ann, path)
+      expect without_times(statuses(ann, path))
         == model.known().map(who => "{who.name}={model.status(who)}").sorted().join(" ")
       expect ann.get("{path}/stragglers").int_at("stragglers.size") == model.stragglers().size
       expect stored_rows("clients").size == model.known().size + Who.all.size

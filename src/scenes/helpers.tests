@@ -81,9 +81,11 @@ pub data Sent is json.Json { client: Text, version: Int, at: Moment? = none }
 
 pub fn used_ago(client: Str, ago: Duration) -> Sent { Sent { client, version: 1, at: now() - ago } }
 
-// These names have 40 bytes.
+// A build runner's name, which has 40 bytes.
+pub fn runner(number: Int) -> Text { "ci-runner-{number.zero_pad(30)}" }
+
 pub fn runners(from: Int, count: Int, version: Int) -> List<Sent> {
-  List.filled_by(count, i => Sent { client: "ci-runner-{(from + i).zero_pad(30)}", version })
+  List.filled_by(count, i => Sent { client: runner(from + i), version })
 }
 
 // A use that has no time is sent with the present one.
@@ -92,15 +94,15 @@ pub fn report(gateway: TestClient, path: Str, uses: List<Sent>) -> Reply {
   gateway.post("{path}/uses", json.object().put("uses", dated).finish())
 }
 
-// Reports one use, a second after the last step so that it's no tie.
-pub fn use(gateway: TestClient, path: Str, client: Str, version: Int) -> Reply {
-  wait(1s)
-  report(gateway, path, [Sent { client, version }])
+// Sends any number of uses, in reports that are as large as they may be.
+pub fn report_all(gateway: TestClient, path: Str, uses: List<Sent>) {
+  for batch in uses.chunks(1_000) { expect report(gateway, path, copy batch).status() == 200 }
 }
 
-pub fn use_at(clock: Str, gateway: TestClient, path: Str, client: Str, version: Int) -> Reply {
-  go_to(clock)
-  report(gateway, path, [Sent { client, version }])
+// Reports one use, a second after the last step so that it's no tie.
+pub fn use(gateway: TestClient, path: Str, client: Str, version: Int, at: Moment? = none) -> Reply {
+  wait(1s)
+  report(gateway, path, [Sent { client, version, at }])
 }
 
 // ## Reading replies
@@ -117,30 +119,32 @@ pub fn forgotten(reply: Reply) -> List<Text> {
 }
 
 // A time in a reply, without its date and the moment that a request takes, as in "10:15:00".
-pub fn clock_at(reply: Reply, field: Str) -> Text {
-  if reply.json_at(field) == "null" { "null" } else { copy reply.text_at(field)[11..19] }
-}
+pub fn clock_at(reply: Reply, field: Str) -> Text { copy reply.text_at(field)[11..19] }
 
-// Each client's name and status, as in "cron=unmoved web=moved".
+// Each client's name, its status and any `settles_at`, as in "cron=unmoved web=settling@10:10:00".
 pub fn statuses(owner: TestClient, path: Str) -> Text {
   listed = owner.get("{path}/clients")
-  List
-    .filled_by(listed.int_at("clients.size"), i => {
-      listed.text_at("clients.{i}.client") + "=" + listed.text_at("clients.{i}.status")
-    })
-    .join(" ")
-}
-
-// The valid versions, `retires_at`, and each client's status and any `settles_at`.
-pub fn outlook(owner: TestClient, path: Str) -> Text {
-  (reply, listed) = (owner.get(path), owner.get("{path}/clients"))
   clients = List.filled_by(listed.int_at("clients.size"), i => {
     (name, status) = (listed.text_at("clients.{i}.client"), listed.text_at("clients.{i}.status"))
-    "{name}={status}@{clock_at(listed, "clients.{i}.settles_at")}".replace("@null", "")
+    "{name}={status}{time_suffix(listed, "clients.{i}.settles_at")}"
   })
 
-  "{versions(reply)} {clock_at(reply, "rotation.retires_at")} {clients.join(" ")}"
+  clients.join(" ")
 }
+
+// The valid versions and any `retires_at`, and then the statuses, as in "[1,2]@18:00:00 web=moved".
+pub fn outlook(owner: TestClient, path: Str) -> Text {
+  reply = owner.get(path)
+  if reply.status() == 404 { return "gone" }
+  "{versions(reply)}{time_suffix(reply, "rotation.retires_at")} {statuses(owner, path)}"
+}
+
+fn time_suffix(reply: Reply, field: Str) -> Text {
+  if reply.json_at(field) == "null" { "" } else { "@{clock_at(reply, field)}" }
+}
+
+// For a scene that doesn't set the clock.
+pub fn without_times(shown: Str) -> Text { shown.words().map(word => word.cut('@').0).join(" ") }
 
 pub fn stragglers(owner: TestClient, path: Str) -> Text {
   listed = owner.get("{path}/stragglers")
@@ -174,15 +178,10 @@ pub fn with_one_client(scene: fn(TestClient, Str)) {
   })
 }
 
-// A rotation of "web" and 7,000 runners, which is waiting only for the first runner.
-pub fn with_runners(scene: fn(TestClient, Str)) {
-  with_server(() => {
-    ann = sign_up("ann")
-    db = register(ann)
-    _ = report(ann, db, runners(0, 1, version: 1))
-    expect rotate(ann, db, now() + day).status() == 201
-    moves = [Sent { client: "web", version: 2 }] + runners(1, 6_999, version: 2)
-    for batch in moves.chunks(1_000) { expect report(ann, db, copy batch).status() == 200 }
+// The same, but this many runners have joined it and moved, so it's waiting only for "web".
+pub fn with_runners(count: Int, scene: fn(TestClient, Str)) {
+  with_one_client((ann, db) => {
+    report_all(ann, db, runners(0, count, version: 2))
     wait(1s)
     scene(ann, db)
   })
@@ -205,7 +204,8 @@ pub fn with_settling(clients: Str, deadline: Str = "18:00", scene: fn(TestClient
 
 // "web" uses version 2 at 10:00, and the server is down from 10:05 to 10:20.
 pub fn have_outage(gateway: TestClient, path: Str, disk: scenarios.DiskFault = :ok) {
-  _ = use_at("10:00", gateway, path, "web", 2)
+  go_to("10:00")
+  _ = report(gateway, path, [Sent { client: "web", version: 2 }])
   go_to("10:05")
   kill()
   move_clock(today("10:20") - now())
