@@ -18,222 +18,11 @@ import ./scenes/helpers {
   with_settling, without_times, write_off,
 }
 
-pub fn with_server(scenario: fn()) { scenarios.run(main, scenario) }
+pub fn with_server(scene: fn()) { with_settings([], scene: scene) }
 
-// ## Joining
-
-// `code` is JSON.
-fn join_with(name: Str, code: Str?) -> Reply {
-  field = if code is some(sent) { `,"code":` + sent } else { "" }
-  anonymous().post("/join", "\{\"name\":\"{name}\",\"password\":\"{name} password\"{field}}")
-}
-
-test "while JOIN_CODE is set, nobody joins without it, and it's never saved, logged or sent"
-    with scenarios {
-  with_server(() => {
-    ann = sign_up("ann")
-    start(["JOIN_CODE=open-sesame-42"])
-    for name in ["bob", "ann"] {
-      refused = join_with(name, none)
-      expect refused.status() == 403 and not refused.contains("sesame")
-      for wrong in [
-        `"open-sesame-43"`,
-        `"open-sesame-4"`,
-        `"open-sesame-42 "`,
-        `"OPEN-SESAME-42"`,
-        `"open-sesame-42\u0000"`,
-        `["open-sesame-42"]`,
-        `""`,
-        "null",
-        "true",
-        "42",
-      ] {
-        reply = join_with(name, wrong)
-        expect reply.status() == 403 and reply.body == refused.body
-      }
-    }
-
-    expect anonymous().post("/login", "name=bob&password=bob+password", :form).status() == 401
-    expect join_with("ann", `"open-sesame-42"`).status() == 409
-    joined = join_with("bob", `"open-sesame-42"`)
-    for owner in [as_user("bob").with_login(joined), ann, log_in("ann")] {
-      expect owner.get("/credentials").status() == 200
-    }
-
-    expect not joined.contains("sesame") and scenarios.count_writes_containing("sesame") == 0
-    expect not scenarios.server_log(0).any(line => line.contains("sesame"))
-  })
-}
-
-test "a form may have the code too, and an idempotency key neither saves it nor stands in for it"
-    with scenarios {
-  scenarios.run(main, settings: ["JOIN_CODE=open-sesame-42"], () => {
-    (keyed, form) =
-      (anonymous().with_header("idempotency-key", "k"), "name=bob&password=bob+password")
-    bob = as_user("bob").with_login(keyed.post("/join", "{form}&code=open-sesame-42", :form))
-    expect bob.get("/credentials").status() == 200
-    expect keyed.post("/join", form, :form).status() == 403
-    expect scenarios.count_writes_containing("sesame") == 0
-  })
-}
-
-test "without JOIN_CODE anyone may join, whatever code they send" with scenarios {
-  with_server(() => {
-    bob = as_user("bob").with_login(join_with("bob", each(`"anything"`, "42")))
-    expect bob.get("/credentials").status() == 200
-  })
-}
-
-test "the server doesn't start if JOIN_CODE is empty" with scenarios {
-  scenarios.run(main, autostart: false, () => {
-    ended = scenarios.run_command("JOIN_CODE=")
-    expect ended.exit_code == 2 and ended.stderr.contains("JOIN_CODE: is set but empty")
-  })
-}
-
-test "the server doesn't start with a JOIN_CODE of 11 bytes, and does with one of 12"
-    with scenarios {
-  with_server(() => {
-    db = register(sign_up("ann"))
-    kill()
-    writes = scenarios.count_writes_containing("")
-    ended = scenarios.run_command("JOIN_CODE=open-sesame")
-    expect ended.exit_code == 2 and ended.stderr.contains("JOIN_CODE: is too short")
-    expect not (ended.stdout + ended.stderr).contains("sesame")
-    expect writes > 0 and scenarios.count_writes_containing("") == writes
-
-    start(["JOIN_CODE=open-sesame4"])
-    expect join_with("bob", `"open-sesame4"`).status() == 200
-    expect log_in("ann").get(db).status() == 200
-  })
-}
-
-// ## Credentials
-
-test "a credential is saved once for each idempotency key, and survives a crash" with scenarios {
-  with_server(() => {
-    ann = sign_up("ann")
-    for _ in 0..2 {
-      created = ann.with_header("idempotency-key", "k").post("/credentials", `{"name":"db"}`)
-      expect created.status() == 201 and versions(created) == "[1]"
-    }
-
-    kill()
-    start([])
-    expect ann.get("/credentials").int_at("credentials.size") == 1
-  })
-}
-
-// ## Rotations
-
-test "the old version is retired at the deadline, and setting the clock back doesn't revive it"
-    with scenarios {
-  with_server(() => {
-    ann = sign_up("ann")
-    db = register(ann)
-    deadline = now() + 1m
-    expect versions(rotate(ann, db, deadline)) == "[1,2]"
-    wait(55s)
-    expect ann.get(db).text_at("rotation.status") == "overlapping"
-
-    wait(10s)
-    move_clock(-1h)
-    shown = ann.get(db)
-    expect versions(shown) == "[2]" and shown.text_at("rotation.status") == "deadline_reached"
-    expect shown.text_at("rotation.retired_at") == "{deadline}"
-  })
-}
-
-test "a deadline that passes while the server is down still counts" with scenarios {
-  with_server(() => {
-    ann = sign_up("ann")
-    db = register(ann)
-    expect rotate(ann, db, now() + 1h).status() == 201
-    kill()
-    move_clock(2h)
-    start([])
-    expect versions(ann.get(db)) == "[2]"
-    expect rotate(ann, db, now() - 1s).text_at("error") == "deadline_passed"
-    expect versions(rotate(ann, db, now() + 1h)) == "[2,3]"
-  })
-}
-
-test "a deadline that's after the year 9999 in UTC is refused" with scenarios {
-  with_server(() => {
-    ann = sign_up("ann")
-    refused = ann.post("{register(ann)}/rotations", `{"deadline":"9999-12-31T23:59:59-05:00"}`)
-    expect refused.status() == 400 and refused.text_at("field") == "deadline"
-  })
-}
-
-test "a deadline is taken just if it's ahead and can be written, and then it reads back"
-    with scenarios {
-  with_server(() => {
-    ann = sign_up("ann")
-    for local in ["0000-01-01T00:00:00", "2030-06-30T23:59:60", "9999-12-31T23:59:59.999999999"] {
-      for offset in ["Z", "+00:01", "-00:01", "+23:59", "-23:59"] {
-        (db, sent) = (register(ann), "{local}{offset}")
-        status = ann.post("{db}/rotations", json.object().put("deadline", sent).finish()).status()
-        if time.parse(sent) is some(deadline)
-            and deadline > now()
-            and time.parse("{deadline}") is not none {
-          expect status == 201 and time.parse(ann.get(db).text_at("rotation.deadline")) == deadline
-        } else {
-          expect status == 400
-        }
-      }
-    }
-  })
-}
-
-test "of three rotations that are started at once, only one begins" with scenarios {
-  with_server(() => {
-    ann = sign_up("ann")
-    db = register(ann)
-    codes = simulate(only: [], () => tasks.map_index(3, _ => rotate(ann, db, now() + day).status()))
-    expect codes.sorted() == [201, 409, 409]
-    expect versions(ann.get(db)) == "[1,2]"
-  })
-}
-
-// ## Gateways
-
-test "a gateway sees which of its owner's versions are valid, until its key is revoked"
-    with scenarios {
-  with_server(() => {
-    (ann, bo) = (sign_up("ann"), sign_up("bo"))
-    (db, gateway) = (register(ann), add_gateway(ann))
-    expect versions(gateway.get("{db}/versions")) == "[1]"
-    expect add_gateway(bo).get("{db}/versions").status() == 404
-    expect rotate(gateway, db, now() + day).status() == 401
-    expect rotate(ann, db, now() + day).status() == 201
-    expect versions(gateway.get("{db}/versions")) == "[1,2]"
-
-    id = ann.get("/gateways").text_at("gateways.0.id")
-    expect bo.delete("/gateways/{id}").status() == 404
-    expect ann.delete("/gateways/{id}").status() == 204
-    expect gateway.get("{db}/versions").status() == 401
-  })
-}
-
-test "a repeat of the request that made a gateway's key doesn't show it, or make another"
-    with scenarios {
-  with_server(() => {
-    ann = sign_up("ann").with_header("idempotency-key", "k")
-    expect ann.post("/gateways", `{"label":"edge"}`).status() == 201
-    repeated = ann.post("/gateways", `{"label":"edge"}`)
-    expect repeated.status() == 409 and repeated.text_at("error") == "already_done"
-    expect ann.get("/gateways").int_at("gateways.size") == 1
-  })
-}
-
-test "an old session needs the password to make a key" with scenarios {
-  with_server(() => {
-    ann = sign_up("ann")
-    move_clock(1h)
-    expect ann.post("/gateways", `{"label":"edge"}`).status() == 403
-    expect ann.post("/gateways", `{"label":"edge","password":"ann password"}`).status() == 201
-  })
+// Each setting is an environment variable, as "NAME=value".
+pub fn with_settings(settings: [Str], autostart: Bool = true, scene: fn()) {
+  scenarios.run(main, autostart, settings, scene: scene)
 }
 
 // ## Reports
@@ -363,107 +152,6 @@ test "a use has to say when it happened" with scenarios {
   with_rotation((_, gateway, db) => {
     refused = gateway.post("{db}/uses", `{"uses":[{"client":"web","version":2}]}`)
     expect refused.status() == 400 and refused.text_at("field") == "uses[0].at"
-  })
-}
-
-// ## Retiring early
-
-test "the old version is retired when the last client moves, and stays retired" with scenarios {
-  with_rotation((ann, gateway, db) => {
-    expect versions(use(gateway, db, "web", 2)) == "[1,2]"
-    expect versions(use(gateway, db, "cron", 2)) == "[2]"
-    expect ann.get(db).text_at("rotation.status") == "all_moved"
-
-    expect versions(use(gateway, db, "cron", 1)) == "[2]"
-    expect statuses(ann, db) == "cron=unmoved web=moved"
-  })
-}
-
-test "a client that slips back, or is first seen during the rotation, holds it open"
-    with scenarios {
-  with_rotation((_, gateway, db) => {
-    for (client, version) in [("web", 2), ("web", 1), ("cron", 2), ("late", 1), ("web", 2)] {
-      expect versions(use(gateway, db, client, version)) == "[1,2]"
-    }
-
-    expect versions(use(gateway, db, "late", 2)) == "[2]"
-  })
-}
-
-test "a slip later in the same report holds the rotation open" with scenarios {
-  with_rotation((_, gateway, db) => {
-    _ = use(gateway, db, "web", 2)
-    uses = [Sent { client: "cron", version: 2 }, Sent { client: "web", version: 1 }]
-    wait(1s)
-    expect versions(report(gateway, db, uses)) == "[1,2]"
-  })
-}
-
-test "a rotation with no known client stays open" with scenarios {
-  with_server(() => {
-    ann = sign_up("ann")
-    db = register(ann)
-    expect versions(rotate(ann, db, now() + day)) == "[1,2]"
-    expect versions(report(ann, db, [])) == "[1,2]"
-  })
-}
-
-test "the last two clients move at once, through two gateways" with scenarios {
-  with_rotation((ann, gateway, db) => {
-    senders = [(gateway, "cron"), (add_gateway(ann), "web")]
-    answers = simulate(only: [], () => {
-      tasks.map(senders, ((sender, client)) => versions(use(sender, db, client, 2)))
-    })
-
-    expect answers.sorted() == ["[1,2]", "[2]"]
-  })
-}
-
-test "a slip or a take-back that races the last move either holds the rotation open or is too late"
-    with scenarios {
-  is_slip = each(true, false)
-  with_rotation((ann, gateway, db) => {
-    _ = if is_slip { use(gateway, db, "web", 2) } else { write_off(ann, db, "web") }
-    answers = simulate(only: [], () => tasks.map_index(2, task => {
-      wait(1s)
-      if task == 0 {
-        return versions(report(gateway, db, [Sent { client: "cron", version: 2 }]))
-      }
-
-      if is_slip {
-        return versions(report(gateway, db, [Sent { client: "web", version: 1 }]))
-      }
-
-      taken_back = ann.delete("{db}/write-offs?client=web")
-      if taken_back.status() == 200 { versions(taken_back) } else { taken_back.text_at("error") }
-    }))
-
-    too_late = if is_slip { "[2]" } else { "not_rotating" }
-    expect answers == ["[1,2]", "[1,2]"] or answers == ["[2]", too_late]
-    expect versions(ann.get(db)) == answers[0]
-  })
-}
-
-// This runs many times, with a crash, a power loss or a disk fault at each write and sync in turn.
-test "whatever fails, an acknowledged slip is kept and holds the rotation open" with scenarios {
-  with_rotation((ann, gateway, db) => {
-    _ = use(gateway, db, "web", 2)
-    slip = simulate(() => use(gateway, db, "web", 1))
-
-    // A gateway that got no answer sends its report again.
-    if slip.end is not :status(200) { expect use(gateway, db, "web", 1).status() == 200 }
-    expect versions(use(gateway, db, "cron", 2)) == "[1,2]"
-    expect statuses(ann, db) == "cron=moved web=unmoved"
-  })
-}
-
-test "whatever fails, the last move and the retirement are saved together" with scenarios {
-  with_rotation((ann, gateway, db) => {
-    _ = use(gateway, db, "web", 2)
-    last = simulate(() => use(gateway, db, "cron", 2))
-    is_retired = versions(ann.get(db)) == "[2]"
-    expect is_retired == (statuses(ann, db) == "cron=moved web=moved")
-    if last.end is :status(200) { expect is_retired }
   })
 }
 
@@ -643,42 +331,6 @@ test "reports are taken however many overlap, and however long they wait for eac
     ends = tasks.map_index(count, n => report(ann, db, runners(n, 1, version: 1)).end)
     expect ends.first_where(end => end is not :status(200)) == none
     expect ann.get("{db}/clients").int_at("clients.size") == count
-  })
-}
-
-// ## Write-offs
-
-test "writing off the last straggler retires the old version" with scenarios {
-  with_rotation((ann, gateway, db) => {
-    _ = use(gateway, db, "web", 2)
-    expect write_off(gateway, db, "cron").status() == 401
-    expect write_off(ann, db, "nobody").status() == 404
-    expect versions(write_off(ann, db, "cron")) == "[2]"
-    expect ann.delete("{db}/write-offs?client=cron").text_at("error") == "not_rotating"
-  })
-}
-
-test "a write-off outlasts more uses of the old version, but not its rotation" with scenarios {
-  with_rotation((ann, gateway, db) => {
-    expect versions(write_off(ann, db, "cron")) == "[1,2]"
-    _ = use(gateway, db, "cron", 1)
-    expect statuses(ann, db) == "cron=written_off web=unmoved"
-    expect versions(use(gateway, db, "web", 2)) == "[2]"
-
-    expect rotate(ann, db, now() + day).status() == 201
-    expect statuses(ann, db) == "cron=unmoved web=unmoved"
-  })
-}
-
-test "a write-off can be taken back, whatever the client's name" with scenarios {
-  with_rotation((ann, gateway, db) => {
-    name = each("spiffe://prod/../a b?c&d+e", "..", "café\n")
-    _ = use(gateway, db, name, 1)
-    _ = write_off(ann, db, name)
-    expect statuses(ann, db).contains("{name}=written_off")
-    expect ann.delete("{db}/write-offs?client={name.percent_encode()}").status() == 200
-    _ = use(gateway, db, "web", 2)
-    expect versions(use(gateway, db, "cron", 2)) == "[1,2]"
   })
 }
 
