@@ -2,6 +2,7 @@ import random
 import time
 import ./client { Use }
 import ./credential { Rotation }
+import ./times { on, on_each, regular }
 
 const day = 24h
 
@@ -68,8 +69,6 @@ test "a job with uneven gaps is promised once its longest has ended, and then it
   }
 }
 
-fn on(date: Str) -> Moment { time.parse("2026-{date}T02:00:00Z") else panic("a bad date") }
-
 // Returns the answer, a minute after the last use, for a deadline that's just after the prediction.
 fn is_promised(uses: [Moment]) -> Bool {
   now = (uses.max() else panic("there's a use")) + 1m
@@ -77,26 +76,26 @@ fn is_promised(uses: [Moment]) -> Bool {
   told(uses, now, next + 1s).expected_before_deadline == true
 }
 
-fn is_promised_after(dates: Str) -> Bool { is_promised(dates.words().map(date => on(date))) }
+fn is_promised_after(dates: Str) -> Bool { is_promised(on_each(dates)) }
 
 test is_promised_after {
-  "01-10 02-10 03-10 04-10 05-10 06-10"             => true  // steady, so it needn't wait for 31 days
-  "02-10 03-10 04-10 05-10 06-10"                   => false  // only five runs
-  "01-31 02-28 03-31 04-30 05-31 06-30 07-31 08-31" => true  // each month's last day
-  "01-10 02-10 03-10 04-10 05-11 06-10"             => false  // one was on another date
-  "01-10 02-10 03-10 04-10 05-10 06-10 06-20"       => true  // an extra run
-  "02-10 03-10 04-10 05-10 06-10 06-20"             => false  // an extra run, and five scheduled ones
-  "01-01 01-08 01-15 01-22 01-29 01-30"             => false  // the same, weekly
-  "01-01 01-08 01-15 01-22 01-29 02-05 02-13"       => false  // the latest was a day late
-  "01-01 01-08 01-22 01-29 02-05 02-12 02-19"       => false  // one of the last six was skipped
-  "01-01 01-15 01-22 01-29 02-05 02-12 02-19"       => true  // one before those was
+  "2026-01-10 02-10 03-10 04-10 05-10 06-10"             => true  // steady, so it needn't wait for 31 days
+  "2026-02-10 03-10 04-10 05-10 06-10"                   => false  // only five runs
+  "2026-01-31 02-28 03-31 04-30 05-31 06-30 07-31 08-31" => true  // each month's last day
+  "2026-01-10 02-10 03-10 04-10 05-11 06-10"             => false  // one was on another date
+  "2026-01-10 02-10 03-10 04-10 05-10 06-10 06-20"       => true  // an extra run
+  "2026-02-10 03-10 04-10 05-10 06-10 06-20"             => false  // an extra run, and five scheduled ones
+  "2026-01-01 01-08 01-15 01-22 01-29 01-30"             => false  // the same, weekly
+  "2026-01-01 01-08 01-15 01-22 01-29 02-05 02-13"       => false  // the latest was a day late
+  "2026-01-01 01-08 01-22 01-29 02-05 02-12 02-19"       => false  // one of the last six was skipped
+  "2026-01-01 01-15 01-22 01-29 02-05 02-12 02-19"       => true  // one before those was
 }
 
 test "a steady job whose runs start a little late keeps its answer after an extra run" (seed: u64) {
   var rng = random.new(seed)
   interval = each(1h, day, day * 7, day * 14)
   starts = List.filled_by(6 + rng.below(20), i => {
-    on("01-05") + interval * i + 1s * rng.below(interval.seconds() / 50)
+    on("2026-01-05") + interval * i + 1s * rng.below(interval.seconds() / 50)
   })
 
   extra = starts[starts.size - 1 - rng.below(6)] + interval * (15 + rng.below(70)) / 100
@@ -106,66 +105,52 @@ test "a steady job whose runs start a little late keeps its answer after an extr
 test "a six-day week isn't steady, even on its sixth day" {
   days_a_week = each(6, 7)
   starts =
-    List.filled_by(27, n => n).filter(n => n % 7 < days_a_week).map(n => on("01-05") + day * n)
-  expect is_promised(starts + [on("01-31") + 8h]) == (days_a_week == 7)
+    List.filled_by(27, n => n).filter(n => n % 7 < days_a_week).map(n => on("2026-01-05") + day * n)
+  expect is_promised(starts + [on("2026-01-31") + 8h]) == (days_a_week == 7)
 }
 
 // ## Slow jobs with close uses
 
-// A date such as "12-05", in the second half of 2026 or the first of 2027, and at 02:00 unless it
-// has an hour, as in "01-07T08".
-fn winter(date: Str) -> Moment {
-  (year, hour) = (if date < "07" { 2027 } else { 2026 }, if date.has('T') { "" } else { "T02" })
-  time.parse("{year}-{date}{hour}:00:00Z") else panic("a bad date")
-}
-
-// Returns the answers on Thursday 2027-01-07 at 09:00, for deadlines at the start of these days.
+// Returns the answers on Thursday 2027-01-07 at 09:00, for deadlines at the start of these days of
+// 2027.
 fn answers(uses: [Moment], deadlines: Str) -> Text {
   deadlines.words()
-    .map(date => told(uses, winter("01-07T09"), winter("{date}T00")).expected_before_deadline)
+    .map(date => told(uses, on("2027-01-07T09"), on("2027-{date}T00")).expected_before_deadline)
     .map(answer => json.encode(answer))
     .join(" ")
 }
 
-fn answers_after(dates: Str, deadlines: Str) -> Text {
-  answers(dates.words().map(date => winter(date)), deadlines)
-}
-
-const the_5th = "07-05 08-05 09-05 10-05 11-05 12-05 01-05"
+const the_5th = "2026-07-05 08-05 09-05 10-05 11-05 12-05 2027-01-05"
 
 test "a monthly job that was rerun twice isn't promised before its longest gap has ended" {
   dates = each(
     "{the_5th} 01-06 01-07",
-    "12-05 01-05 01-06 01-07",
-    "07-07 08-07 09-07 10-07 11-07 12-07 01-07 01-07T05 01-07T08",
+    "2026-12-05 2027-01-05 01-06 01-07",
+    "2026-07-07 08-07 09-07 10-07 11-07 12-07 2027-01-07 01-07T05 01-07T08",
   )
-  expect answers_after(dates, "01-21 02-07 02-08 02-15") == "null null true true"
+  expect answers(on_each(dates), "01-21 02-07 02-08 02-15") == "null null true true"
 }
 
 test "a job that takes four nights each month has the longer gap of its nights and its months" {
-  nights =
-    ["11-02", "12-07", "01-04"].flat_map(first => List.filled_by(4, n => winter(first) + day * n))
+  nights = on_each("2026-11-02 12-07 2027-01-04").flat_map(first => regular(first, day, 4))
   expect answers(nights, "01-21 02-08 02-09 02-15") == "null null true true"
 }
 
 test "a job's longest gap is counted from its latest run, even if that came early" {
-  expect answers_after("09-21 10-14 10-22 11-14 11-22 12-15 12-20", "01-09 01-13") == "null true"
-  expect answers_after("11-04 12-02 12-30 01-06", "02-01 02-15") == "null true"
+  expect answers(on_each("2026-09-21 10-14 10-22 11-14 11-22 12-15 12-20"), "01-09 01-13")
+    == "null true"
+  expect answers(on_each("2026-11-04 12-02 12-30 2027-01-06"), "02-01 02-15") == "null true"
 }
 
 test "a steady job keeps its answer, after one rerun or a slower past" {
-  rerun = told(
-    "{the_5th} 01-06".words().map(date => winter(date)),
-    winter("01-07T09"),
-    winter("01-21T00"),
-  )
-  expect rerun.next_expected_at == winter("02-05") and rerun.expected_before_deadline == false
+  rerun = told(on_each("{the_5th} 01-06"), on("2027-01-07T09"), on("2027-01-21T00"))
+  expect rerun.next_expected_at == on("2027-02-05") and rerun.expected_before_deadline == false
 
-  months = List.filled_by(12, i => on("{(i + 1).zero_pad(2)}-01"))
+  months = List.filled_by(12, i => on("2026-{(i + 1).zero_pad(2)}-01"))
   for uses in [
-    List.filled_by(30, n => winter("01-07") - day * n),
-    List.filled_by(200, n => winter("01-07T09") - 1h * n),
-    months + List.filled_by(19, n => winter("12-20") + day * n),
+    List.filled_by(30, n => on("2027-01-07") - day * n),
+    List.filled_by(200, n => on("2027-01-07T09") - 1h * n),
+    months + List.filled_by(19, n => on("2026-12-20") + day * n),
   ] {
     expect answers(uses, "01-09") == "true"
   }
@@ -195,7 +180,7 @@ test "whatever its gaps, an unsteady client is promised only once the longest ha
   waited: u16,
 ) {
   // Uses that are a day apart can always be counted as separate runs.
-  var uses = [on("01-01")].list()
+  var uses = [on("2026-01-01")].list()
   spread = each(100, 2_000)
   for hours in gaps {
     uses.push(uses[uses.size - 1] + day + 1h * (Int(hours) % spread))
@@ -209,7 +194,7 @@ test "whatever its gaps, an unsteady client is promised only once the longest ha
 
 test "two reruns aren't taken for part of a steady job's run, however long ago they were" {
   (step, waited) = (each(3h, day), each(1h, day * 10))
-  due = List.filled_by(8, i => on("0{i + 2}-05"))
+  due = List.filled_by(8, i => on("2026-0{i + 2}-05"))
   uses = due + [due[7] + step, due[7] + step * 2]
   expect told(uses, uses[9] + waited, gap_end(uses)).expected_before_deadline == none
 }
@@ -218,7 +203,7 @@ test "a job that runs in bursts is promised only once its longest gap has ended,
   bursts: Runs,
   seed: u64,
 ) {
-  var rng = random.new(seed), firsts = [on("01-01") + 1h * rng.below(24 * 28)].list()
+  var rng = random.new(seed), firsts = [on("2026-01-01") + 1h * rng.below(24 * 28)].list()
   (apart, step) = each((day * 7, 3h), (day * 28, 3h), (day * 28, day), (day * 91, day * 2))
   for _ in 1..bursts {
     firsts.push(firsts[firsts.size - 1] + apart + apart / 4 * rng.below(2))
@@ -253,15 +238,15 @@ test "a job that runs in bursts is promised only once its longest gap has ended,
 // ## Working days
 
 test "a client that's used once a day from Monday to Thursday, at varying hours, is daily" {
-  dates = each("", "12-21T13 12-22T16 ")
-    + "12-23T11 12-24T10 12-28T17 12-29T17 12-30T14 12-31T11 01-04T14 01-05T17 01-06T17"
-  uses = dates.words().map(date => winter(date))
-  answer = told(uses, winter("01-07T09"), winter("01-09T00"))
+  dates = each("", "2026-12-21T13 12-22T16 ")
+    + "2026-12-23T11 12-24T10 12-28T17 12-29T17 12-30T14 12-31T11 2027-01-04T14 01-05T17 01-06T17"
+  uses = on_each(dates)
+  answer = told(uses, on("2027-01-07T09"), on("2027-01-09T00"))
   expect answer.rhythm == RhythmResponse { every_seconds: 86_400, missed_runs: 0 }
-  expect answer.next_expected_at == winter("01-07T17")
+  expect answer.next_expected_at == on("2027-01-07T17")
   expect answers(uses, "01-09 01-13") == "null true"
-  expect told(uses, winter("01-07T09"), winter("01-10T20")).expected_before_deadline == none
-  expect told(uses, winter("01-07T09"), winter("01-10T20") + 1s).expected_before_deadline == true
+  expect told(uses, on("2027-01-07T09"), on("2027-01-10T20")).expected_before_deadline == none
+  expect told(uses, on("2027-01-07T09"), on("2027-01-10T20") + 1s).expected_before_deadline == true
 }
 
 // How a client is used on one working day.
@@ -292,7 +277,7 @@ test "a client that's been used on each working day for 14 days, within 13 hours
   if rng.below(4) == 0 { rng.shuffle(edit week) }
   working = week[..each(4..=6)]
   (opens, open_for) =
-    (on("01-05") + 30m * rng.below(48), 1h * [13, 13, 12, 8, rng.below(14)][rng.below(5)])
+    (on("2026-01-05") + 30m * rng.below(48), 1h * [13, 13, 12, 8, rng.below(14)][rng.below(5)])
   now = opens + day * 7 * (weeks_before + 2) + 1m * rng.below(7 * 24 * 60)
 
   // Before those 14 days, it may have done the same or anything else.

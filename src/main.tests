@@ -11,6 +11,7 @@ import server/scenarios {
   checkpoint, day, move_clock, stored_rows, wait,
 }
 import ./few_keys
+import ./times { on, on_each }
 import ./scenes/helpers {
   Sent, add_gateway, clock_at, forgotten, go_to, have_outage, log_in, now, outlook, register,
   report, report_all, rotate, runner, runners, set_settling, sign_up, statuses, stragglers, sweep,
@@ -336,11 +337,9 @@ test "reports are taken however many overlap, and however long they wait for eac
 
 // ## Stragglers
 
-fn utc(hour: Str) -> Moment { time.parse("{hour}:00:00Z") else panic("a bad time") }
-
 // A scene begins on 2027-03-01, just after 09:00.
 fn past_uses(client: Str, times: Str) -> List<Sent> {
-  times.words().map(hour => Sent { client, version: 1, at: utc(hour) })
+  on_each(times).map(at => Sent { client, version: 1, at })
 }
 
 test "stragglers are listed with when each will next appear, the most worrying first"
@@ -398,10 +397,10 @@ test "a use from before 1970 is refused" with scenarios {
 // Reports the uses on Wednesday 2027-01-06 at 06:30, two weeks before a deadline, and returns the
 // straggler's last use, rhythm, next use and whether that's before the deadline.
 fn predicted(uses: List<Moment>) -> Text {
-  move_clock(utc("2027-01-06T06") + 30m - now())
+  move_clock(on("2027-01-06T06:30") - now())
   ann = sign_up("ann")
   db = register(ann)
-  expect rotate(ann, db, utc("2027-01-20T00")).status() == 201
+  expect rotate(ann, db, on("2027-01-20T00")).status() == 201
   for batch in uses.chunks(1_000) {
     sent = batch.map(used_at => Sent { client: "job", version: 1, at: used_at })
     expect versions(report(ann, db, sent)) == "[1,2]"
@@ -422,14 +421,14 @@ fn runs(starts: List<Moment>) -> List<Moment> {
 }
 
 fn each_month_of_2026(date: Str) -> List<Moment> {
-  List.filled_by(12, i => utc("2026-{(i + 1).zero_pad(2)}-{date}T02"))
+  List.filled_by(12, i => on("2026-{(i + 1).zero_pad(2)}-{date}T02"))
 }
 
 test "one rerun doesn't take a steady job off its schedule" with scenarios {
-  sundays = List.filled_by(12, weeks => utc("2026-10-18T02") + day * 7 * weeks)
+  sundays = List.filled_by(12, weeks => on("2026-10-18T02") + day * 7 * weeks)
   (scheduled, rerun, expected) = each(
     (
-      each_month_of_2026("01") + [utc("2027-01-01T02")],
+      each_month_of_2026("01") + [on("2027-01-01T02")],
       "2026-12-25T14",
       `2027-01-01T02:09 {every_months:1,missed_runs:0} 2027-02-01T02:00 false`,
     ),
@@ -454,11 +453,11 @@ test "one rerun doesn't take a steady job off its schedule" with scenarios {
       `2027-01-05T14:09 {every_seconds:604800,missed_runs:0} 2027-01-10T02:00 true`,
     ),
   )
-  with_server(() => { expect predicted(runs(scheduled + [utc(rerun)])) == expected })
+  with_server(() => { expect predicted(runs(scheduled + [on(rerun)])) == expected })
 }
 
 test "a monthly job that has become daily is daily" with scenarios {
-  daily = List.filled_by(18, days => utc("2026-12-20T02") + day * days)
+  daily = List.filled_by(18, days => on("2026-12-20T02") + day * days)
   with_server(() => {
     expect predicted(runs(each_month_of_2026("01") + daily))
       == `2027-01-06T02:09 {every_seconds:86400,missed_runs:0} 2027-01-07T02:00 true`
@@ -470,7 +469,7 @@ test "half a year of office hours is daily" with scenarios {
     var uses = List<Moment>()
     for days in 0..184 {
       if days % 7 >= 5 { continue }
-      for hours in 0..=8 { uses.push(utc("2026-07-06T09") + day * days + 1h * hours) }
+      for hours in 0..=8 { uses.push(on("2026-07-06T09") + day * days + 1h * hours) }
     }
 
     expect predicted(uses)
@@ -504,18 +503,18 @@ test "only a steady client is promised before its longest gap has ended" with sc
     ([44, 37, 30, 23, 16, 9, 2, 1], 5, [day * 5 + 12h], "true"),
   )
   with_server(() => {
-    today = utc("2027-03-01T09")
+    today = on("2027-03-01T09")
     expect promised(days_ago.map(n => today - day * n), deadlines.map(left => today + left))
       == (some(today + day * next_in), answers)
   })
 }
 
 test "a client that rests on weekends isn't promised before Monday" with scenarios {
-  weekdays = List.filled_by(40, i => utc("2027-01-11T02") + day * (i / 5 * 7 + i % 5))
+  weekdays = List.filled_by(40, i => on("2027-01-11T02") + day * (i / 5 * 7 + i % 5))
   with_server(() => {
-    move_clock(utc("2027-03-05T12") - now())
-    expect promised(weekdays, [utc("2027-03-07T12"), utc("2027-03-08T12")])
-      == (some(utc("2027-03-06T02")), "null true")
+    move_clock(on("2027-03-05T12") - now())
+    expect promised(weekdays, [on("2027-03-07T12"), on("2027-03-08T12")])
+      == (some(on("2027-03-06T02")), "null true")
   })
 }
 
@@ -921,7 +920,7 @@ test "a sweep forgets the silent clients whose names begin with its prefix" with
 test "a client is silent by when its last use happened, and not at a tie" with scenarios {
   with_server(() => {
     ann = sign_up("ann")
-    (db, nine) = (register(ann), utc("2027-02-28T09"))
+    (db, nine) = (register(ann), on("2027-02-28T09"))
     for sent in [
       Sent { client: "a", version: 1, at: nine },
       Sent { client: "b", version: 1, at: nine - 1s },

@@ -1,12 +1,7 @@
 import random
+import ./times { on, on_each, regular }
 
 const day = 24h
-
-fn on(date: Str) -> Moment { time.parse("{date}T02:00:00Z") else panic("a bad date") }
-
-fn regular(first: Moment, interval: Duration, count: Int) -> List<Moment> {
-  List.filled_by(count, i => first + interval * i)
-}
 
 fn predict(uses: [Moment], now: Moment) -> Forecast? {
   var history = History.empty()
@@ -16,7 +11,7 @@ fn predict(uses: [Moment], now: Moment) -> Forecast? {
 
 // Takes the dates of runs at 02:00, and returns that of the next, as predicted an hour later.
 fn next_date(dates: Str) -> Text {
-  uses = dates.words().map(date => on(date))
+  uses = on_each(dates)
   next = predict(uses, uses[uses.size - 1] + 1h)?.next_at else return "none"
   time.format(next).replace("T02:00:00Z", "").replace("T02:00:00.000Z", "")
 }
@@ -56,9 +51,7 @@ test "a regular client is predicted exactly, in any order of reports" (
 
 test "a monthly job is monthly, however many calls each run makes" {
   (calls, pause) = each((3, 1h), (500, 1s), (100, 20m))
-  uses = ["2026-11-01", "2026-12-01", "2027-01-01", "2027-02-01"].flat_map(
-    date => regular(on(date), pause, calls)
-  )
+  uses = on_each("2026-11-01 12-01 2027-01-01 02-01").flat_map(at => regular(at, pause, calls))
   expect predict(uses, uses[uses.size - 1] + each(0s, day * 10)) == Forecast {
     period: :months(1, 1),
     missed_runs: 0,
@@ -368,8 +361,8 @@ test "a run that's a little early stands for the one that was due, and one that'
 }
 
 test "a monthly job that takes a week of nights is monthly" {
-  months = ["2026-10-01", "2026-11-01", "2026-12-01", "2027-01-01"].last_items(each(2..=4))
-  uses = months.flat_map(date => regular(on(date), day, 7))
+  months = on_each("2026-10-01 11-01 12-01 2027-01-01")
+  uses = months.last_items(each(2..=4)).flat_map(at => regular(at, day, 7))
   expect predict(uses, each(on("2027-01-08"), on("2027-01-20")))?.next_at == on("2027-02-01")
 }
 

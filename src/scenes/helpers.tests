@@ -1,12 +1,12 @@
 // What the scenes share. A scene runs the real server on a simulated network, disk and clock, and
 // begins on Monday 2027-03-01, just after 09:00 UTC.
 import json
-import time
 import server/scenarios {
   Reply, TestClient, anonymous, as_user, checkpoint, day, kill, move_clock, set_disk_fault, start,
   wait,
 }
 import /src/main { with_server }
+import /src/times { on }
 
 // ## The clock
 
@@ -14,10 +14,7 @@ import /src/main { with_server }
 pub fn now() -> Moment { Moment.from_ms(checkpoint().at) }
 
 // A time such as "10:00" or "10:14:59", on the day after a scene begins.
-pub fn today(clock: Str) -> Moment {
-  seconds = if clock.size == 5 { ":00" } else { "" }
-  time.parse("2027-03-02T{clock}{seconds}Z") else panic("a bad time")
-}
+pub fn today(clock: Str) -> Moment { on("2027-03-02T{clock}") }
 
 // After the clock jumps, a job may be two seconds late, so a short time really passes.
 pub fn go_to(clock: Str) {
