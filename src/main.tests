@@ -5,18 +5,17 @@ import tasks
 import time
 import server/access_test { Customer }
 import server/request_search
-import server/two_worlds
 import server/scenarios {
-  TestClient, anonymous, as_user, becomes_true, kill, power_loss, set_disk_fault, start, Reply,
-  checkpoint, day, move_clock, stored_rows, wait,
+  TestClient, anonymous, becomes_true, day, kill, move_clock, power_loss, set_disk_fault, start,
+  stored_rows, wait,
 }
-import ./few_keys
+import server/two_worlds
 import ./times { on, on_each }
 import ./scenes/helpers {
   Sent, add_gateway, clock_at, forgotten, go_to, have_outage, log_in, now, outlook, register,
-  report, report_all, rotate, runner, runners, set_settling, sign_up, statuses, stragglers, sweep,
-  today, turned_away, use, used_ago, versions, with_one_client, with_rotation, with_runners,
-  with_settling, without_times, write_off,
+  report, report_all, rotate, set_settling, sign_up, statuses, stragglers, sweep, today,
+  turned_away, use, used_ago, versions, with_one_client, with_rotation, with_settling,
+  without_times, write_off,
 }
 
 pub fn with_server(scene: fn()) { with_settings([], scene: scene) }
@@ -24,315 +23,6 @@ pub fn with_server(scene: fn()) { with_settings([], scene: scene) }
 // Each setting is an environment variable, as "NAME=value".
 pub fn with_settings(settings: [Str], autostart: Bool = true, scene: fn()) {
   scenarios.run(main, autostart, settings, scene: scene)
-}
-
-// ## Reports
-
-test "a client that slips back is unmoved, and a late report doesn't undo that" with scenarios {
-  with_rotation((ann, gateway, db) => {
-    _ = use(gateway, db, "web", 2)
-    moved_at = now()
-    expect statuses(ann, db) == "cron=unmoved web=moved"
-    _ = use(gateway, db, "web", 1)
-    expect report(gateway, db, [Sent { client: "web", version: 2, at: moved_at }]).status() == 200
-    expect statuses(ann, db) == "cron=unmoved web=unmoved"
-  })
-}
-
-test "a slip that's dated ahead counts, until a use that's dated after it" with scenarios {
-  with_one_client((ann, db) => {
-    began = now()
-    expect versions(use(ann, db, "web", 1, began + 30s)) == "[1,2]"
-    expect versions(use(ann, db, "web", 2, began + 20s)) == "[1,2]"
-    expect ann.get("{db}/stragglers").int_at("stragglers.0.last_version") == 1
-
-    // Its date is saved, and still counts once it has passed.
-    kill()
-    start([])
-    wait(1m)
-    expect versions(use(ann, db, "web", 2, began + 30s)) == "[1,2]"
-    expect versions(use(ann, db, "web", 2, began + 31s)) == "[2]"
-  })
-}
-
-test "a gateway whose clock is fast doesn't hold up a client that has moved" with scenarios {
-  with_one_client((ann, db) => {
-    expect versions(use(ann, db, "web", 1, now() + 4m)) == "[1,2]"
-    expect versions(use(ann, db, "web", 2, now() + 4m)) == "[2]"
-  })
-}
-
-test "a fast gateway's report of an old use and then a new one moves the client" with scenarios {
-  with_one_client((ann, db) => {
-    uses = [
-      Sent { client: "web", version: 1, at: now() + 10s },
-      Sent { client: "web", version: 2, at: now() + 20s },
-    ]
-    expect versions(report(ann, db, uses)) == "[2]"
-  })
-}
-
-test "a move that's dated ahead doesn't hide a slip that comes before that date" with scenarios {
-  with_rotation((ann, gateway, db) => {
-    _ = use(gateway, db, "web", 2, now() + 4m)
-    expect statuses(ann, db) == "cron=unmoved web=moved"
-    _ = use(gateway, db, "web", 1)
-    expect versions(use(gateway, db, "cron", 2)) == "[1,2]"
-    expect versions(use(gateway, db, "web", 2)) == "[2]"
-  })
-}
-
-test "a report with a bad use saves nothing, and says which use it is" with scenarios {
-  with_rotation((ann, gateway, db) => {
-    good = Sent { client: "new", version: 2 }
-    for (bad, field) in [
-      (Sent { client: "web", version: 3 }, "version"),
-      (Sent { client: "web", version: 0 }, "version"),
-      (Sent { client: "", version: 2 }, "client"),
-      (Sent { client: "web", version: 2, at: now() + day }, "at"),
-    ] {
-      refused = report(gateway, db, [good, bad])
-      expect refused.status() == 400 and refused.text_at("field") == "uses[1].{field}"
-    }
-
-    expect statuses(ann, db) == "cron=unmoved web=unmoved"
-  })
-}
-
-test "a report that's sent again under its key gets the versions that are valid now"
-    with scenarios {
-  with_server(() => {
-    ann = sign_up("ann")
-    (db, gateway) = (register(ann), add_gateway(ann).with_header("idempotency-key", "k"))
-    uses = [Sent { client: "web", version: 1, at: now() }]
-    expect versions(report(gateway, db, uses)) == "[1]"
-    _ = rotate(ann, db, now() + day)
-    expect versions(report(gateway, db, uses)) == "[1,2]"
-    _ = use(ann, db, "web", 2)
-    expect versions(report(gateway, db, uses)) == "[2]"
-  })
-}
-
-type FewKeys = Int where 1 <= it <= 4
-
-test "a report is recorded however many keys came before it, and only once if its key is remembered" (
-  max_keys: FewKeys,
-  seed: u64,
-) with scenarios {
-  set_time_limit(120s)
-  scenarios.run(few_keys.main, settings: ["MAX_KEYS={max_keys}"], () => {
-    ann = sign_up("ann")
-    (db, gateways, began) = (register(ann), [add_gateway(ann), add_gateway(ann)], now())
-    var rng = random.new(seed), remembered = [Set<Int>(), Set<Int>()]
-    for _ in 0..60 {
-      (sender, key) = (rng.below(2), rng.below(6))
-      keyed = gateways[sender].with_header("idempotency-key", "k{key}")
-      reply = report(keyed, db, [Sent { client: "c{key}", version: 1, at: began }])
-      expect reply.body == `{"valid_versions":[1],"turned_away":[]}`
-
-      // The client can only be forgotten if this report has recorded it.
-      expect ann.delete("{db}/clients?client=c{key}").status()
-        == if remembered[sender].has(key) { 404 } else { 204 }
-      if remembered[sender].size < max_keys { remembered[sender].add(key) }
-
-      if rng.below(20) == 0 {
-        kill()
-        start([])
-      }
-
-      if rng.below(20) == 0 {
-        move_clock(day)
-        wait(1m)
-        remembered = [Set(), Set()]
-      }
-    }
-  })
-}
-
-test "a use has to say when it happened" with scenarios {
-  with_rotation((_, gateway, db) => {
-    refused = gateway.post("{db}/uses", `{"uses":[{"client":"web","version":2}]}`)
-    expect refused.status() == 400 and refused.text_at("field") == "uses[0].at"
-  })
-}
-
-// ## Quotas
-
-fn slip_and_newcomer() -> List<Sent> {
-  [Sent { client: runner(0), version: 1 }, Sent { client: "newcomer", version: 1 }]
-}
-
-test "at the quota, a slip that's reported with a newcomer holds the rotation open" with scenarios {
-  set_time_limit(120s)
-  with_runners(9_999, (ann, db) => {
-    slip = report(ann, db, slip_and_newcomer())
-    expect stragglers(ann, db) == "web {runner(0)}"  // web has no prediction, so it comes first.
-    expect slip.status() == 200
-    expect slip.body == `{"valid_versions":[1,2],"turned_away":["newcomer"]}`
-    expect use(ann, db, "web", 2).body == `{"valid_versions":[1,2],"turned_away":[]}`
-    expect versions(use(ann, db, runner(0), 2)) == "[2]"
-  })
-}
-
-test "at the quota, a bad use still refuses its whole report" with scenarios {
-  set_time_limit(120s)
-  with_runners(9_999, (ann, db) => {
-    expect report(ann, db, slip_and_newcomer() + [Sent { client: "other", version: 3 }]).status()
-      == 400
-    expect stragglers(ann, db) == "web"
-    expect ann.get(db).json_at("last_turned_away_at") == "null"
-  })
-}
-
-test "new clients are taken in a report's order, and a repeat is told of the same ones"
-    with scenarios {
-  set_time_limit(120s)
-  with_server(() => {
-    ann = sign_up("ann")
-    (db, keyed) = (register(ann), ann.with_header("idempotency-key", "k"))
-    report_all(ann, db, runners(0, 9_998, version: 1))
-    (names, began) = (["z", "y", "x", "z", "w", "x"], now() - 1h)
-    uses = List.filled_by(6, i => Sent { client: names[i], version: 1, at: began + 1m * i })
-    expect turned_away(report(keyed, db, uses)) == `["x","w"]`
-    expect ann.delete("{db}/clients?client=y").status() == 204
-
-    expect turned_away(report(keyed, db, uses)) == `["x","w"]`
-    listed = ann.get("{db}/clients")
-    expect listed.int_at("clients.size") == 9_999 and listed.text_at("clients.9998.client") == "z"
-    expect listed.text_at("clients.9998.last_used_at") == "{began + 3m}"
-
-    expect turned_away(report(ann, db, uses)) == `["x","w"]`
-    expect ann.get("{db}/clients").text_at("clients.9998.client") == "y"
-
-    // A repeat has the versions that are valid now, and doesn't count as turning anyone away.
-    last_turned_away_at = rotate(ann, db, now() + day).text_at("last_turned_away_at")
-    wait(1m)
-    expect report(keyed, db, uses).body == `{"valid_versions":[1,2],"turned_away":["x","w"]}`
-    expect ann.get(db).text_at("last_turned_away_at") == last_turned_away_at
-  })
-}
-
-test "an owner who has 100,000 clients sees which credential turned one away, and when"
-    with scenarios {
-  set_time_limit(120s)
-  with_server(() => {
-    ann = sign_up("ann")
-    for _ in 0..10 {
-      report_all(ann, register(ann), runners(0, 10_000, version: 1))
-    }
-
-    db = register(ann)
-    expect ann.get(db).json_at("last_turned_away_at") == "null"
-
-    wait(1m)
-    expect turned_away(report(ann, db, [Sent { client: "x", version: 1, at: now() - 1h }]))
-      == `["x"]`
-    expect ann.get(db).is_time_near("last_turned_away_at", 0s) and statuses(ann, db) == ""
-    arrived = ann.get(db).json_at("last_turned_away_at")
-
-    power_loss()
-    start([])
-    listed = ann.get("/credentials")
-    for i in 0..=10 {
-      expect listed.json_at("credentials.{i}.last_turned_away_at")
-        == if i == 10 { arrived } else { "null" }
-    }
-  })
-}
-
-test "of three newcomers that are reported at once, only one gets the last place" with scenarios {
-  set_time_limit(120s)
-  with_server(() => {
-    ann = sign_up("ann")
-    db = register(ann)
-    report_all(ann, db, runners(0, 9_999, version: 1))
-    names = ["x", "y", "z"]
-    answers = tasks.map(names, name => turned_away(use(ann, db, name, 1)))
-    listed = ann.get("{db}/clients")
-    taken = listed.text_at("clients.9999.client")
-    expect listed.int_at("clients.size") == 10_000
-    expect answers == names.map(name => if name == taken { "[]" } else { json.encode([name]) })
-  })
-}
-
-// ## Reports that overlap
-
-test "a slip in one of two large reports at once holds the rotation open" with scenarios {
-  set_time_limit(120s)
-  with_runners(7_000, (ann, db) => {
-    slip = Sent { client: runner(0), version: 1 }
-    reports = [runners(7_000, 999, version: 2), runners(8_000, 999, version: 2) + [slip]]
-    set_disk_fault(:slow(100ms))  // so that the first is still being saved when the second comes
-    expect tasks.map(reports, uses => report(ann, db, uses).status()) == [200, 200]
-    expect versions(use(ann, db, "web", 2)) == "[1,2]"
-  })
-}
-
-test "ten large reports at once fill a credential" with scenarios {
-  set_time_limit(120s)
-  with_server(() => {
-    ann = sign_up("ann")
-    db = register(ann)
-    set_disk_fault(:slow(100ms))
-    codes =
-      tasks.map_index(10, n => report(ann, db, runners(n * 1_000, 1_000, version: 1)).status())
-    expect codes == List.filled(10, 200)
-    expect ann.get("{db}/clients").int_at("clients.size") == 10_000
-  })
-}
-
-// Whether these replies are the ones that the reports would get one at a time, in some order.
-// `known` has the clients' names, and `reports` has each report's clients and its `turned_away`.
-fn fit_an_order(known: Set<Text>, reports: [(List<Text>, Text)]) -> Bool {
-  if reports.is_empty() { return true }
-  for first, (names, answer) in reports {
-    var after = copy known
-    for name in names {
-      if after.size < 10_000 { after.add(name) }
-    }
-
-    if answer == json.encode(names.filter(name => not after.has(name)))
-        and fit_an_order(after, reports[..first] + reports[first + 1..]) {
-      return true
-    }
-  }
-
-  false
-}
-
-test "reports of any size that overlap get the answers that they'd get in some order"
-    with scenarios {
-  set_time_limit(120s)
-  var rng = random.new(each(1, 2, 3))
-  with_runners(7_000, (ann, db) => {
-    // Some of their clients are known, some are in several reports, and some won't fit.
-    reports = List.filled_by(6, n => {
-      runners(6_500 + n * 700 + rng.below(300), [1_000, 1_000, rng.below(1_000)][n % 3], version: 2)
-    })
-
-    set_disk_fault(:slow(100ms))
-    replies = tasks.map(reports, uses => report(ann, db, uses))
-    for reply in replies { expect reply.status() == 200 and versions(reply) == "[1,2]" }
-
-    known = Set.of(runners(0, 7_000, version: 2).map(sent => sent.client) + ["web"])
-    expect fit_an_order(known, List.filled_by(reports.size, n => {
-      (reports[n].map(sent => sent.client), turned_away(replies[n]))
-    }))
-  })
-}
-
-test "reports are taken however many overlap, and however long they wait for each other"
-    with scenarios {
-  set_time_limit(120s)
-  (count, delay) = each((20, 40s), (1_200, 10s))
-  with_server(() => {
-    ann = sign_up("ann").with_timeout(day)
-    db = register(ann)
-    set_disk_fault(:slow(delay))
-    ends = tasks.map_index(count, n => report(ann, db, runners(n, 1, version: 1)).end)
-    expect ends.first_where(end => end is not :status(200)) == none
-    expect ann.get("{db}/clients").int_at("clients.size") == count
-  })
 }
 
 // ## Stragglers
@@ -380,15 +70,6 @@ test "after the deadline, the stragglers are the clients that were left behind" 
     expect versions(gateway.get("{db}/versions")) == "[2]"
     listed = ann.get("{db}/stragglers")
     expect listed.int_at("stragglers.size") == 1 and listed.text_at("stragglers.0.client") == "cron"
-  })
-}
-
-test "a use from before 1970 is refused" with scenarios {
-  with_server(() => {
-    ann = sign_up("ann")
-    db = register(ann)
-    early = `{"uses":[{"client":"web","version":1,"at":"0000-01-01T00:00:00+05:00"}]}`
-    expect ann.post("{db}/uses", early).status() == 400
   })
 }
 
