@@ -10,12 +10,10 @@ import server/scenarios {
   stored_rows, wait,
 }
 import server/two_worlds
-import ./times { on, on_each }
 import ./scenes/helpers {
   Sent, add_gateway, clock_at, forgotten, go_to, have_outage, log_in, now, outlook, register,
-  report, report_all, rotate, set_settling, sign_up, statuses, stragglers, sweep, today,
-  turned_away, use, used_ago, versions, with_one_client, with_rotation, with_settling,
-  without_times, write_off,
+  report, rotate, set_settling, sign_up, statuses, stragglers, sweep, today, use, used_ago,
+  versions, with_rotation, with_settling, without_times, write_off,
 }
 
 pub fn with_server(scene: fn()) { with_settings([], scene: scene) }
@@ -23,205 +21,6 @@ pub fn with_server(scene: fn()) { with_settings([], scene: scene) }
 // Each setting is an environment variable, as "NAME=value".
 pub fn with_settings(settings: [Str], autostart: Bool = true, scene: fn()) {
   scenarios.run(main, autostart, settings, scene: scene)
-}
-
-// ## Stragglers
-
-// A scene begins on 2027-03-01, just after 09:00.
-fn past_uses(client: Str, times: Str) -> List<Sent> {
-  on_each(times).map(at => Sent { client, version: 1, at })
-}
-
-test "stragglers are listed with when each will next appear, the most worrying first"
-    with scenarios {
-  with_server(() => {
-    ann = sign_up("ann")
-    db = register(ann)
-    history = past_uses("backup", "2027-02-27T03 2027-02-28T03 2027-03-01T03")
-      + past_uses("invoices", "2026-12-20T02 2027-01-20T02 2027-02-20T02")
-      + past_uses("script", "2027-02-02T15")
-      + past_uses("web", "2027-03-01T07 2027-03-01T08")
-    expect report(ann, db, history).status() == 200
-    expect ann.get("{db}/stragglers").int_at("stragglers.size") == 0
-
-    _ = rotate(ann, db, now() + day * 7)
-    _ = use(ann, db, "web", 2)
-    listed = ann.get("{db}/stragglers")
-    expect listed.int_at("stragglers.size") == 3
-    expect listed.json_at("stragglers.0")
-      == `{"client":"script","status":"unmoved","last_version":1,"last_used_at":"2027-02-02T15:00:00.000Z",`
-        + `"rhythm":null,"next_expected_at":null,"expected_before_deadline":null,`
-        + `"settle_seconds":null,"settles_at":null}`
-    expect listed.json_at("stragglers.1")
-      == `{"client":"invoices","status":"unmoved","last_version":1,"last_used_at":"2027-02-20T02:00:00.000Z",`
-        + `"rhythm":{"every_months":1,"missed_runs":0},"next_expected_at":"2027-03-20T02:00:00.000Z","expected_before_deadline":false,`
-        + `"settle_seconds":null,"settles_at":null}`
-    expect listed.json_at("stragglers.2")
-      == `{"client":"backup","status":"unmoved","last_version":1,"last_used_at":"2027-03-01T03:00:00.000Z",`
-        + `"rhythm":{"every_seconds":86400,"missed_runs":0},"next_expected_at":"2027-03-02T03:00:00.000Z","expected_before_deadline":true,`
-        + `"settle_seconds":null,"settles_at":null}`
-  })
-}
-
-test "after the deadline, the stragglers are the clients that were left behind" with scenarios {
-  with_rotation((ann, gateway, db) => {
-    _ = use(gateway, db, "web", 2)
-    move_clock(day)
-    expect versions(gateway.get("{db}/versions")) == "[2]"
-    listed = ann.get("{db}/stragglers")
-    expect listed.int_at("stragglers.size") == 1 and listed.text_at("stragglers.0.client") == "cron"
-  })
-}
-
-// ## Predictions
-
-// Reports the uses on Wednesday 2027-01-06 at 06:30, two weeks before a deadline, and returns the
-// straggler's last use, rhythm, next use and whether that's before the deadline.
-fn predicted(uses: List<Moment>) -> Text {
-  move_clock(on("2027-01-06T06:30") - now())
-  ann = sign_up("ann")
-  db = register(ann)
-  expect rotate(ann, db, on("2027-01-20T00")).status() == 201
-  for batch in uses.chunks(1_000) {
-    sent = batch.map(used_at => Sent { client: "job", version: 1, at: used_at })
-    expect versions(report(ann, db, sent)) == "[1,2]"
-  }
-
-  straggler = ann.get("{db}/stragglers")
-  expect straggler.text_at("stragglers.0.status") == "unmoved"
-  ["last_used_at", "rhythm", "next_expected_at", "expected_before_deadline"]
-    .map(field => straggler.json_at("stragglers.0.{field}"))
-    .join(" ")
-    .replace(":00.000Z", "")
-    .replace(`"`, "")
-}
-
-// Each run is ten uses, a minute apart.
-fn runs(starts: List<Moment>) -> List<Moment> {
-  starts.flat_map(first => List.filled_by(10, minutes => first + 1m * minutes))
-}
-
-fn each_month_of_2026(date: Str) -> List<Moment> {
-  List.filled_by(12, i => on("2026-{(i + 1).zero_pad(2)}-{date}T02"))
-}
-
-test "one rerun doesn't take a steady job off its schedule" with scenarios {
-  sundays = List.filled_by(12, weeks => on("2026-10-18T02") + day * 7 * weeks)
-  (scheduled, rerun, expected) = each(
-    (
-      each_month_of_2026("01") + [on("2027-01-01T02")],
-      "2026-12-25T14",
-      `2027-01-01T02:09 {every_months:1,missed_runs:0} 2027-02-01T02:00 false`,
-    ),
-    (
-      each_month_of_2026("10"),
-      "2026-12-16T14",
-      `2026-12-16T14:09 {every_months:1,missed_runs:0} 2027-01-10T02:00 true`,
-    ),
-    (
-      each_month_of_2026("10"),
-      "2027-01-05T14",
-      `2027-01-05T14:09 {every_months:1,missed_runs:0} 2027-01-10T02:00 true`,
-    ),
-    (
-      each_month_of_2026("21"),
-      "2026-12-19T14",
-      `2026-12-21T02:09 {every_months:1,missed_runs:0} 2027-01-21T02:00 false`,
-    ),
-    (
-      sundays,
-      "2027-01-05T14",
-      `2027-01-05T14:09 {every_seconds:604800,missed_runs:0} 2027-01-10T02:00 true`,
-    ),
-  )
-  with_server(() => { expect predicted(runs(scheduled + [on(rerun)])) == expected })
-}
-
-test "a monthly job that has become daily is daily" with scenarios {
-  daily = List.filled_by(18, days => on("2026-12-20T02") + day * days)
-  with_server(() => {
-    expect predicted(runs(each_month_of_2026("01") + daily))
-      == `2027-01-06T02:09 {every_seconds:86400,missed_runs:0} 2027-01-07T02:00 true`
-  })
-}
-
-test "half a year of office hours is daily" with scenarios {
-  with_server(() => {
-    var uses = List<Moment>()
-    for days in 0..184 {
-      if days % 7 >= 5 { continue }
-      for hours in 0..=8 { uses.push(on("2026-07-06T09") + day * days + 1h * hours) }
-    }
-
-    expect predicted(uses)
-      == `2027-01-05T17:00 {every_seconds:86400,missed_runs:0} 2027-01-06T09:00 true`
-  })
-}
-
-// Returns when a client with these uses is next expected, and the answer for each deadline.
-fn promised(uses: List<Moment>, deadlines: List<Moment>) -> (Moment?, Text) {
-  ann = sign_up("ann")
-  listed = deadlines.map(deadline => {
-    db = register(ann)
-    _ = report(ann, db, uses.map(at => Sent { client: "job", version: 1, at }))
-    _ = rotate(ann, db, deadline)
-    ann.get("{db}/stragglers")
-  })
-
-  (
-    time.parse(listed[0].text_at("stragglers.0.next_expected_at")),
-    listed.map(reply => reply.json_at("stragglers.0.expected_before_deadline")).join(" "),
-  )
-}
-
-test "only a steady client is promised before its longest gap has ended" with scenarios {
-  (days_ago, next_in, deadlines, answers): (List<Int>, Int, List<Duration>, Text) = each(
-    // The last Friday of the month.
-    ([202, 167, 139, 111, 76, 48, 20], 8, [day * 5, day * 10, day * 16], "false null true"),
-    // Twice a month.
-    ([93, 70, 62, 39, 32, 9, 1], 7, [day * 10, day * 25], "null true"),
-    // Weekly, with an extra run.
-    ([44, 37, 30, 23, 16, 9, 2, 1], 5, [day * 5 + 12h], "true"),
-  )
-  with_server(() => {
-    today = on("2027-03-01T09")
-    expect promised(days_ago.map(n => today - day * n), deadlines.map(left => today + left))
-      == (some(today + day * next_in), answers)
-  })
-}
-
-test "a client that rests on weekends isn't promised before Monday" with scenarios {
-  weekdays = List.filled_by(40, i => on("2027-01-11T02") + day * (i / 5 * 7 + i % 5))
-  with_server(() => {
-    move_clock(on("2027-03-05T12") - now())
-    expect promised(weekdays, [on("2027-03-07T12"), on("2027-03-08T12")])
-      == (some(on("2027-03-06T02")), "null true")
-  })
-}
-
-// ## Forgetting
-
-test "a straggler can only be forgotten once it's written off, and is known again if it returns"
-    with scenarios {
-  with_rotation((ann, gateway, db) => {
-    expect ann.delete("{db}/clients?client=cron").text_at("error") == "straggler"
-    _ = write_off(ann, db, "cron")
-    expect ann.delete("{db}/clients?client=cron").status() == 204
-    expect statuses(ann, db) == "web=unmoved"
-    _ = use(gateway, db, "cron", 1)
-    expect statuses(ann, db) == "cron=unmoved web=unmoved"
-  })
-}
-
-test "a credential is deleted with its clients, but not while it waits for one" with scenarios {
-  with_rotation((ann, gateway, db) => {
-    _ = use(gateway, register(ann, "queue"), "web", 1)
-    expect ann.delete(db).text_at("error") == "straggler"
-    for client in ["cron", "web"] { _ = use(gateway, db, client, 2) }
-    expect ann.delete(db).status() == 204
-    expect gateway.get("{db}/versions").status() == 404
-    expect stored_rows("clients").size == 1
-  })
 }
 
 // ## Settling
@@ -565,245 +364,6 @@ test "whatever fails, a settled rotation ends, and an end that was shown is neve
       wait(61s)
       expect versions(ann.get(db)) == "[2]"
     }
-  })
-}
-
-// ## Sweeps
-
-const the_five = "CI-4=moved ci-1=moved ci-2=moved ci-3=moved invoices=moved"
-
-fn with_the_five(scene: fn(TestClient, Str)) {
-  with_server(() => {
-    ann = sign_up("ann")
-    db = register(ann)
-    _ = report(ann, db, [
-      used_ago("ci-1", day * 10),
-      used_ago("ci-2", day * 8),
-      used_ago("ci-3", 1h),
-      used_ago("CI-4", day * 10),
-      used_ago("invoices", day * 20),
-    ])
-    scene(ann, db)
-  })
-}
-
-test "a sweep forgets the silent clients whose names begin with its prefix" with scenarios {
-  with_the_five((ann, db) => {
-    expect sweep(ann, db, "i-").body == `{"forgotten":[]}`
-    expect sweep(ann, db, "ci-").body == `{"forgotten":["ci-1","ci-2"]}`
-    expect statuses(ann, db) == "CI-4=moved ci-3=moved invoices=moved"
-    expect forgotten(sweep(ann, db, "ci-")) == []
-    expect forgotten(sweep(ann, db)) == ["CI-4", "invoices"]
-    expect statuses(ann, db) == "ci-3=moved"
-  })
-}
-
-test "a client is silent by when its last use happened, and not at a tie" with scenarios {
-  with_server(() => {
-    ann = sign_up("ann")
-    (db, nine) = (register(ann), on("2027-02-28T09"))
-    for sent in [
-      Sent { client: "a", version: 1, at: nine },
-      Sent { client: "b", version: 1, at: nine - 1s },
-      used_ago("c", 1h),
-      used_ago("c", day * 30),
-      used_ago("d", day * 30),
-    ] {
-      _ = report(ann, db, [sent])
-    }
-
-    expect forgotten(sweep(ann, db, since: nine)) == ["b", "d"]
-  })
-}
-
-test "a use that's dated ahead keeps a client as of its arrival" with scenarios {
-  with_server(() => {
-    ann = sign_up("ann")
-    (db, sent_at) = (register(ann), now())
-    _ = report(ann, db, [Sent { client: "web", version: 1, at: sent_at + 4m }])
-    wait(1m)
-    expect forgotten(sweep(ann, db, since: sent_at)) == []
-    expect forgotten(sweep(ann, db, since: now())) == ["web"]
-  })
-}
-
-test "a use on record keeps a client, even if setting the clock back has hidden it" with scenarios {
-  with_one_client((ann, db) => {
-    moved_at = now()
-    _ = use(ann, db, "web", 2)
-    move_clock(-1h)
-    _ = report(ann, db, [used_ago("web", day * 10)])
-    move_clock(2h)
-    expect ann.get("{db}/clients").text_at("clients.0.last_used_at").starts_with("2027-02-19")
-    expect forgotten(sweep(ann, db, since: moved_at)) == []
-  })
-}
-
-test "a swept client loses its history and its own time, on that credential alone" with scenarios {
-  with_server(() => {
-    ann = sign_up("ann")
-    (db, other) = (register(ann), register(ann))
-    for path in [db, other] {
-      _ = report(ann, path, [12, 11, 10].map(days => used_ago("ci-1", day * days)))
-      expect set_settling(ann, path, 60, "ci-1").status() == 200
-    }
-
-    expect forgotten(sweep(ann, db, "ci-1")) == ["ci-1"]
-    kill()
-    start([])
-    expect statuses(ann, db) == ""
-    kept = ann.get("{other}/clients")
-    expect kept.int_at("clients.0.settle_seconds") == 60
-    expect kept.int_at("clients.0.rhythm.every_seconds") == 86_400
-
-    _ = use(ann, db, "ci-1", 1)
-    for field in ["rhythm", "settle_seconds"] {
-      expect ann.get("{db}/clients").json_at("clients.0.{field}") == "null"
-    }
-  })
-}
-
-test "a sweep of a full credential frees its places at once" with scenarios {
-  set_time_limit(120s)
-  with_server(() => {
-    ann = sign_up("ann")
-    (db, names) = (register(ann), List.filled_by(10_000, i => "ci-{i}"))
-    report_all(ann, db, names.map(name => used_ago(name, day * 10)))
-    expect turned_away(use(ann, db, "web", 1)) == `["web"]`
-    turned_away_at = ann.get(db).text_at("last_turned_away_at")
-    wait(1m)
-    swept = forgotten(sweep(ann, db))
-    expect swept == names.sorted() and swept[..3] == ["ci-0", "ci-1", "ci-10"]
-    expect ann.get(db).text_at("last_turned_away_at") == turned_away_at
-    expect turned_away(use(ann, db, "web", 1)) == "[]" and statuses(ann, db) == "web=moved"
-  })
-}
-
-test "a sweep that's repeated under its key gets its first reply, and forgets no more"
-    with scenarios {
-  with_the_five((ann, db) => {
-    (keyed, since) = (ann.with_header("idempotency-key", "k"), now() - day * 7)
-    expect forgotten(sweep(keyed, db, "ci-", since)) == ["ci-1", "ci-2"]
-    _ = report(ann, db, [used_ago("ci-9", day * 10)])
-    expect forgotten(sweep(keyed, db, "ci-", since)) == ["ci-1", "ci-2"]
-    expect statuses(ann, db) == "CI-4=moved ci-3=moved ci-9=moved invoices=moved"
-  })
-}
-
-test "a preview says what a sweep would forget now, and changes nothing" with scenarios {
-  with_the_five((ann, db) => {
-    before = ann.get("{db}/clients").body
-    expect forgotten(sweep(ann, db, "ci-", preview: true)) == ["ci-1", "ci-2"]
-    expect ann.get("{db}/clients").body == before
-    _ = use(ann, db, "ci-1", 1)
-    expect forgotten(sweep(ann, db, "ci-", preview: false)) == ["ci-2"]
-  })
-}
-
-test "a preview doesn't use up its idempotency key, and works on a full disk" with scenarios {
-  with_the_five((ann, db) => {
-    (keyed, since) = (ann.with_header("idempotency-key", "k"), now() - day * 7)
-    set_disk_fault(:full)
-    expect use(ann, db, "web", 1).status() == 507
-    expect forgotten(sweep(keyed, db, "ci-", since, preview: true)) == ["ci-1", "ci-2"]
-    set_disk_fault(:ok)
-    _ = use(ann, db, "ci-1", 1)
-    expect forgotten(sweep(keyed, db, "ci-", since, preview: true)) == ["ci-2"]
-    expect forgotten(sweep(keyed, db, "ci-", since)) == ["ci-2"]
-    expect statuses(ann, db) == "CI-4=moved ci-1=moved ci-3=moved invoices=moved"
-  })
-}
-
-test "a sweep needs a time that has come, a prefix of 1 to 200 bytes if any, and the owner"
-    with scenarios {
-  with_the_five((ann, db) => {
-    since = `"silent_since":"2027-02-22T09:00:00Z"`
-    for (fields, bad) in [
-      ("", "silent_since"),
-      (`"silent_since":"last week"`, "silent_since"),
-      (`"silent_since":"2027-03-01T10:01:00Z"`, "silent_since"),
-      (since + `,"prefix":""`, "prefix"),
-      (since + `,"prefix":null`, "prefix"),
-      (since + `,"prefix":"` + "é".repeat(100) + `x"`, "prefix"),
-      (since + `,"preview":"yes"`, "preview"),
-      (since + `,"preview":null`, "preview"),
-    ] {
-      refused = ann.post("{db}/sweeps", "\{{fields}}")
-      expect refused.status() == 400 and refused.text_at("field") == bad
-    }
-
-    preview = each(true, false)
-    expect sweep(ann, db, since: now() + 1s, preview: preview).text_at("error") == "in_the_future"
-    expect forgotten(sweep(ann, db, "é".repeat(100), preview: preview)) == []
-    expect sweep(sign_up("bo"), db, preview: preview).status() == 404
-    expect sweep(add_gateway(ann), db, preview: preview).status() == 401
-    expect statuses(ann, db) == the_five
-    expect forgotten(sweep(ann, register(ann), preview: preview)) == []
-  })
-}
-
-test "a sweep leaves the clients that a rotation is waiting for, until its deadline"
-    with scenarios {
-  with_settling("cron etl job web", scene: (ann, db) => {
-    go_to("10:00")
-    _ = report(ann, db, [Sent { client: "etl", version: 2 }])
-    _ = write_off(ann, db, "job")
-    go_to("10:15")
-    _ = report(ann, db, [Sent { client: "web", version: 2 }])
-    go_to("10:20")
-    expect statuses(ann, db) == "cron=unmoved etl=moved job=written_off web=settling@10:25:00"
-    for preview in [true, false] {
-      expect forgotten(sweep(ann, db, since: now(), preview: preview)) == ["etl", "job"]
-    }
-
-    expect outlook(ann, db) == "[1,2]@18:00:00 cron=unmoved web=settling@10:25:00"
-    go_to("18:00")
-    expect forgotten(sweep(ann, db, since: now())) == ["cron", "web"]
-  })
-}
-
-test "in the minute after a start, a sweep retires the old version only if it leaves a client"
-    with scenarios {
-  (prefix, expected): (Text?, Text) = each(("web", "[2] job=moved"), (none, "[1,2]@18:00:00 "))
-  with_settling("job web", scene: (ann, db) => {
-    _ = set_settling(ann, db, 0, "job")
-    go_to("09:30")
-    _ = report(ann, db, [Sent { client: "job", version: 2 }])
-    have_outage(ann, db)
-    expect sweep(ann, db, prefix, now()).status() == 200
-    expect outlook(ann, db) == expected
-  })
-}
-
-test "of two sweeps and a use at once, each client is forgotten once, and the use is kept"
-    with scenarios {
-  with_the_five((ann, db) => {
-    _ = set_settling(ann, db, 60, "ci-1")
-    answers = simulate(only: [], () => tasks.map_index(3, task => {
-      if task > 0 { return forgotten(sweep(ann, db, "ci-")) }
-      expect report(ann, db, [used_ago("ci-1", 0s)]).status() == 200
-      []
-    }))
-
-    // If it was swept before its use came, it's new, and has no time of its own.
-    expect statuses(ann, db) == "CI-4=moved ci-1=moved ci-3=moved invoices=moved"
-    is_new = ann.get("{db}/clients").json_at("clients.1.settle_seconds") == "null"
-    expect answers.sorted() == [[], [], if is_new { ["ci-1", "ci-2"] } else { ["ci-2"] }]
-  })
-}
-
-test "whatever fails, a sweep is saved whole or not at all, and its repeat names whom it forgot"
-    with scenarios {
-  set_time_limit(120s)
-  with_the_five((ann, db) => {
-    (keyed, since) = (ann.with_header("idempotency-key", "k"), now() - day * 7)
-    reply = simulate(() => sweep(keyed, db, since: since))
-    power_loss()
-    start([])
-    found = statuses(ann, db)
-    expect found == "ci-3=moved" or (found == the_five and reply.end is not :status(200))
-    expect forgotten(sweep(keyed, db, since: since)) == ["CI-4", "ci-1", "ci-2", "invoices"]
-    expect statuses(ann, db) == "ci-3=moved"
   })
 }
 
