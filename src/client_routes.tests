@@ -156,6 +156,20 @@ test "a steady job keeps its answer, after one rerun or a slower past" {
   }
 }
 
+test "a nightly job that's back from a long break isn't promised until its sixth night" {
+  before = regular(on("2026-10-01"), day, 35)
+  (back_on, nights, deadlines, expected) = each(
+    ("2027-01-04", 4, "01-09 03-09 04-15", "null null true"),
+    ("2027-01-03", 5, "01-09", "null"),
+    ("2027-01-02", 6, "01-09", "true"),
+  )
+  uses = before + regular(on(back_on), day, nights)
+  answer = told(uses, on("2027-01-07T09"), on("2027-01-09T00"))
+  expect answer.rhythm == RhythmResponse { every_seconds: 86_400, missed_runs: 0 }
+  expect answer.next_expected_at == on("2027-01-08")
+  expect answers(uses, deadlines) == expected
+}
+
 // Rule 9's time, for one way of counting runs.
 fn gap_end(starts: [Moment]) -> Moment {
   recent = starts.last_items(6)

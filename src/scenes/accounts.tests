@@ -1,7 +1,9 @@
-// Joining, and the keys that owners give their gateways.
+// Who may call: joining, logging out, and the keys that owners give their gateways.
 import server/scenarios { Reply, anonymous, as_user, day, kill, move_clock, start }
 import /src/main { with_server, with_settings }
-import ./helpers { add_gateway, log_in, now, register, rotate, sign_up, versions }
+import ./helpers {
+  add_gateway, log_in, now, register, report, rotate, sign_up, statuses, use, used_ago, versions,
+}
 
 // ## Joining
 
@@ -91,6 +93,10 @@ test "the server doesn't start with a JOIN_CODE of 11 bytes, and does with one o
   })
 }
 
+test "the health check needs no token" with scenarios {
+  with_server(() => { expect anonymous().get("/healthz").status() == 200 })
+}
+
 // ## Gateways
 
 test "a gateway sees which of its owner's versions are valid, until its key is revoked"
@@ -108,6 +114,25 @@ test "a gateway sees which of its owner's versions are valid, until its key is r
     expect bo.delete("/gateways/{id}").status() == 404
     expect ann.delete("/gateways/{id}").status() == 204
     expect gateway.get("{db}/versions").status() == 401
+  })
+}
+
+test "a gateway's key outlasts its owner's session, but once it's revoked even a repeat is refused"
+    with scenarios {
+  with_server(() => {
+    ann = sign_up("ann")
+    (db, gateway) = (register(ann), add_gateway(ann))
+    expect ann.post("/logout", "").status() == 204
+    expect ann.get(db).status() == 401
+    expect use(gateway, db, "web", 1).status() == 200
+    (keyed, uses) = (gateway.with_header("idempotency-key", "k"), [used_ago("job", 0s)].list())
+    expect report(keyed, db, uses).status() == 200
+
+    back = log_in("ann")
+    expect back.delete("/gateways/{back.get("/gateways").text_at("gateways.0.id")}").status() == 204
+    expect report(keyed, db, uses).status() == 401
+    expect use(gateway, db, "new", 1).status() == 401
+    expect statuses(back, db) == "job=moved web=moved"
   })
 }
 

@@ -1,4 +1,5 @@
 // Forgetting clients, by name or in a sweep, and deleting a credential.
+import json
 import tasks
 import server/scenarios {
   TestClient, day, kill, move_clock, power_loss, set_disk_fault, start, stored_rows, wait,
@@ -207,6 +208,18 @@ test "a sweep needs a time that has come, a prefix of 1 to 200 bytes if any, and
     expect sweep(add_gateway(ann), db, preview: preview).status() == 401
     expect statuses(ann, db) == the_five
     expect forgotten(sweep(ann, register(ann), preview: preview)) == []
+  })
+}
+
+test "a sweep with a misspelled prefix is refused, and doesn't take every name" with scenarios {
+  with_server(() => {
+    ann = sign_up("ann")
+    db = register(ann)
+    _ = report(ann, db, [used_ago("web", 1h)])
+    body = json.object().put("silent_since", now()).put("prefx", "ci-").finish()
+    refused = ann.post("{db}/sweeps", body)
+    expect refused.status() == 400 and refused.text_at("error") == "unknown_name"
+    expect statuses(ann, db) == "web=moved"
   })
 }
 

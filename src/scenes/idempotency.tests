@@ -1,15 +1,19 @@
 // Reports that are repeated under an idempotency key, or whose key there's no room for.
 import random
-import server/scenarios { day, kill, move_clock, start, wait }
+import server/scenarios { TestClient, day, kill, move_clock, start, wait }
 import /src/few_keys
 import /src/main { with_server }
-import ./helpers { Sent, add_gateway, now, register, report, rotate, sign_up, use, versions }
+import ./helpers {
+  Sent, add_gateway, now, register, report, rotate, sign_up, statuses, use, versions,
+}
+
+fn under(caller: TestClient, key: Str) -> TestClient { caller.with_header("idempotency-key", key) }
 
 test "a report that's sent again under its key gets the versions that are valid now"
     with scenarios {
   with_server(() => {
     ann = sign_up("ann")
-    (db, gateway) = (register(ann), add_gateway(ann).with_header("idempotency-key", "k"))
+    (db, gateway) = (register(ann), under(add_gateway(ann), "k"))
     uses = [Sent { client: "web", version: 1, at: now() }]
     expect versions(report(gateway, db, uses)) == "[1]"
     _ = rotate(ann, db, now() + day)
@@ -32,7 +36,7 @@ test "a report is recorded however many keys came before it, and only once if it
     var rng = random.new(seed), remembered = [Set<Int>(), Set<Int>()]
     for _ in 0..60 {
       (sender, key) = (rng.below(2), rng.below(6))
-      keyed = gateways[sender].with_header("idempotency-key", "k{key}")
+      keyed = under(gateways[sender], "k{key}")
       reply = report(keyed, db, [Sent { client: "c{key}", version: 1, at: began }])
       expect reply.body == `{"valid_versions":[1],"turned_away":[]}`
 
@@ -52,5 +56,26 @@ test "a report is recorded however many keys came before it, and only once if it
         remembered = [Set(), Set()]
       }
     }
+  })
+}
+
+test "an owner who has no keys left can still report, but can't make another write under a new one"
+    with scenarios {
+  scenarios.run(few_keys.main, settings: ["MAX_KEYS=3"], () => {
+    ann = sign_up("ann")
+    db = register(ann)
+    for key in 0..3 {
+      expect use(under(ann, "k{key}"), db, "busy", 1).status() == 200
+    }
+
+    expect use(under(ann, "web"), db, "web", 1).status() == 200
+    uses = [Sent { client: "job", version: 1 }, Sent { client: "web", version: 2 }]
+    refused = report(under(ann, "job"), db, uses)
+    expect refused.status() == 400 and refused.text_at("error") == "unknown_version"
+    expect statuses(ann, db) == "busy=moved web=moved"
+    expect use(under(ann, "unknown"), "/credentials/unknown", "web", 1).status() == 404
+
+    expect rotate(under(ann, "rotate"), db, now() + day).status() == 429
+    expect rotate(ann, db, now() + day).status() == 201
   })
 }

@@ -11,6 +11,34 @@ import ./helpers {
 
 // ## Quotas
 
+test "an owner has at most 100 gateways' keys, and revoking one makes room" with scenarios {
+  with_server(() => {
+    ann = sign_up("ann")
+    for _ in 0..100 {
+      expect ann.post("/gateways", `{"label":"edge"}`).status() == 201
+    }
+
+    refused = ann.post("/gateways", `{"label":"edge"}`)
+    expect refused.status() == 409 and refused.text_at("error") == "too_many_keys"
+
+    expect ann.delete("/gateways/{ann.get("/gateways").text_at("gateways.0.id")}").status() == 204
+    expect ann.post("/gateways", `{"label":"edge"}`).status() == 201
+  })
+}
+
+test "an owner has at most 1,000 credentials, and deleting one makes room" with scenarios {
+  set_time_limit(120s)
+  with_server(() => {
+    ann = sign_up("ann")
+    paths = List.filled_by(1_000, _ => register(ann, "db"))
+    refused = ann.post("/credentials", `{"name":"db"}`)
+    expect refused.status() == 409 and refused.text_at("error") == "conflict"
+
+    expect ann.delete(paths[0]).status() == 204
+    expect ann.post("/credentials", `{"name":"db"}`).status() == 201
+  })
+}
+
 fn slip_and_newcomer() -> List<Sent> {
   [Sent { client: runner(0), version: 1 }, Sent { client: "newcomer", version: 1 }]
 }

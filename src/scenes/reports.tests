@@ -1,8 +1,10 @@
 // What a report's uses do, and which reports are refused.
+import json
 import server/scenarios { day, kill, start, wait }
 import /src/main { with_server }
 import ./helpers {
-  Sent, now, register, report, sign_up, statuses, use, versions, with_one_client, with_rotation,
+  Sent, now, register, report, runners, sign_up, statuses, use, used_ago, versions, with_one_client,
+  with_rotation,
 }
 
 test "a client that slips back is unmoved, and a late report doesn't undo that" with scenarios {
@@ -89,5 +91,20 @@ test "a use from before 1970 is refused" with scenarios {
     db = register(ann)
     early = `{"uses":[{"client":"web","version":1,"at":"0000-01-01T00:00:00+05:00"}]}`
     expect ann.post("{db}/uses", early).status() == 400
+  })
+}
+
+test "a report has at most 1,000 uses and 1 MiB" with scenarios {
+  with_server(() => {
+    ann = sign_up("ann")
+    db = register(ann)
+    refused = report(ann, db, runners(0, 1_001, version: 1))
+    expect refused.status() == 400 and refused.text_at("field") == "uses"
+
+    body = json.object().put("uses", [used_ago("web", 0s)]).finish()
+    expect ann.post("{db}/uses", body.pad_end(1_048_577)).status() == 413
+    expect statuses(ann, db) == ""
+    expect ann.post("{db}/uses", body.pad_end(1_048_576)).status() == 200
+    expect statuses(ann, db) == "web=moved"
   })
 }

@@ -5,8 +5,8 @@ import time
 import server/scenarios { day, kill, move_clock, start, wait }
 import /src/main { with_server }
 import ./helpers {
-  Sent, add_gateway, now, register, report, rotate, sign_up, statuses, use, versions, with_rotation,
-  write_off,
+  Sent, add_gateway, now, register, report, rotate, sign_up, statuses, stragglers, use, versions,
+  with_one_client, with_rotation, write_off,
 }
 
 // ## Credentials
@@ -127,6 +127,25 @@ test "a slip later in the same report holds the rotation open" with scenarios {
     uses = [Sent { client: "cron", version: 2 }, Sent { client: "web", version: 1 }]
     wait(1s)
     expect versions(report(gateway, db, uses)) == "[1,2]"
+  })
+}
+
+test "a client that's two versions behind holds the rotation open until it uses the newest"
+    with scenarios {
+  with_one_client((ann, db) => {
+    for client in ["job", "web"] { _ = use(ann, db, client, 2) }
+    expect versions(rotate(ann, db, now() + day)) == "[2,3]"
+    wait(1s)
+    reply =
+      report(ann, db, [Sent { client: "job", version: 1 }, Sent { client: "web", version: 3 }])
+    expect reply.status() == 200 and versions(reply) == "[2,3]"
+    expect stragglers(ann, db) == "job"
+    listed = ann.get("{db}/stragglers")
+    expect listed.text_at("stragglers.0.status") == "unmoved"
+    expect listed.int_at("stragglers.0.last_version") == 1
+
+    expect versions(use(ann, db, "job", 2)) == "[2,3]"
+    expect versions(use(ann, db, "job", 3)) == "[3]"
   })
 }
 

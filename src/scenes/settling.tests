@@ -2,9 +2,11 @@
 import random
 import tasks
 import server/scenarios { TestClient, becomes_true, day, power_loss, set_disk_fault, start, wait }
+import /src/main { with_server }
 import ./helpers {
   Sent, add_gateway, clock_at, go_to, have_outage, log_in, now, outlook, register, report, rotate,
-  set_settling, sign_up, statuses, stragglers, today, use, versions, with_settling, write_off,
+  set_settling, sign_up, statuses, stragglers, today, use, used_ago, versions, with_settling,
+  write_off,
 }
 
 test "a settling time is a whole number of seconds, up to 30 days" with scenarios {
@@ -24,6 +26,20 @@ test "a settling time is a whole number of seconds, up to 30 days" with scenario
     expect set_settling(ann, db, 2_592_000).status() == 200
     expect ann.get(db).int_at("settle_seconds") == 2_592_000
     expect ann.get(register(ann)).int_at("settle_seconds") == 0
+  })
+}
+
+test "a misspelled client is refused, and one of null means the credential" with scenarios {
+  with_server(() => {
+    ann = sign_up("ann")
+    db = register(ann)
+    _ = report(ann, db, [used_ago("web", 1h)])
+    refused = ann.put("{db}/settling", `{"seconds":60,"clinet":"web"}`)
+    expect refused.status() == 400 and refused.text_at("error") == "unknown_name"
+    expect ann.get(db).int_at("settle_seconds") == 0
+
+    expect ann.put("{db}/settling", `{"seconds":60,"client":null}`).int_at("settle_seconds") == 60
+    expect ann.get("{db}/clients").json_at("clients.0.settle_seconds") == "null"
   })
 }
 
