@@ -72,9 +72,14 @@ pub fn report(api: web.Client, id: Str, uses: List<Use>, key: Text? = none) -> L
   json.decode<Receipt>(api.request("/credentials/{id}/uses", request).body).valid_versions
 }
 
-data Listed is Json { client: Text }
+pub data Listed is Json { client: Text, next_expected_at: Moment?, settles_at: Moment? }
+data Clients is Json { clients: List<Listed> }
 data Stragglers is Json { stragglers: List<Listed> }
 
-pub fn stragglers(owner: web.Client, id: Str) -> List<Text> {
-  owner.get_json<Stragglers>("/credentials/{id}/stragglers").stragglers.map(listed => listed.client)
+pub fn clients(owner: web.Client, id: Str) -> List<Listed> {
+  owner.get_json<Clients>("/credentials/{id}/clients").clients
+}
+
+pub fn stragglers(owner: web.Client, id: Str) -> List<Listed> {
+  owner.get_json<Stragglers>("/credentials/{id}/stragglers").stragglers
 }

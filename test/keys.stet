@@ -45,7 +45,8 @@ fn slip_after_a_busy_day() {
   }
 
   check(report(owner, db, use_by("job", 2)) == [1, 2], "the slip holds the rotation open")
-  check(stragglers(owner, db) == ["web"], "web is the only straggler")
+  left = stragglers(owner, db).map(listed => listed.client)
+  check(left == ["web"], "web is the only straggler")
 
   _ = exec.stop(server, :kill, 0s)
   server = start(log: :discard)

@@ -1,11 +1,7 @@
 // Fills an owner's quota on the built server, with the largest reports all at once.
 import exec
-import json { Json }
 import tasks
-import ./harness { Use, add_gateway, check, register, report, sign_up, start, timed }
-
-data Listed is Json { client: Text }
-data Clients is Json { clients: List<Listed> }
+import ./harness { Use, add_gateway, check, clients, register, report, sign_up, start, timed }
 
 fn main() {
   server = start(log: :discard)
@@ -22,8 +18,7 @@ fn main() {
   })
 
   for id in ids {
-    listed = owner.get_json<Clients>("/credentials/{id}/clients")
-    check(listed.clients.size == 10_000, "every client is known")
+    check(clients(owner, id).size == 10_000, "every client is known")
   }
 
   _ = exec.stop(server, :kill, 0s)

@@ -5,14 +5,14 @@ import json { Json }
 import tasks
 import unix
 import web
-import ./harness { Receipt, Use, check, register, report, rotate, sign_up, start, timed }
+import ./harness {
+  Receipt, Use, check, register, report, rotate, sign_up, start, stragglers, timed,
+}
 
 const clients = 10_000
 const uses_per_report = 1_000
 const days_of_history = 66
 
-data Straggler is Json { next_expected_at: Moment?, settles_at: Moment? }
-data Stragglers is Json { stragglers: List<Straggler> }
 data Sweep is Json { silent_since: Moment, preview: Bool }
 data Swept is Json { forgotten: List<Text> }
 
@@ -71,7 +71,7 @@ fn settle_everyone(api: web.Client, id: Str) {
   })
 
   timed("list the settling", () => {
-    listed = api.get_json<Stragglers>("/credentials/{id}/stragglers").stragglers
+    listed = stragglers(api, id)
     check(listed.size == clients, "every client is settling")
     check(listed.all(each => each.settles_at is not none), "each says when it settles")
   })
@@ -123,7 +123,7 @@ fn main() {
   timed("restart", () => { server = start() })
 
   timed("list the stragglers", () => {
-    listed = api.get_json<Stragglers>("/credentials/{id}/stragglers").stragglers
+    listed = stragglers(api, id)
     check(listed.size == clients, "every client is a straggler")
     check(listed.all(each => each.next_expected_at == latest + 24h), "each is expected tomorrow")
   })
