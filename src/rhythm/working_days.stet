@@ -2,15 +2,13 @@
 // since a night may be anything from 11 to 37 hours, and a day's own pause may be 13.
 part of rhythm
 
-const fewest_working_days = 4
-
 // Each day's uses are one run. A day off is one that the client had in both of the last two weeks.
 data WorkingWeek { latest: Span, longest_gap_ends: Moment, days_a_week: Int, has_day_off: Bool }
 
 // Returns none unless the last 14 days' uses are all within the same hours of the day, and on four
 // or more of the same days in each week.
 fn working_week(all: [Span], now: Moment) -> WorkingWeek? {
-  since = max(now, all[all.size - 1].last) - 24h * 14
+  since = max(now, all[all.size - 1].last) - two_weeks
   spans = all[all.partition_point(span => span.last < since)..]
   var times = List<Duration>()
   for span in spans {
@@ -61,7 +59,7 @@ fn week_in_hours(
   }
 
   // Today's use may be still to come.
-  today = (since + 24h * 14 - first_dawn) / 24h
+  today = (since + two_weeks - first_dawn) / 24h
   days_a_week = numbers.count(
     number => number + 7 == today or (number + 14 > today and numbers.has(number + 7))
   )

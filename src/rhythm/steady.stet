@@ -2,15 +2,6 @@
 // move the prediction.
 part of rhythm
 
-// Of this many latest runs, one may be off the schedule.
-const steady_runs = 6
-
-// Uses that come this far apart are separate runs, unless they add up to a slower schedule.
-const nearly_a_day = 20h
-
-// Until a run has lasted this long, it may well be a rerun and not a new rhythm.
-const longest_rerun = 1h
-
 // A schedule that the latest runs keep to, and the most that one of them is off.
 data Fit { period: Period, interval: Duration, anchor: Moment, error: Duration }
 
@@ -23,7 +14,7 @@ fn steady_schedule(spans: [Span], usual_pause: Duration, now: Moment) -> Schedul
   var kept = List<Fit>(), gap_ends = latest.first
   while limit is some(longest) {
     runs = join_pauses(spans, longest)
-    recent = runs.last_items(steady_runs)
+    recent = runs.last_items(recent_runs)
 
     pause = longest_pause_in(spans_from(spans, recent[0].first), longest)
     limit = finer_limit(pause)
@@ -90,16 +81,14 @@ fn are_distinct_runs(
   now: Moment,
 ) -> Bool {
   latest = runs[runs.size - 1]
-  lengths = runs[..runs.size - 1].last_items(steady_runs - 1).map(run => run.length()).sorted()
+  lengths = runs[..runs.size - 1].last_items(recent_runs - 1).map(run => run.length()).sorted()
 
   // The longest may have an extra run in it.
   length = lengths[lengths.size * 3 / 4]
   if length * 2 > interval or pause * pause_ratio > interval - length { return false }
 
   // Days of use with nights between them, and then a weekend, are a working week.
-  if length > longest_usual_run
-      and pause >= shortest_night
-      and interval - length <= longest_weekend {
+  if length > stretch_after and pause >= shortest_night and interval - length <= longest_weekend {
     return false
   }
 
@@ -109,16 +98,16 @@ fn are_distinct_runs(
   // An extra run would make the latest about twice as long.
   if latest.length() <= length * 3 { return true }
   latest.length() * 2 <= interval
-    and (latest.length() <= longest_rerun or not is_going_on(spans_from(spans, latest.first), now))
+    and (latest.length() <= rerun_grace or not is_going_on(spans_from(spans, latest.first), now))
 }
 
 // Tries all of the latest runs, and then all but each one. The plainest fit comes first.
 fn find_fits(starts: [Moment]) -> List<Fit> {
-  first_recent = max(starts.size - steady_runs, 0)
+  first_recent = max(starts.size - recent_runs, 0)
   var choices: List<List<Moment>> = [copy starts], fits = List<Fit>()
 
   // With fewer runs, it's too soon to tell an exception from the rule.
-  allows_exception = starts.size >= steady_runs
+  allows_exception = starts.size >= recent_runs
   if allows_exception {
     for i in first_recent..starts.size { choices.push(starts[..i] + starts[i + 1..]) }
   }
@@ -169,17 +158,17 @@ fn Period.worst_error(self, starts: [Moment], allows_gap: Bool) -> Duration? {
 // Whether the last six scheduled runs all came, with at most one extra run. That's more than a fit
 // needs, which lets runs be few, skipped or days late.
 fn Period.is_kept_by(self, spans: [Span], groups: [Span]) -> Bool {
-  runs = split_off_reruns(spans, groups.last_items(steady_runs + 1))
-  if runs.size < steady_runs or rests_on_weekends(spans, runs[runs.size - 1].first) { return false }
-  if @are_consecutive(runs.last_items(steady_runs)) { return true }
-  if runs.size == steady_runs { return false }
+  runs = split_off_reruns(spans, groups.last_items(recent_runs + 1))
+  if runs.size < recent_runs or rests_on_weekends(spans, runs[runs.size - 1].first) { return false }
+  if @are_consecutive(runs.last_items(recent_runs)) { return true }
+  if runs.size == recent_runs { return false }
 
-  recent = runs.last_items(steady_runs + 1)
+  recent = runs.last_items(recent_runs + 1)
   for extra in 1..recent.size {
     scheduled = recent[..extra] + recent[extra + 1..]
 
     // One that comes after the next was due is a late run, and not an extra one.
-    is_late = recent[extra].first > @run_after(scheduled[steady_runs - 1].last, 1)
+    is_late = recent[extra].first > @run_after(scheduled[recent_runs - 1].last, 1)
     if @are_consecutive(scheduled) and not is_late { return true }
   }
 
@@ -190,7 +179,7 @@ fn Period.is_kept_by(self, spans: [Span], groups: [Span]) -> Bool {
 // or far longer than a usual run.
 fn split_off_reruns(spans: [Span], runs: [Span]) -> List<Span> {
   usual_length = runs.map(run => run.length()).sorted()[runs.size / 2]
-  longest_pause = min(max(usual_length * 2, longest_rerun), nearly_a_day)
+  longest_pause = min(max(usual_length * 2, harmless_pause), nearly_a_day)
   runs.flat_map(run => {
     until_end = spans[..spans.partition_point(span => span.last <= run.last)]
     join_pauses(spans_from(until_end, run.first), longest_pause)
@@ -211,8 +200,7 @@ fn Period.are_consecutive(self, runs: [Span]) -> Bool {
 
 fn Period.separates(self, earlier: Moment, later: Moment) -> Bool {
   match self {
-    // A tenth alone would let a job on the 1st and the 16th pass for one every 15 days.
-    :fixed(interval) => (later - earlier - interval).abs() <= min(@tolerance(), nearly_a_day)
+    :fixed(interval) => (later - earlier - interval).abs() <= min(@tolerance(), max_steady_drift)
     :months(_, _) => time.date(earlier) == time.date(@run_after(earlier, 0))
       and time.date(later) == time.date(@run_after(earlier, 1))
   }

@@ -1,12 +1,9 @@
 // Finds when a client's longest recent gap ends, before which it isn't promised unless it's steady.
 part of rhythm
 
-// Use that has gone on for longer than this, and far longer than before, is a rhythm and not a run.
-const longest_unusual_run = 24h * 14
-
 // Takes the longest gap between the starts of the last six runs, and counts it from the latest.
 fn end_of_longest_gap(runs: [Span]) -> Moment {
-  recent = runs.last_items(steady_runs)
+  recent = runs.last_items(recent_runs)
   var longest = 0s
   for i in 1..recent.size {
     longest = max(longest, recent[i].first - recent[i - 1].first)
@@ -22,7 +19,7 @@ fn latest_gap_end(spans: [Span]) -> Moment {
   var limit: Duration? = end - spans[0].first
   while limit is some(longest) {
     runs = join_pauses(spans, longest)
-    recent = runs.last_items(steady_runs)
+    recent = runs.last_items(recent_runs)
     limit = finer_limit(longest_pause_in(spans_from(spans, recent[0].first), longest))
     if gap_end_if_runs(spans, recent, longest) is some(its_end) { end = max(end, its_end) }
   }
@@ -34,14 +31,13 @@ fn latest_gap_end(spans: [Span]) -> Moment {
 fn gap_end_if_runs(spans: [Span], groups: [Span], limit: Duration) -> Moment? {
   latest = groups[groups.size - 1]
   var earliest = latest, longest_gap = 0s, longest_silence = 0s
-  var longest_run = 0s, longest_whole = latest.length()
+  var longest_earlier = 0s, longest_whole = latest.length()
   for group in reverse groups[..groups.size - 1] {
     silence = earliest.first - group.last
     longest_silence = max(longest_silence, silence)
 
     // A stretch of regular use is many runs, so the gap after it begins at its end.
-    is_working_week =
-      group.length() > longest_usual_run and silence <= longest_weekend + longest_day
+    is_working_week = group.length() > stretch_after and silence <= longest_weekend + longest_day
     if group.length() > silence or is_working_week {
       longest_gap = max(longest_gap, silence)
       break
@@ -52,12 +48,12 @@ fn gap_end_if_runs(spans: [Span], groups: [Span], limit: Duration) -> Moment? {
     is_whole = spans[spans.partition_point(span => span.last < group.last)].length() <= limit
     if is_whole { longest_whole = max(longest_whole, group.length()) }
     longest_gap = max(longest_gap, silence + min(group.length(), longest_whole))
-    longest_run = max(longest_run, group.length())
+    longest_earlier = max(longest_earlier, group.length())
     earliest = group
   }
 
   pause = longest_pause_in(spans_from(spans, earliest.first), limit)
   if pause * pause_ratio > longest_silence { return none }
-  if latest.length() > max(longest_unusual_run, longest_run * 3) { return none }
+  if latest.length() > max(lasting_change_after, longest_earlier * 3) { return none }
   latest.first + longest_gap
 }
