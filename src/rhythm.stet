@@ -31,7 +31,7 @@ data Schedule {
 
 // Returns none if the client has only been seen at one moment.
 pub fn forecast(history: History, now: Moment) -> Forecast? {
-  Grouping { runs, usual_pause, .. } = try current_runs(history.spans, now)
+  UsualRuns { runs, usual_pause, .. } = try current_runs(history.spans, now)
   fitted = steady_schedule(history.spans, usual_pause, now)
   var schedule = fitted else rough_schedule(history.spans, runs)
   if working_week(history.spans, now) is some(week) {

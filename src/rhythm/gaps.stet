@@ -16,19 +16,16 @@ fn end_of_longest_gap(runs: [Span]) -> Moment {
 // So this tries each way to group them, down to a run for each use, and takes the latest end.
 fn latest_gap_end(spans: [Span]) -> Moment {
   var end = spans[spans.size - 1].first
-  var limit: Duration? = end - spans[0].first
-  while limit is some(longest) {
-    runs = join_pauses(spans, longest)
-    recent = runs.last_items(recent_runs)
-    limit = finer_limit(longest_pause_in(spans_from(spans, recent[0].first), longest))
-    if gap_end_if_runs(spans, recent, longest) is some(its_end) { end = max(end, its_end) }
+  for grouping in groupings(spans) {
+    if grouping.gap_end_if_runs(spans) is some(its_end) { end = max(end, its_end) }
   }
 
   end
 }
 
-// Returns none unless these groups of uses could be a job's runs. No pause in them is over `limit`.
-fn gap_end_if_runs(spans: [Span], groups: [Span], limit: Duration) -> Moment? {
+// Returns none unless these groups of uses could be a job's runs.
+fn Grouping.gap_end_if_runs(self, spans: [Span]) -> Moment? {
+  groups = @runs.last_items(recent_runs)
   latest = groups[groups.size - 1]
   var earliest = latest, longest_gap = 0s, longest_silence = 0s
   var longest_earlier = 0s, longest_whole = latest.length()
@@ -45,14 +42,14 @@ fn gap_end_if_runs(spans: [Span], groups: [Span], limit: Duration) -> Moment? {
 
     // The history may have forgotten where this group splits. Its last run is then taken to be no
     // longer than the later ones.
-    is_whole = spans[spans.partition_point(span => span.last < group.last)].length() <= limit
+    is_whole = spans[spans.partition_point(span => span.last < group.last)].length() <= @limit
     if is_whole { longest_whole = max(longest_whole, group.length()) }
     longest_gap = max(longest_gap, silence + min(group.length(), longest_whole))
     longest_earlier = max(longest_earlier, group.length())
     earliest = group
   }
 
-  pause = longest_pause_in(spans_from(spans, earliest.first), limit)
+  pause = longest_pause_in(spans_from(spans, earliest.first), @limit)
   if pause * pause_ratio > longest_silence { return none }
   if latest.length() > max(lasting_change_after, longest_earlier * 3) { return none }
   latest.first + longest_gap

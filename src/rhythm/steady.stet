@@ -10,19 +10,12 @@ data Fit { period: Period, interval: Duration, anchor: Moment, error: Duration }
 // An interval that's within `usual_pause` is only that of the calls within a run.
 fn steady_schedule(spans: [Span], usual_pause: Duration, now: Moment) -> Schedule? {
   var fits = List<Fit>(), latest = spans[spans.size - 1], too_fast = min(usual_pause, nearly_a_day)
-  var limit: Duration? = latest.last - spans[0].first
   var kept = List<Fit>(), gap_ends = latest.first
-  while limit is some(longest) {
-    runs = join_pauses(spans, longest)
-    recent = runs.last_items(recent_runs)
-
-    pause = longest_pause_in(spans_from(spans, recent[0].first), longest)
-    limit = finer_limit(pause)
-
-    if runs.size < 2 { continue }
-    interval = median_interval(latest_starts(recent))
+  for grouping in groupings(spans) {
+    runs = grouping.runs
+    interval = median_interval(latest_starts(runs.last_items(recent_runs)))
     if interval <= too_fast { break }
-    if not are_distinct_runs(spans, runs, pause, interval, now) { continue }
+    if not grouping.has_distinct_runs(spans, interval, now) { continue }
 
     found = find_fits(latest_starts(runs))
     if found.is_empty() { continue }
@@ -55,31 +48,10 @@ fn steady_schedule(spans: [Span], usual_pause: Duration, now: Moment) -> Schedul
   }
 }
 
-// The next grouping splits the recent runs at their longest pause, and any that are much alike.
-fn finer_limit(pause: Duration) -> Duration? {
-  if pause > 0s { pause * 3 / 4 } else { none }
-}
-
-// Returns the longest silence that's within `limit`, or zero.
-fn longest_pause_in(spans: [Span], limit: Duration) -> Duration {
-  var longest = 0s
-  for i in 1..spans.size {
-    silence = spans[i].first - spans[i - 1].last
-    if silence <= limit { longest = max(longest, silence) }
-  }
-
-  longest
-}
-
 // Whether these look like a job's runs: they have far more silence between them than within them,
 // and the latest isn't a new, faster rhythm.
-fn are_distinct_runs(
-  spans: [Span],
-  runs: [Span],
-  pause: Duration,
-  interval: Duration,
-  now: Moment,
-) -> Bool {
+fn Grouping.has_distinct_runs(self, spans: [Span], interval: Duration, now: Moment) -> Bool {
+  Grouping { runs, longest_pause: pause, .. } = self
   latest = runs[runs.size - 1]
   lengths = runs[..runs.size - 1].last_items(recent_runs - 1).map(run => run.length()).sorted()
 
