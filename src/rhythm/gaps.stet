@@ -34,8 +34,7 @@ fn Grouping.gap_end_if_runs(self, spans: [Span]) -> Moment? {
     longest_silence = max(longest_silence, silence)
 
     // A stretch of regular use is many runs, so the gap after it begins at its end.
-    is_working_week = group.length() > stretch_after and silence <= longest_weekend + longest_day
-    if group.length() > silence or is_working_week {
+    if group.length() > silence or may_be_working_week(group.length(), silence) {
       longest_gap = max(longest_gap, silence)
       break
     }

@@ -42,19 +42,7 @@ fn group_into_runs(spans: [Span]) -> UsualRuns? {
   silences = silences_between(spans)
   usual = try usual_silence(silences)
 
-  // A weekend may be as long as a week's nights together, and the history remembers it for longer.
-  // But if the nights divide the uses into days, then those are the runs, and not the weeks.
-  has_days_off = usual <= longest_weekend and silences.any(silence => silence > longest_night)
-  nights = silences.filter(silence => shortest_night <= silence <= longest_night)
-  if has_days_off and usual_silence(nights) is some(night) {
-    // This is over half, since a new schedule may be just half, and its delays would split it at
-    // random.
-    if group_into_days(spans, night * 7 / 12) is some(days) { return days }
-
-    // A day's own pause may be nearly as long as its night, and then half of these aren't nights.
-    long_night = nights[nights.size * 3 / 4]
-    if group_into_days(spans, long_night * 7 / 8) is some(days) { return days }
-  }
+  if days_between_nights(spans, silences, usual) is some(days) { return days }
 
   // An interval that's close to the longest pause may be a new schedule, whose delays put some of
   // its silences on each side.
@@ -64,21 +52,6 @@ fn group_into_runs(spans: [Span]) -> UsualRuns? {
     usual_pause: longest_pause * 3 / 4,
     max_length: usual,
   }
-}
-
-fn group_into_days(spans: [Span], longest_pause: Duration) -> UsualRuns? {
-  var days = join_pauses(spans, longest_pause)
-
-  // Further back, the nights have been forgotten.
-  if days[..days.size - 1].find_last_where(day => day.length() > 24h) is some(forgotten) {
-    days.remove_range(0, forgotten + 1)
-  }
-
-  if days.size < 3 or (median_interval(latest_starts(days)) - 24h).abs() > shortest_night {
-    return none
-  }
-
-  UsualRuns { runs: days, usual_pause: longest_pause, max_length: 24h }
 }
 
 // Shortest first.

@@ -58,11 +58,7 @@ fn Grouping.has_distinct_runs(self, spans: [Span], interval: Duration, now: Mome
   // The longest may have an extra run in it.
   length = lengths[lengths.size * 3 / 4]
   if length * 2 > interval or pause * pause_ratio > interval - length { return false }
-
-  // Days of use with nights between them, and then a weekend, are a working week.
-  if length > stretch_after and pause >= shortest_night and interval - length <= longest_weekend {
-    return false
-  }
+  if is_week_of_days(length, pause, silence: interval - length) { return false }
 
   // Two long ones are as likely to be regular use with a break in it.
   if runs.size == 2 and length * 4 > interval { return false }
@@ -176,18 +172,4 @@ fn Period.separates(self, earlier: Moment, later: Moment) -> Bool {
     :months(_, _) => time.date(earlier) == time.date(@run_after(earlier, 0))
       and time.date(later) == time.date(@run_after(earlier, 1))
   }
-}
-
-// Whether the client came back from time off within its latest week, and a week before that too.
-fn rests_on_weekends(spans: [Span], latest_start: Moment) -> Bool {
-  var returns = List<Moment>()
-  for i in 1..spans.size {
-    if longest_night < spans[i].first - spans[i - 1].last <= longest_weekend {
-      returns.push(spans[i].first)
-    }
-  }
-
-  [earlier, later] = returns.last_items(2) else return false
-  week = 24h * 7
-  (later - earlier - week).abs() <= nearly_a_day and latest_start - later < week - nearly_a_day
 }
