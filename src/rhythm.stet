@@ -1,6 +1,16 @@
 // Works out a client's rhythm from its history, and predicts when it will next appear. This only
 // informs the owner. No version is ever retired because of it.
-part rhythm/gaps, rhythm/periods, rhythm/runs, rhythm/steady, rhythm/thresholds, rhythm/working_days
+//
+// A forecast looks at the uses in two ways, and neither decides anything:
+// - `find_schedule` goes by the silences between them (schedules.stet).
+// - `working_week` goes by their hours of the day (working_days.stet).
+//
+// Each decision is then made once, from those two:
+// - `choose_schedule` gives the period and the next run (below).
+// - `is_steady` says whether that run can be promised as it is (steady.stet).
+// - If not, `longest_gap_end` says how late the client may come (gaps.stet).
+part rhythm/gaps, rhythm/periods, rhythm/runs, rhythm/schedules, rhythm/steady
+part rhythm/thresholds, rhythm/working_days
 
 import time
 import ./history { History, Span }
@@ -8,61 +18,73 @@ import ./history { History, Span }
 // How far apart a client's runs begin. In a month that's too short for `day`, it's the last day.
 pub type Period = fixed(Duration) | months(count: Int, day: Int)
 
+// A steady client is promised for its next run. Any other is promised only after its longest gap.
+pub type Promise = steady | after(gap_end: Moment)
+
 pub data Forecast {
   period: Period,
-  missed_runs: Int,                  // since the last use
-  next_at: Moment?,                  // none once the client has gone quiet
-  longest_gap_ends: Moment? = none,  // none for a steady client, which keeps to its period
+  missed_runs: Int,  // since the last use
+  next_at: Moment?,  // none once the client has gone quiet
+  promise: Promise,
 }
 
 // Returns none if the service can't say.
 pub fn Forecast.is_before(self, deadline: Moment) -> Bool? {
   if (try @next_at) >= deadline { return false }
-  if @longest_gap_ends is some(end) and end >= deadline { none } else { true }
-}
-
-data Schedule {
-  period: Period,
-  interval: Duration,         // the usual time between runs, even if the period is in months
-  anchor: Moment,             // when one of its runs began
-  seen: Moment,               // Runs that were due by then are neither missed nor awaited.
-  longest_gap_ends: Moment?,  // going by the runs that it was found in
+  if @promise is :after(gap_end) and gap_end >= deadline { none } else { true }
 }
 
 // Returns none if the client has only been seen at one moment.
 pub fn forecast(history: History, now: Moment) -> Forecast? {
-  UsualRuns { runs, usual_pause, .. } = try current_runs(history.spans, now)
-  fitted = steady_schedule(history.spans, usual_pause, now)
-  var schedule = fitted else rough_schedule(history.spans, runs)
-  if working_week(history.spans, now) is some(week) {
-    schedule = week.schedule(schedule, is_fit: fitted is not none)
-  }
+  spans = history.spans
+  found = try find_schedule(spans, now)
 
-  Schedule { period, interval, anchor, seen, longest_gap_ends } = schedule
+  // A job that runs every day keeps to a few hours too. So if the client has a real schedule, only
+  // a day off makes that a working week.
+  week = working_week(spans, now, needs_day_off: found.is_fit or found.is_kept)
 
-  // A run isn't missed until it's late by a tenth of the interval.
-  passed = period.runs_between(anchor, max(now - interval / 10, seen))
-  missed_runs = passed - period.runs_between(anchor, seen)
-  last_use = runs[runs.size - 1].last
+  schedule = choose_schedule(found, week)
+  (missed_runs, due) = schedule.missed_and_due(now)
+  last_use = spans[spans.size - 1].last
   is_quiet = missed_runs >= missed_runs_when_quiet and now - last_use > report_delay
-  next_at = max(period.run_after(anchor, passed + 1), now)
   Forecast {
-    period,
+    period: schedule.period,
     missed_runs,
-    next_at: if is_quiet { none } else { next_at },
-    longest_gap_ends: longest_gap_ends.map(end => max(end, latest_gap_end(history.spans))),
+    next_at: if is_quiet { none } else { max(due, now) },
+    promise: if is_steady(found, week) {
+      :steady
+    } else {
+      :after(longest_gap_end(spans, found, week))
+    },
   }
 }
 
-// For a client that keeps to no schedule, the best guess is its usual interval from its latest run.
-fn rough_schedule(spans: [Span], runs: [Span]) -> Schedule {
-  (starts, latest) = (latest_starts(runs), runs[runs.size - 1])
-  period = usual_period(starts)
-  Schedule {
-    period,
-    interval: median_interval(starts),
-    anchor: latest.first,
-    seen: latest.last,
-    longest_gap_ends: if period.is_kept_by(spans, runs) { none } else { end_of_longest_gap(runs) },
+// A client that has a working week is daily, and any other has the schedule that was found.
+fn choose_schedule(found: Finding, week: WorkingWeek?) -> Schedule {
+  Schedule { period, .. } = found.schedule
+  latest_day = week?.latest_day else return found.schedule
+
+  // A fit that's daily too says more than the week does, since it looks past an extra run. But
+  // varying hours can fit an odd period by chance, and so can the calls within a day.
+  is_daily_fit = found.is_fit and (period.is_about(24h) or period.is_about(12h))
+  if period is :fixed(interval) and (is_daily_fit or is_steady(found, week)) {
+    // Late starts mustn't put its period just over 12 hours from a day.
+    return Schedule { ..found.schedule, period: :fixed(min(max(interval, 12h), 36h)) }
   }
+
+  Schedule { period: :fixed(24h), interval: 24h, anchor: latest_day.first, seen: latest_day.last }
+}
+
+data Schedule {
+  period: Period,
+  interval: Duration,  // the usual time between runs, even if the period is in months
+  anchor: Moment,      // when one of its runs began
+  seen: Moment,        // Runs that were due by then are neither missed nor awaited.
+}
+
+// Returns how many runs have been missed, and when the one after them is due. A run isn't missed
+// until it's late by a tenth of the interval.
+fn Schedule.missed_and_due(self, now: Moment) -> (Int, Moment) {
+  passed = @period.runs_between(@anchor, max(now - @interval / 10, @seen))
+  (passed - @period.runs_between(@anchor, @seen), @period.run_after(@anchor, passed + 1))
 }

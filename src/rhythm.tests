@@ -9,6 +9,17 @@ fn predict(uses: [Moment], now: Moment) -> Forecast? {
   forecast(history, now)
 }
 
+// The gaps between the last six of these starts.
+fn recent_gaps(starts: [Moment]) -> List<Duration> {
+  recent = starts.last_items(6)
+  List.filled_by(recent.size - 1, i => recent[i + 1] - recent[i])
+}
+
+// Rule 9's time, for one way of counting runs. It's worked out apart from the code that it checks.
+fn expected_gap_end(starts: [Moment]) -> Moment {
+  starts[starts.size - 1] + (recent_gaps(starts).max() else panic("there are two runs"))
+}
+
 // Takes the dates of runs at 02:00, and returns that of the next, as predicted an hour later.
 fn next_date(dates: Str) -> Text {
   uses = on_each(dates)
@@ -44,9 +55,9 @@ test "a regular client is predicted exactly, in any order of reports" (
   var uses = regular(first, interval, count), rng = random.new(seed)
   rng.shuffle(edit uses)
   next_at = first + interval * count
-  longest_gap_ends = if count < 6 { next_at } else { none }
+  promise: Promise = if count < 6 { :after(next_at) } else { :steady }
   expect predict(uses, next_at - interval)
-    == Forecast { period: :fixed(interval), missed_runs: 0, next_at, longest_gap_ends }
+    == Forecast { period: :fixed(interval), missed_runs: 0, next_at, promise }
 }
 
 test "a monthly job is monthly, however many calls each run makes" {
@@ -56,7 +67,7 @@ test "a monthly job is monthly, however many calls each run makes" {
     period: :months(1, 1),
     missed_runs: 0,
     next_at: on("2027-03-01"),
-    longest_gap_ends: on("2027-03-04"),
+    promise: :after(on("2027-03-04")),
   }
 }
 
@@ -106,13 +117,11 @@ test "a client that's used every working day is daily, however long its history"
   missed_runs = later.count(at => at + day / 10 <= now)
   next_at = if missed_runs < 3 { max(later[missed_runs], now) } else { none }
   worked = regular(opens, day, days + 1).last_items(14).filter(at => uses.has(at)).last_items(6)
-  gap_ends = List.filled_by(5, i => worked[5] + (worked[i + 1] - worked[i]))
 
   // After one day off and then six of over 13 hours, nothing shows yet that it rests every week.
   is_steady = step * (1h * hours / step) > 13h and worked == regular(opens + day * 7, day, 6)
-  longest_gap_ends = if is_steady { none } else { gap_ends.max() }
-  expect predict(uses, now)
-    == Forecast { period: :fixed(day), missed_runs, next_at, longest_gap_ends }
+  promise: Promise = if is_steady { :steady } else { :after(expected_gap_end(worked)) }
+  expect predict(uses, now) == Forecast { period: :fixed(day), missed_runs, next_at, promise }
 }
 
 test "a client is daily even if people use it at odd times, and take a holiday each month" (
@@ -141,7 +150,7 @@ test "an office that works from Monday to Thursday is daily" {
     period: :fixed(day),
     missed_runs: 0,
     next_at: on("2027-01-07") + 7h,
-    longest_gap_ends: on("2027-01-10") + 7h,
+    promise: :after(on("2027-01-10") + 7h),
   }
 }
 
@@ -151,7 +160,7 @@ test "a client that's used at 08:00 and 18:00 on working days is daily" {
     period: :fixed(day),
     missed_runs: 0,
     next_at: on("2027-01-06") + 6h,
-    longest_gap_ends: on("2027-01-08") + 6h,
+    promise: :after(on("2027-01-08") + 6h),
   }
 }
 
@@ -175,7 +184,7 @@ test "a late run is due now, a missed one is counted, and after three nothing is
     (day * 2 + 3h, 3, none),
   )
   expect predict(uses, on("2027-01-06") + late_by)
-    == Forecast { period: :fixed(day), missed_runs, next_at, longest_gap_ends: on("2027-01-06") }
+    == Forecast { period: :fixed(day), missed_runs, next_at, promise: :after(on("2027-01-06")) }
 }
 
 test "a busy client isn't taken to be quiet between its gateway's reports" {
@@ -234,7 +243,7 @@ fn calls(starts: [Moment], count: Int) -> List<Moment> {
 fn Job.expected(self, seen: Moment, now: Moment) -> Forecast {
   later = @due.filter(at => at > seen)
   missed_runs = later.count(at => at + @interval / 10 <= now)
-  Forecast { period: @period, missed_runs, next_at: max(later[missed_runs], now) }
+  Forecast { period: @period, missed_runs, next_at: max(later[missed_runs], now), promise: :steady }
 }
 
 // Adds a run anywhere among or after the last six of the job's first `kept` runs, and asks at a
@@ -263,18 +272,16 @@ fn expect_steady(
   // A job that runs only after missing a run isn't steady, unless it's close enough to be that run.
   late_by = extra_at - job.due[kept]
   is_steady =
-    late_by <= 0s or (late_by <= job.interval / 10 + 10m and predicted?.longest_gap_ends is none)
+    late_by <= 0s or (late_by <= job.interval / 10 + 10m and predicted?.promise is some(:steady))
   starts = job.due[kept - 5..kept] + [extra_at]
-  gap_ends = List.filled_by(5, i => extra_at + (starts[i + 1] - starts[i]))
-  longest_gap_ends = if is_steady { none } else { gap_ends.max() }
+  promise: Promise = if is_steady { :steady } else { :after(expected_gap_end(starts)) }
 
   may_stand_for = job.due.first_where(at => last_use < at <= extra_at + job.interval / 10)
-  if may_stand_for is some(at)
-      and predicted == Forecast { ..job.expected(at, now), longest_gap_ends } {
+  if may_stand_for is some(at) and predicted == Forecast { ..job.expected(at, now), promise } {
     return
   }
 
-  expect predicted == Forecast { ..job.expected(last_use, now), longest_gap_ends }
+  expect predicted == Forecast { ..job.expected(last_use, now), promise }
 }
 
 type Kept = Int where 6 <= it <= 40
@@ -357,7 +364,7 @@ test "a run that's a little early stands for the one that was due, and one that'
   start = on("2027-01-11") - early_by
   uses = regular(on("2027-01-01"), day, 10) + regular(start, 1m, if early_by < 1h { 1 } else { 30 })
   expect predict(uses, on("2027-01-11"))
-    == Forecast { period: :fixed(day), missed_runs: 0, next_at: on(next) }
+    == Forecast { period: :fixed(day), missed_runs: 0, next_at: on(next), promise: :steady }
 }
 
 test "a monthly job that takes a week of nights is monthly" {
@@ -376,7 +383,7 @@ test "a monthly job on any date keeps to it, with a rerun on any of the last 30 
   // A rerun that's this close may be taken for the next run.
   if next - rerun <= day * 3 { return }
   expect predict(calls(due.filter(at => at < now) + [rerun], 10), now)
-    == Forecast { period: :months(1, date), missed_runs: 0, next_at: next }
+    == Forecast { period: :months(1, date), missed_runs: 0, next_at: next, promise: :steady }
 }
 
 test "a daily job that starts up to ten minutes late stays within twenty after an extra run" (

@@ -1,8 +1,20 @@
 // Finds when a client's longest recent gap ends, before which it isn't promised unless it's steady.
 part of rhythm
 
+// The runs are the client's working days if it has any, and otherwise those of its schedule. But
+// close uses may be one run or several, and the best guess may have them the wrong way. So this
+// also tries each way to group them, down to a run for each use, and takes the latest end.
+fn longest_gap_end(spans: [Span], found: Finding, week: WorkingWeek?) -> Moment {
+  var end = max(week?.gap_end else found.gap_end, spans[spans.size - 1].first)
+  for grouping in groupings(spans) {
+    if grouping.gap_end_if_runs(spans) is some(its_end) { end = max(end, its_end) }
+  }
+
+  end
+}
+
 // Takes the longest gap between the starts of the last six runs, and counts it from the latest.
-fn end_of_longest_gap(runs: [Span]) -> Moment {
+fn gap_end_of(runs: [Span]) -> Moment {
   recent = runs.last_items(recent_runs)
   var longest = 0s
   for i in 1..recent.size {
@@ -10,17 +22,6 @@ fn end_of_longest_gap(runs: [Span]) -> Moment {
   }
 
   recent[recent.size - 1].first + longest
-}
-
-// Close uses may be one run or several, and the best guess at a rhythm may have them the wrong way.
-// So this tries each way to group them, down to a run for each use, and takes the latest end.
-fn latest_gap_end(spans: [Span]) -> Moment {
-  var end = spans[spans.size - 1].first
-  for grouping in groupings(spans) {
-    if grouping.gap_end_if_runs(spans) is some(its_end) { end = max(end, its_end) }
-  }
-
-  end
 }
 
 // Returns none unless these groups of uses could be a job's runs.

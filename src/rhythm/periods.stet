@@ -59,3 +59,15 @@ fn Period.runs_between(self, anchor: Moment, end: Moment) -> Int {
     }
   }
 }
+
+// How far from its time a scheduled run may begin.
+fn Period.tolerance(self) -> Duration {
+  match self {
+    :fixed(interval) => interval / 10
+    :months(count, _) => shortest_month * count / 10
+  }
+}
+
+fn Period.is_about(self, usual: Duration) -> Bool {
+  self is :fixed(interval) and (interval - usual).abs() <= usual / 24
+}

@@ -16,11 +16,11 @@ part of rhythm
 // ## By the hours of the day
 
 // Each day's uses are one run. A day off is one that the client had in both of the last two weeks.
-data WorkingWeek { latest: Span, longest_gap_ends: Moment, days_a_week: Int, has_day_off: Bool }
+data WorkingWeek { latest_day: Span, gap_end: Moment, days_a_week: Int, has_day_off: Bool }
 
 // Returns none unless the last 14 days' uses are all within the same hours of the day, and on four
 // or more of the same days in each week.
-fn working_week(all: [Span], now: Moment) -> WorkingWeek? {
+fn working_week(all: [Span], now: Moment, needs_day_off: Bool) -> WorkingWeek? {
   since = max(now, all[all.size - 1].last) - two_weeks
   spans = all[all.partition_point(span => span.last < since)..]
   var times = List<Duration>()
@@ -40,9 +40,9 @@ fn working_week(all: [Span], now: Moment) -> WorkingWeek? {
     nights.filter_map(((night, closes)) => week_in_hours(spans, since, closes, 24h - night))
 
   // Taking the day for the night spreads the uses over more days, and can hide the day off.
-  if weeks.any(week => week.has_day_off) { weeks.retain(week => week.has_day_off) }
+  if needs_day_off or weeks.any(week => week.has_day_off) { weeks.retain(week => week.has_day_off) }
   likeliest = try weeks.last()
-  WorkingWeek { ..likeliest, longest_gap_ends: try weeks.map(week => week.longest_gap_ends).max() }
+  WorkingWeek { ..likeliest, gap_end: try weeks.map(week => week.gap_end).max() }
 }
 
 // The first day's hours end `closes` after `since`, and have lasted for `open_for`.
@@ -85,46 +85,12 @@ fn week_in_hours(
   has_day_off =
     List.filled_by(7, n => today - n).any(day => not numbers.has(day) and not numbers.has(day - 7))
   WorkingWeek {
-    latest: days[days.size - 1],
-    longest_gap_ends: end_of_longest_gap(days),
+    latest_day: days[days.size - 1],
+    gap_end: gap_end_of(days),
     days_a_week,
     has_day_off,
   }
 }
-
-// `found` is what the silences gave, and `is_fit` says whether the latest runs keep to it.
-fn WorkingWeek.schedule(self, found: Schedule, is_fit: Bool) -> Schedule {
-  WorkingWeek { latest, longest_gap_ends, days_a_week, has_day_off } = self
-  is_steady = found.longest_gap_ends is none
-  if not has_day_off and (is_fit or is_steady) { return found }
-
-  if found.period is :fixed(every) {
-    // Late starts mustn't put its period just over 12 hours from a day.
-    period = Period.fixed(min(max(every, 12h), 36h))
-
-    // A shorter week has no six days in a row, so those are a new schedule. Runs that are a day and
-    // a half apart keep to 13 hours too, and skip days without resting.
-    if is_steady and ((is_about(every, 24h) and days_a_week < 6) or is_about(every, 36h)) {
-      return Schedule { ..found, period }
-    }
-
-    // A fit looks past an extra run. But varying hours can fit an odd period by chance, and so can
-    // the calls within a day.
-    if is_fit and (is_about(every, 24h) or is_about(every, 12h)) {
-      return Schedule { ..found, period, longest_gap_ends }
-    }
-  }
-
-  Schedule {
-    period: :fixed(24h),
-    interval: 24h,
-    anchor: latest.first,
-    seen: latest.last,
-    longest_gap_ends,
-  }
-}
-
-fn is_about(interval: Duration, usual: Duration) -> Bool { (interval - usual).abs() <= usual / 24 }
 
 // ## By the silences
 
