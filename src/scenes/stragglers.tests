@@ -1,8 +1,7 @@
 // What the list of stragglers shows. src/rhythm/ has the tests of the predictions themselves.
-import time
-import server/scenarios { day, move_clock }
+import server/scenarios { TestClient, day, move_clock }
 import /src/main { with_server }
-import /src/times { on, on_each }
+import /src/times { on, on_each, regular }
 import ./helpers { Sent, now, register, report, rotate, sign_up, use, versions, with_rotation }
 
 // ## Stragglers
@@ -55,19 +54,17 @@ test "after the deadline, the stragglers are the clients that were left behind" 
 
 // ## Predictions
 
-// Reports the uses on Wednesday 2027-01-06 at 06:30, two weeks before a deadline, and returns the
-// straggler's last use, rhythm, next use and whether that's before the deadline.
-fn predicted(uses: List<Moment>) -> Text {
-  move_clock(on("2027-01-06T06:30") - now())
-  ann = sign_up("ann")
-  db = register(ann)
-  expect rotate(ann, db, on("2027-01-20T00")).status() == 201
+// Reports the uses during a new credential's rotation. Returns the straggler's last use, its
+// rhythm, its next use and whether that's before the deadline.
+fn prediction_shown(owner: TestClient, uses: List<Moment>, deadline: Moment) -> Text {
+  db = register(owner)
+  expect rotate(owner, db, deadline).status() == 201
   for batch in uses.chunks(1_000) {
-    sent = batch.map(used_at => Sent { client: "job", version: 1, at: used_at })
-    expect versions(report(ann, db, sent)) == "[1,2]"
+    sent = batch.map(at => Sent { client: "job", version: 1, at })
+    expect versions(report(owner, db, sent)) == "[1,2]"
   }
 
-  straggler = ann.get("{db}/stragglers")
+  straggler = owner.get("{db}/stragglers")
   expect straggler.text_at("stragglers.0.status") == "unmoved"
   ["last_used_at", "rhythm", "next_expected_at", "expected_before_deadline"]
     .map(field => straggler.json_at("stragglers.0.{field}"))
@@ -76,17 +73,26 @@ fn predicted(uses: List<Moment>) -> Text {
     .replace(`"`, "")
 }
 
-// Each run is ten uses, a minute apart.
-fn runs(starts: List<Moment>) -> List<Moment> {
-  starts.flat_map(first => List.filled_by(10, minutes => first + 1m * minutes))
+fn with_owner_at(date: Str, scene: fn(TestClient)) {
+  with_server(() => {
+    move_clock(on(date) - now())
+    scene(sign_up("ann"))
+  })
 }
+
+// A Wednesday morning, and a deadline that's two weeks later.
+const wednesday = "2027-01-06T06:30"
+const in_two_weeks = on("2027-01-20T00")
+
+// Each run is ten uses, a minute apart.
+fn runs(starts: List<Moment>) -> List<Moment> { starts.flat_map(first => regular(first, 1m, 10)) }
 
 fn each_month_of_2026(date: Str) -> List<Moment> {
   List.filled_by(12, i => on("2026-{(i + 1).zero_pad(2)}-{date}T02"))
 }
 
 test "one rerun doesn't take a steady job off its schedule" with scenarios {
-  sundays = List.filled_by(12, weeks => on("2026-10-18T02") + day * 7 * weeks)
+  sundays = regular(on("2026-10-18"), day * 7, 12)
   (scheduled, rerun, expected) = each(
     (
       each_month_of_2026("01") + [on("2027-01-01T02")],
@@ -114,67 +120,69 @@ test "one rerun doesn't take a steady job off its schedule" with scenarios {
       `2027-01-05T14:09 {every_seconds:604800,missed_runs:0} 2027-01-10T02:00 true`,
     ),
   )
-  with_server(() => { expect predicted(runs(scheduled + [on(rerun)])) == expected })
+  with_owner_at(wednesday, ann => {
+    expect prediction_shown(ann, runs(scheduled + [on(rerun)]), in_two_weeks) == expected
+  })
 }
 
 test "a monthly job that has become daily is daily" with scenarios {
-  daily = List.filled_by(18, days => on("2026-12-20T02") + day * days)
-  with_server(() => {
-    expect predicted(runs(each_month_of_2026("01") + daily))
+  daily = regular(on("2026-12-20"), day, 18)
+  with_owner_at(wednesday, ann => {
+    expect prediction_shown(ann, runs(each_month_of_2026("01") + daily), in_two_weeks)
       == `2027-01-06T02:09 {every_seconds:86400,missed_runs:0} 2027-01-07T02:00 true`
   })
 }
 
 test "half a year of office hours is daily" with scenarios {
-  with_server(() => {
+  with_owner_at(wednesday, ann => {
     var uses = List<Moment>()
     for days in 0..184 {
       if days % 7 >= 5 { continue }
       for hours in 0..=8 { uses.push(on("2026-07-06T09") + day * days + 1h * hours) }
     }
 
-    expect predicted(uses)
+    expect prediction_shown(ann, uses, in_two_weeks)
       == `2027-01-05T17:00 {every_seconds:86400,missed_runs:0} 2027-01-06T09:00 true`
   })
 }
 
-// Returns when a client with these uses is next expected, and the answer for each deadline.
-fn promised(uses: List<Moment>, deadlines: List<Moment>) -> (Moment?, Text) {
-  ann = sign_up("ann")
-  listed = deadlines.map(deadline => {
-    db = register(ann)
-    _ = report(ann, db, uses.map(at => Sent { client: "job", version: 1, at }))
-    _ = rotate(ann, db, deadline)
-    ann.get("{db}/stragglers")
-  })
-
-  (
-    time.parse(listed[0].text_at("stragglers.0.next_expected_at")),
-    listed.map(reply => reply.json_at("stragglers.0.expected_before_deadline")).join(" "),
+test "missed runs are shown, and after three there's no prediction" with scenarios {
+  (first, expected) = each(
+    ("2026-12-30", `2027-01-04T02:00 {every_seconds:86400,missed_runs:2} 2027-01-07T02:00 true`),
+    ("2026-12-29", `2027-01-03T02:00 {every_seconds:86400,missed_runs:3} null null`),
   )
+  with_owner_at(wednesday, ann => {
+    expect prediction_shown(ann, regular(on(first), day, 6), in_two_weeks) == expected
+  })
 }
 
 test "only a steady client is promised before its longest gap has ended" with scenarios {
-  (days_ago, next_in, deadlines, answers): (List<Int>, Int, List<Duration>, Text) = each(
+  (days_ago, next, answers): (List<Int>, Text, List<(Duration, Text)>) = each(
     // The last Friday of the month.
-    ([202, 167, 139, 111, 76, 48, 20], 8, [day * 5, day * 10, day * 16], "false null true"),
+    (
+      [202, 167, 139, 111, 76, 48, 20],
+      "2027-03-09T09:00",
+      [(day * 5, "false"), (day * 10, "null"), (day * 16, "true")],
+    ),
     // Twice a month.
-    ([93, 70, 62, 39, 32, 9, 1], 7, [day * 10, day * 25], "null true"),
+    ([93, 70, 62, 39, 32, 9, 1], "2027-03-08T09:00", [(day * 10, "null"), (day * 25, "true")]),
     // Weekly, with an extra run.
-    ([44, 37, 30, 23, 16, 9, 2, 1], 5, [day * 5 + 12h], "true"),
+    ([44, 37, 30, 23, 16, 9, 2, 1], "2027-03-06T09:00", [(day * 5 + 12h, "true")]),
   )
   with_server(() => {
-    today = on("2027-03-01T09")
-    expect promised(days_ago.map(n => today - day * n), deadlines.map(left => today + left))
-      == (some(today + day * next_in), answers)
+    (ann, monday) = (sign_up("ann"), on("2027-03-01T09"))
+    uses = days_ago.map(n => monday - day * n)
+    for (left, answer) in answers {
+      expect prediction_shown(ann, uses, monday + left).ends_with(" {next} {answer}")
+    }
   })
 }
 
 test "a client that rests on weekends isn't promised before Monday" with scenarios {
-  weekdays = List.filled_by(40, i => on("2027-01-11T02") + day * (i / 5 * 7 + i % 5))
-  with_server(() => {
-    move_clock(on("2027-03-05T12") - now())
-    expect promised(weekdays, [on("2027-03-07T12"), on("2027-03-08T12")])
-      == (some(on("2027-03-06T02")), "null true")
+  weekdays = List.filled_by(40, i => on("2027-01-11") + day * (i / 5 * 7 + i % 5))
+  with_owner_at("2027-03-05T12", ann => {
+    for (deadline, answer) in [("2027-03-07T12", "null"), ("2027-03-08T12", "true")] {
+      expect prediction_shown(ann, weekdays, on(deadline)).ends_with(" 2027-03-06T02:00 {answer}")
+    }
   })
 }
