@@ -73,19 +73,18 @@ test "a job that takes four nights each month has the longer gap of its nights a
 }
 
 test "a job's longest gap is counted from its latest run, even if that came early" {
-  expect predict(on_each("2026-09-21 10-14 10-22 11-14 11-22 12-15 12-20"), thursday)
-      ?.answers("01-09 01-13")
-    == "null true"
-  expect predict(on_each("2026-11-04 12-02 12-30 2027-01-06"), thursday)?.answers("02-01 02-15")
-    == "null true"
+  (dates, deadlines) = each(
+    ("2026-09-21 10-14 10-22 11-14 11-22 12-15 12-20", "01-09 01-13"),
+    ("2026-11-04 12-02 12-30 2027-01-06", "02-01 02-15"),
+  )
+  expect predict(on_each(dates), thursday)?.answers(deadlines) == "null true"
 }
 
 // Whether six of the last seven come in a row, at gaps that are within a tenth of one interval.
 fn may_be_steady(starts: [Moment]) -> Bool {
   recent = starts.last_items(7)
   List.filled_by(recent.size + 1, n => n).any(extra => {
-    kept = (recent[..extra] + recent[min(extra + 1, recent.size)..]).last_items(6)
-    gaps = List.filled_by(kept.size - 1, i => kept[i + 1] - kept[i]).sorted()
+    gaps = recent_gaps(recent[..extra] + recent[min(extra + 1, recent.size)..]).sorted()
     gaps.size == 5 and gaps[4] * 9 <= gaps[0] * 11
   })
 }
