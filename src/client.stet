@@ -48,13 +48,11 @@ pub type UseRefusal = unknown_version | in_the_future
 
 // Checks what a gateway says against the newest version and the time. A use of a retired version is
 // accepted, since it shows that the client is still there and hasn't moved.
-pub fn reported_use(version: Version, at: Moment, newest: Version, now: Moment) -> Use {
-  claim fails == (version > newest or at > now + 5m)
-  claim if succeeds { result == Use { version, at } }
+pub fn Use.refusal(self, newest: Version, now: Moment) -> UseRefusal? {
+  claim (result is none) == (@version <= newest and @at <= now + 5m)
 
-  if version > newest { fail UseRefusal.unknown_version }
-  if at > now + max_clock_skew { fail UseRefusal.in_the_future }
-  Use { version, at }
+  if @version > newest { return :unknown_version }
+  if @at > now + max_clock_skew { :in_the_future } else { none }
 }
 
 // Reports come late and out of order, so a client's last use is the last one to happen, which may
@@ -115,8 +113,9 @@ pub fn Client.first_seen(use: Use, now: Moment) -> Client {
   Client { latest: use.counted(now), history, latest_by_date: use, waiting_since: now }
 }
 
-// `use` has the date that the gateway gave it.
-pub fn Client.record(edit self, use: Use, now: Moment) {
+// One step of `record_report`, which also sees to the wait. `use` has the date that the gateway
+// gave it.
+fn Client.update_history_and_last_uses(edit self, use: Use, now: Moment) {
   claim @has_recorded(use, now)
   claim every other: Use, arrived: Moment {
     if (old self).has_recorded(other, arrived) { @has_recorded(other, arrived) }
@@ -156,7 +155,7 @@ pub fn Client.record(edit self, use: Use, now: Moment) {
   }
 }
 
-// Records all of the client's uses in one report.
+// Records all of the client's uses in one report, and starts or restarts its wait.
 pub fn Client.record_report(edit self, uses: [Use], now: Moment) {
   claim every use in uses { @has_recorded(use, now) }
   claim @written_off_for == old @written_off_for and @settle_seconds == old @settle_seconds
@@ -198,7 +197,7 @@ pub fn Client.record_report(edit self, uses: [Use], now: Moment) {
       }
     }
 
-    @record(use.stand_in(uses, now), now)
+    @update_history_and_last_uses(use.stand_in(uses, now), now)
   }
 
   // A move counts from its arrival. The history is later only if our clock has been set back.
@@ -254,10 +253,10 @@ pub fn Client.wait_end(self, credential: Credential) -> Moment? {
 
 // The same rule, written apart from the code that decides it.
 pub spec fn Client.has_waited(self, credential: Credential, now: Moment) -> Bool {
-  not @has_time(credential) or @wait_start() + @settling_time(credential) <= now
+  not @has_settling_time(credential) or @wait_start() + @settling_time(credential) <= now
 }
 
-pub spec fn Client.has_time(self, credential: Credential) -> Bool {
+pub spec fn Client.has_settling_time(self, credential: Credential) -> Bool {
   @settling_time(credential) > 0s
 }
 

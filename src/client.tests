@@ -19,8 +19,7 @@ test "in any order of reports, a client has moved only if its new use is after a
   rest: List<(Few, Few)>,
 ) {
   var client = Client.first_seen(use_at(first.0, first.1), noon)
-  for (version, hour) in rest { client.record(use_at(version, hour), noon) }
-
+  for (version, hour) in rest { client.record_report([use_at(version, hour)], noon) }
   all = rest + [first]
   has_moved = all.any(((version, hour)) => {
     version == 3 and all.all(((other, other_hour)) => other == 3 or other_hour < hour)
@@ -31,23 +30,25 @@ test "in any order of reports, a client has moved only if its new use is after a
 
 test "a slip counts even if the clock has been set back since the client moved" {
   var client = Client.first_seen(use_at(2, 13), noon + 1h)
-  client.record(use_at(1, 12), noon)
+  client.record_report([use_at(1, 12)], noon)
   expect client.status(rotating_to(2), noon) is :unmoved
 }
 
 test "a row that was saved with one last use goes by that use" {
   var client = Client { latest: use_at(1, 10), history: History.empty() }
-  client.record(use_at(2, 9), noon)
+  client.record_report([use_at(2, 9)], noon)
   expect client.last_dated() == use_at(1, 10) and client.status(rotating_to(2), noon) is :unmoved
-  client.record(use_at(2, 11), noon)
+  client.record_report([use_at(2, 11)], noon)
   expect client.status(rotating_to(2), noon) is :moved
 }
 
 test "a use that's a little ahead counts as now, and one that's far ahead is refused" {
-  ahead = Client.first_seen(reported_use(1, noon + 5m, 1, noon), noon)
+  use = Use { version: 1, at: noon + 5m }
+  expect use.refusal(1, noon) is none
+  ahead = Client.first_seen(use, noon)
   expect ahead.latest.at == noon and ahead.history.spans[0].last == noon
-  expect reported_use(1, noon + 5m + 1ms, 1, noon) fails :in_the_future
-  expect reported_use(2, noon, 1, noon) fails :unknown_version
+  expect Use { ..use, at: use.at + 1ms }.refusal(1, noon) == :in_the_future
+  expect Use { version: 2, at: noon }.refusal(1, noon) == :unknown_version
 }
 
 // Returns the hour at which a client's wait starts after these reports, which come at 10:00, 11:00

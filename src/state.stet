@@ -117,14 +117,12 @@ pub fn State.take_report(
     @credentials.row(key)?.valid_versions(tx.now) == result.valid_versions
   }
 
-  claim if succeeds and (old self).is_settled() { @is_settled() }
+  claim if succeeds and (old self).is_consistent() { @is_consistent() }
 
   // Every use is checked first, since a later one may stand in for an earlier one.
   newest = @credential(key).version
   for index, reported in uses {
-    _ = client.reported_use(reported.version, reported.at, newest, tx.now) catch refusal {
-      fail BadUse { index, refusal }
-    }
+    if reported.use().refusal(newest, tx.now) is some(refusal) { fail BadUse { index, refusal } }
   }
 
   by_client = uses_by_client(uses)
@@ -429,11 +427,11 @@ spec fn State.all_have_waited(
 }
 
 // Whether a client that isn't written off has a settling time above 0.
-spec fn State.has_a_time(self, key: CredentialKey, credential: Credential) -> Bool {
+spec fn State.any_must_settle(self, key: CredentialKey, credential: Credential) -> Bool {
   any name: Text {
     @clients.row((key.0, key.1, name)) is some(client)
       and client.written_off_for != credential.version
-      and client.has_time(credential)
+      and client.has_settling_time(credential)
   }
 }
 
@@ -442,7 +440,7 @@ spec fn State.may_end(self, key: CredentialKey, credential: Credential, at: Mome
   @clients.count_under(key) > 0
     and @all_have_moved(key, credential.version)
     and @all_have_waited(key, credential, at)
-    and not (@has_just_started(at) and @has_a_time(key, credential))
+    and not (@has_just_started(at) and @any_must_settle(key, credential))
 }
 
 spec fn State.has_just_started(self, now: Moment) -> Bool {
@@ -452,7 +450,7 @@ spec fn State.has_just_started(self, now: Moment) -> Bool {
 // Whether the service started under a minute ago, and a client that isn't written off has a
 // settling time. Only the rules use this, which check `earliest_end`.
 fn State.is_catching_up(self, key: CredentialKey, credential: Credential, now: Moment) -> Bool {
-  claim result == (@has_just_started(now) and @has_a_time(key, credential))
+  claim result == (@has_just_started(now) and @any_must_settle(key, credential))
 
   if @run.get("started_at") is not some(started_at) or now >= started_at + 60s { return false }
   for row in @clients.all().under(key) {
@@ -487,7 +485,10 @@ fn State.has_stragglers(self, key: CredentialKey, credential: Credential, now: M
 fn State.earliest_end(self, key: CredentialKey, credential: Credential, now: Moment) -> Moment? {
   claim (result is none)
     == (@clients.count_under(key) == 0 or not @all_have_moved(key, credential.version))
-  claim if result is some(end) { end == now or (end > now and @has_a_time(key, credential)) }
+  claim if result is some(end) {
+    end == now or (end > now and @any_must_settle(key, credential))
+  }
+
   claim every at: Moment {
     if at >= now {
       @may_end(key, credential, at) == (result is some(end) and end <= at)
@@ -599,11 +600,11 @@ fn State.just_reported(self, key: ClientKey, now: Moment) -> List<Use> {
 }
 
 // What's true between changes. It speaks of rows that a change doesn't read, so it's only proved.
-spec fn State.is_settled(self) -> Bool {
+spec fn State.is_consistent(self) -> Bool {
   @has_only_issued_versions() and every key: CredentialKey { not @waits_for_nobody(key) }
 }
 
-pub proof fn new_state_is_settled() { claim State {}.is_settled() }
+pub proof fn new_state_is_consistent() { claim State {}.is_consistent() }
 
 // So a rotation begins with every client unmoved, and a deleted credential leaves none behind.
 spec fn State.has_only_issued_versions(self) -> Bool {
@@ -622,7 +623,7 @@ spec fn State.has_only_issued_versions(self) -> Bool {
 spec fn State.waits_for_nobody(self, key: CredentialKey) -> Bool {
   @credentials.row(key) is some(credential)
     and credential.rotation is some(Rotation { retired_at: none, settles_at, .. })
-    and (settles_at is none or not @has_a_time(key, credential))
+    and (settles_at is none or not @any_must_settle(key, credential))
     and (any name: Text { @clients.row((key.0, key.1, name)) is not none })
     and @all_have_moved(key, credential.version)
 }
@@ -643,7 +644,7 @@ spec fn State.spares_old_uses(self, before: State, now: Moment) -> Bool {
         and not credential.is_rotating(now)
         and @clients.row(key) is some(client)
         and client.written_off_for != credential.version
-        and client.has_time(credential)
+        and client.has_settling_time(credential)
         and client.waits_out(use)
         and use.version < credential.version {
       use.at + client.settling_time(credential) <= now
@@ -837,7 +838,7 @@ pub State is saved_state.Stored {
     if not tx.skips_proof {
       proved require after.remembers_old_uses(before)
       proved require after.spares_old_uses(before, tx.now)
-      proved require if before.is_settled() { after.is_settled() }
+      proved require if before.is_consistent() { after.is_consistent() }
     }
   }
 }
