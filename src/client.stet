@@ -1,4 +1,5 @@
 // One client of a credential, and whether it has moved to the newest version.
+import server/store
 import ./credential { Credential, Name, SettleSeconds, Version }
 import ./history { History }
 
@@ -56,38 +57,45 @@ pub fn Use.refusal(self, newest: Version, now: Moment) -> UseRefusal? {
 }
 
 // Reports come late and out of order, so a client's last use is the last one to happen, which may
-// not be the last one to arrive. A use that's dated ahead has two times, its date and its arrival,
-// and going by either alone could hide a slip. So this keeps the last use by each.
+// not be the last one to arrive. A use that's dated ahead has two times: it's dated in the future,
+// but counted from its arrival. Going by either alone could hide a slip, so a client has two last
+// uses, `last_counted` and `last_dated()`.
 //
 // A write-off names the version that the rotation was bringing in, so it ends with that rotation.
 pub data Client {
-  latest: Use,  // with a date that was ahead pulled back to its arrival
+  last_counted: Use,
   history: History,
   written_off_for: Version? = none,
-  latest_by_date: Use? = none,            // none in a row that was saved before this was kept
+  last_dated_if_saved: Use? = none,       // none in a row that was saved before this was kept
   settle_seconds: SettleSeconds? = none,  // overrides the credential's
   waiting_since: Moment? = none,          // none in a row that was saved before this was kept
 }
 
+// Saved rows have these fields under their first names.
+pub Client is store.Row {
+  last_counted as "latest"
+  last_dated_if_saved as "latest_by_date"
+}
+
 // The last use by the gateways' clocks alone.
-pub fn Client.last_dated(self) -> Use { @latest_by_date else @latest }
+pub fn Client.last_dated(self) -> Use { @last_dated_if_saved else @last_counted }
 
 // The version that the client is on. If its two last uses disagree, the older version wins.
-pub fn Client.version(self) -> Version { min(@latest.version, @last_dated().version) }
+pub fn Client.version(self) -> Version { min(@last_counted.version, @last_dated().version) }
 
 // When it began to wait on the version that it's on.
-pub fn Client.wait_start(self) -> Moment { @waiting_since else @latest.at }
+pub fn Client.wait_start(self) -> Moment { @waiting_since else @last_counted.at }
 
-// The history has a later use than `latest` only if our clock has been set back.
+// The history has a later use than `last_counted` only if our clock has been set back.
 pub fn Client.is_silent_since(self, since: Moment) -> Bool {
   claim result == @has_no_use_since(since)
 
-  @latest.at < since and (@history.last_use() is not some(last) or last < since)
+  @last_counted.at < since and (@history.last_use() is not some(last) or last < since)
 }
 
 // The same rule, written apart from the code that decides it.
 pub spec fn Client.has_no_use_since(self, since: Moment) -> Bool {
-  @latest.at < since and every span in @history.spans { span.last < since }
+  @last_counted.at < since and every span in @history.spans { span.last < since }
 }
 
 // Whether this use is on record: it's in the history, and the client is on no newer version unless
@@ -105,12 +113,12 @@ pub spec fn Client.waits_out(self, use: Use) -> Bool {
 }
 
 pub fn Client.first_seen(use: Use, now: Moment) -> Client {
-  claim result.last_dated() == use and result.latest == use.counted(now)
+  claim result.last_dated() == use and result.last_counted == use.counted(now)
   claim result.written_off_for is none and result.wait_start() == now
 
   var history = History.empty()
   history.add(use.counted(now).at)
-  Client { latest: use.counted(now), history, latest_by_date: use, waiting_since: now }
+  Client { last_counted: use.counted(now), history, last_dated_if_saved: use, waiting_since: now }
 }
 
 // One step of `record_report`, which also sees to the wait. `use` has the date that the gateway
@@ -126,32 +134,35 @@ fn Client.update_history_and_last_uses(edit self, use: Use, now: Moment) {
   }
 
   claim @written_off_for == old @written_off_for and @settle_seconds == old @settle_seconds
-  claim @latest == use.counted(now) or @latest == old @latest
-  claim if use.counted(now).at > old @latest.at { @latest == use.counted(now) }
+  claim @last_counted == use.counted(now) or @last_counted == old @last_counted
+  claim if use.counted(now).at > old @last_counted.at { @last_counted == use.counted(now) }
   claim @last_dated() == use or @last_dated() == old @last_dated()
   claim @last_dated().at == max(use.at, old @last_dated().at)
 
   // A slip counts, unless the client is known to have used a newer version after it.
-  claim if not (use.at < old @latest.at <= now and use.at < old @last_dated().at) {
+  claim if not (use.at < old @last_counted.at <= now and use.at < old @last_dated().at) {
     @version() <= use.version
   }
 
   // An earlier use never undoes a slip, by either time, and nor does a tie.
-  claim if use.counted(now).at <= old @latest.at { @latest.version <= old @latest.version }
+  claim if use.counted(now).at <= old @last_counted.at {
+    @last_counted.version <= old @last_counted.version
+  }
+
   claim if use.at <= old @last_dated().at { @last_dated().version <= old @last_dated().version }
 
   // A late report of the old version doesn't hold up a client that has moved since.
-  claim if use.at < old @latest.at <= now { @latest == old @latest }
+  claim if use.at < old @last_counted.at <= now { @last_counted == old @last_counted }
   claim if use.at < old @last_dated().at { @last_dated() == old @last_dated() }
 
   counted = use.counted(now)
   @history.add(counted.at)
-  @latest_by_date = if use.outranks(@last_dated()) { use } else { @last_dated() }
+  @last_dated_if_saved = if use.outranks(@last_dated()) { use } else { @last_dated() }
 
   // The order is also in doubt if our clock has been set back. The older version then wins.
-  is_order_unknown = @latest.at > now
-  if counted.outranks(@latest) or (is_order_unknown and use.version < @latest.version) {
-    @latest = counted
+  is_order_unknown = @last_counted.at > now
+  if counted.outranks(@last_counted) or (is_order_unknown and use.version < @last_counted.version) {
+    @last_counted = counted
   }
 }
 
@@ -160,7 +171,7 @@ pub fn Client.record_report(edit self, uses: [Use], now: Moment) {
   claim every use in uses { @has_recorded(use, now) }
   claim @written_off_for == old @written_off_for and @settle_seconds == old @settle_seconds
   claim @last_dated() == old @last_dated() or uses.has(@last_dated())
-  claim @latest == old @latest or any use in uses { @latest == use.counted(now) }
+  claim @last_counted == old @last_counted or any use in uses { @last_counted == use.counted(now) }
   claim not (old @last_dated()).outranks(@last_dated())
 
   // Its last use says which version it's on, even if the gateway's clock is fast.
@@ -215,7 +226,8 @@ pub spec fn Client.follows(self, was: Client?, uses: [Use], now: Moment) -> Bool
     and @written_off_for == was?.written_off_for
     and @settle_seconds == was?.settle_seconds
     and (@last_dated() == was?.last_dated() or uses.has(@last_dated()))
-    and (@latest == was?.latest or any use in uses { @latest == use.counted(now) })
+    and (@last_counted == was?.last_counted
+      or any use in uses { @last_counted == use.counted(now) })
     and (every last in uses {
       if is_last(last, uses) and was?.is_before(last, now) != false { @version() == last.version }
     })
@@ -237,11 +249,11 @@ pub spec fn is_last(last: Use, uses: [Use]) -> Bool {
 
 // Whether the uses on record are all earlier than this one, both as dated and as counted.
 pub spec fn Client.is_before(self, use: Use, now: Moment) -> Bool {
-  @last_dated().at < use.at and @latest.at < min(use.at, now)
+  @last_dated().at < use.at and @last_counted.at < min(use.at, now)
 }
 
 spec fn Client.ends_with(self, use: Use, now: Moment) -> Bool {
-  @last_dated() == use and @latest == use.counted(now)
+  @last_dated() == use and @last_counted == use.counted(now)
 }
 
 // When its wait ends, or none if its settling time is 0. Such a client doesn't wait even if the

@@ -35,7 +35,7 @@ test "a slip counts even if the clock has been set back since the client moved" 
 }
 
 test "a row that was saved with one last use goes by that use" {
-  var client = Client { latest: use_at(1, 10), history: History.empty() }
+  var client = Client { last_counted: use_at(1, 10), history: History.empty() }
   client.record_report([use_at(2, 9)], noon)
   expect client.last_dated() == use_at(1, 10) and client.status(rotating_to(2), noon) is :unmoved
   client.record_report([use_at(2, 11)], noon)
@@ -46,7 +46,7 @@ test "a use that's a little ahead counts as now, and one that's far ahead is ref
   use = Use { version: 1, at: noon + 5m }
   expect use.refusal(1, noon) is none
   ahead = Client.first_seen(use, noon)
-  expect ahead.latest.at == noon and ahead.history.spans[0].last == noon
+  expect ahead.last_counted.at == noon and ahead.history.spans[0].last == noon
   expect Use { ..use, at: use.at + 1ms }.refusal(1, noon) == :in_the_future
   expect Use { version: 2, at: noon }.refusal(1, noon) == :unknown_version
 }
@@ -77,7 +77,7 @@ test wait_starts {
 }
 
 test "a client that had moved in an older row has waited since its last saved use" {
-  var client = Client { latest: use_at(2, 10), history: History.empty() }
+  var client = Client { last_counted: use_at(2, 10), history: History.empty() }
   expect client.wait_start() == noon - 2h
   client.record_report([use_at(2, 12), use_at(1, 9)], noon)
   expect client.wait_start() == noon - 2h

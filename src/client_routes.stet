@@ -53,7 +53,7 @@ fn describe(name: Str, client: Client, credential: Credential, now: Moment) -> C
     client: name,
     status,
     last_version: client.version(),
-    last_used_at: client.latest.at,
+    last_used_at: client.last_counted.at,
     rhythm: forecast.map(describe_rhythm),
     next_expected_at: forecast?.next_at,
     expected_before_deadline: if forecast is some(next) and deadline is some(end) {

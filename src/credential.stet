@@ -1,5 +1,6 @@
 // A shared credential, and which of its versions are valid. The service numbers the versions, and
 // never holds their secret values.
+import server/store
 
 pub type Name = Text where 1 <= it.size <= 200
 pub type Version = Int where 1 <= it
@@ -12,8 +13,11 @@ pub data Rotation {
   started_at: Moment,
   deadline: Moment,
   retired_at: Moment? = none,
-  settles_at: Moment? = none,  // when it can end early, if it's waiting only for time to pass
+  may_end_at: Moment? = none,  // when it can end early, if it's waiting only for time to pass
 }
+
+// Saved rows have this field under its first name.
+pub Rotation is store.Row { may_end_at as "settles_at" }
 
 // `version` is the newest one, and `rotation` is the one that brought it in.
 pub data Credential {
@@ -32,7 +36,7 @@ pub fn Rotation.ended_at(self, now: Moment) -> Moment? {
 }
 
 // When a job has to look at it, unless it has ended.
-pub fn Rotation.due_at(self) -> Moment { min(@settles_at else @deadline, @deadline) }
+pub fn Rotation.due_at(self) -> Moment { min(@may_end_at else @deadline, @deadline) }
 
 pub fn Credential.is_rotating(self, now: Moment) -> Bool {
   @rotation is some(rotation) and rotation.ended_at(now) is none

@@ -407,7 +407,7 @@ pub fn State.delete_credential(edit self, key: CredentialKey, now: Moment) {
 spec fn State.all_have_moved(self, key: CredentialKey, version: Int) -> Bool {
   every name: Text {
     if @clients.row((key.0, key.1, name)) is some(client) {
-      min(client.latest.version, client.last_dated().version) == version
+      min(client.last_counted.version, client.last_dated().version) == version
         or client.written_off_for == version
     }
   }
@@ -500,7 +500,7 @@ fn State.earliest_end(self, key: CredentialKey, credential: Credential, now: Mom
 
   caught_up_at = @after_catching_up(now)
   var end = now
-  spec var latest = ""
+  spec var slowest = ""
   for row in @clients.all().under(key) {
     invariant every name: Text {
       if @clients.row((key.0, key.1, name)) is some(seen)
@@ -511,10 +511,10 @@ fn State.earliest_end(self, key: CredentialKey, credential: Credential, now: Mom
       }
     }
 
-    // `latest` is the client that's waited for the longest so far.
+    // `slowest` is the client that's waited for the longest so far.
     invariant end == now
       or (end > now
-        and @clients.row((key.0, key.1, latest)) is some(last)
+        and @clients.row((key.0, key.1, slowest)) is some(last)
         and last.written_off_for != credential.version
         and last.wait_end(credential) is some(its_end)
         and end == max(its_end, caught_up_at))
@@ -525,7 +525,7 @@ fn State.earliest_end(self, key: CredentialKey, credential: Credential, now: Mom
     if client.version() != credential.version { return none }
     if client.wait_end(credential) is some(own) and max(own, caught_up_at) > end {
       end = max(own, caught_up_at)
-      spec latest = row.key().2
+      spec slowest = row.key().2
     }
   }
 
@@ -565,12 +565,12 @@ pub fn State.retire_if_due(edit self, edit tx: Tx, key: CredentialKey) {
   if rotation.retired_at is not none { return }
 
   if credential.is_rotating(tx.now) {
-    settles_at = @earliest_end(key, credential, tx.now)
-    if settles_at is not some(end) or end > tx.now {
-      if settles_at != rotation.settles_at {
+    may_end_at = @earliest_end(key, credential, tx.now)
+    if may_end_at is not some(end) or end > tx.now {
+      if may_end_at != rotation.may_end_at {
         @credentials.put(key, Credential {
           ..credential,
-          rotation: Rotation { ..rotation, settles_at },
+          rotation: Rotation { ..rotation, may_end_at },
         })
       }
 
@@ -592,7 +592,8 @@ fn State.has_only_reported_uses(
 ) -> Bool {
   uses = @just_reported(key, now)
   (client.last_dated() == was?.last_dated() or uses.any(use => use == client.last_dated()))
-    and (client.latest == was?.latest or uses.any(use => use.counted(now) == client.latest))
+    and (client.last_counted == was?.last_counted
+      or uses.any(use => use.counted(now) == client.last_counted))
 }
 
 fn State.just_reported(self, key: ClientKey, now: Moment) -> List<Use> {
@@ -611,7 +612,7 @@ spec fn State.has_only_issued_versions(self) -> Bool {
   every key: ClientKey {
     if @clients.row(key) is some(client) {
       @credentials.row((key.0, key.1)) is some(credential)
-        and client.latest.version <= credential.version
+        and client.last_counted.version <= credential.version
         and client.last_dated().version <= credential.version
         and (client.written_off_for else 1) <= credential.version
     }
@@ -622,8 +623,8 @@ spec fn State.has_only_issued_versions(self) -> Bool {
 // either none has to settle or no time is set for the job.
 spec fn State.waits_for_nobody(self, key: CredentialKey) -> Bool {
   @credentials.row(key) is some(credential)
-    and credential.rotation is some(Rotation { retired_at: none, settles_at, .. })
-    and (settles_at is none or not @any_must_settle(key, credential))
+    and credential.rotation is some(Rotation { retired_at: none, may_end_at, .. })
+    and (may_end_at is none or not @any_must_settle(key, credential))
     and (any name: Text { @clients.row((key.0, key.1, name)) is not none })
     and @all_have_moved(key, credential.version)
 }

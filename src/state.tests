@@ -177,7 +177,12 @@ test "within one report, the dates alone say whether a client has moved" (
 test "neither of a client's last uses can be made up" {
   var client = Client.first_seen(Use { version: 1, at: now - 1h }, now)
   made_up = Use { version: 2, at: now }
-  if each(true, false) { client.latest = made_up } else { client.latest_by_date = made_up }
+  if each(true, false) {
+    client.last_counted = made_up
+  } else {
+    client.last_dated_if_saved = made_up
+  }
+
   expect broken_by(waiting(), "ann", state => state.clients.put(("ann", "db", "cron"), client))
     == only_reported
 }
