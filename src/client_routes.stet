@@ -6,7 +6,7 @@ import ./access
 import ./client { Client, Status }
 import ./credential { Credential }
 import ./rhythm
-import ./state { CredentialKey, database, State }
+import ./state { client_key, CredentialKey, database, State }
 
 // The quota on clients keeps each list short enough for one response.
 pub fn add_routes(edit router: http.Router<Text>) {
@@ -77,11 +77,11 @@ fn describe_all(
   claim if state.credentials.row(key) is some(stored) {
     succeeds
       and (every listed in result {
-        state.clients.row((key.0, key.1, listed.client))?.status(stored, now) == listed.status
+        state.clients.row(client_key(key, listed.client))?.status(stored, now) == listed.status
           and is_wanted(listed.status)
       })
       and every name: Text {
-        if state.clients.row((key.0, key.1, name)) is some(client)
+        if state.clients.row(client_key(key, name)) is some(client)
             and is_wanted(client.status(stored, now)) {
           any listed in result { listed.client == name }
         }
@@ -92,8 +92,8 @@ fn describe_all(
   var described = List<ClientResponse>()
   for row in state.clients.all().under(key) {
     invariant every name: Text {
-      if state.clients.row((key.0, key.1, name)) is some(seen)
-          and not _rest.rows_left().has((key.0, key.1, name))
+      if state.clients.row(client_key(key, name)) is some(seen)
+          and not _rest.rows_left().has(client_key(key, name))
           and is_wanted(seen.status(credential, now)) {
         any listed in described { listed.client == name }
       }

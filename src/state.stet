@@ -15,6 +15,19 @@ pub type CredentialKey = (Text, Text)
 // The same, and then the client's name.
 pub type ClientKey = (Text, Text, Text)
 
+// The claims and the rules use these two as well as the code, so each has a claim of its own.
+pub fn client_key(credential: CredentialKey, name: Str) -> ClientKey {
+  claim result.0 == credential.0 and result.1 == credential.1 and result.2 == name
+
+  (credential.0, credential.1, name)
+}
+
+pub fn credential_key(client: ClientKey) -> CredentialKey {
+  claim result.0 == client.0 and result.1 == client.1
+
+  (client.0, client.1)
+}
+
 pub data CredentialIndexes { due: store.Due }
 
 pub CredentialIndexes is store.Indexes<CredentialKey, Credential> {
@@ -49,6 +62,11 @@ pub fn State.credential(self, key: CredentialKey) -> Credential {
   error.found(@credentials.get(key))
 }
 
+// The same for one of its clients.
+fn State.client(self, key: CredentialKey, name: Str) -> Client {
+  error.found(@clients.get(client_key(key, name)))
+}
+
 // Whether the service started under a minute ago, and a client that isn't written off has a
 // settling time. Only the rules use this, which check `earliest_end`.
 fn State.is_catching_up(self, key: CredentialKey, credential: Credential, now: Moment) -> Bool {
@@ -58,7 +76,7 @@ fn State.is_catching_up(self, key: CredentialKey, credential: Credential, now: M
   for row in @clients.all().under(key) {
     client = row.value()
     if client.written_off_for != credential.version and client.wait_end(credential) is not none {
-      prove @clients.row((key.0, key.1, row.key().2)) == client
+      prove @clients.row(client_key(key, row.key().2)) == client
       return true
     }
   }

@@ -10,13 +10,13 @@ pub fn State.set_written_off(
   is_written_off: Bool,
 ) {
   credential = @credential(key)
-  var client = error.found(@clients.get((key.0, key.1, name)))
+  var client = @client(key, name)
   if not credential.is_rotating(tx.now) {
     fail error.conflict("no rotation is under way", code: "not_rotating")
   }
 
   client.written_off_for = if is_written_off { credential.version } else { none }
-  @clients.put((key.0, key.1, name), client)
+  @clients.put(client_key(key, name), client)
   @retire_if_due(edit tx, key)
 }
 
@@ -34,8 +34,8 @@ pub fn State.set_client_settling(
   name: Str,
   seconds: SettleSeconds?,
 ) {
-  client = error.found(@clients.get((key.0, key.1, name)))
-  @clients.put((key.0, key.1, name), Client { ..client, settle_seconds: seconds })
+  client = @client(key, name)
+  @clients.put(client_key(key, name), Client { ..client, settle_seconds: seconds })
   @retire_if_due(edit tx, key)
 }
 
@@ -43,12 +43,12 @@ pub fn State.set_client_settling(
 // to be written off first.
 pub fn State.forget_client(edit self, edit tx: Tx, key: CredentialKey, name: Str) {
   credential = @credential(key)
-  client = error.found(@clients.get((key.0, key.1, name)))
+  client = @client(key, name)
   if client.is_waited_for(credential, tx.now) {
     fail error.conflict("the rotation is waiting for this client", code: "straggler")
   }
 
-  @clients.remove((key.0, key.1, name))
+  @clients.remove(client_key(key, name))
 
   // It may be a straggler whose deadline has just come. If that wasn't saved, setting the clock
   // back would reopen the rotation without it.

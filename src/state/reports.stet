@@ -32,7 +32,7 @@ pub fn State.take_report(
   // A client that's on a newer version has waited only since that use, or since later.
   claim if succeeds {
     every reported in uses {
-      @waits_out((key.0, key.1, reported.client), reported.use().counted(tx.now))
+      @waits_out(client_key(key, reported.client), reported.use().counted(tx.now))
         or result.turned_away.has(reported.client)
     }
   }
@@ -53,7 +53,7 @@ pub fn State.take_report(
     every reported in uses {
       if (old self).comes_last(key, uses, reported, tx.now)
           and not result.turned_away.has(reported.client) {
-        @clients.row((key.0, key.1, reported.client))?.version() == reported.version
+        @clients.row(client_key(key, reported.client))?.version() == reported.version
       }
     }
   }
@@ -77,7 +77,7 @@ pub fn State.take_report(
   for name, own in by_client {
     // Each client is dealt with once, and no other row changes.
     invariant every other: ClientKey {
-      if (other.0, other.1) == key
+      if credential_key(other) == key
           and by_client.get(other.2) is some(its_uses)
           and not _rest.has(other.2)
           and not turned_away.has(other.2) {
@@ -97,7 +97,7 @@ pub fn State.take_report(
     // A quota that's full stays full.
     invariant every other in turned_away { @shuts_out(key, other) and not _rest.has(other) }
 
-    is_new = not @clients.has((key.0, key.1, name))
+    is_new = not @clients.has(client_key(key, name))
     if is_new and places <= 0 {
       turned_away.push(name)
     } else {
@@ -149,14 +149,14 @@ fn uses_by_client(uses: [ReportedUse]) -> Map<Text, List<Use>> {
 
 // Records one client's uses in a report. It becomes known by its first.
 fn State.record_uses(edit self, key: CredentialKey, name: Str, uses: [Use], now: Moment) {
-  claim @clients.differs_only_at(old @clients, (key.0, key.1, name))
-  claim @clients.row((key.0, key.1, name)) is some(recorded)
-    and recorded.follows((old self).clients.row((key.0, key.1, name)), uses, now)
+  claim @clients.differs_only_at(old @clients, client_key(key, name))
+  claim @clients.row(client_key(key, name)) is some(recorded)
+    and recorded.follows((old self).clients.row(client_key(key, name)), uses, now)
   claim @places_left(key)
     == (old self).places_left(key) - if (old self).knows(key, name) { 0 } else { 1 }
 
   var client =
-    @clients.get((key.0, key.1, name)) else Client.first_seen(uses[0].stand_in(uses, now), now)
+    @clients.get(client_key(key, name)) else Client.first_seen(uses[0].stand_in(uses, now), now)
   client.record_report(uses, now)
-  @clients.put((key.0, key.1, name), client)
+  @clients.put(client_key(key, name), client)
 }

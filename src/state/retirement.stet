@@ -83,8 +83,8 @@ fn State.earliest_end(self, key: CredentialKey, credential: Credential, now: Mom
   spec var slowest = ""
   for row in @clients.all().under(key) {
     invariant every name: Text {
-      if @clients.row((key.0, key.1, name)) is some(seen)
-          and not _rest.rows_left().has((key.0, key.1, name))
+      if @clients.row(client_key(key, name)) is some(seen)
+          and not _rest.rows_left().has(client_key(key, name))
           and seen.written_off_for != credential.version {
         seen.version() == credential.version
           and (seen.wait_end(credential) is not some(its_end) or max(its_end, caught_up_at) <= end)
@@ -94,13 +94,13 @@ fn State.earliest_end(self, key: CredentialKey, credential: Credential, now: Mom
     // `slowest` is the client that's waited for the longest so far.
     invariant end == now
       or (end > now
-        and @clients.row((key.0, key.1, slowest)) is some(last)
+        and @clients.row(client_key(key, slowest)) is some(last)
         and last.written_off_for != credential.version
         and last.wait_end(credential) is some(its_end)
         and end == max(its_end, caught_up_at))
 
     client = row.value()
-    prove @clients.row((key.0, key.1, row.key().2)) == client
+    prove @clients.row(client_key(key, row.key().2)) == client
     if client.written_off_for == credential.version { continue }
     if client.version() != credential.version { return none }
     if client.wait_end(credential) is some(own) and max(own, caught_up_at) > end {
@@ -121,7 +121,7 @@ fn State.has_stragglers(self, key: CredentialKey, credential: Credential, now: M
 
   for row in @clients.all().under(key) {
     if row.value().status(credential, now).is_straggler {
-      prove @clients.row((key.0, key.1, row.key().2)) == row.value()
+      prove @clients.row(client_key(key, row.key().2)) == row.value()
       return true
     }
   }

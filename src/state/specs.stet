@@ -10,7 +10,7 @@ spec fn State.places_left(self, key: CredentialKey) -> Int {
 }
 
 spec fn State.knows(self, key: CredentialKey, name: Str) -> Bool {
-  @clients.row((key.0, key.1, name)) is not none
+  @clients.row(client_key(key, name)) is not none
 }
 
 // Whether a client is unknown, and one of the quotas that README.md gives is full.
@@ -20,7 +20,7 @@ spec fn State.shuts_out(self, key: CredentialKey, name: Str) -> Bool {
 }
 
 spec fn State.has_recorded(self, key: CredentialKey, name: Str, use: Use, now: Moment) -> Bool {
-  @clients.row((key.0, key.1, name)) is some(client) and client.has_recorded(use, now)
+  @clients.row(client_key(key, name)) is some(client) and client.has_recorded(use, now)
 }
 
 spec fn State.waits_out(self, key: ClientKey, use: Use) -> Bool {
@@ -39,7 +39,7 @@ spec fn State.comes_last(
   (every other in uses {
     other.client != last.client or other.at < last.at or other == last
   })
-    and (@clients.row((key.0, key.1, last.client)) is not some(client)
+    and (@clients.row(client_key(key, last.client)) is not some(client)
       or client.is_before(last.use(), now))
 }
 
@@ -48,7 +48,7 @@ spec fn State.comes_last(
 // Whether a sweep should take a client.
 spec fn State.is_due_for(self, key: CredentialKey, name: Str, sweep: Sweep, now: Moment) -> Bool {
   @credentials.row(key) is some(credential)
-    and @clients.row((key.0, key.1, name)) is some(client)
+    and @clients.row(client_key(key, name)) is some(client)
     and name.starts_with(sweep.prefix)
     and client.has_no_use_since(sweep.silent_since)
     and (not credential.is_rotating(now)
@@ -68,7 +68,7 @@ spec fn State.may_end(self, key: CredentialKey, credential: Credential, at: Mome
 
 spec fn State.all_have_moved(self, key: CredentialKey, version: Int) -> Bool {
   every name: Text {
-    if @clients.row((key.0, key.1, name)) is some(client) {
+    if @clients.row(client_key(key, name)) is some(client) {
       min(client.last_counted.version, client.last_dated().version) == version
         or client.written_off_for == version
     }
@@ -82,7 +82,7 @@ spec fn State.all_have_waited(
   now: Moment,
 ) -> Bool {
   every name: Text {
-    if @clients.row((key.0, key.1, name)) is some(client) {
+    if @clients.row(client_key(key, name)) is some(client) {
       client.has_waited(credential, now) or client.written_off_for == credential.version
     }
   }
@@ -91,7 +91,7 @@ spec fn State.all_have_waited(
 // Whether a client that isn't written off has a settling time above 0.
 spec fn State.any_must_settle(self, key: CredentialKey, credential: Credential) -> Bool {
   any name: Text {
-    @clients.row((key.0, key.1, name)) is some(client)
+    @clients.row(client_key(key, name)) is some(client)
       and client.written_off_for != credential.version
       and client.has_settling_time(credential)
   }
@@ -114,7 +114,7 @@ pub proof fn new_state_is_consistent() { claim State {}.is_consistent() }
 spec fn State.has_only_issued_versions(self) -> Bool {
   every key: ClientKey {
     if @clients.row(key) is some(client) {
-      @credentials.row((key.0, key.1)) is some(credential)
+      @credentials.row(credential_key(key)) is some(credential)
         and client.last_counted.version <= credential.version
         and client.last_dated().version <= credential.version
         and (client.written_off_for else 1) <= credential.version
@@ -128,7 +128,7 @@ spec fn State.waits_for_nobody(self, key: CredentialKey) -> Bool {
   @credentials.row(key) is some(credential)
     and credential.rotation is some(Rotation { retired_at: none, may_end_at, .. })
     and (may_end_at is none or not @any_must_settle(key, credential))
-    and (any name: Text { @clients.row((key.0, key.1, name)) is not none })
+    and (any name: Text { @clients.row(client_key(key, name)) is not none })
     and @all_have_moved(key, credential.version)
 }
 
@@ -143,8 +143,8 @@ spec fn State.remembers_old_uses(self, before: State) -> Bool {
 // an older version.
 spec fn State.spares_old_uses(self, before: State, now: Moment) -> Bool {
   every key: ClientKey, use: Use {
-    if before.credentials.row((key.0, key.1))?.is_rotating(now) == true
-        and @credentials.row((key.0, key.1)) is some(credential)
+    if before.credentials.row(credential_key(key))?.is_rotating(now) == true
+        and @credentials.row(credential_key(key)) is some(credential)
         and not credential.is_rotating(now)
         and @clients.row(key) is some(client)
         and client.written_off_for != credential.version

@@ -24,7 +24,7 @@ pub fn State.sweepable(self, key: CredentialKey, sweep: Sweep, now: Moment) -> L
   for row in @clients.all().under(key) {
     invariant every seen: Text {
       names.has(seen)
-        == (@is_due_for(key, seen, sweep, now) and not _rest.rows_left().has((key.0, key.1, seen)))
+        == (@is_due_for(key, seen, sweep, now) and not _rest.rows_left().has(client_key(key, seen)))
     }
 
     (name, client) = (row.key().2, row.value())
@@ -49,7 +49,7 @@ pub fn State.sweep(edit self, edit tx: Tx, key: CredentialKey, sweep: Sweep) -> 
 
   // The clients that it names are gone, and no other changes.
   claim every other: ClientKey {
-    if succeeds and (other.0, other.1) == key and result.has(other.2) {
+    if succeeds and credential_key(other) == key and result.has(other.2) {
       @clients.row(other) is none
     } else {
       @clients.row(other) == (old self).clients.row(other)
@@ -68,7 +68,7 @@ pub fn State.sweep(edit self, edit tx: Tx, key: CredentialKey, sweep: Sweep) -> 
     == (old self).credentials.row(key)?.last_turned_away_at
 
   names = @sweepable(key, sweep, tx.now)
-  for name in names { @clients.remove((key.0, key.1, name)) }
+  for name in names { @clients.remove(client_key(key, name)) }
   @retire_if_due(edit tx, key)
   names
 }
