@@ -103,7 +103,7 @@ spec fn State.has_just_started(self, now: Moment) -> Bool {
 
 // ## Every change
 
-// What's true between changes. It speaks of rows that a change doesn't read, so it's only proved.
+// What's true between changes.
 spec fn State.is_consistent(self) -> Bool {
   @has_only_issued_versions() and every key: CredentialKey { not @waits_for_nobody(key) }
 }
