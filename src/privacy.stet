@@ -6,7 +6,7 @@ import ./client { Client }
 import ./credential { Credential }
 import ./credential_routes { CredentialResponse }
 import ./gateway_routes { VersionsResponse }
-import ./state { ClientKey, credential_key, State }
+import ./state { ClientKey, State }
 
 // The routes that look up one credential. The lists are tested instead, in main.tests.
 pub type Get = credential | versions
@@ -37,7 +37,7 @@ pub fn others_change_no_reply(
 
   if hidden.0 == owner.id { return proof_only(true) }
   before = outcome_of(state, owner, get, id, now)
-  key = credential_key(hidden)
+  key = (hidden.0, hidden.1)
   if credential is some(row) {
     state.credentials.put(key, row)
   } else {

@@ -14,18 +14,12 @@ pub type CredentialKey = (Text, Text)
 // The same, and then the client's name.
 pub type ClientKey = (Text, Text, Text)
 
-// The claims and the rules use these two as well as the code, so each has a claim of its own.
 pub fn client_key(credential: CredentialKey, name: Str) -> ClientKey {
-  claim result.0 == credential.0 and result.1 == credential.1 and result.2 == name
-
   (credential.0, credential.1, name)
 }
 
-pub fn credential_key(client: ClientKey) -> CredentialKey {
-  claim result.0 == client.0 and result.1 == client.1
-
-  (client.0, client.1)
-}
+// The claims use that function as well as the code, so this says what it gives.
+claim every key: ClientKey { client_key((key.0, key.1), key.2) == key }
 
 pub data CredentialIndexes { due: store.Due }
 

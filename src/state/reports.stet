@@ -77,7 +77,7 @@ pub fn State.take_report(
   for name, own in by_client {
     // Each client is dealt with once, and no other row changes.
     invariant every other: ClientKey {
-      if credential_key(other) == key
+      if (other.0, other.1) == key
           and by_client.get(other.2) is some(its_uses)
           and not _rest.has(other.2)
           and not turned_away.has(other.2) {

@@ -108,9 +108,9 @@ fn State.is_catching_up(self, key: CredentialKey, credential: Credential, now: M
 // ## Clients
 
 inline fn check_stragglers_are_kept(before: State, after: State, edit tx: Tx) {
-  holds = after.clients.all_changes(before.clients, (key, was, next) => {
+  holds = after.clients.all_changes(before.clients, ((owner, id, _), was, next) => {
     next is not none
-      or before.credentials.get(credential_key(key)) is not some(credential)
+      or before.credentials.get((owner, id)) is not some(credential)
       or not credential.is_rotating(tx.now)
       or was?.status(credential, tx.now) is not some(:unmoved | :settling)
   })

@@ -114,7 +114,7 @@ pub proof fn new_state_is_consistent() { claim State {}.is_consistent() }
 spec fn State.has_only_issued_versions(self) -> Bool {
   every key: ClientKey {
     if @clients.row(key) is some(client) {
-      @credentials.row(credential_key(key)) is some(credential)
+      @credentials.row((key.0, key.1)) is some(credential)
         and client.last_counted.version <= credential.version
         and client.last_dated().version <= credential.version
         and (client.written_off_for else 1) <= credential.version
@@ -143,8 +143,8 @@ spec fn State.remembers_old_uses(self, before: State) -> Bool {
 // an older version.
 spec fn State.spares_old_uses(self, before: State, now: Moment) -> Bool {
   every key: ClientKey, use: Use {
-    if before.credentials.row(credential_key(key))?.is_rotating(now) == true
-        and @credentials.row(credential_key(key)) is some(credential)
+    if before.credentials.row((key.0, key.1))?.is_rotating(now) == true
+        and @credentials.row((key.0, key.1)) is some(credential)
         and not credential.is_rotating(now)
         and @clients.row(key) is some(client)
         and client.written_off_for != credential.version

@@ -49,7 +49,7 @@ pub fn State.sweep(edit self, edit tx: Tx, key: CredentialKey, sweep: Sweep) -> 
 
   // The clients that it names are gone, and no other changes.
   claim every other: ClientKey {
-    if succeeds and credential_key(other) == key and result.has(other.2) {
+    if succeeds and (other.0, other.1) == key and result.has(other.2) {
       @clients.row(other) is none
     } else {
       @clients.row(other) == (old self).clients.row(other)
