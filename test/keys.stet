@@ -72,6 +72,10 @@ fn reports_in_little_memory() {
   }
 
   check(stragglers(owner, db).size == 10_000, "the new clients are known")
+
+  // Memory is still short, so a key that's held counts, and a new one isn't added.
+  check(is_used(gateway, full, "busy-0"), "an early key is still remembered")
+  check(not is_used(gateway, db, "new-9"), "a late key isn't remembered")
   _ = exec.stop(server, :kill, 0s)
 }
 
