@@ -1,15 +1,14 @@
 // The keys that owners give their gateways, and the routes that those keys open.
 import error
 import json { Json }
-import serving
 import server/account
 import server/api_keys
 import server/http { Created, Reply, Request, Response, SignedIn }
 import server/members
-import server/saved_state { Tx }
 import server/verbs { Verbs }
 import ./access { Owner }
 import ./client { ReportedUse }
+import ./idempotency
 import ./state { BadUse, database, Receipt, State }
 
 pub fn add_routes(edit router: http.Router<Text>) {
@@ -78,65 +77,32 @@ data Report is Json { uses: ReportedUses }
 // A reply that an earlier release kept for a repeat has no `turned_away`.
 data ReportResponse is Json { valid_versions: List<Int>, turned_away: List<Text> = [] }
 
-// Once this much of the memory limit is in use, reports' idempotency keys take no more. The store
-// would let them have 70%, which leaves too little for a large report.
-const max_percent_for_keys = 60
-
 fn report_uses(caller: SignedIn<Text>, request: Request, id: Str, report: Report) -> Response {
-  is_short_of_memory = serving.lasts_past(max_percent_for_keys, pages: 0)
-  response = database.write(request, caller, (state, tx) => {
+  response = idempotency.write(request, caller, (state, tx) => {
     claim if succeeds { State.take_report(uses: report.uses) returned _ }
     claim before State.take_report(_, _, to, uses) { to.1 == id and uses == report.uses }
 
-    // A repeat under a key that's already held doesn't get this far.
-    if is_short_of_memory { fail error.new(429, code: "too_many") }
-    record(edit state, edit tx, caller, id, report)
-  }) catch refusal {
-    if not may_be_for_its_key(refusal) { fail refusal }
+    key = access.served_owner(tx.members, caller).key(id)
+    receipt = state.take_report(edit tx, key, report.uses) catch BadUse(bad) {
+      fail refuse_use(bad.refusal, bad.index)
+    }
 
-    // Losing a slip is worse than recording a repeat, so this goes without the key.
-    return database.change(caller, (state, tx) => {
-      claim if succeeds { State.take_report(uses: report.uses) returned _ }
-      claim before State.take_report(_, _, to, uses) { to.1 == id and uses == report.uses }
-
-      record(edit state, edit tx, caller, id, report)
-    })
-  }
+    Receipt { valid_versions, turned_away } = receipt
+    http.json_of(200, ReportResponse { valid_versions, turned_away })
+  })
 
   if not response.is_repeat { return response }
+  with_versions(response, show_versions(caller, id).valid_versions)
+}
 
-  // Gateways enforce the reply, and the versions in the one that was kept may be out of date.
-  kept = response.bytes() else panic("a report's reply has no secret")
-  first = json.decode<ReportResponse>(kept) catch _ {
+// Gateways enforce a reply's versions, and those that were kept for a repeat may be out of date.
+fn with_versions(kept: Response, valid_versions: List<Int>) -> Response {
+  body = kept.bytes() else panic("a report's reply has no secret")
+  first = json.decode<ReportResponse>(body) catch _ {
     panic("the reply that was kept is a report's")
   }
 
-  valid_versions = show_versions(caller, id).valid_versions
   http.json_of(200, ReportResponse { ..first, valid_versions }).as_repeat()
-}
-
-// Whether a write may have been refused only because there's no room for another idempotency key.
-fn may_be_for_its_key(refusal: error.Error) -> Bool {
-  refusal.had_no_effect() and (refusal.code == "too_many" or refusal.cause is :no_memory)
-}
-
-inline fn record(
-  edit state: State,
-  edit tx: Tx,
-  caller: SignedIn<Text>,
-  id: Str,
-  report: Report,
-) -> Response {
-  key = access.served_owner(tx.members, caller).key(id)
-  Receipt { valid_versions, turned_away } = state.take_report(
-    edit tx,
-    key,
-    report.uses,
-  ) catch BadUse(bad) {
-    fail refuse_use(bad.refusal, bad.index)
-  }
-
-  http.json_of(200, ReportResponse { valid_versions, turned_away })
 }
 
 fn refuse_use(refusal: client.UseRefusal, index: Int) -> error.Error {

@@ -14,14 +14,12 @@ import ./accounts
 import ./client_routes
 import ./credential_routes
 import ./gateway_routes
+import ./idempotency
 import ./privacy
 import ./state { database, State }
 
 // A client moves only by a use in a report, so no other route or job may make one up.
 claim never uses State.take_report except [gateway_routes.report_uses]
-
-// How many idempotency keys are remembered for each gateway or owner, each for a day.
-const max_keys_per_caller = 100_000
 
 fn add_routes(edit router: http.Router<Text>) {
   accounts.add_routes(edit router)
@@ -37,8 +35,9 @@ fn sign_in(request: http.SignInRequest) -> auth.SignIn<Text> {
 
 // HOSTS lists the names that the server answers to, DATA is the folder for its data, and JOIN_CODE
 // is what a new owner has to send, if it's set.
-fn main() { serve(max_keys_per_caller) }
+fn main() { serve(idempotency.max_keys_per_caller) }
 
+// This is apart from `main` only so that few_keys.tests can run the server with a smaller limit.
 pub fn serve(max_keys: Int) {
   system.private_file_modes()  // so that this machine's other users can't read what it saves
   host = settings.host("HOST") else "127.0.0.1"
