@@ -16,8 +16,8 @@ None.
    - Once it may be retired, it is within a second. While every settling time is 0, that's in the
      same change as the last move or write-off.
 3. **Slips.** A client that slips back counts as unmoved, in whatever order the reports arrive.
-4. **Reports.** While the service has disk and memory to spare, a valid report is taken, however full
-   my quotas are and however many reports came before it or overlap it. Each of its uses is
+4. **Reports.** While the service has disk and memory to spare, a valid report is taken, however
+   full my quotas are and however many reports came before it or overlap it. Each of its uses is
    recorded, unless its client is new and would exceed a quota, and then `turned_away` names that
    client. No quota is ever exceeded. When memory is short, taking reports comes before remembering
    their idempotency keys.
@@ -27,13 +27,14 @@ None.
    names exactly the clients that it forgot. A preview changes nothing.
 7. **Working days.** A client that's used every working day stays daily as its history grows. That
    holds for any that has been used on each day of its working week for the last 14 days, always
-   within the same 13 hours of the day. Daily means that `every_seconds` is within 12 hours of a day.
+   within the same 13 hours of the day. Daily means that `every_seconds` is within 12 hours of a
+   day.
 8. **Extra runs.** One extra run doesn't change a steady client's period, or take its prediction off
    its schedule. A client is steady if it has kept to one date in the month, or one fixed interval,
    for at least its last six scheduled runs.
-9. **Promises.** Unless it's steady, a client is promised before the deadline only if the longest gap
-   between its last six runs, counted from its latest, ends before then. One that rests on weekends
-   isn't steady.
+9. **Promises.** Unless it's steady, a client is promised before the deadline only if the longest
+   gap between its last six runs, counted from its latest, ends before then. One that rests on
+   weekends isn't steady.
 10. **Predictions only inform.** A prediction never retires a version, or delays that.
 11. **Owners.** Only I can rotate my credential, write off or sweep its clients or set its settling
     times, and no other owner can see it.
@@ -41,29 +42,27 @@ None.
     or sent back.
 
 ## Other rules
-- With no known client, not "all" have moved. The rotation waits for a first client or for its
-  deadline, since silence more likely means that the gateways haven't reported yet.
-- A write-off lasts for one rotation, even if that client uses the old version again.
+- A write-off holds even if that client uses the old version again.
 - Once its rotation is over, a written-off client that's on the new version is `moved`, even if it
   hadn't settled.
-- A `client` of null in `PUT /credentials/:id/settling` is the same as none, and sets the credential's
-  time.
+- A `client` of null in `PUT /credentials/:id/settling` is the same as none, and sets the
+  credential's time.
 - Waits and the minute after a start go by the server's clock. Setting it back makes them longer,
   and setting it forward makes them shorter.
 - In the minute after a start, an owner may still delete a credential whose clients have moved.
 - A client that was written off, and has since settled, doesn't count in that minute, though it's
   shown as `moved`.
-- A deadline can't be moved, and a rotation can't be canceled. To finish sooner, the owner writes
-  off the stragglers.
+- A rotation can't be canceled. To finish sooner, the owner writes off the stragglers.
 - A deadline may be any time ahead, up to the end of the year 9999 in UTC.
-- Uses are ordered by the gateways' clocks, which are trusted with no margin. So a slip can be missed
-  if two of them differ by more than the time since the move. At a tie, or if the server's clock has
-  been set back since a client's latest use, the older version wins.
-- A use that's dated up to five minutes ahead counts as now, and keeps its date too. A client has
+- Uses are ordered by the gateways' clocks, which are trusted with no margin. So a slip can be
+  missed if two of them differ by more than the time since the move. At a tie, or if the server's
+  clock has been set back since a client's latest use, the older version wins.
+- A use that's dated ahead counts from its arrival, but keeps its date too. A client has
   moved only if its last use is of the new version both ways: as counted, and as dated. So a
   recorded slip is undone only if a use with a later date is on record too, and that use may have
   arrived first. Within one report, the dates alone give the order.
-- A use that's further ahead, is before 1970 or names a version that hasn't been issued is refused.
+- A use that's over five minutes ahead, is before 1970 or names a version that hasn't been issued is
+  refused.
 - A use of a retired version is recorded, and makes its client a straggler. It doesn't revive that
   version.
 - A client stays known until its owner forgets it, by name or in a sweep, however long it has been
@@ -77,9 +76,9 @@ None.
 - A steady client's run is on its date in UTC, or for a fixed interval, within a tenth of it and at
   most 20 hours. So a job on the 1st and the 16th isn't steady, and nor is one on the month's first
   working day.
-- A weekend doesn't count toward a promise once it's no longer among the last six runs. So a job that
-  runs from Monday to Saturday is still promised for Sunday, and an hourly one that stops on Friday
-  night is promised for the next hour.
+- A weekend doesn't count toward a promise once it's no longer among the last six runs. So a job
+  that runs from Monday to Saturday is still promised for Sunday, and an hourly one that stops on
+  Friday night is promised for the next hour.
 - A working week has four to six days, which needn't be in a row. If they're longer than 13 hours,
   its nights have to last at least six, and be clearly longer than any pause in its days. A client
   with no such nights has the rhythm of its calls.

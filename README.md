@@ -1,51 +1,115 @@
 # Secret Rotation Overlaps
 
-An HTTP service that keeps a credential's old version valid until its slow, occasional clients have
-switched. An owner starts a rotation, and gateways report which client used which version. The
-service lists the stragglers, predicts when each will next appear, and retires the old version once
-all have moved and settled, or at a hard deadline.
+Changing a shared password or key tends to break the monthly job that everyone forgot. This HTTP
+service prevents that, by keeping the old version valid until the slow, occasional clients have
+switched. It learns how often each client appears, tells you whom you're still waiting for, and
+retires the old version once they have all switched, or at a hard deadline.
 
-It holds no secret values. Versions are numbers, and gateways ask which are valid. NOTES.md has the
-rules, and the choices that were made where SPEC.md is silent.
+The service holds no secret values. It only numbers the versions, and says which are valid. SPEC.md
+is the owner's brief, and NOTES.md has the rules that must always hold and the finer points.
+
+## Terms
+
+- A **credential** is a shared secret, such as a database's password. Its **owner** has an account
+  here, and its **clients** are the programs that use it.
+- A **gateway** is your own software, such as a proxy, that holds the real values and checks what
+  clients present. It asks the service which versions are valid, and enforces the answer.
+- A **use** says that a client used a version at some time. Gateways send uses in **reports**, and a
+  client is **known** from its first recorded use.
+- A **rotation** makes a new version valid beside the old one. It ends when the old version is
+  **retired**, which is at the rotation's **deadline** at the latest.
+- A client has **moved** when its last use is of the new version. A **slip** is a use of an older
+  version by a client that had moved, and makes it **unmoved** again.
+- A **settling time** is optional. It's how long a client has to stay off the old version before it
+  counts as moved. During that **wait** the client is **settling**, and afterwards it has
+  **settled**.
+- A **straggler** is a client that's unmoved or settling, so the rotation waits for it. To **write
+  off** a straggler is to stop waiting for it in this rotation.
+- To **forget** a client is to remove it altogether, and a **sweep** forgets many at once.
+- A use is **dated ahead** if its gateway's clock is fast, so that its date is later than its
+  arrival. Up to five minutes is allowed, and such a use counts from its arrival.
 
 ## Running it
 
     stet build
     tmp/main
 
-It listens on 127.0.0.1:8080 and saves in data/. Set `HOST`, `PORT` and `DATA` to change those, and
-`HOSTS` to the names that it's called by.
+These environment variables configure it:
+
+| Variable | What it sets |
+|-|-|
+| `HOST`, `PORT` | Where it listens, which is 127.0.0.1:8080 by default |
+| `DATA` | The folder that it saves in, which is data/ by default |
+| `HOSTS` | The names that it's called by |
+| `STET_MEMORY` | Its **memory limit**, such as `2G`. The default is the container's limit, or else all of the machine's memory |
+| `JOIN_CODE` | The code that a new owner has to send |
 
 Anyone may join unless you set `JOIN_CODE`. Choose a long, random one, since wrong guesses aren't
 limited. If it's set but empty, or has under 12 bytes, the service says so and doesn't start.
 
-In another shell, with GNU `date`:
+## A rotation, step by step
+
+Run these steps in another shell, in order, against a service that has no data yet. They need bash,
+python3, GNU `date` and curl 7.82 or later.
+
+First sign up, make a key for your gateway, and register a credential. It starts at version 1.
 
 ```sh
 api=http://127.0.0.1:8080
 field() { python3 -c "import json, sys; print(json.load(sys.stdin)['$1'])"; }
 at() { date -u -d "$1" +%FT%TZ; }
 
-# Sign up, make a gateway's key and register a credential.
 owner="Authorization: Bearer $(curl -s $api/join --json '{"name":"ann","password":"a long password"}' | field token)"
 gateway="Authorization: Bearer $(curl -s $api/gateways -H "$owner" --json '{"label":"edge"}' | field key)"
 db=$api/credentials/$(curl -s $api/credentials -H "$owner" --json '{"name":"billing-db"}' | field id)
+```
 
+Your gateway reports each use. Here `invoices` runs every 30 days, and `web` was seen a minute ago.
+
+```sh
 use() {
   curl -s $db/uses -H "$gateway" --json '{"uses":[{"client":"'$1'","version":'$2',"at":"'$(at "$3")'"}]}'
 }
 
-use invoices 1 '45 days ago'; use invoices 1 '15 days ago'; use web 1 '1 minute ago'
-curl -s $db/rotations -H "$owner" --json '{"deadline":"'$(at '7 days')'"}'
-use web 2 now                        # {"valid_versions":[1,2],"turned_away":[]}
-curl -s $db/stragglers -H "$owner"   # invoices, which isn't expected before the deadline
-use invoices 2 now                   # {"valid_versions":[2],"turned_away":[]}
+use invoices 1 '45 days ago'
+use invoices 1 '15 days ago'
+use web 1 '1 minute ago'  # {"valid_versions":[1],"turned_away":[]}
 ```
+
+Start a rotation, with a deadline in a week. Both versions are now valid, so you can hand the new
+secret to your clients, and `web` soon uses it.
+
+```sh
+curl -s $db/rotations -H "$owner" --json '{"deadline":"'$(at '7 days')'"}'
+use web 2 now  # {"valid_versions":[1,2],"turned_away":[]}
+```
+
+Ask whom the rotation is waiting for. It lists `invoices`, with `expected_before_deadline` false,
+because that job's next run is 15 days away.
+
+```sh
+curl -s $db/stragglers -H "$owner"
+```
+
+So you chase that job's team, and they run it with the new secret. It was the last straggler, and
+the old version is retired at once.
+
+```sh
+use invoices 2 now  # {"valid_versions":[2],"turned_away":[]}
+```
+
+You could also have written it off, or let the deadline cut it off. A rotation that knows of no
+client at all waits for a first one, or for its deadline, since the gateways may not have reported
+yet.
 
 ## The API
 
+Times are in RFC 3339, and an error is `{"error": CODE, "message": TEXT}`. An owner's token opens
+every route. A gateway's key opens only `/versions` and `/uses`, for all of its owner's credentials.
+
 | Route | What it does |
 |-|-|
+| `GET /healthz` | Returns 200 while the service is ready, and needs no token |
 | `POST /join`, `POST /login` | Take `name` and `password`, and return an owner's `token`. If `JOIN_CODE` is set, joining gets 403 without a `code` that equals it |
 | `POST /logout` | Ends the session |
 | `POST /gateways` | Takes a `label`, and returns a gateway's `key`, once |
@@ -65,38 +129,45 @@ use invoices 2 now                   # {"valid_versions":[2],"turned_away":[]}
 | `PUT /credentials/:id/settling` | Takes `seconds`, a whole number from 0 to 2,592,000, and sets the credential's settling time. With a `client` too, it sets that client's own |
 | `DELETE /credentials/:id/settling?client=NAME` | Removes a client's own time |
 
-A gateway's key opens only `/versions` and `/uses`, for all of its owner's credentials. Times are
-RFC 3339, and an error is `{"error": CODE, "message": TEXT}`. A report has up to 1,000 uses and
-1 MiB. An owner has up to 100 keys, 1,000 credentials and 100,000 clients, with 10,000 for one
-credential. One key or credential too many gets 409.
+## Limits
 
-**A quota on clients never refuses a report.** Every use by a known client is recorded. New clients
-are taken while both quotas have room, in the order that they first appear, each with all of its
-uses. `turned_away` lists the rest, once each, in that order. A client that's turned away isn't
-known and holds no rotation open, so the old version can be retired while it's using it. Watch a
-credential's `last_turned_away_at`, which is when the latest such report arrived, or null.
+A report has up to 1,000 uses and 1 MiB. An owner has up to 100 gateways' keys and 1,000
+credentials, and one too many of either gets 409. There are two **quotas** on clients: 10,000 for
+one credential, and 100,000 for one owner.
+
+**A quota never refuses a report.** Every use by a known client is recorded. New clients are taken
+while both quotas have room, in the order that they first appear, each with all of its uses. The
+rest are **turned away**, and `turned_away` lists them once each, in that order. A client that's
+turned away isn't known and holds no rotation open, so the old version can be retired while it's
+using it. Watch a credential's `last_turned_away_at`, which is when the latest such report arrived,
+or null.
 
 **Reports that overlap wait for each other,** and each gets the answer that it would get if they
 came one at a time. One gets 503 only after waiting for an hour, or if the server is short of memory
-or connections, and should then be sent again.
+or connections, and should then be sent again. That hour is the whole server's time limit, so it
+applies to other requests too. Only joining, logging in and making a gateway's key have their own,
+of a minute.
 
-A gateway should give each report an `idempotency-key` header, and use the same one if it tries
-again. The report is then recorded once, and each reply has the first `turned_away` and the versions
-that are valid by then. While memory is over half full, the store keeps no reply of over 2,000
-bytes, so the repeat of a report with such a long `turned_away` gets 409 `already_done`. So does
-that of a sweep with such a long `forgotten`.
+## Sending a report again
 
-**A report is recorded even if there's no room to remember its key.** The service remembers up to
-100,000 keys for each gateway, each for a day. It takes no more of a gateway's while it holds that
-many, and no report's while 60% of its memory limit is in use. So allow 50 MB for each busy gateway,
-or more if its clients are being turned away.
+A gateway should give each report an **idempotency key**, which is any unique text in an
+`idempotency-key` header, and use the same one if it tries again. The report is then recorded once,
+and each reply has the first `turned_away` and the versions that are valid by then. While over half
+of the memory limit is in use, the service keeps no reply of over 2,000 bytes, so the repeat of a
+report with such a long `turned_away` gets 409 `already_done`. So does that of a sweep with such a
+long `forgotten`.
+
+**A report is recorded even if there's no room to remember its idempotency key.** The service
+remembers up to 100,000 of them for each gateway, each for a day. It takes no more of a gateway's
+while it holds that many, and no report's while 60% of its memory limit is in use. So allow 50 MB
+for each busy gateway, or more if its clients are being turned away.
 
 A repeat under a key that wasn't remembered is a new report. It's recorded again, and gets a fresh
 `turned_away`. That's harmless, unless a client has been forgotten since, which brings it back, or a
 use was dated ahead. That use then counts from its new arrival, and can hide a slip.
 
-An owner has 100,000 keys too. Past them its reports are still taken, but another write with a new
-key gets 429.
+An owner has 100,000 idempotency keys too. Past them its reports are still taken, but another write
+with a new key gets 429.
 
 ## Sweeps
 
@@ -134,10 +205,10 @@ replica calls at least every five minutes, and reports take up to a minute, 600 
 - A client's wait starts when a report arrives that leaves it on the new version, where it wasn't
   before. A later use of an older version restarts it from that use, even if it's reported late or
   beside a newer one. A use that's dated ahead counts from its arrival.
-- It's `settling` until `settles_at`, and then `moved`. A slip makes it `unmoved`. Nobody is settling
-  with a time of 0, or while no rotation is under way.
-- A settling client is a straggler. If you write it off, it's `written_off` until it has settled, and
-  taking that back doesn't restart its wait.
+- It's `settling` until `settles_at`, and then `moved`. A slip makes it `unmoved`. Nobody is
+  settling with a time of 0, or while no rotation is under way.
+- A settling client is a straggler. If you write it off, it's `written_off` until it has settled,
+  and taking that back doesn't restart its wait.
 - A changed time applies at once, also to waits that have ended. So raising it can make a moved
   client settle again, and **lowering it can retire the old version in that request.**
 - When the last straggler settles, a job retires the old version within a second. It may take two if
@@ -145,21 +216,23 @@ replica calls at least every five minutes, and reports take up to a minute, 600 
   wait.
 - Gateways can't report while the service is down. So for 60 seconds after it starts, it retires
   nothing early on a credential where a client that isn't written off has a time above 0.
-- **Gateways get no such minute after a full disk has refused their reports.** Once there's room, the
-  job may retire the old version before a refused slip is sent again. To avoid that, stop the
+- **Gateways get no such minute after a full disk has refused their reports.** Once there's room,
+  the job may retire the old version before a refused slip is sent again. To avoid that, stop the
   service, make room, and then start it.
 
 A rotation's `retires_at` is when the old version will be retired if nothing more happens. It's the
 deadline at the latest, and null once the rotation is over.
 
 In data from before settling, every time is 0, and a client that had moved has waited since its last
-saved use. Take a backup before you upgrade, since the earlier release won't open what this one saves.
+saved use. Take a backup before you upgrade, since the earlier release won't open what this one
+saves.
 
 ## Predictions
 
-Uses that come close together count as one run, so a monthly job that makes thousands of calls is
-still monthly. A client's `rhythm` has the usual time between its latest runs, as `every_seconds`,
-or as `every_months` if it keeps to a date in UTC. It also has `missed_runs`, since the last use.
+Uses that come close together count as one **run**, so a monthly job that makes thousands of calls
+is still monthly. A client's `rhythm` has the usual time between its latest runs, as
+`every_seconds`, or as `every_months` if it keeps to a date in UTC. It also has `missed_runs`, since
+the last use.
 
 `next_expected_at` is the next run that hasn't been missed, and `expected_before_deadline` compares
 that with the deadline. Both are null for a client that has been seen only once, or that has missed
@@ -171,12 +244,15 @@ days, always within the same 13 hours of the day.** That week has four to six da
 UTC, and daily means that `every_seconds` is within 12 hours of a day. With a shorter history, a
 missed day or a use outside those hours, one whose hours vary may get another period.
 
+A client is **promised** if `expected_before_deadline` is true. It's **steady** if it has kept to
+one date in the month, or one fixed interval, for its last six scheduled runs, and doesn't rest on
+weekends.
+
 **`expected_before_deadline` is also null if the client may come too late.** Take the longest gap
 between the starts of its last six runs, or of all if it has fewer, and count it from the start of
-its latest. If that doesn't end before the deadline, what would be true is null, so keep chasing that
-client. False stays false. A steady client keeps its answer, also after one extra run. That's one
-that has kept to one date in the month, or one fixed interval, for its last six scheduled runs, and
-doesn't rest on weekends. **True is still an estimate,** since the next gap may be longer than those.
+its latest. If that doesn't end before the deadline, what would be true is null, so keep chasing
+that client. False stays false. A steady client keeps its answer, also after one extra run. **True
+is still an estimate,** since the next gap may be longer than those.
 
 Close uses, such as a monthly job's reruns or its four nights, may be one run or several. The gap is
 then counted both ways, and the later end decides, whatever `rhythm` says. **But six evenly spaced
@@ -203,7 +279,8 @@ turned away, forgotten or swept. A *slip* is a use of an older version by a clie
 **Proved for every route and job,** and also checked at run time on every change:
 - A version is added only when a single one is valid, and leaves that one valid.
 - The old version is retired before the deadline only if some client is known, and every one has
-  moved and settled, or been written off. A client that a rotation is waiting for is never forgotten.
+  moved and settled, or been written off. A client that a rotation is waiting for is never
+  forgotten.
 - It isn't retired early within 60 seconds of the service's start, while a client that isn't written
   off has a settling time. Forgetting or sweeping the last such client lifts that at once. That the
   service notes when it starts is only tested.
@@ -291,7 +368,7 @@ report or sweep.
 - Signing in, what a gateway's key opens, and that the lists and the writes tell nobody of another
   owner's data. How long a reply takes isn't compared, and an id shows how many others were made in
   the same millisecond.
-- That acknowledged reports, rotations, write-offs, settling times and deletions survive crashes, power
-  losses and disk faults, and that requests may overlap.
+- That acknowledged reports, rotations, write-offs, settling times and deletions survive crashes,
+  power losses and disk faults, and that requests may overlap.
 - A rotation of 10,000 clients with 660,000 uses, one in which they all settle, and a sweep of
   10,000 with the longest reply, on the built program.

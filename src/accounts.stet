@@ -41,7 +41,7 @@ fn JoinCode.admits(self, request: Request) -> Bool {
 pub fn add_routes(edit router: http.Router<Text>) {
   router.write("POST /logout", log_out)
 
-  // These hash a password, so they get a longer time limit.
+  // These hash a password, so they have a time limit of their own.
   router.with(members.slow, group => {
     group.write("POST /join", join)
     group.write("POST /login", log_in)
