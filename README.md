@@ -85,7 +85,7 @@ use web 2 now  # {"valid_versions":[1,2],"turned_away":[]}
 ```
 
 Ask whom the rotation is waiting for. It lists `invoices`, with `expected_before_deadline` false,
-because that job's next run is 15 days away.
+because that job's next run is about 15 days away.
 
 ```sh
 curl -s $db/stragglers -H "$owner"
@@ -184,7 +184,8 @@ curl -s $db/sweeps -H "$owner" --json '{'$week',"prefix":"ci-"}'                
 **A sweep with no prefix can take a monthly job too,** since that's silent for weeks at a time. The
 next rotation then wouldn't wait for it. So give a prefix, and try a preview first.
 
-- A client is silent if its `last_used_at` is before `silent_since`, which can't be in the future.
+- A client is silent if its `last_used_at` is before `silent_since`, which can't be in the future. A
+  use that was dated ahead counts from its arrival.
 - `prefix` has 1 to 200 bytes, and is compared exactly with the start of each name.
 - `forgotten` is in the order of the list of clients. With `preview` true, it's what the sweep would
   give now, and nothing changes.
@@ -272,103 +273,138 @@ first new run to the last old one, so that with an extra run too, five of six ar
 
 ## What's proved, and what's tested
 
+### What you can rely on
+
+**No straggler is cut off before the deadline.** The old version is retired early only if some
+client is known, and every one has moved and settled, or been written off. A client that a rotation
+is waiting for is never forgotten.
+
+**A rotation keeps to its terms.** A version is added only when a single one is valid, and
+leaves that one valid. A deadline never moves, and a saved retirement is never undone.
+
+**Only reports move a client.** A client is added or moves only by a use that has just been reported
+for it. Its wait starts no sooner than the report that moved it, and is never backdated after that.
+A recorded slip is undone only if a use with a later date is on record too. That use may have
+arrived first.
+
+**Only you manage your credential.** Nobody else adds, rotates or deletes it, sets a settling time,
+or writes off or forgets one of its clients. Reports can add clients, but never beyond either quota.
+
+Those four are proved for every route and background job, and are also checked on every change as
+the service runs. They protect only the clients that are known, so not one that was turned away,
+forgotten or swept. And the dates are the gateways', so a wrong clock can still hide a slip
+(NOTES.md).
+
+**Predictions aren't proved.** They're tested estimates, and only inform you. The compiler checks
+that only the routes that list clients use them, so one can't retire a version or delay that.
+
+### How far the proofs go
+
 Every proof takes the store library's word for how it keeps rows, and says nothing of a request that
-panics, which saves nothing. The rules protect only the clients that are known, so not one that was
-turned away, forgotten or swept. A *slip* is a use of an older version by a client that had moved.
+panics, which saves nothing.
 
-**Proved for every route and job,** and also checked at run time on every change:
-- A version is added only when a single one is valid, and leaves that one valid.
-- The old version is retired before the deadline only if some client is known, and every one has
-  moved and settled, or been written off. A client that a rotation is waiting for is never
-  forgotten.
-- It isn't retired early within 60 seconds of the service's start, while a client that isn't written
-  off has a settling time. Forgetting or sweeping the last such client lifts that at once. That the
-  service notes when it starts is only tested.
-- A client's wait starts no sooner than the report that moved it, and is never backdated after that.
-- A deadline never moves, and a saved retirement is never undone.
-- A client is added or moves only by a use that has just been reported for it. The compiler checks
-  that only `POST /credentials/:id/uses` takes a report.
-- A recorded slip is undone only if a use with a later date is on record too. That use may have
-  arrived first.
-- Only a credential's owner adds, rotates or deletes it, sets a settling time, or writes off or
-  forgets one of its clients.
-- No client is added beyond either quota.
+Unless it says "for every route and job", a proof below is about a function that the routes call,
+and stops at their handlers. It's only tested that each handler passes on the real caller and the
+time, asks for the right statuses or sweep, and sends the answer as it is. So is the reply to a
+repeated report or sweep.
 
-**Proved for every route and job,** but not checked at run time:
-- Once a client's use of an older version is recorded, the old version isn't retired early until
-  that client's settling time has passed, unless it's written off. A use that was dated ahead counts
-  from its arrival. For uses that an earlier release saved, this is only tested.
+That the routes accept valid requests, and refuse others with the right status, is only tested too.
+The whole server is compared with a plain model of the spec, with three clients, uses that are late,
+tied or dated ahead, repeated reports, write-offs, settling times, forgetting, sweeps, deleting and
+crashes.
 
-**Proved for every route and job,** starting from an empty store. Nothing checks these at run time,
-or in data that an earlier release saved:
-- The last move or write-off retires the old version in the same change, unless a client that isn't
-  written off has a settling time. Then it sets a time for the background job to look again.
-- No client is on a version that hasn't been issued, or outlasts its credential.
+### Versions and retirement
 
-**Proved of the functions that the routes call:**
-- The valid versions are the newest, and at most the one before it, which isn't valid from the
-  deadline on.
-- Each use in a report that's accepted is recorded, or has its client in `turned_away`. Recording
-  fails only for an unknown credential or version, or a date too far ahead. **That doesn't prove
-  that every valid report is accepted.** The server can also refuse one for lack of disk, memory or
-  CPU time, and then none of its uses is recorded.
-- A client is turned away only if it's unknown and a quota is full, and it stays unknown. A report
-  sets `last_turned_away_at` just if it turns one away.
-- A use of an older version makes its client count as not having moved, unless a use with a later
-  date is on record. That holds in any order of reports, and for a use that's dated ahead. The dates
-  are the gateways', so a wrong clock can still hide a slip (NOTES.md).
-- A use of the new version does put its client on that version, if it's later than all of that
-  client's other uses. If it's dated ahead, its arrival has to be later than the recorded ones too.
-- A move starts a client's wait at its report's arrival, or at its last use if the clock has been
-  set back. Otherwise only a later use of an older version changes the wait, to start at that use.
-- Whenever a rotation is checked, the old version is retired if it may be. Otherwise the job is set
-  for the first moment when it may, or for the deadline. That every change that shortens a wait,
-  such as lowering a settling time, is followed by this check is only tested.
-- A client's history loses no use, though it may forget the silences around one. It stays in order,
-  with at most 64 entries. That it never gains a use that didn't happen is only tested.
-- The replies to a report, `GET /credentials/:id` and `/versions` have the stored valid versions.
-  Those two GETs, and their refusals, don't depend on another owner's credentials or clients.
-- A sweep forgets just those of a credential's clients that have the prefix, are silent by their
-  histories and aren't holding a rotation open. `forgotten` names those and no others, as a preview
-  does. No other client changes, and nor does `last_turned_away_at`. Given enough disk, memory and
-  CPU time, it's refused only for an unknown credential or a time in the future.
-- A sweep never forgets a client that has a recorded use at or after `silent_since`, even if the
-  clock has been set back. A use that was dated ahead counts from its arrival.
-- A preview changes no stored data.
-- The lists of clients and stragglers have each client with a status that was asked for, and no
-  other.
-- `POST /join` makes an account only after the check of its code has passed. The check itself is
-  only tested.
-- A join code that the service holds has at least 12 bytes.
+**Proved.** The valid versions are the newest, and at most the one before it, which isn't valid from
+the deadline on. The replies to a report, `GET /credentials/:id` and `/versions` have the stored
+valid versions. Whenever a rotation is checked, the old version is retired if it may be. Otherwise
+the background job is set for the first moment when it may, or for the deadline.
 
-These proofs stop at the handlers. That each passes the real caller and the time, asks for the right
-statuses or sweep, and sends the answer as it is, is only tested. So is the reply to a repeated
-report or sweep.
+Two more things are proved for every route and job, but only starting from an empty store. Nothing
+checks them at run time, or in data that an earlier release saved. First, the last move or write-off
+retires the old version in the same change, unless a client that isn't written off has a settling
+time, and then it sets a time for the job. Second, no client is on a version that hasn't been
+issued, or outlasts its credential.
 
-**Only checked at run time:** the quota on credentials.
+**Only tested.** The job saves the retirement at the deadline. Until it has, which is at once unless
+the disk is full or failing, setting the clock back would make the old version valid again.
 
-**Only tested:**
-- That the routes accept valid requests, and refuse others with the right status. The whole server
-  is compared with a plain model of the spec, with three clients, uses that are late, tied or dated
-  ahead, repeated reports, write-offs, settling times, forgetting, sweeps, deleting and crashes.
-- That the job retires the old version within a second of the last wait's end, and what `settles_at`
-  and `retires_at` show. So is the order of the stragglers.
-- Which new clients get the last places, and that `turned_away` has the others once each, in order.
-- That a sweep is saved whole or not at all, whatever fails, and that `forgotten` is in order.
-- That a job saves the retirement at the deadline. Until it has, which is at once unless the disk is
-  full or failing, setting the clock back would make the old version valid again.
-- Rhythms and predictions, on drawn schedules with an extra run, changes of schedule, uneven gaps,
-  bursts of runs, and working days with any hours. The compiler checks that only the routes that
-  list clients use them.
-- That a report is recorded when there's no room for its key, and only once when there is. The built
-  program gets 100,000 keys in a day, and more than fit in 128 MB.
-- That overlapping reports are all taken, with the answers of some order. The built program gets 100
-  reports of 1,000 new clients at once.
-- That only the right `JOIN_CODE` is taken, and that it isn't saved, logged or sent back.
-- Signing in, what a gateway's key opens, and that the lists and the writes tell nobody of another
-  owner's data. How long a reply takes isn't compared, and an id shows how many others were made in
-  the same millisecond.
-- That acknowledged reports, rotations, write-offs, settling times and deletions survive crashes,
-  power losses and disk faults, and that requests may overlap.
-- A rotation of 10,000 clients with 660,000 uses, one in which they all settle, and a sweep of
-  10,000 with the longest reply, on the built program.
+### Reports
+
+**Proved.** Each use in a report that's accepted is recorded, or has its client in `turned_away`.
+Recording fails only for an unknown credential or version, or a date too far ahead. A client is
+turned away only if it's unknown and a quota is full, and it stays unknown. A report sets
+`last_turned_away_at` just if it turns one away. The compiler checks that only
+`POST /credentials/:id/uses` takes a report.
+
+A use of an older version makes its client count as not having moved, unless a use with a later date
+is on record. That holds in any order of reports, and for a use that's dated ahead. A use of the new
+version does put its client on that version, if it's later than all of that client's other uses. If
+it's dated ahead, its arrival has to be later than the recorded ones too.
+
+**Only tested.** It isn't proved that every valid report is accepted. The server can also refuse one
+for lack of disk, memory or CPU time, and then none of its uses is recorded. Tests show which new
+clients get the last places, and that `turned_away` has the others once each, in order. They show
+that a report is recorded when there's no room for its idempotency key, and only once when there is,
+and that overlapping reports are all taken, with the answers of some order.
+
+### Settling
+
+**Proved.** A move starts a client's wait at its report's arrival, or at its last use if the clock
+has been set back. Otherwise only a later use of an older version changes the wait, to start at that
+use.
+
+Two things are proved for every route and job. First, once a client's use of an older version is
+recorded, the old version isn't retired early until that client's settling time has passed, unless
+it's written off. A use that was dated ahead counts from its arrival. Second, it isn't retired early
+within 60 seconds of the service's start, while a client that isn't written off has a settling time.
+Forgetting or sweeping the last such client lifts that at once. The second is also checked at run
+time, and the first isn't.
+
+**Only tested.** The first of those is only tested for uses that an earlier release saved, and so is
+the service's noting when it starts. Tests also show that the rotation is checked after every change
+that shortens a wait, such as lowering a settling time, that the job retires the old version within
+a second of the last wait's end, and that `settles_at` and `retires_at` are right.
+
+### Sweeps
+
+**Proved.** A sweep forgets just those of a credential's clients that have the prefix, are silent by
+their histories and aren't holding a rotation open. It never forgets one that has a recorded use at
+or after `silent_since`, even if the clock has been set back. `forgotten` names those clients and no
+others, as a preview does, and a preview changes no stored data. No other client changes, and nor
+does `last_turned_away_at`. Given enough disk, memory and CPU time, a sweep is refused only for an
+unknown credential or a time in the future.
+
+**Only tested.** A sweep is saved whole or not at all, whatever fails, and `forgotten` is in order.
+
+### Lists and predictions
+
+**Proved.** The lists of clients and stragglers have each client with a status that was asked for,
+and no other. A client's history loses no use, though it may forget the silences around one. It
+stays in order, with at most 64 entries.
+
+**Only tested.** The stragglers are in order, and a history never gains a use that didn't happen.
+Rhythms and predictions are tested on generated schedules with an extra run, changes of schedule,
+uneven gaps, bursts of runs, and working days with any hours.
+
+### Accounts and privacy
+
+**Proved.** `GET /credentials/:id` and `/versions`, and their refusals, don't depend on another
+owner's credentials or clients. `POST /join` makes an account only after the check of its code has
+passed, and a join code that the service holds has at least 12 bytes.
+
+**Only tested.** That check takes only the right code, which isn't saved, logged or sent back. Tests
+also cover signing in, what a gateway's key opens, and that the lists and the writes tell nobody of
+another owner's data. They don't compare how long a reply takes, and an id shows how many others
+were made in the same millisecond. The limit on credentials isn't proved, but is checked on every
+change.
+
+### Crashes and load
+
+**Only tested.** Acknowledged reports, rotations, write-offs, settling times and deletions survive
+crashes, power losses and disk faults, and requests may overlap.
+
+Scripts also run the built program at its limits. It gets a rotation of 10,000 clients with 660,000
+uses, one in which they all settle, and a sweep of 10,000 with the longest reply. It gets 100
+reports of 1,000 new clients at once, 100,000 idempotency keys in a day, and more of those than fit
+in 128 MB.
