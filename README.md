@@ -212,9 +212,9 @@ replica calls at least every five minutes, and reports take up to a minute, 600 
   and taking that back doesn't restart its wait.
 - A changed time applies at once, also to waits that have ended. So raising it can make a moved
   client settle again, and **lowering it can retire the old version in that request.**
-- When the last straggler settles, a job retires the old version within a second. It may take two if
-  the clock has jumped, and has to wait while the disk is full or failing. The deadline ends every
-  wait.
+- When the last straggler settles, a background job retires the old version within a second. It may
+  take two if the clock has jumped, and has to wait while the disk is full or failing. The deadline
+  ends every wait.
 - Gateways can't report while the service is down. So for 60 seconds after it starts, it retires
   nothing early on a credential where a client that isn't written off has a time above 0.
 - **Gateways get no such minute after a full disk has refused their reports.** Once there's room,
@@ -230,10 +230,10 @@ saves.
 
 ## Predictions
 
-Uses that come close together count as one **run**, so a monthly job that makes thousands of calls
-is still monthly. A client's `rhythm` has the usual time between its latest runs, as
-`every_seconds`, or as `every_months` if it keeps to a date in UTC. It also has `missed_runs`, since
-the last use.
+The service keeps a short **history** of when each client was used. Uses that come close together
+count as one **run**, so a monthly job that makes thousands of calls is still monthly. A client's
+`rhythm` has the usual time between its latest runs, as `every_seconds`, or as `every_months` if it
+keeps to a date in UTC. It also has `missed_runs`, since the last use.
 
 `next_expected_at` is the next run that hasn't been missed, and `expected_before_deadline` compares
 that with the deadline. Both are null for a client that has been seen only once, or that has missed

@@ -19,7 +19,7 @@ part of rhythm
 data WorkingWeek { latest_day: Span, gap_end: Moment, days_a_week: Int, has_day_off: Bool }
 
 // Returns none unless the last 14 days' uses are all within the same hours of the day, and on four
-// or more of the same days in each week.
+// or more of the same days in each week. With `needs_day_off`, they also have to leave a day off.
 fn working_week(all: [Span], now: Moment, needs_day_off: Bool) -> WorkingWeek? {
   since = max(now, all[all.size - 1].last) - two_weeks
   spans = all[all.partition_point(span => span.last < since)..]
